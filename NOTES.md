@@ -1,0 +1,20 @@
+# Notes
+
+## Open questions about the spec
+- **What if the integer version misses the target, but doesn't overflow?** The spec refuses only an
+  overflow, and forbids raising the degree for this. So it's returned, with its own error and with
+  `meets_target` false.
+- **What if a degree can meet the target, but its coefficients miss it once they're rounded to
+  F64?** That degree may not be passed over, and the answer would be wrong, so the call is refused.
+- **What is the relative error where the function is 0?** It has none, so the call is refused, and
+  the refusal names the input.
+
+## Rules that must always hold
+1. The error that I'm told is the true maximum over my grid. No input does worse, and one does that
+   badly.
+2. The polynomial that I'm given meets my target at every input of my grid.
+3. No polynomial of a lower degree would have done. A degree is passed over only when alternating
+   errors, all larger than my target, show that it can't meet it.
+4. The peaks alternate in sign and match in size, but for the rounding of the coefficients to F64.
+5. The integer version's error comes from the very integers that my device will compute.
+6. I never get an integer version that overflows on my grid.
