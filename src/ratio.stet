@@ -1,0 +1,81 @@
+// Exact fractions, and the way between them and floats. Every finite float is a fraction whose
+// denominator is a power of two, so nothing is lost on the way in.
+
+import big { Integer }
+
+// A fraction that isn't reduced, so compare two with `exceeds` and not with `==`.
+pub data Ratio { numerator: Integer, denominator: Integer } where denominator.sign() > 0
+
+pub fn Ratio.zero() -> Ratio {
+  Ratio { numerator: Integer.from_int(0), denominator: Integer.from_int(1) }
+}
+
+// Returns the exact value of a float.
+pub fn Ratio.from_float(x: F64) -> Ratio {
+  require x.is_finite()
+
+  places = binary_places(x)
+  Ratio { numerator: scaled(x, places), denominator: power_of_two(places) }
+}
+
+pub fn Ratio.abs(self) -> Ratio {
+  Ratio { numerator: @numerator.abs(), denominator: @denominator }
+}
+
+pub fn Ratio.minus(self, other: Ratio) -> Ratio {
+  Ratio {
+    numerator: @numerator.mul(other.denominator).sub(other.numerator.mul(@denominator)),
+    denominator: @denominator.mul(other.denominator),
+  }
+}
+
+pub fn Ratio.exceeds(self, other: Ratio) -> Bool {
+  @numerator.mul(other.denominator).compare(other.numerator.mul(@denominator)) > 0
+}
+
+// Returns the nearest float, which is an infinity if the fraction is too large for any other.
+pub fn Ratio.nearest(self) -> F64 {
+  infinity = if @numerator.negative { -F64.infinity() } else { F64.infinity() }
+  @numerator.divide_to_float(@denominator) else infinity
+}
+
+// Returns the closest float that's no smaller in size, so that an error is never understated.
+pub fn Ratio.rounded_outward(self) -> F64 {
+  near = @nearest()
+  is_short = near.is_finite() and @abs().exceeds(Ratio.from_float(near.abs()))
+  if is_short { near.nextafter(F64.infinity().copysign(near)) } else { near }
+}
+
+// Returns the closest float that's no larger in size, so that a lower bound stays one.
+pub fn Ratio.rounded_inward(self) -> F64 {
+  near = @nearest()
+  is_long = not near.is_finite() or Ratio.from_float(near.abs()).exceeds(@abs())
+  if is_long { near.nextafter(0.0) } else { near }
+}
+
+pub fn power_of_two(exponent: Size) -> Integer { Integer.from_int(1).shl(exponent) }
+
+// Returns how many binary digits a float has after the point.
+pub fn binary_places(x: F64) -> Size {
+  require x.is_finite()
+
+  (_, exponent) = odd_times_power_of_two(x)
+  max(-exponent, 0)
+}
+
+// Returns x * 2^places. That has to be a whole number, so places is at least `binary_places(x)`.
+pub fn scaled(x: F64, places: Size) -> Integer {
+  require x.is_finite()
+
+  (odd, exponent) = odd_times_power_of_two(x)
+  Integer.from_int(odd).shl(exponent + places)
+}
+
+// Splits a float into an odd number and the power of two that it's multiplied by. Zero is (0, 0).
+fn odd_times_power_of_two(x: F64) -> (Int, Int) {
+  if x == 0.0 { return (0, 0) }
+  (fraction, exponent) = x.frexp()
+  digits = fraction.ldexp(53).to_int() else panic("a finite float has 53 binary digits")
+  zeros = Int(u64(digits.abs()).trailing_zeros())
+  (digits >> zeros, exponent - 53 + zeros)
+}
