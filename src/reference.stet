@@ -1,0 +1,97 @@
+// Solves one step of the Remez exchange, with no rounding.
+//
+// A *reference* is degree + 2 samples, in rising order. Exactly one polynomial of that degree has
+// errors there that alternate in sign and match in size. That size is the *level*.
+
+import big { Integer }
+import ./polynomial { Polynomial }
+import ./ratio { Ratio }
+import ./samples { Point }
+
+pub type Reference {
+  pub readonly points: List<Point>,
+  // These alternate in sign. Weighted by them, the values of any polynomial of the reference's
+  // degree add up to 0, which is how the level is found without the polynomial.
+  pub readonly weights: List<Integer>,
+  // Each weight is this, divided by the product of its point's distances from the other points.
+  spread: Integer,
+} where weights.size == points.size
+
+// The points have to be in rising order of x, with no x twice.
+pub fn Reference.new(take points: List<Point>) -> Reference {
+  var spread = Integer.from_int(1)
+  for i, point in points {
+    for earlier in points[..i] { spread = spread.mul(point.x.sub(earlier.x)) }
+  }
+
+  weights = List.filled_by(points.size, i => {
+    division = spread.div_rem_truncated(distance_product(points, i)) else panic("no x is repeated")
+    division.quotient
+  })
+
+  Reference { points, weights, spread }
+}
+
+fn distance_product(points: [Point], from: Size) -> Integer {
+  var product = Integer.from_int(1)
+  for i, other in points {
+    if i != from { product = product.mul(points[from].x.sub(other.x)) }
+  }
+
+  product
+}
+
+// Returns the leveled polynomial's error at the last point. Its size is the level.
+pub fn Reference.last_error(self) -> Ratio {
+  var values = Integer.from_int(0), scales = Integer.from_int(0)
+  for i, point in @points {
+    values = values.add(@weights[i].mul(point.y))
+    scales = scales.add(@weights[i].abs().mul(point.scale))
+  }
+
+  Ratio { numerator: values.neg(), denominator: scales }
+}
+
+// Returns the polynomial whose errors at the points alternate in sign and match in size.
+pub fn Reference.leveled(self) -> Polynomial {
+  var polynomial = @with_last_error(@last_error())
+
+  // The level was chosen to make the highest coefficient 0.
+  _ = polynomial.numerators.pop()
+  polynomial
+}
+
+// Returns the polynomial that passes through every point. Its degree is one more than `leveled`'s.
+pub fn Reference.interpolated(self) -> Polynomial { @with_last_error(Ratio.zero()) }
+
+// Uses Lagrange's formula to find the polynomial whose errors alternate, and end with this one.
+fn Reference.with_last_error(self, error: Ratio) -> Polynomial {
+  all_roots = with_roots(@points)
+  var numerators = List.filled(@points.size, Integer.from_int(0))
+  for i, point in @points {
+    offset = error.numerator.mul(point.scale).mul_int(@weights[i].sign())
+    share = point.y.mul(error.denominator).add(offset).mul(@weights[i])
+
+    // Dividing out this point's root leaves a polynomial that's 0 at each of the other points.
+    var quotient = Integer.from_int(0)
+    for k in reverse 0..@points.size {
+      quotient = quotient.mul(point.x).add(all_roots[k + 1])
+      numerators[k] = numerators[k].add(share.mul(quotient))
+    }
+  }
+
+  Polynomial { numerators, denominator: @spread.mul(error.denominator) }
+}
+
+// Returns the coefficients of the product of (x - point.x) over the points, constant term first.
+fn with_roots(points: [Point]) -> List<Integer> {
+  var coefficients: List<Integer> = [Integer.from_int(1)]
+  for point in points {
+    coefficients.insert(0, Integer.from_int(0))
+    for k in 0..coefficients.size - 1 {
+      coefficients[k] = coefficients[k].sub(coefficients[k + 1].mul(point.x))
+    }
+  }
+
+  coefficients
+}
