@@ -1,0 +1,114 @@
+// The Remez exchange: moves a reference to where the error is worst, until it's nowhere worse.
+//
+// Each new reference has errors that alternate in sign, are all at least the old level, and aren't
+// all equal to it. So its own level is higher, no reference comes twice, and the search ends
+// without a tolerance or a limit on its rounds.
+
+import math { pi }
+import ./polynomial { Polynomial }
+import ./ratio { Ratio }
+import ./reference { Reference }
+import ./samples { Samples }
+
+// Where the search stopped. The positions are those of the reference's points among the samples.
+pub data Stop { positions: List<Size>, reference: Reference }
+
+// A sample that may join the next reference. Its excess is roughly how far the size of its error is
+// above the level. That's 0 for the points of the current reference, and for no others.
+data Candidate { position: Size, is_high: Bool, excess: F64 }
+
+// Returns a reference whose level is above the limit, or else one whose leveled polynomial is the
+// best of this degree over all the samples.
+pub fn search(samples: Samples, degree: Size, limit: Ratio) -> Stop {
+  require degree + 2 <= samples.all.size
+
+  var stop = stop_at(samples, starting_positions(samples.all.size, degree + 2))
+  loop {
+    level = stop.reference.last_error().abs()
+    if level.exceeds(limit) { return stop }
+
+    positions = worst_positions(samples, stop)
+    if positions == stop.positions { return stop }
+
+    stop = stop_at(samples, positions)
+    if not stop.reference.last_error().abs().exceeds(level) {
+      panic("an exchange raises the level")
+    }
+  }
+}
+
+fn stop_at(samples: Samples, take positions: List<Size>) -> Stop {
+  reference = Reference(positions.map(position => samples.all[position].point))
+  Stop { positions, reference }
+}
+
+// Spreads positions like the peaks of a Chebyshev polynomial, which on an even grid is close to
+// where a smooth function's will end up. Only the unused samples are shared out that way, so that
+// no two positions are the same.
+fn starting_positions(sample_count: Size, count: Size) -> List<Size> {
+  require 2 <= count <= sample_count
+
+  List.filled_by(count, i => {
+    share = (1.0 - (pi * F64(i) / F64(count - 1)).cos()) / 2.0
+    skipped = (share * F64(sample_count - count)).round().to_int() else panic("a share is 0 to 1")
+    Size(i + skipped)
+  })
+}
+
+// Returns the next reference, which is the current one if no error is above its level.
+fn worst_positions(samples: Samples, stop: Stop) -> List<Size> {
+  count = stop.positions.size
+  polynomial = stop.reference.leveled()
+  last_error = stop.reference.last_error()
+  level = last_error.abs()
+
+  var peaks = List<Candidate>(), passed = 0
+  for position in 0..samples.all.size {
+    if stop.positions.get(passed) == position {
+      // The sign comes from the point's place, so that the signs alternate even at a level of 0.
+      passed += 1
+      is_high = ((count - passed) % 2 == 0) != last_error.numerator.negative
+      offer(edit peaks, Candidate { position, is_high, excess: 0.0 }, count)
+    } else if exact_candidate(samples, position, polynomial, level) is some(candidate) {
+      offer(edit peaks, candidate, count)
+    }
+  }
+
+  if peaks.size > count {
+    _ = peaks.remove(if peaks[0].excess < peaks[count].excess { 0 } else { count })
+  }
+
+  peaks.map(peak => peak.position)
+}
+
+// Returns a sample as a candidate, if its error is above the level.
+fn exact_candidate(
+  samples: Samples,
+  position: Size,
+  polynomial: Polynomial,
+  level: Ratio,
+) -> Candidate? {
+  error = polynomial.error_at(samples.all[position].point)
+  excess = error.abs().minus(level)
+  if excess.numerator.sign() <= 0 { return none }
+  Candidate { position, is_high: not error.numerator.negative, excess: excess.rounded_outward() }
+}
+
+// Adds a candidate to the peaks, which go on alternating in sign and holding the largest excess.
+// They're thinned as they come, to at most count + 1, since a noisy function has very many.
+fn offer(edit peaks: List<Candidate>, candidate: Candidate, count: Size) {
+  if peaks.last() is some(last) and last.is_high == candidate.is_high {
+    if candidate.excess > last.excess { peaks[peaks.size - 1] = candidate }
+    return
+  }
+
+  peaks.push(candidate)
+  if peaks.size < count + 2 { return }
+
+  // Dropping an inner peak brings two of one sign together, so the smaller of those goes too.
+  at = peaks.find_min_by(peak => peak.excess) else panic("a peak was just added")
+  _ = peaks.remove(at)
+  if 0 < at < peaks.size {
+    _ = peaks.remove(if peaks[at - 1].excess < peaks[at].excess { at - 1 } else { at })
+  }
+}

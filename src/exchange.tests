@@ -1,0 +1,45 @@
+import ./samples { ErrorKind }
+
+fn no_limit() -> Ratio { Ratio.from_float(F64.max_value()) }
+
+fn samples_of(values: [F64], kind: ErrorKind) -> Samples {
+  grid = List.filled_by(values.size, i => F64(i))
+  Samples.of(x => values[x.to_int() else panic("the inputs are whole")], grid, kind)
+}
+
+test "the best quadratic for a cube peaks where a Chebyshev polynomial does" {
+  grid = [-1.0, -0.9, -0.8, -0.7, -0.6, -0.5, 0.0, 0.5, 1.0]
+  samples = Samples.of(x => x * x * x, grid, :absolute)
+  stop = search(samples, 2, no_limit())
+  expect stop.positions.map(position => grid[position]) == [-1.0, -0.5, 0.5, 1.0]
+  expect stop.reference.last_error().nearest() == -0.25
+}
+
+test "a spike is found from a reference whose level is 0" {
+  samples = samples_of([0.0, 0.0, 0.0, 0.0, 0.0, 1.0, 0.0], :absolute)
+  stop = search(samples, 1, no_limit())
+  expect stop.positions.has(5) and stop.reference.last_error().abs().nearest() == 0.5
+}
+
+test "the search stops as soon as the level is above the limit, and not when it's equal" {
+  samples = samples_of([0.0, 9.0, 2.0], :absolute)
+  expect search(samples, 0, Ratio.from_float(0.5)).positions == [0, 2]
+  expect search(samples, 0, Ratio.from_float(1.0)).positions == [0, 1]
+}
+
+test "the starting positions rise from the first sample to the last" (pairs: u8, spare: u16) {
+  count = Int(pairs) + 2
+  positions = starting_positions(count + spare, count)
+  expect positions[0] == 0 and positions[count - 1] == count + spare - 1
+  expect positions.is_sorted() and Set.of(positions).size == count
+}
+
+type Values = List<i8> where 2 <= it.size <= 30
+
+test "no error is above the final level" (values: Values, pick: u8, kind: ErrorKind) {
+  samples = samples_of(values.map(value => F64(value) + 0.5), kind)
+  degree = Int(pick) % min(values.size - 1, 6)
+  reference = search(samples, degree, no_limit()).reference
+  expect reference.points.size == degree + 2
+  expect not reference.leveled().largest_error(samples).size.exceeds(reference.last_error().abs())
+}
