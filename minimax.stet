@@ -2,3 +2,53 @@
 // rounds it to fixed point.
 
 pub module
+
+import ./src/fitting
+import ./src/refusal
+import ./src/samples { ErrorKind, Samples }
+
+pub type Fit = fitting.Fit
+pub type Peak = fitting.Peak
+pub type RuledOut = fitting.RuledOut
+pub type Refusal = refusal.Refusal
+pub type Miss = refusal.Miss
+
+// The largest error allowed. For a polynomial p and a function f, an absolute error is
+// p(x) - f(x), and a relative error is that divided by |f(x)|.
+pub type Target = absolute(F64) | relative(F64)
+
+// Without a highest degree, a target that's out of reach would keep the search going until the
+// polynomial passed through the whole grid. Beyond this one, F64 coefficients seldom have the
+// digits that a polynomial needs.
+pub const default_max_degree = 40
+
+// Finds the lowest-degree polynomial that meets the target at every input of the grid. The grid may
+// be in any order and have repeats, and the function is called once for each of its items.
+pub fn fit(
+  function: fn(F64) -> F64,
+  grid: [F64],
+  target: Target,
+  max_degree: Size = default_max_degree,
+) -> Fit fails Refusal {
+  (kind, limit) = target.checked()
+  fitting.lowest_degree(Samples.of(function, grid, kind), limit, max_degree)
+}
+
+// Returns evenly spaced inputs, of which the first is exactly `first` and the last exactly `last`.
+pub fn even_grid(first: F64, last: F64, count: Size) -> List<F64> {
+  require count >= 2
+
+  List.filled_by(count, i => {
+    if i == count - 1 { last } else { first + (last - first) * F64(i) / F64(count - 1) }
+  })
+}
+
+fn Target.checked(self) -> (ErrorKind, F64) fails Refusal {
+  (kind, limit) = match self {
+    :absolute(size) => (ErrorKind.absolute, size)
+    :relative(size) => (ErrorKind.relative, size)
+  }
+
+  if not limit.is_finite() or limit < 0.0 { fail :bad_target }
+  (kind, limit)
+}

@@ -5,6 +5,12 @@ pub type Refusal =
   | value_not_finite(F64)
   | two_values(F64)
   | relative_to_zero(F64)
+  | bad_target
+  | needs_higher_degree(Miss)
+  | lost_in_rounding(Miss)
+
+// A degree, and an error of that degree's that is too large.
+pub data Miss { degree: Size, error: F64 }
 
 pub Refusal is Shown {
   fn text(self) -> Text {
@@ -14,6 +20,11 @@ pub Refusal is Shown {
       :value_not_finite(x) => "the function isn't finite at {x}"
       :two_values(x) => "the grid repeats {x}, and the function has two values there"
       :relative_to_zero(x) => "the function is 0 at {x}, where an error can't be relative"
+      :bad_target => "the target has to be a finite number that isn't negative"
+      :needs_higher_degree(miss) =>
+        "every degree up to the max_degree of {miss.degree} has an error of at least {miss.error}"
+      :lost_in_rounding(miss) =>
+        "degree {miss.degree} meets the target, but its error is {miss.error} with F64 coefficients"
     }
   }
 }

@@ -1,0 +1,102 @@
+import math { pi }
+
+test "an even grid has exact ends" {
+  expect even_grid(-1.0, 1.0, 5) == [-1.0, -0.5, 0.0, 0.5, 1.0]
+  grid = even_grid(0.1, 0.7, 50)
+  expect grid[0] == 0.1 and grid[49] == 0.7
+}
+
+test "the best line for a square is returned with its peaks, and the evidence against a constant" {
+  expect fit(x => x * x, even_grid(0.0, 1.0, 9), :absolute(0.2)) == Fit {
+    degree: 1,
+    coefficients: [-0.125, 1.0],
+    error: 0.125,
+    worst_input: 0.0,
+    least_error: 0.125,
+    peaks: [
+      Peak { input: 0.0, error: -0.125 },
+      Peak { input: 0.5, error: 0.125 },
+      Peak { input: 1.0, error: -0.125 },
+    ],
+    ruled_out: [RuledOut { degree: 0, inputs: [0.0, 1.0], error: 0.5 }],
+  }
+}
+
+test "an error that equals the target meets it, and one float less doesn't" {
+  grid = even_grid(0.0, 1.0, 9)
+  expect fit(x => x * x, grid, :absolute(0.125)).degree == 1
+  expect fit(x => x * x, grid, :absolute(F64(0.125).nextafter(0.0))).degree == 2
+}
+
+// These are the published minimax errors for exp on all of -1 to 1.
+test "the errors for exp match the textbook's" {
+  (degree, error) = each((1, 0.2788), (2, 0.04502), (3, 0.005528), (4, 0.0005467), (5, 0.00004521))
+  found = fit(x => x.exp(), even_grid(-1.0, 1.0, 1001), :absolute(error * 1.01))
+  expect found.degree == degree and (found.error / error - 1.0).abs() < 1e-3
+}
+
+test "the peaks alternate in sign and match in size" {
+  target = each(Target.absolute(1e-7), Target.relative(1e-7))
+  found = fit(x => -x.sin(), even_grid(0.01, pi / 2.0, 400), target)
+  expect found.peaks.size == found.degree + 2 and found.least_error <= found.error <= 1e-7
+  for i, peak in found.peaks {
+    expect (peak.error.abs() / found.error - 1.0).abs() < 1e-7
+    if i > 0 {
+      expect peak.input > found.peaks[i - 1].input and peak.error * found.peaks[i - 1].error < 0.0
+    }
+  }
+}
+
+test "an even function gains nothing from an odd degree" {
+  found = fit(x => x.cos(), even_grid(-1.0, 1.0, 257), :absolute(1e-4))
+  expect found.degree == 4 and found.coefficients[1] == 0.0 and found.coefficients[3] == 0.0
+}
+
+test "a polynomial is recovered exactly, with a target of 0" {
+  found = fit(x => 3.0 - 2.0 * x * x * x, even_grid(-4.0, 4.0, 33), :absolute(0.0))
+  expect found.coefficients == [3.0, 0.0, 0.0, -2.0] and found.error == 0.0
+}
+
+test "a small grid is passed through" {
+  expect fit(x => x.exp(), [0.0], :relative(0.0)).coefficients == [1.0]
+  expect fit(x => x.abs(), [1.0, -1.0, 0.0, 1.0], :absolute(0.0)).coefficients == [0.0, 0.0, 1.0]
+}
+
+test "the grid's order and repeats make no difference" {
+  grid = even_grid(1.0, 2.0, 40)
+  expect fit(x => x.ln(), grid.reversed() + grid, :absolute(1e-4))
+    == fit(x => x.ln(), grid, :absolute(1e-4))
+}
+
+test "a target that isn't a size is refused" {
+  limit = each(-1e-9, F64.nan(), F64.infinity())
+  expect fit(x => x, [1.0], each(Target.absolute(limit), Target.relative(limit))) fails :bad_target
+}
+
+test "a target beyond max_degree is refused" {
+  grid = even_grid(0.0, 1.0, 9)
+  miss = Miss { degree: 1, error: 0.125 }
+  expect fit(x => x * x, grid, :absolute(0.12), max_degree: 1) fails :needs_higher_degree(found)
+    and found == miss
+  expect fit(x => x * x, grid, :absolute(0.12), max_degree: 2).degree == 2
+}
+
+test "a degree that's spoiled only by F64 coefficients is refused, and not passed over" {
+  // The slope would be 1/3.
+  expect fit(x => x / 3.0, [0.0, 3.0, 6.0], :absolute(0.0)) fails :lost_in_rounding(Miss {
+    degree: 1,
+    ..,
+  })
+
+  // The slope would be 1e600.
+  expect fit(x => x * 1e300 * 1e300, [0.0, 1e-300], :absolute(1.0)) fails :lost_in_rounding(Miss {
+    degree: 1,
+    ..,
+  })
+
+  // Far from 0, the terms are huge and have to cancel. Measuring from the middle cures that.
+  expect fit(x => x.sin(), even_grid(1e4, 1e4 + 2.0, 65), :absolute(1e-6)) fails :lost_in_rounding(
+    _
+  )
+  expect fit(t => (10_001.0 + t).sin(), even_grid(-1.0, 1.0, 65), :absolute(1e-6)) succeeds
+}

@@ -1,0 +1,104 @@
+// Tries each degree in turn, and measures the first polynomial that can meet the target.
+
+import ./bound { Term, lower_bound }
+import ./exchange
+import ./polynomial { Polynomial }
+import ./ratio { Ratio }
+import ./reference { Reference }
+import ./refusal { Miss, Refusal }
+import ./samples { Samples }
+
+// The lowest-degree polynomial that meets a target. Its errors are of the target's kind.
+pub data Fit {
+  degree: Size,
+  // The coefficient of x^k is at position k.
+  coefficients: List<F64>,
+  // The largest error of these coefficients on the grid, worked out exactly and then rounded up.
+  error: F64,
+  // The lowest input that has that error.
+  worst_input: F64,
+  // No polynomial of this degree has a largest error below this. Only the rounding of the
+  // coefficients keeps `error` from matching it.
+  least_error: F64,
+  // The final reference, in rising order of input. It has degree + 2 points, or all of a grid that
+  // has only degree + 1.
+  peaks: List<Peak>,
+  // The evidence against each lower degree, starting from 0.
+  ruled_out: List<RuledOut>,
+}
+
+// The error at an input, which is positive if the polynomial is above the function.
+pub data Peak { input: F64, error: F64 }
+
+// At these degree + 2 inputs, a polynomial of this degree has errors of one size that alternate in
+// sign, so none does better at all of them. `error` is that size, rounded down.
+pub data RuledOut { degree: Size, inputs: List<F64>, error: F64 }
+
+// The best polynomial of a degree, before its coefficients are rounded.
+data Best { polynomial: Polynomial, positions: List<Size>, least_error: Ratio }
+
+type Verdict = too_low(RuledOut) | enough(Best)
+
+pub fn lowest_degree(samples: Samples, limit: F64, max_degree: Size) -> Fit fails Refusal {
+  require limit.is_finite(), limit >= 0.0
+
+  exact_limit = Ratio.from_float(limit)
+  var ruled_out = List<RuledOut>()
+  for degree in 0..=max_degree {
+    match try_degree(samples, degree, exact_limit) {
+      :too_low(evidence) => ruled_out.push(evidence)
+      :enough(best) => return rounded(samples, best, exact_limit, ruled_out)
+    }
+  }
+
+  fail :needs_higher_degree(Miss { degree: max_degree, error: ruled_out[max_degree].error })
+}
+
+fn try_degree(samples: Samples, degree: Size, limit: Ratio) -> Verdict {
+  // This degree passes through every sample, so the search never goes beyond it.
+  if degree + 1 == samples.all.size {
+    return :enough(Best {
+      polynomial: Reference(samples.all.map(sample => sample.point)).interpolated(),
+      positions: List.filled_by(samples.all.size, position => Size(position)),
+      least_error: Ratio.zero(),
+    })
+  }
+
+  exchange.Stop { positions, reference } = exchange.search(samples, degree, limit)
+  terms = List.filled_by(positions.size, i => {
+    Term { point: samples.all[positions[i]].point, weight: reference.weights[i] }
+  })
+
+  least_error = lower_bound(terms, degree) else panic("a reference's weights cancel its degree")
+  if least_error.exceeds(limit) {
+    inputs = positions.map(position => samples.all[position].input)
+    return :too_low(RuledOut { degree, inputs, error: least_error.rounded_inward() })
+  }
+
+  :enough(Best { polynomial: reference.leveled(), positions, least_error })
+}
+
+// Rounds the coefficients to floats, and measures what the caller will really get.
+fn rounded(samples: Samples, best: Best, limit: Ratio, take ruled_out: List<RuledOut>) -> Fit
+    fails Refusal {
+  degree = ruled_out.size
+  coefficients = best.polynomial.coefficients(samples).map(exact => exact.nearest())
+  if not coefficients.all(c => c.is_finite()) {
+    fail :lost_in_rounding(Miss { degree, error: F64.infinity() })
+  }
+
+  polynomial = Polynomial.from_floats(coefficients, samples)
+  worst = polynomial.largest_error(samples)
+  error = worst.size.rounded_outward()
+
+  // Moving on to a higher degree would pass over one that nothing has ruled out.
+  if worst.size.exceeds(limit) { fail :lost_in_rounding(Miss { degree, error }) }
+
+  peaks = best.positions.map(position => {
+    sample = samples.all[position]
+    Peak { input: sample.input, error: polynomial.error_at(sample.point).rounded_outward() }
+  })
+
+  least_error = best.least_error.rounded_inward()
+  Fit { degree, coefficients, error, worst_input: worst.input, least_error, peaks, ruled_out }
+}
