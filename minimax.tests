@@ -12,6 +12,7 @@ test "the best line for a square is returned with its peaks, and the evidence ag
     coefficients: [-0.125, 1.0],
     error: 0.125,
     worst_input: 0.0,
+    float_error: 0.125,
     least_error: 0.125,
     peaks: [
       Peak { input: 0.0, error: -0.125 },
@@ -99,4 +100,19 @@ test "a degree that's spoiled only by F64 coefficients is refused, and not passe
     _
   )
   expect fit(t => (10_001.0 + t).sin(), even_grid(-1.0, 1.0, 65), :absolute(1e-6)) succeeds
+}
+
+test "the float error is the worst that evaluate does" {
+  grid = even_grid(0.0, 0.5, 200)
+  found = fit(x => x.exp(), grid, :absolute(1e-13))
+
+  // Floats that are this close subtract exactly.
+  expect grid.map(x => (found.evaluate(x) - x.exp()).abs()).max() == found.float_error
+  expect found.float_error != found.error
+}
+
+test "the float error is infinite if evaluate overflows on the grid" {
+  huge = F64(1).ldexp(1023)
+  found = fit(x => (x - 1.0) * huge, [0.0, 1.0, 2.0], :absolute(0.0))
+  expect found.error == 0.0 and found.float_error == F64.infinity()
 }

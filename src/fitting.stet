@@ -17,6 +17,9 @@ pub data Fit {
   error: F64,
   // The lowest input that has that error.
   worst_input: F64,
+  // The largest error of `evaluate`, whose float arithmetic adds roundings of its own. The target
+  // doesn't apply to this, so look at it if the target is close to the precision of an F64.
+  float_error: F64,
   // No polynomial of this degree has a largest error below this. Only the rounding of the
   // coefficients keeps `error` from matching it.
   least_error: F64,
@@ -33,6 +36,15 @@ pub data Peak { input: F64, error: F64 }
 // At these degree + 2 inputs, a polynomial of this degree has errors of one size that alternate in
 // sign, so none does better at all of them. `error` is that size, rounded down.
 pub data RuledOut { degree: Size, inputs: List<F64>, error: F64 }
+
+// Returns the polynomial's value by Horner's rule in F64, with no fused multiply-add.
+pub fn Fit.evaluate(self, x: F64) -> F64 { horner(@coefficients, x) }
+
+fn horner(coefficients: [F64], x: F64) -> F64 {
+  var total = 0.0
+  for coefficient in reverse coefficients { total = total * x + coefficient }
+  total
+}
 
 // The best polynomial of a degree, before its coefficients are rounded.
 data Best { polynomial: Polynomial, positions: List<Size>, least_error: Ratio }
@@ -99,6 +111,27 @@ fn rounded(samples: Samples, best: Best, limit: Ratio, take ruled_out: List<Rule
     Peak { input: sample.input, error: polynomial.error_at(sample.point).rounded_outward() }
   })
 
-  least_error = best.least_error.rounded_inward()
-  Fit { degree, coefficients, error, worst_input: worst.input, least_error, peaks, ruled_out }
+  Fit {
+    degree,
+    coefficients,
+    error,
+    worst_input: worst.input,
+    float_error: float_error(coefficients, samples),
+    least_error: best.least_error.rounded_inward(),
+    peaks,
+    ruled_out,
+  }
+}
+
+fn float_error(coefficients: [F64], samples: Samples) -> F64 {
+  if samples.all.any(sample => not horner(coefficients, sample.input).is_finite()) {
+    return F64.infinity()
+  }
+
+  worst = samples.largest(sample => {
+    estimate = Ratio.from_float(horner(coefficients, sample.input))
+    sample.point.error_of(samples.to_point_units(estimate))
+  })
+
+  worst.size.rounded_outward()
 }
