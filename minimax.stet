@@ -4,12 +4,20 @@
 pub module
 
 import ./src/fitting
+import ./src/fixed_point
+import ./src/integer_version
 import ./src/refusal
 import ./src/samples { ErrorKind, Samples }
+
+pub type FractionBits = fixed_point.FractionBits
+
+pub type WordBits = fixed_point.WordBits
 
 pub type Fit = fitting.Fit
 pub type Peak = fitting.Peak
 pub type RuledOut = fitting.RuledOut
+pub type Format = fixed_point.Format
+pub type IntegerVersion = integer_version.IntegerVersion
 pub type Refusal = refusal.Refusal
 pub type Miss = refusal.Miss
 
@@ -22,8 +30,26 @@ pub type Target = absolute(F64) | relative(F64)
 // digits that a polynomial needs.
 pub const default_max_degree = 40
 
-// Finds the lowest-degree polynomial that meets the target at every input of the grid. The grid may
-// be in any order and have repeats, and the function is called once for each of its items.
+pub data Approximation { fit: Fit, fixed: IntegerVersion }
+
+// Finds the lowest-degree polynomial that meets the target at every input of the grid, rounds it to
+// the format, and measures it again. The grid may be in any order and have repeats, and the
+// function is called once for each of its items.
+pub fn approximate(
+  function: fn(F64) -> F64,
+  grid: [F64],
+  target: Target,
+  format: Format,
+  max_degree: Size = default_max_degree,
+) -> Approximation fails Refusal {
+  (kind, limit) = target.checked()
+  samples = Samples.of(function, grid, kind)
+  found = fitting.lowest_degree(samples, limit, max_degree)
+  fixed = integer_version.rounded(found.coefficients, format, samples, limit)
+  Approximation { fit: found, fixed }
+}
+
+// Does what `approximate` does, for a caller who needs no integer version.
 pub fn fit(
   function: fn(F64) -> F64,
   grid: [F64],

@@ -116,3 +116,56 @@ test "the float error is infinite if evaluate overflows on the grid" {
   found = fit(x => (x - 1.0) * huge, [0.0, 1.0, 2.0], :absolute(0.0))
   expect found.error == 0.0 and found.float_error == F64.infinity()
 }
+
+test "an integer version has its own error, and says whether that meets the target" {
+  grid = even_grid(0.0, 1.0, 9)
+  fine = approximate(x => x * x, grid, :absolute(0.125), Format(8, 4)).fixed
+  expect fine.coefficients == [-2, 16] and fine.error == 0.125 and fine.meets_target
+
+  // With quarters, -1/8 is rounded to 0, and the input 3/8 to 1/2.
+  coarse = approximate(x => x * x, grid, :absolute(0.125), Format(8, 2)).fixed
+  expect coarse.coefficients == [0, 4] and not coarse.meets_target
+  expect coarse.worst_input == 0.375 and coarse.error == 0.5 - 0.375 * 0.375
+}
+
+test "an integer version's error is the worst that evaluate does" {
+  grid = even_grid(0.0, 1.0, 300)
+  format = Format { word_bits: 16, input_fraction_bits: 14, fraction_bits: 13 }
+  target = each(Target.absolute(1e-3), Target.relative(1e-3))
+  found = approximate(x => x.exp(), grid, target, format)
+  expect found.fit == fit(x => x.exp(), grid, target)
+
+  errors = grid.map(x => {
+    input = format.encode_input(x) else panic("the grid fits")
+    output = found.fixed.evaluate(input) else panic("nothing overflows on the grid")
+    (format.decode_value(output) - x.exp()).abs()
+      / if target is :relative(_) { x.exp() } else { 1.0 }
+  })
+
+  nearest = errors.max() else panic("the grid has inputs")
+  expect nearest <= found.fixed.error <= nearest.nextafter(1.0)
+  expect errors.find(nearest) == grid.find(found.fixed.worst_input)
+}
+
+// The words have 8 bits, and hold the sixteenths from -8 up to but not including 8.
+fn refusal_of(function: fn(F64) -> F64, grid: [F64]) -> Text? {
+  _ = approximate(function, grid, :absolute(0.0), Format(8, 4)) catch reason { return "{reason}" }
+  none
+}
+
+test "any overflow on the grid is refused" {
+  expect refusal_of(x => 8.0 * x, [0.0, 0.5]) == "the coefficient of x^1 doesn't fit in a word"
+  expect refusal_of(_ => 1.0, [0.0, 8.0]) == "the input 8 doesn't fit in a word"
+
+  // The output overflows, at just one input in the middle of the grid.
+  expect refusal_of(x => 6.0 + 4.0 * x - 2.0 * x * x, [0.0, 0.5, 1.0, 1.5])
+    == "the integer version overflows at 1"
+
+  // Every output fits, but a product on the way doesn't.
+  expect refusal_of(x => 4.0 * x - 6.0, [0.0, 1.0, 2.0]) == "the integer version overflows at 2"
+}
+
+test "an overflow that's only off the grid isn't refused, and evaluate reports it" {
+  fixed = approximate(x => -4.0 * x, [0.0, 1.0, 2.0], :absolute(0.0), Format(8, 4)).fixed
+  expect fixed.evaluate(32) == -128 and fixed.evaluate(33) is none
+}

@@ -1,4 +1,4 @@
-// Why the package gave no answer. Where a case holds a bare F64, that's the input at fault.
+// Why the package gave no answer. A bare F64 is the input at fault, and a Size is the power of x.
 pub type Refusal =
   | empty_grid
   | input_not_finite(F64)
@@ -8,6 +8,9 @@ pub type Refusal =
   | bad_target
   | needs_higher_degree(Miss)
   | lost_in_rounding(Miss)
+  | coefficient_overflow(Size)
+  | input_overflow(F64)
+  | arithmetic_overflow(F64)
 
 // A degree, and an error of that degree's that is too large.
 pub data Miss { degree: Size, error: F64 }
@@ -25,6 +28,9 @@ pub Refusal is Shown {
         "every degree up to the max_degree of {miss.degree} has an error of at least {miss.error}"
       :lost_in_rounding(miss) =>
         "degree {miss.degree} meets the target, but its error is {miss.error} with F64 coefficients"
+      :coefficient_overflow(power) => "the coefficient of x^{power} doesn't fit in a word"
+      :input_overflow(x) => "the input {x} doesn't fit in a word"
+      :arithmetic_overflow(x) => "the integer version overflows at {x}"
     }
   }
 }
