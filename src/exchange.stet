@@ -5,9 +5,9 @@
 // without a tolerance or a limit on its rounds.
 
 import math { pi }
-import ./polynomial { Polynomial }
 import ./ratio { Ratio }
 import ./reference { Reference }
+import ./rough_error { RoughError }
 import ./samples { Samples }
 
 // Where the search stopped. The positions are those of the reference's points among the samples.
@@ -61,17 +61,25 @@ fn worst_positions(samples: Samples, stop: Stop) -> List<Size> {
   polynomial = stop.reference.leveled()
   last_error = stop.reference.last_error()
   level = last_error.abs()
+  rough = RoughError(polynomial, level, samples)
 
   var peaks = List<Candidate>(), passed = 0
-  for position in 0..samples.all.size {
+  for position, sample in samples.all {
     if stop.positions.get(passed) == position {
       // The sign comes from the point's place, so that the signs alternate even at a level of 0.
       passed += 1
       is_high = ((count - passed) % 2 == 0) != last_error.numerator.negative
       offer(edit peaks, Candidate { position, is_high, excess: 0.0 }, count)
-    } else if exact_candidate(samples, position, polynomial, level) is some(candidate) {
-      offer(edit peaks, candidate, count)
+      continue
     }
+
+    excess = match rough.standing(sample) {
+      :below => continue
+      :above(roughly) => roughly
+      :too_close_to_tell => exact_excess(polynomial.error_at(sample.point), level) else continue
+    }
+
+    offer(edit peaks, Candidate { position, is_high: excess > 0.0, excess: excess.abs() }, count)
   }
 
   if peaks.size > count {
@@ -81,17 +89,12 @@ fn worst_positions(samples: Samples, stop: Stop) -> List<Size> {
   peaks.map(peak => peak.position)
 }
 
-// Returns a sample as a candidate, if its error is above the level.
-fn exact_candidate(
-  samples: Samples,
-  position: Size,
-  polynomial: Polynomial,
-  level: Ratio,
-) -> Candidate? {
-  error = polynomial.error_at(samples.all[position].point)
-  excess = error.abs().minus(level)
-  if excess.numerator.sign() <= 0 { return none }
-  Candidate { position, is_high: not error.numerator.negative, excess: excess.rounded_outward() }
+// Returns how far the size of an error is above the level, with the error's sign, or none if it
+// isn't.
+fn exact_excess(error: Ratio, level: Ratio) -> F64? {
+  if not error.abs().exceeds(level) { return none }
+  excess = error.abs().minus(level).rounded_outward()
+  if error.numerator.negative { -excess } else { excess }
 }
 
 // Adds a candidate to the peaks, which go on alternating in sign and holding the largest excess.
