@@ -7,6 +7,7 @@ import ./ratio { Ratio }
 import ./reference { Reference }
 import ./refusal { Miss, Refusal }
 import ./samples { Samples }
+import ./worst { Worst }
 
 // The lowest-degree polynomial that meets a target. Its errors are of the target's kind.
 pub data Fit {
@@ -124,14 +125,13 @@ fn rounded(samples: Samples, best: Best, limit: Ratio, take ruled_out: List<Rule
 }
 
 fn float_error(coefficients: [F64], samples: Samples) -> F64 {
-  if samples.all.any(sample => not horner(coefficients, sample.input).is_finite()) {
-    return F64.infinity()
+  var worst = Worst(samples.all[0].input)
+  for sample in samples.all {
+    estimate = horner(coefficients, sample.input)
+    if not estimate.is_finite() { return F64.infinity() }
+    error = sample.point.error_of(samples.to_point_units(Ratio.from_float(estimate)))
+    worst.include(sample.input, error)
   }
-
-  worst = samples.largest(sample => {
-    estimate = Ratio.from_float(horner(coefficients, sample.input))
-    sample.point.error_of(samples.to_point_units(estimate))
-  })
 
   worst.size.rounded_outward()
 }

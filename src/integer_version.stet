@@ -5,6 +5,7 @@ import ./fixed_point { Format, horner }
 import ./ratio { Ratio, power_of_two }
 import ./refusal { Refusal }
 import ./samples { Sample, Samples }
+import ./worst { Worst }
 
 // A polynomial in fixed point that doesn't overflow at any input of its grid.
 pub type IntegerVersion {
@@ -27,7 +28,11 @@ pub fn rounded(floats: [F64], format: Format, samples: Samples, limit: F64) -> I
     coefficients.push(format.encode_value(coefficient) else fail :coefficient_overflow(power))
   }
 
-  worst = samples.largest(sample => error_at(sample, coefficients, format, samples))
+  var worst = Worst(samples.all[0].input)
+  for sample in samples.all {
+    worst.include(sample.input, error_at(sample, coefficients, format, samples))
+  }
+
   error = worst.size.rounded_outward()
   IntegerVersion {
     format,

@@ -4,7 +4,13 @@
 import big { Integer }
 
 // A fraction that isn't reduced, so compare two with `exceeds` and not with `==`.
-pub data Ratio { numerator: Integer, denominator: Integer } where denominator.sign() > 0
+pub data Ratio { numerator: Integer, denominator: Integer } where is_positive(denominator)
+
+pub fn is_positive(n: Integer) -> Bool {
+  claim result == (n.value() > 0)
+
+  n.compare(Integer.from_int(0)) > 0
+}
 
 pub fn Ratio.zero() -> Ratio {
   Ratio { numerator: Integer.from_int(0), denominator: Integer.from_int(1) }
@@ -30,6 +36,8 @@ pub fn Ratio.minus(self, other: Ratio) -> Ratio {
 }
 
 pub fn Ratio.exceeds(self, other: Ratio) -> Bool {
+  claim result == @value().exceeds(other.value())
+
   @numerator.mul(other.denominator).compare(other.numerator.mul(@denominator)) > 0
 }
 
@@ -79,3 +87,22 @@ fn odd_times_power_of_two(x: F64) -> (Int, Int) {
   zeros = Int(u64(digits.abs()).trailing_zeros())
   (digits >> zeros, exponent - 53 + zeros)
 }
+
+// A fraction as claims see it. Its bottom is meant to be positive.
+pub spec data Fraction { top: Int, bottom: Int }
+
+pub spec fn Ratio.value(self) -> Fraction {
+  Fraction { top: @numerator.value(), bottom: @denominator.value() }
+}
+
+pub spec fn Fraction.exceeds(self, other: Fraction) -> Bool {
+  @top * other.bottom > other.top * @bottom
+}
+
+pub spec fn Fraction.abs(self) -> Fraction { Fraction { top: max(@top, -@top), bottom: @bottom } }
+
+// Whether this fraction's size is at most the given one.
+pub spec fn Fraction.is_within(self, size: Fraction) -> Bool { not @abs().exceeds(size) }
+
+// Whether this fraction's size is at least the given one.
+pub spec fn Fraction.reaches(self, size: Fraction) -> Bool { not size.exceeds(@abs()) }

@@ -5,13 +5,13 @@
 // another.
 
 import big { Integer }
-import ./ratio { Ratio, binary_places, power_of_two, scaled }
+import ./ratio { Fraction, Ratio, binary_places, is_positive, power_of_two, scaled }
 import ./refusal { Refusal }
 
 pub type ErrorKind = absolute | relative
 
 // A sample in whole numbers. A difference from y is divided by `scale` to give the error.
-pub data Point { x: Integer, y: Integer, scale: Integer } where scale.sign() > 0
+pub data Point { x: Integer, y: Integer, scale: Integer } where is_positive(scale)
 
 pub data Sample { input: F64, value: F64, point: Point }
 
@@ -60,6 +60,8 @@ pub fn Samples.of(function: fn(F64) -> F64, grid: [F64], kind: ErrorKind) -> Sam
 
 // Returns the error of an estimate of y, which is positive if the estimate is too high.
 pub fn Point.error_of(self, estimate: Ratio) -> Ratio {
+  claim result.value() == @true_error(estimate.value())
+
   Ratio {
     numerator: estimate.numerator.sub(@y.mul(estimate.denominator)),
     denominator: @scale.mul(estimate.denominator),
@@ -71,16 +73,10 @@ pub fn Samples.to_point_units(self, estimate: Ratio) -> Ratio {
   Ratio { numerator: estimate.numerator.shl(@value_places), denominator: estimate.denominator }
 }
 
-// Returns the largest size among the errors, of which there's one for each sample.
-pub fn Samples.largest<E>(self, error_at: fn(Sample) -> Ratio fails E) -> Worst fails E {
-  var worst = Worst { input: @all[0].input, size: Ratio.zero() }
-  for sample in @all {
-    size = error_at(sample).abs()
-    if size.exceeds(worst.size) { worst = Worst { input: sample.input, size } }
+// This is (estimate - y) / scale.
+pub spec fn Point.true_error(self, estimate: Fraction) -> Fraction {
+  Fraction {
+    top: estimate.top - @y.value() * estimate.bottom,
+    bottom: @scale.value() * estimate.bottom,
   }
-
-  worst
 }
-
-// The size of the largest error, and the lowest input that has it.
-pub data Worst { input: F64, size: Ratio }

@@ -30,9 +30,3 @@ test "an error is positive when the estimate is too high, whatever the value's s
   expect error_of(-0.75, -0.5, :absolute) == -0.25
   expect error_of(-0.75, -0.5, :relative) == -0.5
 }
-
-test "the largest error is found by size, and a tie goes to the lowest input" {
-  samples = Samples.of(x => x, [3.0, 1.0, -3.0, -4.0], :absolute)
-  worst = samples.largest(sample => Ratio.from_float(sample.value % 4.0))
-  expect worst.input == -3.0 and worst.size.nearest() == 3.0
-}
