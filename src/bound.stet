@@ -5,7 +5,10 @@
 // none of them can make every difference small. This is de la Vallée Poussin's argument about
 // alternating errors, in a form that needs only sums.
 
-import big { Integer }
+part proofs/bound
+
+import big { Integer, power }
+import ./polynomial { Polynomial, value_at }
 import ./ratio { Ratio }
 import ./samples { Point }
 
@@ -14,26 +17,61 @@ pub data Term { point: Point, weight: Integer }
 // Returns an error that every polynomial of this degree or lower reaches at one of the points, or
 // none if the weights don't show one.
 pub fn lower_bound(terms: [Term], degree: Size) -> Ratio? {
-  for exponent in 0..=degree {
+  claim if result is some(bound) {
+    every rival: Polynomial, size: Ratio {
+      if rival.numerators.size <= degree + 1 and stays_within(rival, terms, size) {
+        not bound.value().exceeds(size.value())
+      }
+    }
+  }
+
+  for exponent in 0..degree + 1 {
+    invariant every k in 0..exponent { true_moment(terms, k) == 0 }
+
     if not moment(terms, exponent).is_zero() { return none }
   }
 
   var values = Integer.from_int(0), scales = Integer.from_int(0)
-  for term in terms {
+  for at, term in terms {
+    invariant values.value() == weighted_values(terms[..at])
+    invariant scales.value() == weighted_scales(terms[..at]) and scales.value() >= 0
+
     values = values.add(term.weight.mul(term.point.y))
     scales = scales.add(term.weight.abs().mul(term.point.scale))
   }
 
   if scales.is_zero() { return none }
-  Ratio { numerator: values.abs(), denominator: scales }
+  bound = Ratio { numerator: values.abs(), denominator: scales }
+  prove every rival: Polynomial, size: Ratio {
+    if rival.numerators.size <= degree + 1 and stays_within(rival, terms, size) {
+      not bound.value().exceeds(size.value())
+    }
+  } by {
+    no_rival_beats_the_bound(terms, rival, size)
+  }
+
+  bound
 }
 
 // Returns the weighted sum of x^exponent.
 fn moment(terms: [Term], exponent: Size) -> Integer {
+  claim result.value() == true_moment(terms, exponent)
+
   var total = Integer.from_int(0)
-  for term in terms {
+  for at, term in terms {
+    invariant total.value() == true_moment(terms[..at], exponent)
+
     total = total.add(term.weight.mul(term.point.x.pow(exponent)))
   }
 
   total
+}
+
+// Whether a polynomial's error is at most this size at the point of every term.
+pub spec fn stays_within(rival: Polynomial, terms: [Term], size: Ratio) -> Bool {
+  every term in terms { rival.true_error(term.point).is_within(size.value()) }
+}
+
+spec fn true_moment(terms: [Term], exponent: Int) -> Int {
+  terms.sum(term => term.weight.value() * power(term.point.x.value(), exponent))
 }

@@ -1,0 +1,100 @@
+// Why `lower_bound` holds for every polynomial.
+
+part of bound
+
+spec fn magnitude(n: Int) -> Int { max(n, -n) }
+
+spec fn weighted_values(terms: [Term]) -> Int {
+  terms.sum(term => term.weight.value() * term.point.y.value())
+}
+
+spec fn weighted_scales(terms: [Term]) -> Int {
+  terms.sum(term => magnitude(term.weight.value()) * term.point.scale.value())
+}
+
+// The weighted sum of x^shift * p(x). The shift lets an induction take off one coefficient at a
+// time.
+spec fn weighted_estimates(terms: [Term], coefficients: [Integer], shift: Int) -> Int {
+  terms.sum(term => {
+    term.weight.value() * power(term.point.x.value(), shift)
+      * value_at(coefficients, term.point.x.value())
+  })
+}
+
+spec fn weighted_errors(terms: [Term], rival: Polynomial) -> Int {
+  terms.sum(term => term.weight.value() * rival.true_error(term.point).top)
+}
+
+proof fn first_coefficient_splits_off(terms: [Term], coefficients: [Integer], shift: Int) {
+  require coefficients.size > 0, shift >= 0
+
+  claim weighted_estimates(terms, coefficients, shift)
+    == coefficients[0].value() * true_moment(terms, shift)
+      + weighted_estimates(terms, coefficients[1..], shift + 1)
+
+  if terms.last() is some(last) {
+    first_coefficient_splits_off(terms[..terms.size - 1], coefficients, shift)
+    spec x = last.point.x.value()
+    prove power(x, shift + 1) == x * power(x, shift)
+    prove value_at(coefficients, x) == coefficients[0].value() + x * value_at(coefficients[1..], x)
+  }
+}
+
+// Weights that cancel each power of x cancel every polynomial that's made of those powers.
+proof fn estimates_cancel(terms: [Term], coefficients: [Integer], shift: Int) {
+  require shift >= 0, every k in shift..shift + coefficients.size { true_moment(terms, k) == 0 }
+
+  claim weighted_estimates(terms, coefficients, shift) == 0
+
+  if coefficients.size > 0 {
+    first_coefficient_splits_off(terms, coefficients, shift)
+    estimates_cancel(terms, coefficients[1..], shift + 1)
+  }
+}
+
+proof fn errors_are_estimates_less_values(terms: [Term], rival: Polynomial) {
+  claim weighted_errors(terms, rival)
+    == weighted_estimates(terms, rival.numerators, 0)
+      - weighted_values(terms) * rival.denominator.value()
+
+  if terms.size > 0 {
+    errors_are_estimates_less_values(terms[..terms.size - 1], rival)
+  }
+}
+
+proof fn weighting_keeps_a_limit(weight: Int, error: Int, bottom: Int, limit: Int) {
+  require magnitude(error) * bottom <= limit
+
+  claim magnitude(weight * error) * bottom <= magnitude(weight) * limit
+}
+
+// The triangle inequality: small errors have a small weighted sum.
+proof fn small_errors_add_up_to_little(terms: [Term], rival: Polynomial, size: Ratio) {
+  require stays_within(rival, terms, size)
+
+  claim magnitude(weighted_errors(terms, rival)) * size.value().bottom
+    <= size.value().top * rival.denominator.value() * weighted_scales(terms)
+
+  if terms.last() is some(last) {
+    small_errors_add_up_to_little(terms[..terms.size - 1], rival, size)
+    spec error = rival.true_error(last.point)
+    weighting_keeps_a_limit(
+      last.weight.value(),
+      error.top,
+      size.value().bottom,
+      size.value().top * error.bottom,
+    )
+  }
+}
+
+proof fn no_rival_beats_the_bound(terms: [Term], rival: Polynomial, size: Ratio) {
+  require every k in 0..rival.numerators.size { true_moment(terms, k) == 0 }
+  require stays_within(rival, terms, size)
+
+  claim magnitude(weighted_values(terms)) * size.value().bottom
+    <= size.value().top * weighted_scales(terms)
+
+  estimates_cancel(terms, rival.numerators, 0)
+  errors_are_estimates_less_values(terms, rival)
+  small_errors_add_up_to_little(terms, rival, size)
+}
