@@ -6,17 +6,16 @@ pub module
 import ./src/fitting
 import ./src/fixed_point
 import ./src/integer_version
+import ./src/ratio { Ratio }
 import ./src/refusal
 import ./src/samples { ErrorKind, Samples }
-
-pub type FractionBits = fixed_point.FractionBits
-
-pub type WordBits = fixed_point.WordBits
 
 pub type Fit = fitting.Fit
 pub type Peak = fitting.Peak
 pub type RuledOut = fitting.RuledOut
 pub type Format = fixed_point.Format
+pub type WordBits = fixed_point.WordBits
+pub type FractionBits = fixed_point.FractionBits
 pub type IntegerVersion = integer_version.IntegerVersion
 pub type Refusal = refusal.Refusal
 pub type Miss = refusal.Miss
@@ -69,12 +68,12 @@ pub fn even_grid(first: F64, last: F64, count: Size) -> List<F64> {
   })
 }
 
-fn Target.checked(self) -> (ErrorKind, F64) fails Refusal {
+fn Target.checked(self) -> (ErrorKind, Ratio) fails Refusal {
   (kind, limit) = match self {
     :absolute(size) => (ErrorKind.absolute, size)
     :relative(size) => (ErrorKind.relative, size)
   }
 
   if not limit.is_finite() or limit < 0.0 { fail :bad_target }
-  (kind, limit)
+  (kind, Ratio.from_float(limit))
 }

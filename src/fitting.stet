@@ -1,6 +1,6 @@
 // Tries each degree in turn, and measures the first polynomial that can meet the target.
 
-import ./bound { Term, lower_bound }
+import ./bound { Term, lower_bound, stays_within }
 import ./exchange
 import ./polynomial { Polynomial }
 import ./ratio { Ratio }
@@ -52,15 +52,37 @@ data Best { polynomial: Polynomial, positions: List<Size>, least_error: Ratio }
 
 type Verdict = too_low(RuledOut) | enough(Best)
 
-pub fn lowest_degree(samples: Samples, limit: F64, max_degree: Size) -> Fit fails Refusal {
-  require limit.is_finite(), limit >= 0.0
+pub fn lowest_degree(samples: Samples, limit: Ratio, max_degree: Size) -> Fit fails Refusal {
+  claim if succeeds {
+    result.coefficients.size == result.degree + 1 and result.degree <= max_degree
+  }
 
-  exact_limit = Ratio.from_float(limit)
+  // The returned coefficients meet the target, and their reported error is the true maximum.
+  claim if succeeds {
+    if Polynomial.from_floats(result.coefficients, samples) returns found {
+      meets(found, samples, limit)
+        and found.has_largest_error(samples, found.largest_error(samples))
+        and identical(result.worst_input, found.largest_error(samples).input)
+        and identical(result.error, found.largest_error(samples).size.rounded_outward())
+    }
+  }
+
+  // Nobody is given more terms than they need, or sent away when there was an answer.
+  claim if succeeds and result.degree > 0 { is_out_of_reach(samples, result.degree - 1, limit) }
+  claim if fails :lost_in_rounding(miss) and miss.degree > 0 {
+    is_out_of_reach(samples, miss.degree - 1, limit)
+  }
+
+  claim if fails :needs_higher_degree(_) { is_out_of_reach(samples, max_degree, limit) }
+
   var ruled_out = List<RuledOut>()
-  for degree in 0..=max_degree {
-    match try_degree(samples, degree, exact_limit) {
+  for degree in 0..max_degree + 1 {
+    invariant ruled_out.size == degree
+    invariant degree == 0 or is_out_of_reach(samples, degree - 1, limit)
+
+    match try_degree(samples, degree, limit) {
       :too_low(evidence) => ruled_out.push(evidence)
-      :enough(best) => return rounded(samples, best, exact_limit, ruled_out)
+      :enough(best) => return rounded(samples, best, limit, ruled_out)
     }
   }
 
@@ -68,6 +90,8 @@ pub fn lowest_degree(samples: Samples, limit: F64, max_degree: Size) -> Fit fail
 }
 
 fn try_degree(samples: Samples, degree: Size, limit: Ratio) -> Verdict {
+  claim if result is :too_low(_) { is_out_of_reach(samples, degree, limit) }
+
   // This degree passes through every sample, so the search never goes beyond it.
   if degree + 1 == samples.all.size {
     return :enough(Best {
@@ -84,6 +108,10 @@ fn try_degree(samples: Samples, degree: Size, limit: Ratio) -> Verdict {
 
   least_error = lower_bound(terms, degree) else panic("a reference's weights cancel its degree")
   if least_error.exceeds(limit) {
+    prove every rival: Polynomial {
+      if meets(rival, samples, limit) { stays_within(rival, terms, limit) }
+    }
+
     inputs = positions.map(position => samples.all[position].input)
     return :too_low(RuledOut { degree, inputs, error: least_error.rounded_inward() })
   }
@@ -94,6 +122,8 @@ fn try_degree(samples: Samples, degree: Size, limit: Ratio) -> Verdict {
 // Rounds the coefficients to floats, and measures what the caller will really get.
 fn rounded(samples: Samples, best: Best, limit: Ratio, take ruled_out: List<RuledOut>) -> Fit
     fails Refusal {
+  require best.polynomial.numerators.size == ruled_out.size + 1
+
   degree = ruled_out.size
   coefficients = best.polynomial.coefficients(samples).map(exact => exact.nearest())
   if not coefficients.all(c => c.is_finite()) {
@@ -134,4 +164,15 @@ fn float_error(coefficients: [F64], samples: Samples) -> F64 {
   }
 
   worst.size.rounded_outward()
+}
+
+pub spec fn meets(polynomial: Polynomial, samples: Samples, limit: Ratio) -> Bool {
+  every sample in samples.all { polynomial.true_error(sample.point).is_within(limit.value()) }
+}
+
+// No polynomial of this degree or lower meets the limit, whatever fractions its coefficients are.
+pub spec fn is_out_of_reach(samples: Samples, degree: Int, limit: Ratio) -> Bool {
+  every rival: Polynomial {
+    if rival.numerators.size <= degree + 1 { not meets(rival, samples, limit) }
+  }
 }

@@ -21,7 +21,7 @@ pub type IntegerVersion {
   pub readonly meets_target: Bool,
 }
 
-pub fn rounded(floats: [F64], format: Format, samples: Samples, limit: F64) -> IntegerVersion
+pub fn rounded(floats: [F64], format: Format, samples: Samples, limit: Ratio) -> IntegerVersion
     fails Refusal {
   var coefficients = List<Int>()
   for power, coefficient in floats {
@@ -33,13 +33,12 @@ pub fn rounded(floats: [F64], format: Format, samples: Samples, limit: F64) -> I
     worst.include(sample.input, error_at(sample, coefficients, format, samples))
   }
 
-  error = worst.size.rounded_outward()
   IntegerVersion {
     format,
     coefficients,
-    error,
+    error: worst.size.rounded_outward(),
     worst_input: worst.input,
-    meets_target: error <= limit,
+    meets_target: not worst.size.exceeds(limit),
   }
 }
 
