@@ -35,6 +35,8 @@ fn Format.nearest_word(self, x: F64, places: FractionBits) -> Int? {
 }
 
 fn Format.to_word(self, n: i128) -> Int? {
+  claim if result is some(word) { word == n and @holds(n) } else { not @holds(n) }
+
   bound = i128(1) << (@word_bits - 1)
   if -bound <= n < bound { Int(n) } else { none }
 }
@@ -43,13 +45,41 @@ fn Format.to_word(self, n: i128) -> Int? {
 // wide, and is rounded to the nearest output step, with a tie going up. Returns none if the input,
 // a rounded product or a sum doesn't fit in a word, even if wrapping would have come out right.
 pub fn horner(format: Format, coefficients: [Int], input: Int) -> Int? {
+  claim (result is not none) == never_overflows(format, coefficients, input)
+  claim if result is some(output) { output == unbounded(format, coefficients, input) }
+
   x = try format.to_word(input)
   half = (i128(1) << format.input_fraction_bits) >> 1
   var total = 0
-  for coefficient in reverse coefficients {
+  for k, coefficient in reverse coefficients {
+    invariant total == unbounded(format, coefficients[k..], input)
+    invariant never_overflows(format, coefficients[k..], input)
+
     product = try format.to_word((i128(total) * x + half) >> format.input_fraction_bits)
     total = try format.to_word(i128(product) + coefficient)
   }
 
   total
+}
+
+pub spec fn Format.holds(self, n: Int) -> Bool {
+  -(1 << (@word_bits - 1)) <= n < 1 << (@word_bits - 1)
+}
+
+// What `horner` would give if words had no limit.
+pub spec fn unbounded(format: Format, coefficients: [Int], input: Int) -> Int {
+  if coefficients.size == 0 { return 0 }
+  rounded_product(format, unbounded(format, coefficients[1..], input), input) + coefficients[0]
+}
+
+pub spec fn rounded_product(format: Format, total: Int, input: Int) -> Int {
+  (total * input + (1 << format.input_fraction_bits) / 2) >> format.input_fraction_bits
+}
+
+// The input fits in a word, and so do the rounded product and the sum at every step.
+pub spec fn never_overflows(format: Format, coefficients: [Int], input: Int) -> Bool {
+  format.holds(input) and every k in 0..coefficients.size {
+    format.holds(rounded_product(format, unbounded(format, coefficients[k + 1..], input), input))
+      and format.holds(unbounded(format, coefficients[k..], input))
+  }
 }
