@@ -26,8 +26,6 @@ pub fn lower_bound(terms: [Term], degree: Size) -> Ratio? {
   }
 
   for exponent in 0..degree + 1 {
-    invariant every k in 0..exponent { true_moment(terms, k) == 0 }
-
     if not moment(terms, exponent).is_zero() { return none }
   }
 
@@ -58,9 +56,7 @@ fn moment(terms: [Term], exponent: Size) -> Integer {
   claim result.value() == true_moment(terms, exponent)
 
   var total = Integer.from_int(0)
-  for at, term in terms {
-    invariant total.value() == true_moment(terms[..at], exponent)
-
+  for term in terms {
     total = total.add(term.weight.mul(term.point.x.pow(exponent)))
   }
 

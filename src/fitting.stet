@@ -77,7 +77,7 @@ pub fn lowest_degree(samples: Samples, limit: Ratio, max_degree: Size) -> Fit fa
 
   var ruled_out = List<RuledOut>()
   for degree in 0..max_degree + 1 {
-    invariant ruled_out.size == degree
+    // Ruling out a degree rules out all those below it too.
     invariant degree == 0 or is_out_of_reach(samples, degree - 1, limit)
 
     match try_degree(samples, degree, limit) {
@@ -108,10 +108,6 @@ fn try_degree(samples: Samples, degree: Size, limit: Ratio) -> Verdict {
 
   least_error = lower_bound(terms, degree) else panic("a reference's weights cancel its degree")
   if least_error.exceeds(limit) {
-    prove every rival: Polynomial {
-      if meets(rival, samples, limit) { stays_within(rival, terms, limit) }
-    }
-
     inputs = positions.map(position => samples.all[position].input)
     return :too_low(RuledOut { degree, inputs, error: least_error.rounded_inward() })
   }

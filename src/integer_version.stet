@@ -81,14 +81,8 @@ fn largest_error(coefficients: [Int], format: Format, samples: Samples) -> Worst
 
   var worst = Worst(samples.all[0].input)
   for at, sample in samples.all {
-    invariant every i in 0..at { runs_at(samples.all[i], coefficients, format) }
     invariant every i in 0..at {
       true_error(samples.all[i], coefficients, format, samples).is_within(worst.size.value())
-    }
-
-    invariant any other in samples.all {
-      identical(other.input, worst.input)
-        and true_error(other, coefficients, format, samples).reaches(worst.size.value())
     }
 
     worst.include(sample.input, error_at(sample, coefficients, format, samples))

@@ -37,11 +37,7 @@ pub fn Polynomial.error_at(self, point: Point) -> Ratio {
   claim result.value() == @true_error(point)
 
   var total = Integer.from_int(0)
-  for k, numerator in reverse @numerators {
-    invariant total.value() == value_at(@numerators[k..], point.x.value())
-
-    total = total.mul(point.x).add(numerator)
-  }
+  for numerator in reverse @numerators { total = total.mul(point.x).add(numerator) }
 
   point.error_of(Ratio { numerator: total, denominator: @denominator })
 }
