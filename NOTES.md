@@ -18,3 +18,13 @@
 4. The peaks alternate in sign and match in size, but for the rounding of the coefficients to F64.
 5. The integer version's error comes from the very integers that my device will compute.
 6. I never get an integer version that overflows on my grid.
+
+## Other rules
+- If several inputs share the largest error, `worst_input` is the lowest.
+- The function is called once for each item of the grid, in the order given, until one is refused.
+- A degree's error in `ruled_out` is the first level that was found above the target, so that
+  degree's best error may be larger still.
+- A grid with only degree + 1 different inputs is passed through, and they're all listed as peaks.
+  Where the best error is 0, or as small as the coefficients' rounding, the peaks needn't alternate.
+- A `Format` with more than 126 fraction bits, or whose input has more than 2 * word_bits - 2, is the
+  caller's mistake, and panics. So does an `even_grid` of fewer than two inputs.
