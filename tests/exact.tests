@@ -1,0 +1,256 @@
+// Checks every number that the package reports, to the last bit, against plain arithmetic on
+// fractions. None of this is shared with the package.
+
+import big { Integer }
+import minimax { Fit, Format, Target, approximate, even_grid, fit }
+
+data Exact { top: Integer, bottom: Integer }
+
+fn whole(n: Int) -> Exact {
+  Exact { top: Integer.from_int(n), bottom: Integer.from_int(1) }
+}
+
+// Doubling a float loses nothing, and makes it whole in the end.
+fn exact(x: F64) -> Exact {
+  var doubled = x, doublings = 0
+  while doubled != doubled.floor() {
+    doubled *= 2.0
+    doublings += 1
+  }
+
+  top = Integer.from_float(doubled) else panic("only a finite float has a value")
+  Exact { top, bottom: Integer.from_int(1).shl(doublings) }
+}
+
+fn Exact.plus(self, other: Exact) -> Exact {
+  top = @top.mul(other.bottom).add(other.top.mul(@bottom))
+  Exact { top, bottom: @bottom.mul(other.bottom) }
+}
+
+fn Exact.times(self, other: Exact) -> Exact {
+  Exact { top: @top.mul(other.top), bottom: @bottom.mul(other.bottom) }
+}
+
+fn Exact.over(self, other: Exact) -> Exact {
+  @times(Exact { top: other.bottom.mul_int(other.top.sign()), bottom: other.top.abs() })
+}
+
+fn Exact.minus(self, other: Exact) -> Exact { @plus(other.times(whole(-1))) }
+
+fn Exact.size(self) -> Exact { Exact { top: @top.abs(), bottom: @bottom } }
+
+fn Exact.is_above(self, other: Exact) -> Bool { @minus(other).top.sign() > 0 }
+
+fn Exact.rounds_up_to(self, x: F64) -> Bool {
+  (x == F64.infinity() or not @is_above(exact(x)))
+    and (x == 0.0 or @is_above(exact(x.nextafter(0.0))))
+}
+
+fn Exact.rounds_down_to(self, x: F64) -> Bool {
+  not exact(x).is_above(self)
+    and (x == F64.max_value() or exact(x.nextafter(F64.infinity())).is_above(self))
+}
+
+// A function's values, in rising order of input, and what's asked of an approximation to them.
+data Problem { rows: List<(F64, F64)>, limit: F64, is_relative: Bool }
+
+fn Problem.new(rows: [(F64, F64)], limit: F64, is_relative: Bool) -> Problem {
+  var sorted = rows.sorted_by(row => row.0)
+  sorted.dedup_by(row => row.0)
+  Problem { rows: sorted, limit, is_relative }
+}
+
+fn Problem.grid(self) -> List<F64> { @rows.map(row => row.0) }
+
+fn Problem.target(self) -> Target {
+  if @is_relative { :relative(@limit) } else { :absolute(@limit) }
+}
+
+fn Problem.value(self, x: F64) -> F64 {
+  (@rows.first_where(row => row.0 == x) else panic("only the grid's inputs are named")).1
+}
+
+fn Problem.scale(self, x: F64) -> Exact {
+  exact(if @is_relative { @value(x).abs() } else { 1.0 })
+}
+
+fn Problem.error(self, x: F64, estimate: Exact) -> Exact {
+  estimate.minus(exact(@value(x))).over(@scale(x))
+}
+
+// Returns the size of the errors that alternate at these inputs, by divided differences.
+fn Problem.level(self, inputs: [F64]) -> Exact {
+  var values = whole(0), scales = whole(0)
+  for x in inputs {
+    var product = whole(1)
+    for other in inputs {
+      if other != x { product = product.times(exact(x).minus(exact(other))) }
+    }
+
+    values = values.plus(exact(@value(x)).over(product))
+    scales = scales.plus(@scale(x).over(product.size()))
+  }
+
+  values.size().over(scales)
+}
+
+// Returns the first input whose estimate has the largest error, and that error's size.
+fn Problem.worst(self, estimate: fn(F64) -> Exact) -> (F64, Exact) {
+  var worst = (@rows[0].0, whole(0))
+  for x in @grid() {
+    size = @error(x, estimate(x)).size()
+    if size.is_above(worst.1) { worst = (x, size) }
+  }
+
+  worst
+}
+
+fn polynomial_at(coefficients: [F64], x: F64) -> Exact {
+  var total = whole(0)
+  for coefficient in reverse coefficients { total = total.times(exact(x)).plus(exact(coefficient)) }
+  total
+}
+
+fn is_rising(inputs: [F64]) -> Bool {
+  every i in 1..inputs.size { inputs[i - 1] < inputs[i] }
+}
+
+fn check_fit(problem: Problem, found: Fit) {
+  (input, error) = problem.worst(x => polynomial_at(found.coefficients, x))
+  expect found.coefficients.size == found.degree + 1
+  expect found.worst_input == input and error.rounds_up_to(found.error)
+  expect not error.is_above(exact(problem.limit))
+
+  for peak in found.peaks {
+    there = problem.error(peak.input, polynomial_at(found.coefficients, peak.input))
+    expect there.size().rounds_up_to(peak.error.abs())
+      and F64(there.top.sign()) == peak.error.sign()
+  }
+
+  inputs = found.peaks.map(peak => peak.input)
+  expect is_rising(inputs) and inputs.size == min(found.degree + 2, problem.rows.size)
+  level = if inputs.size == found.degree + 2 { problem.level(inputs) } else { whole(0) }
+  expect level.rounds_down_to(found.least_error)
+
+  expect found.ruled_out.size == found.degree
+  for degree, evidence in found.ruled_out {
+    expect evidence.degree == degree and evidence.inputs.size == degree + 2
+    expect is_rising(evidence.inputs)
+    shown = problem.level(evidence.inputs)
+    expect shown.is_above(exact(problem.limit)) and shown.rounds_down_to(evidence.error)
+  }
+}
+
+// Returns the nearest whole number to x * 2^places, or none if a word can't hold it.
+fn word_for(x: F64, places: Int, format: Format) -> Int? {
+  fraction = exact(x)
+  in_word(try fraction.top.shl(places).div_rounded(fraction.bottom, :half_even), format)
+}
+
+fn in_word(n: Integer, format: Format) -> Int? {
+  bound = Integer.from_int(1).shl(format.word_bits - 1)
+  if n.compare(bound.neg()) >= 0 and n.compare(bound) < 0 { n.to_int() } else { none }
+}
+
+// Does what the README tells a device to do, and returns none on an overflow.
+fn device_output(words: [Int], x: F64, format: Format) -> Int? {
+  input = try word_for(x, format.input_fraction_bits, format)
+  step = Integer.from_int(1).shl(format.input_fraction_bits)
+  var total = 0
+  for word in reverse words {
+    product = Integer.from_int(total).mul_int(input).add(step.shr(1))
+    shifted = try in_word((try product.div_rem_floor(step)).quotient, format)
+    total = try in_word(Integer.from_int(shifted).add_int(word), format)
+  }
+
+  total
+}
+
+fn check_approximation(problem: Problem, found: Fit, format: Format) {
+  words = found.coefficients.filter_map(c => word_for(c, format.fraction_bits, format))
+  overflows_at = problem.grid().first_where(x => device_output(words, x, format) is none)
+  both = approximate(x => problem.value(x), problem.grid(), problem.target(), format) catch reason {
+    if found.coefficients.find_where(c => word_for(c, format.fraction_bits, format) is none)
+        is some(k) {
+      expect reason == :coefficient_overflow(k)
+      return
+    }
+
+    x = overflows_at else panic("only an overflow is refused")
+    input_fits = word_for(x, format.input_fraction_bits, format) is not none
+    expect reason == if input_fits { :arithmetic_overflow(x) } else { :input_overflow(x) }
+    return
+  }
+
+  fixed = both.fixed
+  expect both.fit == found and fixed.format == format and overflows_at is none
+  expect fixed.coefficients == words and words.size == found.coefficients.size
+
+  (input, error) = problem.worst(x => {
+    output = device_output(words, x, format) else panic("nothing overflows")
+    whole(output).over(exact(F64(1).ldexp(format.fraction_bits)))
+  })
+
+  expect fixed.worst_input == input and error.rounds_up_to(fixed.error)
+  expect fixed.meets_target == not error.is_above(exact(problem.limit))
+}
+
+test "a smooth function's numbers are right to the last bit" {
+  rows = even_grid(-0.3, 1.1, 24).map(x => (x, (3.0 * x).exp() / 7.0 - 0.5))
+  problem = Problem(rows, each(0.5, 1e-2, 1e-5), each(false, true))
+  found = fit(x => problem.value(x), problem.grid(), problem.target())
+  check_fit(problem, found)
+  for format in [Format(8, 4), Format(8, 6), Format(16, 12), Format(32, 30), Format(64, 60)] {
+    check_approximation(problem, found, format)
+  }
+}
+
+test "a coefficient of any power that doesn't fit is refused" {
+  power = each(0..5)
+  grid = even_grid(0.0, 0.5, 9)
+  expect approximate(
+    x => 8.0 * x.powi(power),
+    grid,
+    :absolute(0.0),
+    Format(8, 4),
+  ) fails :coefficient_overflow(k) and k == power
+}
+
+type Digit = Int where -9 <= it <= 9
+type Rows = List<(Digit, Digit)> where 1 <= it.size <= 7
+
+test "a small table's numbers are right to the last bit" (
+  rows: Rows,
+  step: u8,
+  is_relative: Bool,
+  format: Format,
+) {
+  table = rows.map(((x, y)) => (F64(x) / 5.0, F64(y) / 3.0 + 0.1))
+  problem = Problem(table, (F64(step) + 0.5) / 128.0, is_relative)
+  found = fit(x => problem.value(x), problem.grid(), problem.target())
+  check_fit(problem, found)
+  check_approximation(problem, found, format)
+  check_approximation(problem, found, Format(8, 4))
+}
+
+test "the numbers for any floats are right to the last bit" (
+  rows: [(F64, F64); 4],
+  limit: F64,
+  is_relative: Bool,
+  format: Format,
+) {
+  table = rows.filter(((x, y)) => x.is_finite() and y.is_finite() and (y != 0.0 or not is_relative))
+  if table.is_empty() or not limit.is_finite() { return }
+  problem = Problem(table, limit.abs(), is_relative)
+  found = fit(
+    x => problem.value(x),
+    problem.grid(),
+    problem.target(),
+  ) catch :lost_in_rounding(miss) {
+    expect miss.error > problem.limit
+    return
+  }
+
+  check_fit(problem, found)
+  check_approximation(problem, found, format)
+}
