@@ -63,8 +63,15 @@ pub fn fit(
 pub fn even_grid(first: F64, last: F64, count: Size) -> List<F64> {
   require count >= 2
 
+  claim result.size == count and identical(result[0], first) and identical(result[count - 1], last)
+
+  // Ends that are very far apart are divided by a power of two, so that no step overflows.
+  scale = if ((last - first) * F64(count)).is_finite() { 1.0 } else { F64(1).ldexp(64) }
+  span = last / scale - first / scale
   List.filled_by(count, i => {
-    if i == count - 1 { last } else { first + (last - first) * F64(i) / F64(count - 1) }
+    if i == 0 { return first }
+    if i == count - 1 { return last }
+    (first / scale + span * F64(i) / F64(count - 1)) * scale
   })
 }
 

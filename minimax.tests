@@ -6,6 +6,18 @@ test "an even grid has exact ends" {
   expect grid[0] == 0.1 and grid[49] == 0.7
 }
 
+test "an even grid doesn't overflow, however far apart its ends are" {
+  expect even_grid(-1e308, 1e308, 3) == [-1e308, 0.0, 1e308]
+  expect even_grid(0.0, 1e308, 5) == [0.0, 0.25e308, 0.5e308, 0.75e308, 1e308]
+}
+
+test "an even grid runs from one end to the other" (first: F64, last: F64, inner: u8) {
+  if not first.is_finite() or not last.is_finite() { return }
+  grid = even_grid(first, last, Int(inner) + 2)
+  expect grid.all(x => x.is_finite())
+  expect if first <= last { grid.is_sorted() } else { grid.reversed().is_sorted() }
+}
+
 test "the best line for a square is returned with its peaks, and the evidence against a constant" {
   expect fit(x => x * x, even_grid(0.0, 1.0, 9), :absolute(0.2)) == Fit {
     degree: 1,
