@@ -8,6 +8,7 @@
 part proofs/bound
 
 import big { Integer, power }
+import ./fraction { Fraction }
 import ./polynomial { Polynomial, value_at }
 import ./ratio { Ratio }
 import ./samples { Point }

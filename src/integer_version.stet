@@ -2,7 +2,8 @@
 
 import big { Integer, power }
 import ./fixed_point { Format, horner, never_overflows, unbounded }
-import ./ratio { Fraction, Ratio, power_of_two }
+import ./fraction { Fraction }
+import ./ratio { Ratio, power_of_two }
 import ./refusal { Refusal }
 import ./samples { Sample, Samples }
 import ./worst { Worst }

@@ -1,7 +1,9 @@
 // Polynomials with exact coefficients.
 
 import big { Integer }
-import ./ratio { Fraction, Ratio, binary_places, is_positive, power_of_two, scaled }
+import ./float { binary_places, scaled }
+import ./fraction { Fraction }
+import ./ratio { Ratio, is_positive, power_of_two }
 import ./samples { Point, Samples }
 import ./worst { Worst }
 

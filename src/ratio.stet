@@ -1,7 +1,9 @@
 // Exact fractions, and the way between them and floats. Every finite float is a fraction whose
 // denominator is a power of two, so nothing is lost on the way in.
 
-import big { Integer }
+import big { Integer, power }
+import ./float { binary_places, exact, scaled }
+import ./fraction { Fraction }
 
 // A fraction that isn't reduced, so compare two with `exceeds` and not with `==`.
 pub data Ratio { numerator: Integer, denominator: Integer } where is_positive(denominator)
@@ -19,6 +21,8 @@ pub fn Ratio.zero() -> Ratio {
 // Returns the exact value of a float.
 pub fn Ratio.from_float(x: F64) -> Ratio {
   require x.is_finite()
+
+  claim result.value().equals(exact(x))
 
   places = binary_places(x)
   Ratio { numerator: scaled(x, places), denominator: power_of_two(places) }
@@ -61,48 +65,12 @@ pub fn Ratio.rounded_inward(self) -> F64 {
   if is_long { near.nextafter(0.0) } else { near }
 }
 
-pub fn power_of_two(exponent: Size) -> Integer { Integer.from_int(1).shl(exponent) }
+pub fn power_of_two(exponent: Size) -> Integer {
+  claim result.value() == power(2, exponent)
 
-// Returns how many binary digits a float has after the point.
-pub fn binary_places(x: F64) -> Size {
-  require x.is_finite()
-
-  (_, exponent) = odd_times_power_of_two(x)
-  max(-exponent, 0)
+  Integer.from_int(1).shl(exponent)
 }
-
-// Returns x * 2^places. That has to be a whole number, so places is at least `binary_places(x)`.
-pub fn scaled(x: F64, places: Size) -> Integer {
-  require x.is_finite()
-
-  (odd, exponent) = odd_times_power_of_two(x)
-  Integer.from_int(odd).shl(exponent + places)
-}
-
-// Splits a float into an odd number and the power of two that it's multiplied by. Zero is (0, 0).
-fn odd_times_power_of_two(x: F64) -> (Int, Int) {
-  if x == 0.0 { return (0, 0) }
-  (fraction, exponent) = x.frexp()
-  digits = fraction.ldexp(53).to_int() else panic("a finite float has 53 binary digits")
-  zeros = Int(u64(digits.abs()).trailing_zeros())
-  (digits >> zeros, exponent - 53 + zeros)
-}
-
-// A fraction as claims see it. Its bottom is meant to be positive.
-pub spec data Fraction { top: Int, bottom: Int }
 
 pub spec fn Ratio.value(self) -> Fraction {
   Fraction { top: @numerator.value(), bottom: @denominator.value() }
 }
-
-pub spec fn Fraction.exceeds(self, other: Fraction) -> Bool {
-  @top * other.bottom > other.top * @bottom
-}
-
-pub spec fn Fraction.abs(self) -> Fraction { Fraction { top: max(@top, -@top), bottom: @bottom } }
-
-// Whether this fraction's size is at most the given one.
-pub spec fn Fraction.is_within(self, size: Fraction) -> Bool { not @abs().exceeds(size) }
-
-// Whether this fraction's size is at least the given one.
-pub spec fn Fraction.reaches(self, size: Fraction) -> Bool { not size.exceeds(@abs()) }

@@ -5,7 +5,9 @@
 // another.
 
 import big { Integer }
-import ./ratio { Fraction, Ratio, binary_places, is_positive, power_of_two, scaled }
+import ./float { binary_places, scaled }
+import ./fraction { Fraction }
+import ./ratio { Ratio, is_positive, power_of_two }
 import ./refusal { Refusal }
 
 pub type ErrorKind = absolute | relative

@@ -1,6 +1,7 @@
 // Keeps the largest of the errors that it's shown.
 
-import ./ratio { Fraction, Ratio }
+import ./fraction { Fraction }
+import ./ratio { Ratio }
 
 // The size of the largest error, and the first input that had it.
 pub data Worst { input: F64, size: Ratio }
@@ -15,7 +16,7 @@ pub fn Worst.include(edit self, input: F64, error: Ratio) {
   claim identical(self, old self)
     or identical(@input, input) and error.value().reaches(@size.value())
   claim every earlier: Fraction {
-    if earlier.bottom > 0 and earlier.is_within(size_before) { earlier.is_within(@size.value()) }
+    if earlier.is_within(size_before) { earlier.is_within(@size.value()) }
   }
 
   size = error.abs()

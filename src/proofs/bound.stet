@@ -68,6 +68,30 @@ proof fn weighting_keeps_a_limit(weight: Int, error: Int, bottom: Int, limit: In
   claim magnitude(weight * error) * bottom <= magnitude(weight) * limit
 }
 
+// Adds one weighted error to a total that's within its limit.
+proof fn one_more_keeps_a_limit(
+  total: Int,
+  scales: Int,
+  weight: Int,
+  error: Fraction,
+  scale: Int,
+  denominator: Int,
+  size: Fraction,
+) {
+  require magnitude(total) * size.bottom <= size.top * denominator * scales
+  require error.is_within(size), error.bottom == scale * denominator
+
+  claim magnitude(total + weight * error.top) * size.bottom
+    <= size.top * denominator * (scales + magnitude(weight) * scale)
+
+  weighting_keeps_a_limit(weight, error.top, size.bottom, size.top * error.bottom)
+  mul_monotonic(
+    magnitude(total + weight * error.top),
+    magnitude(total) + magnitude(weight * error.top),
+    size.bottom,
+  )
+}
+
 // The triangle inequality: small errors have a small weighted sum.
 proof fn small_errors_add_up_to_little(terms: [Term], rival: Polynomial, size: Ratio) {
   require stays_within(rival, terms, size)
@@ -76,13 +100,16 @@ proof fn small_errors_add_up_to_little(terms: [Term], rival: Polynomial, size: R
     <= size.value().top * rival.denominator.value() * weighted_scales(terms)
 
   if terms.last() is some(last) {
-    small_errors_add_up_to_little(terms[..terms.size - 1], rival, size)
-    spec error = rival.true_error(last.point)
-    weighting_keeps_a_limit(
+    spec before = terms[..terms.size - 1]
+    small_errors_add_up_to_little(before, rival, size)
+    one_more_keeps_a_limit(
+      weighted_errors(before, rival),
+      weighted_scales(before),
       last.weight.value(),
-      error.top,
-      size.value().bottom,
-      size.value().top * error.bottom,
+      rival.true_error(last.point),
+      last.point.scale.value(),
+      rival.denominator.value(),
+      size.value(),
     )
   }
 }

@@ -1,0 +1,20 @@
+// Fractions as claims see them, with no limit on their size. Nothing here is ever run.
+
+// A fraction that isn't reduced, so compare two with `equals` and not with `==`.
+pub spec data Fraction { top: Int, bottom: Int } where bottom > 0
+
+pub spec fn Fraction.equals(self, other: Fraction) -> Bool {
+  @top * other.bottom == other.top * @bottom
+}
+
+pub spec fn Fraction.exceeds(self, other: Fraction) -> Bool {
+  @top * other.bottom > other.top * @bottom
+}
+
+pub spec fn Fraction.abs(self) -> Fraction { Fraction { top: max(@top, -@top), bottom: @bottom } }
+
+// Whether this fraction's size is at most the given one.
+pub spec fn Fraction.is_within(self, size: Fraction) -> Bool { not @abs().exceeds(size) }
+
+// Whether this fraction's size is at least the given one.
+pub spec fn Fraction.reaches(self, size: Fraction) -> Bool { not size.exceeds(@abs()) }
