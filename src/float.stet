@@ -3,11 +3,16 @@
 // Every finite float is a whole number of *steps*, where a step is 2^-1074. A float's *rank* is its
 // bits without the sign, so a float that's next in size has the next rank.
 
+part proofs/float
+
 import big { Integer, exponents_add, power, power_of_two_is_shift }
 import ./fraction { Fraction }
 
 const sign_bit = u64(1) << 63
 const ranks_per_exponent = 1 << 52
+pub const infinite_rank = 2047 * ranks_per_exponent
+
+pub type Rank = Int where 0 <= it <= infinite_rank
 
 // The exact value of a finite float, by IEEE 754.
 pub spec fn exact(x: F64) -> Fraction { Fraction { top: steps(x), bottom: steps_in_one() } }
@@ -29,6 +34,54 @@ pub spec fn steps_in_one() -> Int {
   claim result > 0
 
   power(2, 1074)
+}
+
+pub spec fn size_at(rank: Int) -> Fraction {
+  Fraction { top: steps_at(rank), bottom: steps_in_one() }
+}
+
+pub spec fn halfway_above(rank: Int) -> Fraction {
+  Fraction { top: steps_at(rank) + steps_at(rank + 1), bottom: 2 * steps_in_one() }
+}
+
+// Whether x is the closest float that's no smaller in size than the number. That may be infinite.
+pub spec fn rounds_outward_to(number: Fraction, x: F64) -> Bool {
+  has_sign_of(x, number)
+    and (rank(x) == infinite_rank or number.is_within(size_at(rank(x))))
+    and (rank(x) == 0 or not number.is_within(size_at(rank(x) - 1)))
+}
+
+// Whether x is the closest float that's no larger in size than the number.
+pub spec fn rounds_inward_to(number: Fraction, x: F64) -> Bool {
+  has_sign_of(x, number)
+    and x.is_finite()
+    and number.reaches(size_at(rank(x)))
+    and (rank(x) + 1 == infinite_rank or not number.reaches(size_at(rank(x) + 1)))
+}
+
+// Whether neither of x's neighbors is nearer to the number. An infinity counts as 2^1024.
+pub spec fn rounds_to(number: Fraction, x: F64) -> Bool {
+  has_sign_of(x, number)
+    and (rank(x) == infinite_rank or number.is_within(halfway_above(rank(x))))
+    and (rank(x) == 0 or number.reaches(halfway_above(rank(x) - 1)))
+}
+
+pub spec fn has_sign_of(x: F64, number: Fraction) -> Bool {
+  not x.is_nan() and (x.bits() >= sign_bit) == (number.top < 0)
+}
+
+pub fn from_rank(position: Rank, is_negative: Bool) -> F64 {
+  claim rank(result) == position and (result.bits() >= sign_bit) == is_negative
+  claim not result.is_nan() and result.is_finite() == (position < infinite_rank)
+
+  F64.from_bits(u64(position) + if is_negative { sign_bit } else { 0 })
+}
+
+pub fn step_count(rank: Rank) -> Integer {
+  claim result.value() == steps_at(rank)
+
+  (digits, doublings) = digits_at(rank)
+  Integer.from_int(digits).shl(doublings)
 }
 
 // Returns how many binary digits a float has after the point.

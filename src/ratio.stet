@@ -2,7 +2,7 @@
 // denominator is a power of two, so nothing is lost on the way in.
 
 import big { Integer, power }
-import ./float { binary_places, exact, scaled }
+import ./float { Rank, binary_places, exact, infinite_rank, scaled, size_at }
 import ./fraction { Fraction }
 
 // A fraction that isn't reduced, so compare two with `exceeds` and not with `==`.
@@ -28,7 +28,15 @@ pub fn Ratio.from_float(x: F64) -> Ratio {
   Ratio { numerator: scaled(x, places), denominator: power_of_two(places) }
 }
 
+pub fn Ratio.is_negative(self) -> Bool {
+  claim result == (@value().top < 0)
+
+  @numerator.compare(Integer.from_int(0)) < 0
+}
+
 pub fn Ratio.abs(self) -> Ratio {
+  claim result.value() == @value().abs()
+
   Ratio { numerator: @numerator.abs(), denominator: @denominator }
 }
 
@@ -45,24 +53,64 @@ pub fn Ratio.exceeds(self, other: Ratio) -> Bool {
   @numerator.mul(other.denominator).compare(other.numerator.mul(@denominator)) > 0
 }
 
-// Returns the nearest float, which is an infinity if the fraction is too large for any other.
+// Returns the nearest float, which is an infinity if the fraction is too large for any other. A tie
+// goes to the even one.
 pub fn Ratio.nearest(self) -> F64 {
-  infinity = if @numerator.negative { -F64.infinity() } else { F64.infinity() }
-  @numerator.divide_to_float(@denominator) else infinity
+  claim float.rounds_to(@value(), result)
+
+  rank = @rank_inward()
+  halfway = Ratio {
+    numerator: float.step_count(rank).add(float.step_count(rank + 1)),
+    denominator: power_of_two(1075),
+  }
+
+  prove halfway.value() == float.halfway_above(rank)
+  proof float.halfway_is_between(@value(), rank)
+  goes_up = if rank % 2 == 0 { @abs().exceeds(halfway) } else { not halfway.exceeds(@abs()) }
+  float.from_rank(if goes_up { rank + 1 } else { rank }, @is_negative())
 }
 
 // Returns the closest float that's no smaller in size, so that an error is never understated.
 pub fn Ratio.rounded_outward(self) -> F64 {
-  near = @nearest()
-  is_short = near.is_finite() and @abs().exceeds(Ratio.from_float(near.abs()))
-  if is_short { near.nextafter(F64.infinity().copysign(near)) } else { near }
+  claim float.rounds_outward_to(@value(), result)
+
+  rank = @rank_inward()
+  proof float.halfway_is_between(@value(), rank)
+  is_short = @abs().exceeds(Ratio.at_rank(rank))
+  float.from_rank(if is_short { rank + 1 } else { rank }, @is_negative())
 }
 
 // Returns the closest float that's no larger in size, so that a lower bound stays one.
 pub fn Ratio.rounded_inward(self) -> F64 {
-  near = @nearest()
-  is_long = not near.is_finite() or Ratio.from_float(near.abs()).exceeds(@abs())
-  if is_long { near.nextafter(0.0) } else { near }
+  claim float.rounds_inward_to(@value(), result)
+
+  float.from_rank(@rank_inward(), @is_negative())
+}
+
+// Returns the rank of the largest finite float that's no larger in size.
+fn Ratio.rank_inward(self) -> Rank {
+  claim result < infinite_rank and @value().reaches(size_at(result))
+  claim result + 1 == infinite_rank or not @value().reaches(size_at(result + 1))
+
+  // The division has no claims, so it only says where to start looking.
+  size = @abs()
+  guess = size.numerator.divide_to_float(size.denominator) else F64.max_value()
+  var rank = Int(min(guess.bits(), infinite_rank - 1))
+  while Ratio.at_rank(rank).exceeds(size) { rank -= 1 }
+
+  while rank + 1 < infinite_rank and not Ratio.at_rank(rank + 1).exceeds(size) {
+    invariant rank < infinite_rank and @value().reaches(size_at(rank))
+
+    rank += 1
+  }
+
+  rank
+}
+
+fn Ratio.at_rank(rank: Rank) -> Ratio {
+  claim result.value() == size_at(rank)
+
+  Ratio { numerator: float.step_count(rank), denominator: power_of_two(1074) }
 }
 
 pub fn power_of_two(exponent: Size) -> Integer {

@@ -42,3 +42,18 @@ test "a fraction beyond the range of floats is still rounded the right way" {
   expect tiny.rounded_outward() == F64(sign) * F64.from_bits(1)
   expect tiny.rounded_inward() == 0.0
 }
+
+test "the nearest float is the one that division gives" (top: i32, bottom: u32) {
+  expect ratio(top, Int(bottom) + 1).nearest() == F64(top) / (F64(bottom) + 1.0)
+}
+
+test "a fraction that's halfway between two floats goes to the even one" {
+  expect ratio((1 << 53) + 1, 1).nearest() == F64(1 << 53)
+  expect ratio(-(1 << 53) - 3, 1).nearest() == -F64((1 << 53) + 4)
+  expect Ratio { numerator: power_of_two(0), denominator: power_of_two(1075) }.nearest() == 0.0
+
+  top = power_of_two(1024).sub(power_of_two(970))
+  expect Ratio { numerator: top, denominator: power_of_two(0) }.nearest() == F64.infinity()
+  expect Ratio { numerator: top.sub_int(1), denominator: power_of_two(0) }.nearest()
+    == F64.max_value()
+}

@@ -1,0 +1,64 @@
+// Why a higher rank means a larger float.
+
+part of float
+
+proof fn the_next_rank_is_larger(rank: Int) {
+  require rank >= 0
+
+  claim 0 <= steps_at(rank) < steps_at(rank + 1)
+
+  spec exponent = rank / ranks_per_exponent
+  if exponent > 0 {
+    if (rank + 1) % ranks_per_exponent == 0 {
+      prove power(2, exponent) == 2 * power(2, exponent - 1)
+    } else {
+      prove (rank + 1) / ranks_per_exponent == exponent
+      prove steps_at(rank + 1) == steps_at(rank) + power(2, exponent - 1)
+    }
+  }
+}
+
+pub proof fn steps_rise_with_rank(low: Int, high: Int) {
+  require 0 <= low <= high
+  decreases high
+
+  claim 0 <= steps_at(low) <= steps_at(high)
+  claim low == high or steps_at(low) < steps_at(high)
+
+  the_next_rank_is_larger(low)
+  if low < high {
+    steps_rise_with_rank(low, high - 1)
+    the_next_rank_is_larger(high - 1)
+  }
+}
+
+// The floats' own comparisons agree with their exact values.
+pub proof fn floats_compare_exactly(a: F64, b: F64) {
+  require a.is_finite(), b.is_finite()
+
+  claim (a > b) == exact(a).exceeds(exact(b))
+  claim (a == b) == (exact(a) == exact(b))
+
+  steps_rise_with_rank(min(rank(a), rank(b)), max(rank(a), rank(b)))
+  steps_rise_with_rank(0, rank(a))
+  steps_rise_with_rank(0, rank(b))
+  prove (a > b) == (steps(a) > steps(b))
+}
+
+// A number that reaches a rank is beyond the one before, and beyond the point halfway to that. One
+// that's short of the next rank is also short of the halfway point that follows it.
+pub proof fn halfway_is_between(number: Fraction, rank: Int) {
+  require rank >= 0, number.reaches(size_at(rank))
+
+  claim rank == 0
+    or not number.is_within(size_at(rank - 1)) and number.reaches(halfway_above(rank - 1))
+  claim number.reaches(size_at(rank + 1)) or number.is_within(halfway_above(rank + 1))
+
+  if rank > 0 {
+    the_next_rank_is_larger(rank - 1)
+    mul_monotonic(steps_at(rank - 1) + 1, steps_at(rank), number.bottom)
+  }
+
+  the_next_rank_is_larger(rank + 1)
+  mul_monotonic(steps_at(rank + 1), steps_at(rank + 2), number.bottom)
+}
