@@ -1,5 +1,11 @@
 // Fixed-point numbers, and the integer arithmetic that a device does with them.
 
+part proofs/fixed_point
+
+import big { exponents_add, power, power_of_two_is_shift }
+import ./float { steps, steps_in_one }
+import ./fraction { Fraction, only_one_whole_is_nearest }
+
 pub type WordBits = Int where 2 <= it <= 64
 
 // A product is two words wide, and the half that's added to round it has to fit beside it.
@@ -22,16 +28,67 @@ pub fn Format.new(word_bits: WordBits, fraction_bits: FractionBits) -> Format {
 
 // Returns the word that's nearest to an input, or none if it doesn't fit. A tie goes to the even
 // one.
-pub fn Format.encode_input(self, x: F64) -> Int? { @nearest_word(x, @input_fraction_bits) }
+pub fn Format.encode_input(self, x: F64) -> Int? {
+  claim @encodes(x, @input_fraction_bits, result)
+
+  @nearest_word(x, @input_fraction_bits)
+}
 
 // Does the same for a coefficient or an output.
-pub fn Format.encode_value(self, y: F64) -> Int? { @nearest_word(y, @fraction_bits) }
+pub fn Format.encode_value(self, y: F64) -> Int? {
+  claim @encodes(y, @fraction_bits, result)
+
+  @nearest_word(y, @fraction_bits)
+}
 
 // Returns the float that's nearest to what a coefficient or an output stands for.
 pub fn Format.decode_value(self, word: Int) -> F64 { F64(word).ldexp(-@fraction_bits) }
 
 fn Format.nearest_word(self, x: F64, places: FractionBits) -> Int? {
-  @to_word(try x.ldexp(places).round_half_even().to_int())
+  claim @encodes(x, places, result)
+
+  if not x.is_finite() { return none }
+  (odd, exponent) = float.odd_times_power_of_two(x)
+  proof same_number_in_other_terms(x, places, odd, exponent)
+  @to_word(try nearest_whole(odd, exponent + places))
+}
+
+// Returns the whole number that's nearest to digits * 2^exponent, or none if that's far too large
+// for any word.
+fn nearest_whole(digits: Int, exponent: Int) -> i128? {
+  require -(1 << 53) < digits < 1 << 53
+
+  spec number = times_power_of_two(digits, exponent)
+
+  claim if result is some(n) { n == number.nearest_whole() } by {
+    if result is some(n) { only_one_whole_is_nearest(number, number, n) }
+  }
+
+  claim if result is none { number.nearest_whole().abs() >= 1 << 64 }
+
+  if digits == 0 { return 0 }
+  if exponent >= 64 {
+    proof exponents_add(2, 64, exponent - 64)
+    proof power_of_two_is_shift(64)
+    return none
+  }
+
+  if exponent >= 0 {
+    proof power_of_two_is_shift(exponent)
+    return i128(digits) * (i128(1) << exponent)
+  }
+
+  if exponent < -54 {
+    proof exponents_add(2, 54, -exponent - 54)
+    proof power_of_two_is_shift(54)
+    return 0
+  }
+
+  proof power_of_two_is_shift(-exponent)
+  unit = 1 << -exponent
+  below = digits >> -exponent
+  twice_rest = 2 * (digits - below * unit)
+  if twice_rest < unit or twice_rest == unit and below % 2 == 0 { below } else { below + 1 }
 }
 
 fn Format.to_word(self, n: i128) -> Int? {
@@ -60,6 +117,17 @@ pub fn horner(format: Format, coefficients: [Int], input: Int) -> Int? {
   }
 
   total
+}
+
+// The whole number that's nearest to x * 2^places, whether or not a word can hold it.
+pub spec fn word_for(x: F64, places: Int) -> Int {
+  Fraction { top: steps(x) * power(2, places), bottom: steps_in_one() }.nearest_whole()
+}
+
+// Whether the answer is x's word if that fits, and none if it doesn't.
+pub spec fn Format.encodes(self, x: F64, places: Int, answer: Int?) -> Bool {
+  (answer is not none) == (x.is_finite() and @holds(word_for(x, places)))
+    and if answer is some(word) { word == word_for(x, places) }
 }
 
 pub spec fn Format.holds(self, n: Int) -> Bool {

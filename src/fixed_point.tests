@@ -46,3 +46,12 @@ test "it agrees with float arithmetic" (words: [i8; 3], input: i8, pick: u8) {
   expected = if steps.all(step => -128.0 <= step <= 127.0) { steps[3].to_int() } else { none }
   expect horner(Format(8, places), words.map(word => Int(word)), input) == expected
 }
+
+test "a word is what rounding in floats gives" (x: F64, digits: i32, format: Format) {
+  // The second number is often halfway between two words.
+  for y in [x, F64(digits).ldexp(-format.fraction_bits - 2)] {
+    whole = y.ldexp(format.fraction_bits).round_half_even()
+    bound = F64(1).ldexp(format.word_bits - 1)
+    expect format.encode_value(y) == if -bound <= whole < bound { whole.to_int() } else { none }
+  }
+}

@@ -1,5 +1,7 @@
 // Fractions as claims see them, with no limit on their size. Nothing here is ever run.
 
+part proofs/fraction
+
 // A fraction that isn't reduced, so compare two with `equals` and not with `==`.
 pub spec data Fraction { top: Int, bottom: Int } where bottom > 0
 
@@ -18,3 +20,18 @@ pub spec fn Fraction.is_within(self, size: Fraction) -> Bool { not @abs().exceed
 
 // Whether this fraction's size is at least the given one.
 pub spec fn Fraction.reaches(self, size: Fraction) -> Bool { not size.exceeds(@abs()) }
+
+// The whole number that's nearest to this fraction. A tie goes to the even one.
+pub spec fn Fraction.nearest_whole(self) -> Int {
+  opaque
+
+  claim @has_nearest_whole(result)
+
+  below = @top.floor_div(@bottom)
+  if @has_nearest_whole(below) { below } else { below + 1 }
+}
+
+pub spec fn Fraction.has_nearest_whole(self, n: Int) -> Bool {
+  miss = 2 * (n * @bottom - @top)
+  -@bottom < miss < @bottom or n % 2 == 0 and -@bottom <= miss <= @bottom
+}

@@ -1,7 +1,7 @@
 // Rounds a polynomial to fixed point, and measures it by running it on every input of the grid.
 
 import big { Integer, power }
-import ./fixed_point { Format, horner, never_overflows, unbounded }
+import ./fixed_point { Format, horner, never_overflows, unbounded, word_for }
 import ./fraction { Fraction }
 import ./ratio { Ratio, power_of_two }
 import ./refusal { Refusal }
@@ -24,10 +24,21 @@ pub type IntegerVersion {
 
 pub fn rounded(floats: [F64], format: Format, samples: Samples, limit: Ratio) -> IntegerVersion
     fails Refusal {
+  require floats.all(c => c.is_finite())
+
   claim if succeeds {
     result.format == format
       and result.coefficients.size == floats.size
       and every word in result.coefficients { format.holds(word) }
+  }
+
+  // The words are the coefficients, rounded. One that doesn't fit is refused, and no other is.
+  claim if succeeds {
+    every k, word in result.coefficients { word == word_for(floats[k], format.fraction_bits) }
+  }
+
+  claim if fails :coefficient_overflow(k) {
+    k < floats.size and not format.holds(word_for(floats[k], format.fraction_bits))
   }
 
   // No overflow on the grid gets through.
