@@ -9,7 +9,7 @@ part proofs/bound
 
 import big { Integer, power }
 import ./fraction { Fraction }
-import ./polynomial { Polynomial, value_at }
+import ./polynomial { Scaled, value_at }
 import ./ratio { Ratio }
 import ./samples { Point }
 
@@ -19,9 +19,9 @@ pub data Term { point: Point, weight: Integer }
 // none if the weights don't show one.
 pub fn lower_bound(terms: [Term], degree: Size) -> Ratio? {
   claim if result is some(bound) {
-    every rival: Polynomial, size: Ratio {
+    every rival: Scaled, size: Fraction {
       if rival.numerators.size <= degree + 1 and stays_within(rival, terms, size) {
-        not bound.value().exceeds(size.value())
+        not bound.value().exceeds(size)
       }
     }
   }
@@ -41,9 +41,9 @@ pub fn lower_bound(terms: [Term], degree: Size) -> Ratio? {
 
   if scales.is_zero() { return none }
   bound = Ratio { numerator: values.abs(), denominator: scales }
-  prove every rival: Polynomial, size: Ratio {
+  prove every rival: Scaled, size: Fraction {
     if rival.numerators.size <= degree + 1 and stays_within(rival, terms, size) {
-      not bound.value().exceeds(size.value())
+      not bound.value().exceeds(size)
     }
   } by {
     no_rival_beats_the_bound(terms, rival, size)
@@ -65,8 +65,8 @@ fn moment(terms: [Term], exponent: Size) -> Integer {
 }
 
 // Whether a polynomial's error is at most this size at the point of every term.
-pub spec fn stays_within(rival: Polynomial, terms: [Term], size: Ratio) -> Bool {
-  every term in terms { rival.true_error(term.point).is_within(size.value()) }
+pub spec fn stays_within(rival: Scaled, terms: [Term], size: Fraction) -> Bool {
+  every term in terms { rival.true_error(term.point).is_within(size) }
 }
 
 spec fn true_moment(terms: [Term], exponent: Int) -> Int {

@@ -2,7 +2,7 @@
 
 import ./bound { Term, lower_bound, stays_within }
 import ./exchange
-import ./polynomial { Polynomial }
+import ./polynomial { Polynomial, Scaled }
 import ./ratio { Ratio }
 import ./reference { Reference }
 import ./refusal { Miss, Refusal }
@@ -60,7 +60,7 @@ pub fn lowest_degree(samples: Samples, limit: Ratio, max_degree: Size) -> Fit fa
   // The returned coefficients meet the target, and their reported error is the true maximum.
   claim if succeeds {
     if Polynomial.from_floats(result.coefficients, samples) returns found {
-      meets(found, samples, limit)
+      meets(found.value(), samples, limit)
         and found.has_largest_error(samples, found.largest_error(samples))
         and identical(result.worst_input, found.largest_error(samples).input)
         and identical(result.error, found.largest_error(samples).size.rounded_outward())
@@ -162,13 +162,13 @@ fn float_error(coefficients: [F64], samples: Samples) -> F64 {
   worst.size.rounded_outward()
 }
 
-pub spec fn meets(polynomial: Polynomial, samples: Samples, limit: Ratio) -> Bool {
+pub spec fn meets(polynomial: Scaled, samples: Samples, limit: Ratio) -> Bool {
   every sample in samples.all { polynomial.true_error(sample.point).is_within(limit.value()) }
 }
 
 // No polynomial of this degree or lower meets the limit, whatever fractions its coefficients are.
 pub spec fn is_out_of_reach(samples: Samples, degree: Int, limit: Ratio) -> Bool {
-  every rival: Polynomial {
+  every rival: Scaled {
     if rival.numerators.size <= degree + 1 { not meets(rival, samples, limit) }
   }
 }

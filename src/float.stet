@@ -6,7 +6,7 @@
 part proofs/float
 
 import big { Integer, exponents_add, power, power_of_two_is_shift }
-import ./fraction { Fraction }
+import ./fraction { Fraction, equals_have_one_size }
 
 const sign_bit = u64(1) << 63
 const ranks_per_exponent = 1 << 52
@@ -16,6 +16,8 @@ pub type Rank = Int where 0 <= it <= infinite_rank
 
 // The exact value of a finite float, by IEEE 754.
 pub spec fn exact(x: F64) -> Fraction { Fraction { top: steps(x), bottom: steps_in_one() } }
+
+pub spec fn exact_all(xs: [F64]) -> List<Fraction> { xs.map(x => exact(x)) }
 
 pub spec fn steps(x: F64) -> Int {
   if x.bits() >= sign_bit { -steps_at(rank(x)) } else { steps_at(rank(x)) }

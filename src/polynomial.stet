@@ -1,10 +1,12 @@
 // Polynomials with exact coefficients.
 
-import big { Integer }
-import ./float { binary_places, scaled }
+part proofs/polynomial
+
+import big { Integer, exponents_add, power }
+import ./float { binary_places, exact, exact_all, is_scaled, scaled, steps_in_one }
 import ./fraction { Fraction }
 import ./ratio { Ratio, is_positive, power_of_two }
-import ./samples { Point, Samples }
+import ./samples { ErrorKind, Point, Sample, Samples, errors_agree }
 import ./worst { Worst }
 
 // A polynomial that estimates a Point's y from its x. The coefficient of x^k is
@@ -17,18 +19,28 @@ pub data Polynomial { numerators: List<Integer>, denominator: Integer }
 pub fn Polynomial.from_floats(coefficients: [F64], samples: Samples) -> Polynomial {
   require coefficients.size > 0, coefficients.all(c => c.is_finite())
 
+  claim result.value().stands_for(exact_all(coefficients), samples)
+
   degree = coefficients.size - 1
   places = coefficients.map(binary_places).max() else panic("there's a coefficient")
-  Polynomial {
-    numerators: List.filled_by(coefficients.size, k => {
-      scaled(coefficients[k], places + samples.value_places + (degree - k) * samples.input_places)
-    }),
-    denominator: power_of_two(places + degree * samples.input_places),
+  numerators = List.filled_by(coefficients.size, k => {
+    scaled(coefficients[k], places + samples.value_places + (degree - k) * samples.input_places)
+  })
+
+  denominator = power_of_two(places + degree * samples.input_places)
+  prove every k in 0..coefficients.size {
+    samples.is_term(numerators[k].value(), denominator.value(), exact(coefficients[k]), k)
+  } by {
+    scaled_float_is_a_term(samples, numerators[k].value(), coefficients[k], places, degree, k)
   }
+
+  Polynomial { numerators, denominator }
 }
 
 // Returns the coefficients for the function's own inputs and values, with the constant term first.
 pub fn Polynomial.coefficients(self, samples: Samples) -> List<Ratio> {
+  claim @value().stands_for(result.map(ratio => ratio.value()), samples)
+
   denominator = @denominator.shl(samples.value_places)
   List.filled_by(@numerators.size, k => {
     Ratio { numerator: @numerators[k].shl(k * samples.input_places), denominator }
@@ -39,7 +51,11 @@ pub fn Polynomial.error_at(self, point: Point) -> Ratio {
   claim result.value() == @true_error(point)
 
   var total = Integer.from_int(0)
-  for numerator in reverse @numerators { total = total.mul(point.x).add(numerator) }
+  for k, numerator in reverse @numerators {
+    invariant total.value() == value_at(@value().numerators[k..], point.x.value())
+
+    total = total.mul(point.x).add(numerator)
+  }
 
   point.error_of(Ratio { numerator: total, denominator: @denominator })
 }
@@ -63,21 +79,41 @@ pub fn Polynomial.largest_error(self, samples: Samples) -> Worst {
   worst
 }
 
-// The value at x of the polynomial with these whole coefficients.
-pub spec fn value_at(coefficients: [Integer], x: Int) -> Int {
-  if coefficients.size == 0 {
-    0
-  } else {
-    coefficients[0].value() + x * value_at(coefficients[1..], x)
+// The value at x of a polynomial in the caller's own units, with the constant term first.
+pub spec fn value_of(coefficients: [Fraction], x: Fraction) -> Fraction {
+  if coefficients.size == 0 { return Fraction { top: 0, bottom: 1 } }
+  coefficients[0].plus(x.times(value_of(coefficients[1..], x)))
+}
+
+// The error of such a polynomial at a sample.
+pub spec fn error_of(coefficients: [Fraction], sample: Sample, kind: ErrorKind) -> Fraction {
+  kind.error(value_of(coefficients, exact(sample.input)), exact(sample.value))
+}
+
+// A Polynomial as claims see it, with no limit on its numbers.
+pub spec data Scaled { numerators: List<Int>, denominator: Int } where denominator > 0
+
+pub spec fn Polynomial.value(self) -> Scaled {
+  Scaled { numerators: @numerators.map(n => n.value()), denominator: @denominator.value() }
+}
+
+// Whether this is the polynomial that has these coefficients in the caller's units.
+pub spec fn Scaled.stands_for(self, coefficients: [Fraction], samples: Samples) -> Bool {
+  @numerators.size == coefficients.size and every k in 0..coefficients.size {
+    samples.is_term(@numerators[k], @denominator, coefficients[k], k)
   }
 }
 
-pub spec fn Polynomial.true_error(self, point: Point) -> Fraction {
-  point.true_error(Fraction {
-    top: value_at(@numerators, point.x.value()),
-    bottom: @denominator.value(),
-  })
+// The value at x of the polynomial with these whole coefficients.
+pub spec fn value_at(coefficients: [Int], x: Int) -> Int {
+  if coefficients.size == 0 { 0 } else { coefficients[0] + x * value_at(coefficients[1..], x) }
 }
+
+pub spec fn Scaled.true_error(self, point: Point) -> Fraction {
+  point.true_error(Fraction { top: value_at(@numerators, point.x.value()), bottom: @denominator })
+}
+
+pub spec fn Polynomial.true_error(self, point: Point) -> Fraction { @value().true_error(point) }
 
 // No sample's error is larger than the worst, and the sample that it names has that error.
 pub spec fn Polynomial.has_largest_error(self, samples: Samples, worst: Worst) -> Bool {

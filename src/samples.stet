@@ -195,6 +195,19 @@ pub spec fn Samples.in_point_units(self, estimate: Fraction) -> Fraction {
   Fraction { top: estimate.top * power(2, @value_places), bottom: estimate.bottom }
 }
 
+// Whether numerator / denominator, as the coefficient of x^k in a Point's units, is the same as
+// this coefficient in the caller's.
+pub spec fn Samples.is_term(
+  self,
+  numerator: Int,
+  denominator: Int,
+  coefficient: Fraction,
+  k: Int,
+) -> Bool {
+  numerator * power(2, k * @input_places) * coefficient.bottom
+    == coefficient.top * denominator * power(2, @value_places)
+}
+
 // This is (estimate - y) / scale.
 pub spec fn Point.true_error(self, estimate: Fraction) -> Fraction {
   Fraction {

@@ -14,34 +14,34 @@ spec fn weighted_scales(terms: [Term]) -> Int {
 
 // The weighted sum of x^shift * p(x). The shift lets an induction take off one coefficient at a
 // time.
-spec fn weighted_estimates(terms: [Term], coefficients: [Integer], shift: Int) -> Int {
+spec fn weighted_estimates(terms: [Term], coefficients: [Int], shift: Int) -> Int {
   terms.sum(term => {
     term.weight.value() * power(term.point.x.value(), shift)
       * value_at(coefficients, term.point.x.value())
   })
 }
 
-spec fn weighted_errors(terms: [Term], rival: Polynomial) -> Int {
+spec fn weighted_errors(terms: [Term], rival: Scaled) -> Int {
   terms.sum(term => term.weight.value() * rival.true_error(term.point).top)
 }
 
-proof fn first_coefficient_splits_off(terms: [Term], coefficients: [Integer], shift: Int) {
+proof fn first_coefficient_splits_off(terms: [Term], coefficients: [Int], shift: Int) {
   require coefficients.size > 0, shift >= 0
 
   claim weighted_estimates(terms, coefficients, shift)
-    == coefficients[0].value() * true_moment(terms, shift)
+    == coefficients[0] * true_moment(terms, shift)
       + weighted_estimates(terms, coefficients[1..], shift + 1)
 
   if terms.last() is some(last) {
     first_coefficient_splits_off(terms[..terms.size - 1], coefficients, shift)
     spec x = last.point.x.value()
     prove power(x, shift + 1) == x * power(x, shift)
-    prove value_at(coefficients, x) == coefficients[0].value() + x * value_at(coefficients[1..], x)
+    prove value_at(coefficients, x) == coefficients[0] + x * value_at(coefficients[1..], x)
   }
 }
 
 // Weights that cancel each power of x cancel every polynomial that's made of those powers.
-proof fn estimates_cancel(terms: [Term], coefficients: [Integer], shift: Int) {
+proof fn estimates_cancel(terms: [Term], coefficients: [Int], shift: Int) {
   require shift >= 0, every k in shift..shift + coefficients.size { true_moment(terms, k) == 0 }
 
   claim weighted_estimates(terms, coefficients, shift) == 0
@@ -52,10 +52,9 @@ proof fn estimates_cancel(terms: [Term], coefficients: [Integer], shift: Int) {
   }
 }
 
-proof fn errors_are_estimates_less_values(terms: [Term], rival: Polynomial) {
+proof fn errors_are_estimates_less_values(terms: [Term], rival: Scaled) {
   claim weighted_errors(terms, rival)
-    == weighted_estimates(terms, rival.numerators, 0)
-      - weighted_values(terms) * rival.denominator.value()
+    == weighted_estimates(terms, rival.numerators, 0) - weighted_values(terms) * rival.denominator
 
   if terms.size > 0 {
     errors_are_estimates_less_values(terms[..terms.size - 1], rival)
@@ -93,11 +92,11 @@ proof fn one_more_keeps_a_limit(
 }
 
 // The triangle inequality: small errors have a small weighted sum.
-proof fn small_errors_add_up_to_little(terms: [Term], rival: Polynomial, size: Ratio) {
+proof fn small_errors_add_up_to_little(terms: [Term], rival: Scaled, size: Fraction) {
   require stays_within(rival, terms, size)
 
-  claim magnitude(weighted_errors(terms, rival)) * size.value().bottom
-    <= size.value().top * rival.denominator.value() * weighted_scales(terms)
+  claim magnitude(weighted_errors(terms, rival)) * size.bottom
+    <= size.top * rival.denominator * weighted_scales(terms)
 
   if terms.last() is some(last) {
     spec before = terms[..terms.size - 1]
@@ -108,18 +107,17 @@ proof fn small_errors_add_up_to_little(terms: [Term], rival: Polynomial, size: R
       last.weight.value(),
       rival.true_error(last.point),
       last.point.scale.value(),
-      rival.denominator.value(),
-      size.value(),
+      rival.denominator,
+      size,
     )
   }
 }
 
-proof fn no_rival_beats_the_bound(terms: [Term], rival: Polynomial, size: Ratio) {
+proof fn no_rival_beats_the_bound(terms: [Term], rival: Scaled, size: Fraction) {
   require every k in 0..rival.numerators.size { true_moment(terms, k) == 0 }
   require stays_within(rival, terms, size)
 
-  claim magnitude(weighted_values(terms)) * size.value().bottom
-    <= size.value().top * weighted_scales(terms)
+  claim magnitude(weighted_values(terms)) * size.bottom <= size.top * weighted_scales(terms)
 
   estimates_cancel(terms, rival.numerators, 0)
   errors_are_estimates_less_values(terms, rival)

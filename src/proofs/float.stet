@@ -62,3 +62,17 @@ pub proof fn halfway_is_between(number: Fraction, rank: Int) {
   the_next_rank_is_larger(rank + 1)
   mul_monotonic(steps_at(rank + 1), steps_at(rank + 2), number.bottom)
 }
+
+pub proof fn equals_round_alike(a: Fraction, b: Fraction, x: F64) {
+  require a.equals(b)
+
+  claim rounds_outward_to(a, x) == rounds_outward_to(b, x)
+  claim rounds_inward_to(a, x) == rounds_inward_to(b, x)
+  claim rounds_to(a, x) == rounds_to(b, x)
+
+  equals_have_one_size(a, b, size_at(rank(x) - 1))
+  equals_have_one_size(a, b, size_at(rank(x)))
+  equals_have_one_size(a, b, size_at(rank(x) + 1))
+  equals_have_one_size(a, b, halfway_above(rank(x) - 1))
+  equals_have_one_size(a, b, halfway_above(rank(x)))
+}

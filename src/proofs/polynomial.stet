@@ -1,0 +1,102 @@
+// Why a polynomial has the same errors in a Point's units as in the caller's.
+
+part of polynomial
+
+proof fn scaled_float_is_a_term(
+  samples: Samples,
+  numerator: Int,
+  coefficient: F64,
+  places: Int,
+  degree: Int,
+  k: Int,
+) {
+  spec below = places + degree * samples.input_places
+  spec above = places + samples.value_places + (degree - k) * samples.input_places
+
+  require places >= 0, 0 <= k <= degree, is_scaled(numerator, coefficient, above)
+
+  claim samples.is_term(numerator, power(2, below), exact(coefficient), k)
+
+  exponents_add(2, above, k * samples.input_places)
+  exponents_add(2, below, samples.value_places)
+}
+
+// One step of Horner's rule keeps the two values in proportion, which is `unit` to `factor`.
+proof fn step_keeps_proportion(
+  numerator: Int,
+  rest: Int,
+  x: Int,
+  coefficient: Fraction,
+  true_rest: Fraction,
+  true_x: Fraction,
+  x_unit: Int,
+  factor: Int,
+  unit: Int,
+) {
+  require x * true_x.bottom == true_x.top * x_unit
+  require numerator * factor * coefficient.bottom == coefficient.top * unit
+  require rest * factor * x_unit * true_rest.bottom == true_rest.top * unit
+
+  spec product = true_x.times(true_rest)
+  spec total = coefficient.plus(product)
+
+  claim (numerator + x * rest) * factor * total.bottom == total.top * unit
+
+  prove x * rest * factor * product.bottom == product.top * unit
+}
+
+// This is about the terms from x^k up, divided by x^k.
+proof fn values_agree(
+  scaled: Scaled,
+  coefficients: [Fraction],
+  samples: Samples,
+  x: Int,
+  input: F64,
+  k: Int,
+) {
+  require scaled.stands_for(coefficients, samples), is_scaled(x, input, samples.input_places)
+  require 0 <= k <= coefficients.size
+  decreases coefficients.size - k
+
+  spec true_value = value_of(coefficients[k..], exact(input))
+  spec factor = power(2, k * samples.input_places)
+  spec unit = scaled.denominator * power(2, samples.value_places)
+
+  claim value_at(scaled.numerators[k..], x) * factor * true_value.bottom == true_value.top * unit
+
+  if k < coefficients.size {
+    values_agree(scaled, coefficients, samples, x, input, k + 1)
+    exponents_add(2, k * samples.input_places, samples.input_places)
+    prove samples.is_term(scaled.numerators[k], scaled.denominator, coefficients[k], k)
+    step_keeps_proportion(
+      scaled.numerators[k],
+      value_at(scaled.numerators[k + 1..], x),
+      x,
+      coefficients[k],
+      value_of(coefficients[k + 1..], exact(input)),
+      exact(input),
+      power(2, samples.input_places),
+      factor,
+      unit,
+    )
+  }
+}
+
+pub proof fn has_the_same_error(
+  scaled: Scaled,
+  coefficients: [Fraction],
+  samples: Samples,
+  sample: Sample,
+) {
+  require scaled.stands_for(coefficients, samples)
+  require sample.is_exact(samples.kind, samples.input_places, samples.value_places)
+
+  claim scaled.true_error(sample.point).equals(error_of(coefficients, sample, samples.kind))
+
+  spec x = sample.point.x.value()
+  values_agree(scaled, coefficients, samples, x, sample.input, 0)
+  errors_agree(samples, sample, value_of(coefficients, exact(sample.input)), Fraction {
+    top: value_at(scaled.numerators, x),
+    bottom: scaled.denominator,
+  })
+}
