@@ -5,10 +5,12 @@ pub module
 
 import ./src/fitting
 import ./src/fixed_point
+import ./src/float { exact, exact_all, rounds_outward_to }
+import ./src/fraction { Fraction }
 import ./src/integer_version
-import ./src/ratio { Ratio }
+import ./src/polynomial { value_of }
 import ./src/refusal
-import ./src/samples { ErrorKind, Samples }
+import ./src/samples { ErrorKind, Limit, Samples, is_in }
 
 pub type Fit = fitting.Fit
 pub type Peak = fitting.Peak
@@ -55,6 +57,34 @@ pub fn fit(
   target: Target,
   max_degree: Size = default_max_degree,
 ) -> Fit fails Refusal {
+  claim if succeeds {
+    result.coefficients.size == result.degree + 1
+      and result.degree <= max_degree
+      and every coefficient in result.coefficients { coefficient.is_finite() }
+  }
+
+  // No input does worse than `worst_input`, and `error` is the size of its error, rounded up.
+  claim if succeeds {
+    found = exact_all(result.coefficients)
+    is_in(grid, result.worst_input)
+      and rounds_outward_to(
+        target.error_of(found, function, result.worst_input).abs(),
+        result.error,
+      )
+      and every x in grid {
+        target.error_of(found, function, x)
+          .is_within(target.error_of(found, function, result.worst_input).abs())
+      }
+  }
+
+  // No input's error is above the one that's reported, or above the target.
+  claim if succeeds {
+    result.error <= target.size() and every x in grid {
+      error = target.error_of(exact_all(result.coefficients), function, x)
+      error.is_within(exact(result.error)) and error.is_within(exact(target.size()))
+    }
+  }
+
   (kind, limit) = target.checked()
   fitting.lowest_degree(Samples.of(function, grid, kind), limit, max_degree)
 }
@@ -75,12 +105,34 @@ pub fn even_grid(first: F64, last: F64, count: Size) -> List<F64> {
   })
 }
 
-fn Target.checked(self) -> (ErrorKind, Ratio) fails Refusal {
+fn Target.checked(self) -> (ErrorKind, Limit) fails Refusal {
+  claim if succeeds { result.0 == @kind() and identical(result.1, @size()) }
+  claim fails == not (@size().is_finite() and @size() >= 0.0)
+
   (kind, limit) = match self {
     :absolute(size) => (ErrorKind.absolute, size)
     :relative(size) => (ErrorKind.relative, size)
   }
 
-  if not limit.is_finite() or limit < 0.0 { fail :bad_target }
-  (kind, Ratio.from_float(limit))
+  (kind, Limit.of(limit) else fail :bad_target)
+}
+
+spec fn Target.size(self) -> F64 {
+  match self {
+    :absolute(size) | :relative(size) => size
+  }
+}
+
+spec fn Target.kind(self) -> ErrorKind {
+  if self is :relative(_) { :relative } else { :absolute }
+}
+
+// The exact error at x of the polynomial that has these coefficients.
+spec fn Target.error_of(
+  self,
+  coefficients: [Fraction],
+  function: fn(F64) -> F64,
+  x: F64,
+) -> Fraction {
+  @kind().error(value_of(coefficients, exact(x)), exact(function(x)))
 }

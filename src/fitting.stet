@@ -1,12 +1,16 @@
 // Tries each degree in turn, and measures the first polynomial that can meet the target.
 
+part proofs/fitting
+
 import ./bound { Term, lower_bound, stays_within }
 import ./exchange
-import ./polynomial { Polynomial, Scaled }
+import ./float { exact, exact_all, rounds_outward_to }
+import ./fraction { Fraction, equals_compare_alike, equals_have_one_size, order_is_transitive }
+import ./polynomial { Polynomial, Scaled, error_of, has_the_same_error }
 import ./ratio { Ratio }
 import ./reference { Reference }
 import ./refusal { Miss, Refusal }
-import ./samples { Samples }
+import ./samples { Limit, Sample, Samples }
 import ./worst { Worst }
 
 // The lowest-degree polynomial that meets a target. Its errors are of the target's kind.
@@ -52,19 +56,13 @@ data Best { polynomial: Polynomial, positions: List<Size>, least_error: Ratio }
 
 type Verdict = too_low(RuledOut) | enough(Best)
 
-pub fn lowest_degree(samples: Samples, limit: Ratio, max_degree: Size) -> Fit fails Refusal {
+pub fn lowest_degree(samples: Samples, limit: Limit, max_degree: Size) -> Fit fails Refusal {
   claim if succeeds {
     result.coefficients.size == result.degree + 1 and result.degree <= max_degree
   }
 
-  // The returned coefficients meet the target, and their reported error is the true maximum.
   claim if succeeds {
-    if Polynomial.from_floats(result.coefficients, samples) returns found {
-      meets(found.value(), samples, limit)
-        and found.has_largest_error(samples, found.largest_error(samples))
-        and identical(result.worst_input, found.largest_error(samples).input)
-        and identical(result.error, found.largest_error(samples).size.rounded_outward())
-    }
+    has_true_error(result, samples) and meets_target(result, samples, limit)
   }
 
   // Nobody is given more terms than they need, or sent away when there was an answer.
@@ -89,7 +87,7 @@ pub fn lowest_degree(samples: Samples, limit: Ratio, max_degree: Size) -> Fit fa
   fail :needs_higher_degree(Miss { degree: max_degree, error: ruled_out[max_degree].error })
 }
 
-fn try_degree(samples: Samples, degree: Size, limit: Ratio) -> Verdict {
+fn try_degree(samples: Samples, degree: Size, limit: Limit) -> Verdict {
   claim if result is :too_low(_) { is_out_of_reach(samples, degree, limit) }
 
   // This degree passes through every sample, so the search never goes beyond it.
@@ -101,13 +99,13 @@ fn try_degree(samples: Samples, degree: Size, limit: Ratio) -> Verdict {
     })
   }
 
-  exchange.Stop { positions, reference } = exchange.search(samples, degree, limit)
+  exchange.Stop { positions, reference } = exchange.search(samples, degree, Ratio.from_float(limit))
   terms = List.filled_by(positions.size, i => {
     Term { point: samples.all[positions[i]].point, weight: reference.weights[i] }
   })
 
   least_error = lower_bound(terms, degree) else panic("a reference's weights cancel its degree")
-  if least_error.exceeds(limit) {
+  if least_error.exceeds_float(limit) {
     inputs = positions.map(position => samples.all[position].input)
     return :too_low(RuledOut { degree, inputs, error: least_error.rounded_inward() })
   }
@@ -116,12 +114,24 @@ fn try_degree(samples: Samples, degree: Size, limit: Ratio) -> Verdict {
 }
 
 // Rounds the coefficients to floats, and measures what the caller will really get.
-fn rounded(samples: Samples, best: Best, limit: Ratio, take ruled_out: List<RuledOut>) -> Fit
+fn rounded(samples: Samples, best: Best, limit: Limit, take ruled_out: List<RuledOut>) -> Fit
     fails Refusal {
   require best.polynomial.numerators.size == ruled_out.size + 1
 
+  claim if succeeds {
+    has_true_error(result, samples) and meets_target(result, samples, limit)
+  }
+
+  claim if succeeds {
+    result.degree == ruled_out.size and result.coefficients.size == ruled_out.size + 1
+  }
+
+  claim if fails reason {
+    reason is :lost_in_rounding(miss) and miss.degree == ruled_out.size and miss.error > limit
+  }
+
   degree = ruled_out.size
-  coefficients = best.polynomial.coefficients(samples).map(exact => exact.nearest())
+  coefficients = best.polynomial.coefficients(samples).map(ratio => ratio.nearest())
   if not coefficients.all(c => c.is_finite()) {
     fail :lost_in_rounding(Miss { degree, error: F64.infinity() })
   }
@@ -129,9 +139,10 @@ fn rounded(samples: Samples, best: Best, limit: Ratio, take ruled_out: List<Rule
   polynomial = Polynomial.from_floats(coefficients, samples)
   worst = polynomial.largest_error(samples)
   error = worst.size.rounded_outward()
+  proof the_worst_is_the_callers(polynomial, coefficients, samples, worst, error, limit)
 
   // Moving on to a higher degree would pass over one that nothing has ruled out.
-  if worst.size.exceeds(limit) { fail :lost_in_rounding(Miss { degree, error }) }
+  if worst.size.exceeds_float(limit) { fail :lost_in_rounding(Miss { degree, error }) }
 
   peaks = best.positions.map(position => {
     sample = samples.all[position]
@@ -162,12 +173,41 @@ fn float_error(coefficients: [F64], samples: Samples) -> F64 {
   worst.size.rounded_outward()
 }
 
-pub spec fn meets(polynomial: Scaled, samples: Samples, limit: Ratio) -> Bool {
-  every sample in samples.all { polynomial.true_error(sample.point).is_within(limit.value()) }
+pub spec fn has_true_error(fit: Fit, samples: Samples) -> Bool {
+  (every coefficient in fit.coefficients { coefficient.is_finite() })
+    and is_true_error(exact_all(fit.coefficients), samples, fit.worst_input, fit.error)
+}
+
+// No sample does worse than the one at this input, and `error` is its error's size, rounded up.
+pub spec fn is_true_error(
+  coefficients: [Fraction],
+  samples: Samples,
+  input: F64,
+  error: F64,
+) -> Bool {
+  any worst in samples.all {
+    identical(worst.input, input)
+      and rounds_outward_to(error_of(coefficients, worst, samples.kind).abs(), error)
+      and all_within(coefficients, samples, error_of(coefficients, worst, samples.kind).abs())
+  }
+}
+
+pub spec fn meets_target(fit: Fit, samples: Samples, limit: F64) -> Bool {
+  fit.error <= limit
+    and all_within(exact_all(fit.coefficients), samples, exact(fit.error))
+    and all_within(exact_all(fit.coefficients), samples, exact(limit))
+}
+
+pub spec fn all_within(coefficients: [Fraction], samples: Samples, size: Fraction) -> Bool {
+  every sample in samples.all { error_of(coefficients, sample, samples.kind).is_within(size) }
+}
+
+pub spec fn meets(polynomial: Scaled, samples: Samples, limit: Limit) -> Bool {
+  every sample in samples.all { polynomial.true_error(sample.point).is_within(exact(limit)) }
 }
 
 // No polynomial of this degree or lower meets the limit, whatever fractions its coefficients are.
-pub spec fn is_out_of_reach(samples: Samples, degree: Int, limit: Ratio) -> Bool {
+pub spec fn is_out_of_reach(samples: Samples, degree: Int, limit: Limit) -> Bool {
   every rival: Scaled {
     if rival.numerators.size <= degree + 1 { not meets(rival, samples, limit) }
   }

@@ -2,10 +2,11 @@
 
 import big { Integer, power }
 import ./fixed_point { Format, horner, never_overflows, unbounded, word_for }
+import ./float { exact }
 import ./fraction { Fraction }
 import ./ratio { Ratio, power_of_two }
 import ./refusal { Refusal }
-import ./samples { Sample, Samples }
+import ./samples { Limit, Sample, Samples }
 import ./worst { Worst }
 
 // A polynomial in fixed point that doesn't overflow at any input of its grid.
@@ -22,7 +23,7 @@ pub type IntegerVersion {
   pub readonly meets_target: Bool,
 }
 
-pub fn rounded(floats: [F64], format: Format, samples: Samples, limit: Ratio) -> IntegerVersion
+pub fn rounded(floats: [F64], format: Format, samples: Samples, limit: Limit) -> IntegerVersion
     fails Refusal {
   require floats.all(c => c.is_finite())
 
@@ -50,7 +51,7 @@ pub fn rounded(floats: [F64], format: Format, samples: Samples, limit: Ratio) ->
     largest_error(result.coefficients, format, samples) returns worst
       and identical(result.error, worst.size.rounded_outward())
       and identical(result.worst_input, worst.input)
-      and result.meets_target == not worst.size.value().exceeds(limit.value())
+      and result.meets_target == not worst.size.value().exceeds(exact(limit))
   }
 
   var coefficients = List<Int>()
@@ -64,7 +65,7 @@ pub fn rounded(floats: [F64], format: Format, samples: Samples, limit: Ratio) ->
     coefficients,
     error: worst.size.rounded_outward(),
     worst_input: worst.input,
-    meets_target: not worst.size.exceeds(limit),
+    meets_target: not worst.size.exceeds_float(limit),
   }
 }
 

@@ -3,7 +3,7 @@
 
 import big { Integer, power }
 import ./float { Rank, binary_places, exact, infinite_rank, scaled, size_at }
-import ./fraction { Fraction }
+import ./fraction { Fraction, equals_compare_alike }
 
 // A fraction that isn't reduced, so compare two with `exceeds` and not with `==`.
 pub data Ratio { numerator: Integer, denominator: Integer } where is_positive(denominator)
@@ -51,6 +51,16 @@ pub fn Ratio.exceeds(self, other: Ratio) -> Bool {
   claim result == @value().exceeds(other.value())
 
   @numerator.mul(other.denominator).compare(other.numerator.mul(@denominator)) > 0
+}
+
+pub fn Ratio.exceeds_float(self, limit: F64) -> Bool {
+  require limit.is_finite()
+
+  claim result == @value().exceeds(exact(limit))
+
+  other = Ratio.from_float(limit)
+  proof equals_compare_alike(other.value(), exact(limit), @value())
+  @exceeds(other)
 }
 
 // Returns the nearest float, which is an infinity if the fraction is too large for any other. A tie

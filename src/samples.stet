@@ -14,6 +14,9 @@ import ./refusal { Refusal }
 
 pub type ErrorKind = absolute | relative
 
+// The largest error allowed.
+pub type Limit = F64 where it.is_finite() and it >= 0.0
+
 // A sample in whole numbers. A difference from y is divided by `scale` to give the error.
 pub data Point { x: Integer, y: Integer, scale: Integer } where is_positive(scale)
 
@@ -137,6 +140,8 @@ pub fn Samples.to_point_units(self, estimate: Ratio) -> Ratio {
 // What an error means to the caller: estimate - value, which is divided by |value| if it's
 // relative.
 pub spec fn ErrorKind.error(self, estimate: Fraction, value: Fraction) -> Fraction {
+  opaque
+
   difference = estimate.plus(value.negated())
   if self == :absolute or value.top == 0 { return difference }
   difference.times(Fraction { top: value.bottom, bottom: value.abs().top })

@@ -76,3 +76,22 @@ pub proof fn equals_round_alike(a: Fraction, b: Fraction, x: F64) {
   equals_have_one_size(a, b, halfway_above(rank(x) - 1))
   equals_have_one_size(a, b, halfway_above(rank(x)))
 }
+
+// Rounding an error outward never understates it, and never takes it across a target.
+pub proof fn outward_keeps_its_side(size: Fraction, x: F64, limit: F64) {
+  require size.top >= 0, rounds_outward_to(size, x), limit.is_finite(), limit >= 0.0
+
+  claim (x > limit) == size.exceeds(exact(limit))
+  claim if x.is_finite() { not size.exceeds(exact(x)) }
+
+  prove exact(limit) == size_at(rank(limit))
+  prove (x > limit) == (rank(x) > rank(limit))
+
+  if x > limit {
+    steps_rise_with_rank(rank(limit), rank(x) - 1)
+    mul_monotonic(steps_at(rank(limit)), steps_at(rank(x) - 1), size.bottom)
+  } else {
+    steps_rise_with_rank(rank(x), rank(limit))
+    mul_monotonic(steps_at(rank(x)), steps_at(rank(limit)), size.bottom)
+  }
+}

@@ -1,0 +1,72 @@
+// Carries what's known in a Point's units over to the caller's.
+
+part of fitting
+
+proof fn a_larger_size_holds_too(
+  coefficients: [Fraction],
+  samples: Samples,
+  size: Fraction,
+  larger: Fraction,
+) {
+  require all_within(coefficients, samples, size), not size.exceeds(larger)
+
+  claim all_within(coefficients, samples, larger)
+
+  prove every sample in samples.all {
+    error_of(coefficients, sample, samples.kind).is_within(larger)
+  } by {
+    order_is_transitive(error_of(coefficients, sample, samples.kind).abs(), size, larger)
+  }
+}
+
+proof fn the_worst_is_the_callers(
+  polynomial: Polynomial,
+  floats: [F64],
+  samples: Samples,
+  worst: Worst,
+  error: F64,
+  limit: Limit,
+) {
+  spec coefficients = exact_all(floats)
+  spec size = worst.size.value()
+
+  require polynomial.value().stands_for(coefficients, samples)
+  require polynomial.has_largest_error(samples, worst), rounds_outward_to(size, error)
+
+  claim is_true_error(coefficients, samples, worst.input, error)
+  claim (error > limit) == size.exceeds(exact(limit))
+  claim error > limit
+    or error <= limit
+      and all_within(coefficients, samples, exact(error))
+      and all_within(coefficients, samples, exact(limit))
+
+  prove every sample in samples.all {
+    error_of(coefficients, sample, samples.kind).is_within(size)
+  } by {
+    has_the_same_error(polynomial.value(), coefficients, samples, sample)
+    equals_have_one_size(
+      polynomial.true_error(sample.point),
+      error_of(coefficients, sample, samples.kind),
+      size,
+    )
+  }
+
+  if samples.all.first_where(
+    sample => identical(sample.input, worst.input)
+      and polynomial.true_error(sample.point).reaches(size)
+  ) is some(sample) {
+    spec there = error_of(coefficients, sample, samples.kind)
+    has_the_same_error(polynomial.value(), coefficients, samples, sample)
+    equals_have_one_size(polynomial.true_error(sample.point), there, size)
+    prove size.equals(there.abs())
+    equals_have_one_size(size, there.abs(), size)
+    float.equals_round_alike(size, there.abs(), error)
+    a_larger_size_holds_too(coefficients, samples, size, there.abs())
+  }
+
+  float.outward_keeps_its_side(size, error, limit)
+  if not error > limit {
+    a_larger_size_holds_too(coefficients, samples, size, exact(error))
+    a_larger_size_holds_too(coefficients, samples, size, exact(limit))
+  }
+}
