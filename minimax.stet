@@ -8,7 +8,7 @@ import ./src/fixed_point
 import ./src/float { exact, exact_all, rounds_outward_to }
 import ./src/fraction { Fraction }
 import ./src/integer_version
-import ./src/polynomial { value_of }
+import ./src/polynomial { Rival, value_of }
 import ./src/refusal
 import ./src/samples { ErrorKind, Limit, Samples, is_in }
 
@@ -85,6 +85,11 @@ pub fn fit(
     }
   }
 
+  // No polynomial of a lower degree would have done.
+  claim if succeeds and result.degree > 0 {
+    target.is_out_of_reach(result.degree - 1, function, grid)
+  }
+
   (kind, limit) = target.checked()
   fitting.lowest_degree(Samples.of(function, grid, kind), limit, max_degree)
 }
@@ -135,4 +140,15 @@ spec fn Target.error_of(
   x: F64,
 ) -> Fraction {
   @kind().error(value_of(coefficients, exact(x)), exact(function(x)))
+}
+
+// Every polynomial of this degree or lower misses the target somewhere on the grid.
+spec fn Target.is_out_of_reach(self, degree: Int, function: fn(F64) -> F64, grid: [F64]) -> Bool {
+  every rival: Rival {
+    if rival.coefficients.size <= degree + 1 {
+      any x in grid {
+        not @error_of(rival.coefficients, function, x).is_within(exact(@size()))
+      }
+    }
+  }
 }

@@ -8,7 +8,7 @@
 part proofs/bound
 
 import big { Integer, power }
-import ./fraction { Fraction }
+import ./fraction { Fraction, order_is_transitive }
 import ./polynomial { Scaled, value_at }
 import ./ratio { Ratio }
 import ./samples { Point }
@@ -19,10 +19,8 @@ pub data Term { point: Point, weight: Integer }
 // none if the weights don't show one.
 pub fn lower_bound(terms: [Term], degree: Size) -> Ratio? {
   claim if result is some(bound) {
-    every rival: Scaled, size: Fraction {
-      if rival.numerators.size <= degree + 1 and stays_within(rival, terms, size) {
-        not bound.value().exceeds(size)
-      }
+    bound.value().top >= 0 and every rival: Scaled {
+      if rival.numerators.size <= degree + 1 { reaches_somewhere(rival, terms, bound.value()) }
     }
   }
 
@@ -41,12 +39,10 @@ pub fn lower_bound(terms: [Term], degree: Size) -> Ratio? {
 
   if scales.is_zero() { return none }
   bound = Ratio { numerator: values.abs(), denominator: scales }
-  prove every rival: Scaled, size: Fraction {
-    if rival.numerators.size <= degree + 1 and stays_within(rival, terms, size) {
-      not bound.value().exceeds(size)
-    }
+  prove every rival: Scaled {
+    if rival.numerators.size <= degree + 1 { reaches_somewhere(rival, terms, bound.value()) }
   } by {
-    no_rival_beats_the_bound(terms, rival, size)
+    every_rival_reaches_the_bound(terms, rival, bound.value())
   }
 
   bound
@@ -64,9 +60,9 @@ fn moment(terms: [Term], exponent: Size) -> Integer {
   total
 }
 
-// Whether a polynomial's error is at most this size at the point of every term.
-pub spec fn stays_within(rival: Scaled, terms: [Term], size: Fraction) -> Bool {
-  every term in terms { rival.true_error(term.point).is_within(size) }
+// Whether a polynomial's error is at least this size at the point of some term.
+pub spec fn reaches_somewhere(rival: Scaled, terms: [Term], size: Fraction) -> Bool {
+  any term in terms { rival.true_error(term.point).reaches(size) }
 }
 
 spec fn true_moment(terms: [Term], exponent: Int) -> Int {

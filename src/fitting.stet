@@ -2,11 +2,11 @@
 
 part proofs/fitting
 
-import ./bound { Term, lower_bound, stays_within }
+import ./evidence { checked_level, reaches_at }
 import ./exchange
 import ./float { exact, exact_all, rounds_outward_to }
 import ./fraction { Fraction, equals_compare_alike, equals_have_one_size, order_is_transitive }
-import ./polynomial { Polynomial, Scaled, error_of, has_the_same_error }
+import ./polynomial { Polynomial, Rival, error_of, has_the_same_error }
 import ./ratio { Ratio }
 import ./reference { Reference }
 import ./refusal { Miss, Refusal }
@@ -99,18 +99,15 @@ fn try_degree(samples: Samples, degree: Size, limit: Limit) -> Verdict {
     })
   }
 
-  exchange.Stop { positions, reference } = exchange.search(samples, degree, Ratio.from_float(limit))
-  terms = List.filled_by(positions.size, i => {
-    Term { point: samples.all[positions[i]].point, weight: reference.weights[i] }
-  })
-
-  least_error = lower_bound(terms, degree) else panic("a reference's weights cancel its degree")
+  stop = exchange.search(samples, degree, Ratio.from_float(limit))
+  least_error = checked_level(samples, stop, degree)
   if least_error.exceeds_float(limit) {
-    inputs = positions.map(position => samples.all[position].input)
+    proof a_high_level_is_out_of_reach(samples, stop.positions, degree, least_error.value(), limit)
+    inputs = stop.positions.map(position => samples.all[position].input)
     return :too_low(RuledOut { degree, inputs, error: least_error.rounded_inward() })
   }
 
-  :enough(Best { polynomial: reference.leveled(), positions, least_error })
+  :enough(Best { polynomial: stop.reference.leveled(), positions: stop.positions, least_error })
 }
 
 // Rounds the coefficients to floats, and measures what the caller will really get.
@@ -202,13 +199,11 @@ pub spec fn all_within(coefficients: [Fraction], samples: Samples, size: Fractio
   every sample in samples.all { error_of(coefficients, sample, samples.kind).is_within(size) }
 }
 
-pub spec fn meets(polynomial: Scaled, samples: Samples, limit: Limit) -> Bool {
-  every sample in samples.all { polynomial.true_error(sample.point).is_within(exact(limit)) }
-}
-
 // No polynomial of this degree or lower meets the limit, whatever fractions its coefficients are.
 pub spec fn is_out_of_reach(samples: Samples, degree: Int, limit: Limit) -> Bool {
-  every rival: Scaled {
-    if rival.numerators.size <= degree + 1 { not meets(rival, samples, limit) }
+  every rival: Rival {
+    if rival.coefficients.size <= degree + 1 {
+      not all_within(rival.coefficients, samples, exact(limit))
+    }
   }
 }

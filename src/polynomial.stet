@@ -90,6 +90,9 @@ pub spec fn error_of(coefficients: [Fraction], sample: Sample, kind: ErrorKind) 
   kind.error(value_of(coefficients, exact(sample.input)), exact(sample.value))
 }
 
+// Any polynomial at all that the caller might have used instead.
+pub spec data Rival { coefficients: List<Fraction> }
+
 // A Polynomial as claims see it, with no limit on its numbers.
 pub spec data Scaled { numerators: List<Int>, denominator: Int } where denominator > 0
 

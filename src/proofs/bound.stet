@@ -4,6 +4,11 @@ part of bound
 
 spec fn magnitude(n: Int) -> Int { max(n, -n) }
 
+// Whether a polynomial's error is at most this size at the point of every term.
+spec fn stays_within(rival: Scaled, terms: [Term], size: Fraction) -> Bool {
+  every term in terms { rival.true_error(term.point).is_within(size) }
+}
+
 spec fn weighted_values(terms: [Term]) -> Int {
   terms.sum(term => term.weight.value() * term.point.y.value())
 }
@@ -122,4 +127,46 @@ proof fn no_rival_beats_the_bound(terms: [Term], rival: Scaled, size: Fraction) 
   estimates_cancel(terms, rival.numerators, 0)
   errors_are_estimates_less_values(terms, rival)
   small_errors_add_up_to_little(terms, rival, size)
+}
+
+spec fn is_hardest(rival: Scaled, terms: [Term], term: Term) -> Bool {
+  stays_within(rival, terms, rival.true_error(term.point).abs())
+}
+
+proof fn some_term_is_hardest(terms: [Term], rival: Scaled) {
+  require terms.size > 0
+
+  claim any term in terms { is_hardest(rival, terms, term) }
+
+  spec last = terms[terms.size - 1]
+  spec before = terms[..terms.size - 1]
+  if before.size > 0 { some_term_is_hardest(before, rival) }
+  if before.first_where(term => is_hardest(rival, before, term)) is some(hardest) {
+    spec size = rival.true_error(hardest.point).abs()
+    spec last_size = rival.true_error(last.point).abs()
+    if last_size.exceeds(size) {
+      prove every term in before { rival.true_error(term.point).is_within(last_size) } by {
+        order_is_transitive(rival.true_error(term.point).abs(), size, last_size)
+      }
+
+      prove is_hardest(rival, terms, last)
+    } else {
+      prove is_hardest(rival, terms, hardest)
+    }
+  } else {
+    prove is_hardest(rival, terms, last)
+  }
+}
+
+proof fn every_rival_reaches_the_bound(terms: [Term], rival: Scaled, bound: Fraction) {
+  require every k in 0..rival.numerators.size { true_moment(terms, k) == 0 }
+  require bound.top == magnitude(weighted_values(terms)), bound.bottom == weighted_scales(terms)
+
+  claim reaches_somewhere(rival, terms, bound)
+
+  some_term_is_hardest(terms, rival)
+  if terms.first_where(term => is_hardest(rival, terms, term)) is some(hardest) {
+    no_rival_beats_the_bound(terms, rival, rival.true_error(hardest.point).abs())
+    prove rival.true_error(hardest.point).reaches(bound)
+  }
 }

@@ -70,3 +70,24 @@ proof fn the_worst_is_the_callers(
     a_larger_size_holds_too(coefficients, samples, size, exact(limit))
   }
 }
+
+proof fn a_high_level_is_out_of_reach(
+  samples: Samples,
+  positions: [Size],
+  degree: Int,
+  level: Fraction,
+  limit: Limit,
+) {
+  require level.exceeds(exact(limit))
+  require every rival: Rival {
+    if rival.coefficients.size <= degree + 1 { reaches_at(rival, samples, positions, level) }
+  }
+
+  claim is_out_of_reach(samples, degree, limit)
+
+  prove every error: Fraction {
+    if error.reaches(level) { not error.is_within(exact(limit)) }
+  } by {
+    order_is_transitive(exact(limit), level, error.abs())
+  }
+}

@@ -100,3 +100,56 @@ pub proof fn has_the_same_error(
     bottom: scaled.denominator,
   })
 }
+
+// Any polynomial in the caller's units can be written in a Point's.
+pub spec fn in_point_units(coefficients: [Fraction], samples: Samples) -> Scaled {
+  if coefficients.size == 0 { return Scaled { numerators: [], denominator: 1 } }
+  first = coefficients[0]
+  rest = in_point_units(coefficients[1..], samples)
+  below = rest.denominator * power(2, samples.input_places)
+  Scaled {
+    numerators: [first.top * below * power(2, samples.value_places)]
+      + rest.numerators.map(n => n * first.bottom),
+    denominator: below * first.bottom,
+  }
+}
+
+proof fn a_term_moves_up(
+  samples: Samples,
+  numerator: Int,
+  denominator: Int,
+  coefficient: Fraction,
+  k: Int,
+  factor: Int,
+) {
+  require k >= 0, samples.is_term(numerator, denominator, coefficient, k)
+
+  spec below = denominator * power(2, samples.input_places)
+
+  claim samples.is_term(numerator * factor, below * factor, coefficient, k + 1)
+
+  exponents_add(2, k * samples.input_places, samples.input_places)
+}
+
+pub proof fn point_units_stand_for_it(coefficients: [Fraction], samples: Samples) {
+  claim in_point_units(coefficients, samples).stands_for(coefficients, samples)
+
+  if coefficients.size > 0 {
+    point_units_stand_for_it(coefficients[1..], samples)
+    spec all = in_point_units(coefficients, samples)
+    spec rest = in_point_units(coefficients[1..], samples)
+    prove samples.is_term(all.numerators[0], all.denominator, coefficients[0], 0)
+    prove every k in 1..coefficients.size {
+      samples.is_term(all.numerators[k], all.denominator, coefficients[k], k)
+    } by {
+      a_term_moves_up(
+        samples,
+        rest.numerators[k - 1],
+        rest.denominator,
+        coefficients[k],
+        k - 1,
+        coefficients[0].bottom,
+      )
+    }
+  }
+}

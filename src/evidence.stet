@@ -1,0 +1,54 @@
+// Checks what the search found, which is the only way that anything is proved about it.
+
+import ./bound { Term, lower_bound }
+import ./exchange { Stop }
+import ./fraction { Fraction, equals_have_one_size }
+import ./polynomial {
+  Rival, error_of, has_the_same_error, in_point_units, point_units_stand_for_it,
+}
+import ./ratio { Ratio }
+import ./samples { Samples }
+
+// Returns the level of the reference where a search stopped, checking all that it's told.
+pub fn checked_level(samples: Samples, stop: Stop, degree: Size) -> Ratio {
+  claim result.value().top >= 0
+  claim every rival: Rival {
+    if rival.coefficients.size <= degree + 1 {
+      reaches_at(rival, samples, stop.positions, result.value())
+    }
+  }
+
+  terms = List.filled_by(stop.positions.size, i => {
+    Term { point: samples.all[stop.positions[i]].point, weight: stop.reference.weights[i] }
+  })
+
+  level = lower_bound(terms, degree) else panic("a reference's weights cancel its degree")
+  prove every rival: Rival {
+    if rival.coefficients.size <= degree + 1 {
+      reaches_at(rival, samples, stop.positions, level.value())
+    }
+  } by {
+    spec scaled = in_point_units(rival.coefficients, samples)
+    point_units_stand_for_it(rival.coefficients, samples)
+    prove bound.reaches_somewhere(scaled, terms, level.value())
+    if terms.find_where(term => scaled.true_error(term.point).reaches(level.value())) is some(i) {
+      spec sample = samples.all[stop.positions[i]]
+      has_the_same_error(scaled, rival.coefficients, samples, sample)
+      equals_have_one_size(
+        scaled.true_error(sample.point),
+        error_of(rival.coefficients, sample, samples.kind),
+        level.value(),
+      )
+    }
+  }
+
+  level
+}
+
+// Whether a polynomial's error is at least this size at one of these positions among the samples.
+pub spec fn reaches_at(rival: Rival, samples: Samples, positions: [Size], size: Fraction) -> Bool {
+  any position in positions {
+    position < samples.all.size
+      and error_of(rival.coefficients, samples.all[position], samples.kind).reaches(size)
+  }
+}
