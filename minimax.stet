@@ -3,14 +3,16 @@
 
 pub module
 
+part src/proofs/minimax
+
 import ./src/fitting
 import ./src/fixed_point
 import ./src/float { exact, exact_all, rounds_outward_to }
 import ./src/fraction { Fraction }
 import ./src/integer_version
-import ./src/polynomial { Rival, value_of }
+import ./src/polynomial { Rival, error_of, value_of }
 import ./src/refusal
-import ./src/samples { ErrorKind, Limit, Samples, is_in }
+import ./src/samples { ErrorKind, Limit, Samples, is_bad_grid, is_in, is_rising }
 
 pub type Fit = fitting.Fit
 pub type Peak = fitting.Peak
@@ -64,18 +66,7 @@ pub fn fit(
   }
 
   // No input does worse than `worst_input`, and `error` is the size of its error, rounded up.
-  claim if succeeds {
-    found = exact_all(result.coefficients)
-    is_in(grid, result.worst_input)
-      and rounds_outward_to(
-        target.error_of(found, function, result.worst_input).abs(),
-        result.error,
-      )
-      and every x in grid {
-        target.error_of(found, function, x)
-          .is_within(target.error_of(found, function, result.worst_input).abs())
-      }
-  }
+  claim if succeeds { target.has_true_error(result, function, grid) }
 
   // No input's error is above the one that's reported, or above the target.
   claim if succeeds {
@@ -90,8 +81,25 @@ pub fn fit(
     target.is_out_of_reach(result.degree - 1, function, grid)
   }
 
+  claim if succeeds {
+    result.ruled_out.size == result.degree and every degree, evidence in result.ruled_out {
+      evidence.degree == degree and target.is_ruled_out_by(evidence, function, grid)
+    }
+  }
+
+  claim if succeeds {
+    target.is_unbeatable(result.degree, result.least_error, function, grid)
+  }
+
+  // A refusal tells the truth. That `lost_in_rounding` had no other way out is only tested.
+  claim if fails reason { target.is_true_refusal(reason, max_degree, function, grid) }
+
   (kind, limit) = target.checked()
-  fitting.lowest_degree(Samples.of(function, grid, kind), limit, max_degree)
+  samples = Samples.of(function, grid, kind)
+  proof bounds_are_the_grids(target, function, grid, samples)
+  found = fitting.lowest_degree(samples, limit, max_degree)
+  proof errors_are_the_grids(target, function, grid, samples, found)
+  found
 }
 
 // Returns evenly spaced inputs, of which the first is exactly `first` and the last exactly `last`.
@@ -142,13 +150,91 @@ spec fn Target.error_of(
   @kind().error(value_of(coefficients, exact(x)), exact(function(x)))
 }
 
+spec fn Target.has_true_error(self, found: Fit, function: fn(F64) -> F64, grid: [F64]) -> Bool {
+  opaque
+
+  coefficients = exact_all(found.coefficients)
+  if not is_in(grid, found.worst_input) { return false }
+  largest = @error_of(coefficients, function, found.worst_input).abs()
+  rounds_outward_to(largest, found.error) and @stays_within(coefficients, largest, function, grid)
+}
+
+spec fn Target.stays_within(
+  self,
+  coefficients: [Fraction],
+  size: Fraction,
+  function: fn(F64) -> F64,
+  grid: [F64],
+) -> Bool {
+  every x in grid { @error_of(coefficients, function, x).is_within(size) }
+}
+
 // Every polynomial of this degree or lower misses the target somewhere on the grid.
 spec fn Target.is_out_of_reach(self, degree: Int, function: fn(F64) -> F64, grid: [F64]) -> Bool {
+  opaque
+
   every rival: Rival {
     if rival.coefficients.size <= degree + 1 {
       any x in grid {
         not @error_of(rival.coefficients, function, x).is_within(exact(@size()))
       }
     }
+  }
+}
+
+// Every polynomial of this degree or lower has an error of at least this size somewhere on the
+// grid.
+spec fn Target.is_unbeatable(
+  self,
+  degree: Int,
+  size: F64,
+  function: fn(F64) -> F64,
+  grid: [F64],
+) -> Bool {
+  opaque
+
+  size.is_finite() and every rival: Rival {
+    if rival.coefficients.size <= degree + 1 {
+      any x in grid {
+        @error_of(rival.coefficients, function, x).reaches(exact(size))
+      }
+    }
+  }
+}
+
+// The evidence names degree + 2 inputs of the grid, and those alone are too much for the degree.
+spec fn Target.is_ruled_out_by(
+  self,
+  evidence: RuledOut,
+  function: fn(F64) -> F64,
+  grid: [F64],
+) -> Bool {
+  opaque
+
+  evidence.inputs.size == evidence.degree + 2
+    and is_rising(evidence.inputs)
+    and (every x in evidence.inputs { is_in(grid, x) })
+    and evidence.error >= @size()
+    and @is_out_of_reach(evidence.degree, function, evidence.inputs)
+    and @is_unbeatable(evidence.degree, evidence.error, function, evidence.inputs)
+}
+
+spec fn Target.is_true_refusal(
+  self,
+  reason: Refusal,
+  max_degree: Int,
+  function: fn(F64) -> F64,
+  grid: [F64],
+) -> Bool {
+  match reason {
+    :bad_target => not (@size().is_finite() and @size() >= 0.0)
+    :needs_higher_degree(miss) => miss.degree == max_degree
+      and miss.error >= @size()
+      and @is_out_of_reach(max_degree, function, grid)
+      and @is_unbeatable(max_degree, miss.error, function, grid)
+    :lost_in_rounding(miss) => miss.degree <= max_degree
+      and miss.error > @size()
+      and (miss.degree == 0 or @is_out_of_reach(miss.degree - 1, function, grid))
+    else => is_bad_grid(reason, function, grid, @kind())
   }
 }

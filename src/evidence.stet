@@ -11,12 +11,9 @@ import ./samples { Samples }
 
 // Returns the level of the reference where a search stopped, checking all that it's told.
 pub fn checked_level(samples: Samples, stop: Stop, degree: Size) -> Ratio {
-  claim result.value().top >= 0
-  claim every rival: Rival {
-    if rival.coefficients.size <= degree + 1 {
-      reaches_at(rival, samples, stop.positions, result.value())
-    }
-  }
+  require stop.positions.size == degree + 2
+
+  claim is_lower_bound(samples, stop.positions, degree, result.value())
 
   terms = List.filled_by(stop.positions.size, i => {
     Term { point: samples.all[stop.positions[i]].point, weight: stop.reference.weights[i] }
@@ -43,6 +40,30 @@ pub fn checked_level(samples: Samples, stop: Stop, degree: Size) -> Ratio {
   }
 
   level
+}
+
+// Returns the inputs at a reference's positions.
+pub fn inputs_at(samples: Samples, positions: [Size]) -> List<F64> {
+  require every i in 1..positions.size { positions[i - 1] < positions[i] }
+
+  claim samples.has_rising(result) and result.size == positions.size
+  claim every i, position in positions {
+    position < samples.all.size and identical(result[i], samples.all[position].input)
+  }
+
+  positions.map(position => samples.all[position].input)
+}
+
+// Every polynomial of this degree or lower has an error of this size at one of the positions.
+pub spec fn is_lower_bound(
+  samples: Samples,
+  positions: [Size],
+  degree: Int,
+  size: Fraction,
+) -> Bool {
+  size.top >= 0 and every rival: Rival {
+    if rival.coefficients.size <= degree + 1 { reaches_at(rival, samples, positions, size) }
+  }
 }
 
 // Whether a polynomial's error is at least this size at one of these positions among the samples.

@@ -2,15 +2,15 @@
 
 part proofs/fitting
 
-import ./evidence { checked_level, reaches_at }
+import ./evidence { checked_level, inputs_at, is_lower_bound, reaches_at }
 import ./exchange
-import ./float { exact, exact_all, rounds_outward_to }
+import ./float { exact, exact_all, rounds_inward_to, rounds_outward_to }
 import ./fraction { Fraction, equals_compare_alike, equals_have_one_size, order_is_transitive }
 import ./polynomial { Polynomial, Rival, error_of, has_the_same_error }
 import ./ratio { Ratio }
 import ./reference { Reference }
 import ./refusal { Miss, Refusal }
-import ./samples { Limit, Sample, Samples }
+import ./samples { Limit, Sample, Samples, is_in }
 import ./worst { Worst }
 
 // The lowest-degree polynomial that meets a target. Its errors are of the target's kind.
@@ -65,18 +65,34 @@ pub fn lowest_degree(samples: Samples, limit: Limit, max_degree: Size) -> Fit fa
     has_true_error(result, samples) and meets_target(result, samples, limit)
   }
 
-  // Nobody is given more terms than they need, or sent away when there was an answer.
-  claim if succeeds and result.degree > 0 { is_out_of_reach(samples, result.degree - 1, limit) }
-  claim if fails :lost_in_rounding(miss) and miss.degree > 0 {
-    is_out_of_reach(samples, miss.degree - 1, limit)
+  claim if succeeds { is_unbeatable(samples, result.degree, result.least_error) }
+  claim if succeeds {
+    result.ruled_out.size == result.degree and are_ruled_out(result.ruled_out, samples, limit)
   }
 
-  claim if fails :needs_higher_degree(_) { is_out_of_reach(samples, max_degree, limit) }
+  // Nobody is given more terms than they need, or sent away when there was an answer.
+  claim if succeeds and result.degree > 0 { is_out_of_reach(samples, result.degree - 1, limit) }
+  claim if fails :lost_in_rounding(miss) {
+    miss.degree <= max_degree
+      and miss.error > limit
+      and (miss.degree == 0 or is_out_of_reach(samples, miss.degree - 1, limit))
+  }
+
+  claim if fails :needs_higher_degree(miss) {
+    miss.degree == max_degree
+      and miss.error >= limit
+      and is_out_of_reach(samples, max_degree, limit)
+      and is_unbeatable(samples, max_degree, miss.error)
+  }
+
+  claim if fails reason { reason is :lost_in_rounding(_) | :needs_higher_degree(_) }
 
   var ruled_out = List<RuledOut>()
   for degree in 0..max_degree + 1 {
     // Ruling out a degree rules out all those below it too.
     invariant degree == 0 or is_out_of_reach(samples, degree - 1, limit)
+    invariant ruled_out.size == degree and are_ruled_out(ruled_out, samples, limit)
+    invariant degree == 0 or is_unbeatable(samples, degree - 1, ruled_out[degree - 1].error)
 
     match try_degree(samples, degree, limit) {
       :too_low(evidence) => ruled_out.push(evidence)
@@ -88,23 +104,36 @@ pub fn lowest_degree(samples: Samples, limit: Limit, max_degree: Size) -> Fit fa
 }
 
 fn try_degree(samples: Samples, degree: Size, limit: Limit) -> Verdict {
-  claim if result is :too_low(_) { is_out_of_reach(samples, degree, limit) }
+  claim if result is :too_low(evidence) {
+    evidence.degree == degree
+      and is_evidence(evidence, samples, limit)
+      and is_out_of_reach(samples, degree, limit)
+      and is_unbeatable(samples, degree, evidence.error)
+  }
+
+  claim if result is :enough(best) {
+    is_lower_bound(samples, best.positions, degree, best.least_error.value())
+  }
 
   // This degree passes through every sample, so the search never goes beyond it.
   if degree + 1 == samples.all.size {
-    return :enough(Best {
+    best = Best {
       polynomial: Reference(samples.all.map(sample => sample.point)).interpolated(),
       positions: List.filled_by(samples.all.size, position => Size(position)),
       least_error: Ratio.zero(),
-    })
+    }
+
+    prove best.positions[0] == 0
+    return :enough(best)
   }
 
   stop = exchange.search(samples, degree, Ratio.from_float(limit))
   least_error = checked_level(samples, stop, degree)
   if least_error.exceeds_float(limit) {
-    proof a_high_level_is_out_of_reach(samples, stop.positions, degree, least_error.value(), limit)
-    inputs = stop.positions.map(position => samples.all[position].input)
-    return :too_low(RuledOut { degree, inputs, error: least_error.rounded_inward() })
+    inputs = inputs_at(samples, stop.positions)
+    evidence = RuledOut { degree, inputs, error: least_error.rounded_inward() }
+    proof a_high_level_is_evidence(samples, stop.positions, least_error.value(), evidence, limit)
+    return :too_low(evidence)
   }
 
   :enough(Best { polynomial: stop.reference.leveled(), positions: stop.positions, least_error })
@@ -114,6 +143,12 @@ fn try_degree(samples: Samples, degree: Size, limit: Limit) -> Verdict {
 fn rounded(samples: Samples, best: Best, limit: Limit, take ruled_out: List<RuledOut>) -> Fit
     fails Refusal {
   require best.polynomial.numerators.size == ruled_out.size + 1
+  proved require is_lower_bound(samples, best.positions, ruled_out.size, best.least_error.value())
+
+  claim if succeeds {
+    identical(result.ruled_out, old ruled_out)
+      and is_unbeatable(samples, result.degree, result.least_error)
+  }
 
   claim if succeeds {
     has_true_error(result, samples) and meets_target(result, samples, limit)
@@ -146,13 +181,21 @@ fn rounded(samples: Samples, best: Best, limit: Limit, take ruled_out: List<Rule
     Peak { input: sample.input, error: polynomial.error_at(sample.point).rounded_outward() }
   })
 
+  least_error = best.least_error.rounded_inward()
+  proof a_rounded_level_is_unbeatable(
+    samples,
+    best.positions,
+    degree,
+    best.least_error.value(),
+    least_error,
+  )
   Fit {
     degree,
     coefficients,
     error,
     worst_input: worst.input,
     float_error: float_error(coefficients, samples),
-    least_error: best.least_error.rounded_inward(),
+    least_error,
     peaks,
     ruled_out,
   }
@@ -200,10 +243,52 @@ pub spec fn all_within(coefficients: [Fraction], samples: Samples, size: Fractio
 }
 
 // No polynomial of this degree or lower meets the limit, whatever fractions its coefficients are.
-pub spec fn is_out_of_reach(samples: Samples, degree: Int, limit: Limit) -> Bool {
+pub spec fn is_out_of_reach(samples: Samples, degree: Int, limit: F64) -> Bool {
+  opaque
+
   every rival: Rival {
     if rival.coefficients.size <= degree + 1 {
       not all_within(rival.coefficients, samples, exact(limit))
     }
   }
+}
+
+// Every polynomial of this degree or lower has an error of at least this size somewhere.
+pub spec fn is_unbeatable(samples: Samples, degree: Int, size: F64) -> Bool {
+  opaque
+
+  size.is_finite() and every rival: Rival {
+    if rival.coefficients.size <= degree + 1 {
+      any sample in samples.all {
+        error_of(rival.coefficients, sample, samples.kind).reaches(exact(size))
+      }
+    }
+  }
+}
+
+pub spec fn are_ruled_out(all: [RuledOut], samples: Samples, limit: F64) -> Bool {
+  every degree, evidence in all {
+    evidence.degree == degree and is_evidence(evidence, samples, limit)
+  }
+}
+
+// At one of the inputs, every polynomial of the degree has an error that is above the limit, and
+// at least the one that is given.
+pub spec fn is_evidence(evidence: RuledOut, samples: Samples, limit: F64) -> Bool {
+  opaque
+
+  evidence.inputs.size == evidence.degree + 2
+    and samples.has_rising(evidence.inputs)
+    and evidence.error.is_finite()
+    and evidence.error >= limit
+    and every rival: Rival {
+      if rival.coefficients.size <= evidence.degree + 1 {
+        any sample in samples.all {
+          error = error_of(rival.coefficients, sample, samples.kind)
+          is_in(evidence.inputs, sample.input)
+            and error.reaches(exact(evidence.error))
+            and not error.is_within(exact(limit))
+        }
+      }
+    }
 }

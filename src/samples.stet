@@ -164,6 +164,17 @@ pub spec fn Samples.are_from(self, function: fn(F64) -> F64, grid: [F64]) -> Boo
     }
 }
 
+// Whether these are some of the samples' inputs, in rising order.
+pub spec fn Samples.has_rising(self, inputs: [F64]) -> Bool {
+  is_rising(inputs) and every x in inputs {
+    any sample in @all { identical(sample.input, x) }
+  }
+}
+
+pub spec fn is_rising(xs: [F64]) -> Bool {
+  every i in 1..xs.size { xs[i - 1] < xs[i] }
+}
+
 // Whether this refusal tells the truth about a grid on which no error can be measured.
 pub spec fn is_bad_grid(
   reason: Refusal,

@@ -71,23 +71,51 @@ proof fn the_worst_is_the_callers(
   }
 }
 
-proof fn a_high_level_is_out_of_reach(
+proof fn a_rounded_level_is_unbeatable(
   samples: Samples,
   positions: [Size],
   degree: Int,
   level: Fraction,
+  error: F64,
+) {
+  require is_lower_bound(samples, positions, degree, level), rounds_inward_to(level, error)
+
+  claim is_unbeatable(samples, degree, error)
+
+  float.inward_keeps_its_side(level, error, 0.0)
+  prove every other: Fraction {
+    if other.reaches(level) { other.reaches(exact(error)) }
+  } by {
+    order_is_transitive(exact(error), level, other.abs())
+  }
+}
+
+proof fn a_high_level_is_evidence(
+  samples: Samples,
+  positions: [Size],
+  level: Fraction,
+  evidence: RuledOut,
   limit: Limit,
 ) {
-  require level.exceeds(exact(limit))
-  require every rival: Rival {
-    if rival.coefficients.size <= degree + 1 { reaches_at(rival, samples, positions, level) }
+  require is_lower_bound(samples, positions, evidence.degree, level)
+  require level.exceeds(exact(limit)), rounds_inward_to(level, evidence.error)
+  require samples.has_rising(evidence.inputs),
+    evidence.inputs.size == positions.size == evidence.degree + 2
+  require every i, position in positions {
+    position < samples.all.size and identical(evidence.inputs[i], samples.all[position].input)
   }
 
-  claim is_out_of_reach(samples, degree, limit)
+  claim is_evidence(evidence, samples, limit)
+  claim is_out_of_reach(samples, evidence.degree, limit)
+  claim is_unbeatable(samples, evidence.degree, evidence.error)
 
-  prove every error: Fraction {
-    if error.reaches(level) { not error.is_within(exact(limit)) }
+  float.inward_keeps_its_side(level, evidence.error, limit)
+  prove every other: Fraction {
+    if other.reaches(level) {
+      other.reaches(exact(evidence.error)) and not other.is_within(exact(limit))
+    }
   } by {
-    order_is_transitive(exact(limit), level, error.abs())
+    order_is_transitive(exact(evidence.error), level, other.abs())
+    order_is_transitive(exact(limit), level, other.abs())
   }
 }

@@ -95,3 +95,18 @@ pub proof fn outward_keeps_its_side(size: Fraction, x: F64, limit: F64) {
     mul_monotonic(steps_at(rank(x)), steps_at(rank(limit)), size.bottom)
   }
 }
+
+// Rounding a lower bound inward leaves it one, and never takes it from above a target to below it.
+pub proof fn inward_keeps_its_side(size: Fraction, x: F64, limit: F64) {
+  require size.top >= 0, rounds_inward_to(size, x), limit.is_finite(), limit >= 0.0
+
+  claim x >= 0.0 and not exact(x).exceeds(size)
+  claim if size.exceeds(exact(limit)) { x >= limit }
+
+  prove exact(limit) == size_at(rank(limit))
+
+  if not x >= limit {
+    steps_rise_with_rank(rank(x) + 1, rank(limit))
+    mul_monotonic(steps_at(rank(x) + 1), steps_at(rank(limit)), size.bottom)
+  }
+}

@@ -1,0 +1,176 @@
+// Carries what's known about the samples over to the grid that they came from.
+
+part of minimax
+
+proof fn within_on_the_grid(
+  target: Target,
+  function: fn(F64) -> F64,
+  grid: [F64],
+  samples: Samples,
+  coefficients: [Fraction],
+  size: Fraction,
+) {
+  require samples.kind == target.kind(), samples.are_from(function, grid)
+  require fitting.all_within(coefficients, samples, size)
+
+  claim target.stays_within(coefficients, size, function, grid)
+
+  prove every x in grid { target.error_of(coefficients, function, x).is_within(size) } by {
+    if samples.all.first_where(sample => sample.input == x and sample.value == function(x))
+        is some(sample) {
+      prove exact(sample.input) == exact(x) and exact(sample.value) == exact(function(x))
+      prove error_of(coefficients, sample, samples.kind)
+        == target.error_of(coefficients, function, x)
+    }
+  }
+}
+
+proof fn errors_are_the_grids(
+  target: Target,
+  function: fn(F64) -> F64,
+  grid: [F64],
+  samples: Samples,
+  found: Fit,
+) {
+  require samples.kind == target.kind(), samples.are_from(function, grid)
+  require fitting.has_true_error(found, samples),
+    fitting.meets_target(found, samples, target.size())
+
+  spec coefficients = exact_all(found.coefficients)
+
+  claim target.has_true_error(found, function, grid)
+  claim target.stays_within(coefficients, exact(found.error), function, grid)
+  claim target.stays_within(coefficients, exact(target.size()), function, grid)
+
+  spec largest = target.error_of(coefficients, function, found.worst_input).abs()
+  prove is_in(grid, found.worst_input)
+  prove rounds_outward_to(largest, found.error)
+    and fitting.all_within(coefficients, samples, largest)
+  within_on_the_grid(target, function, grid, samples, coefficients, largest)
+  within_on_the_grid(target, function, grid, samples, coefficients, exact(found.error))
+  within_on_the_grid(target, function, grid, samples, coefficients, exact(target.size()))
+}
+
+// Each sample's error is that of an input of the grid.
+proof fn samples_are_on_the_grid(
+  target: Target,
+  function: fn(F64) -> F64,
+  grid: [F64],
+  samples: Samples,
+  rival: Rival,
+) {
+  require samples.kind == target.kind(), samples.are_from(function, grid)
+
+  claim every sample in samples.all {
+    is_in(grid, sample.input)
+      and error_of(rival.coefficients, sample, samples.kind)
+        == target.error_of(rival.coefficients, function, sample.input)
+  }
+}
+
+proof fn out_of_reach_on_the_grid(
+  target: Target,
+  function: fn(F64) -> F64,
+  grid: [F64],
+  samples: Samples,
+  degree: Int,
+) {
+  require samples.kind == target.kind(), samples.are_from(function, grid)
+  require fitting.is_out_of_reach(samples, degree, target.size())
+
+  claim target.is_out_of_reach(degree, function, grid)
+
+  prove every rival: Rival {
+    if rival.coefficients.size <= degree + 1 {
+      any x in grid {
+        not target.error_of(rival.coefficients, function, x).is_within(exact(target.size()))
+      }
+    }
+  } by {
+    samples_are_on_the_grid(target, function, grid, samples, rival)
+  }
+}
+
+proof fn unbeatable_on_the_grid(
+  target: Target,
+  function: fn(F64) -> F64,
+  grid: [F64],
+  samples: Samples,
+  degree: Int,
+  size: F64,
+) {
+  require samples.kind == target.kind(), samples.are_from(function, grid)
+  require fitting.is_unbeatable(samples, degree, size)
+
+  claim target.is_unbeatable(degree, size, function, grid)
+
+  prove every rival: Rival {
+    if rival.coefficients.size <= degree + 1 {
+      any x in grid {
+        target.error_of(rival.coefficients, function, x).reaches(exact(size))
+      }
+    }
+  } by {
+    samples_are_on_the_grid(target, function, grid, samples, rival)
+  }
+}
+
+proof fn evidence_on_the_grid(
+  target: Target,
+  function: fn(F64) -> F64,
+  grid: [F64],
+  samples: Samples,
+  evidence: RuledOut,
+) {
+  require samples.kind == target.kind(), samples.are_from(function, grid)
+  require fitting.is_evidence(evidence, samples, target.size())
+
+  claim target.is_ruled_out_by(evidence, function, grid)
+
+  prove every rival: Rival {
+    if rival.coefficients.size <= evidence.degree + 1 {
+      any x in evidence.inputs {
+        error = target.error_of(rival.coefficients, function, x)
+        error.reaches(exact(evidence.error)) and not error.is_within(exact(target.size()))
+      }
+    }
+  } by {
+    samples_are_on_the_grid(target, function, grid, samples, rival)
+  }
+
+  prove target.is_out_of_reach(evidence.degree, function, evidence.inputs)
+  prove target.is_unbeatable(evidence.degree, evidence.error, function, evidence.inputs)
+}
+
+proof fn bounds_are_the_grids(
+  target: Target,
+  function: fn(F64) -> F64,
+  grid: [F64],
+  samples: Samples,
+) {
+  require samples.kind == target.kind(), samples.are_from(function, grid)
+
+  claim every degree: Int {
+    if fitting.is_out_of_reach(samples, degree, target.size()) {
+      target.is_out_of_reach(degree, function, grid)
+    }
+  } by {
+    out_of_reach_on_the_grid(target, function, grid, samples, degree)
+  }
+
+  claim every degree: Int, size: F64 {
+    if fitting.is_unbeatable(samples, degree, size) {
+      target.is_unbeatable(degree, size, function, grid)
+    }
+  } by {
+    unbeatable_on_the_grid(target, function, grid, samples, degree, size)
+  }
+
+  claim every evidence: RuledOut {
+    if fitting.is_evidence(evidence, samples, target.size()) {
+      target.is_ruled_out_by(evidence, function, grid)
+    }
+  } by {
+    evidence_on_the_grid(target, function, grid, samples, evidence)
+  }
+}
