@@ -8,14 +8,15 @@ part src/proofs/minimax
 import ./src/fitting
 import ./src/fixed_point
 import ./src/float { exact, exact_all, rounds_outward_to }
-import ./src/fraction { Fraction }
+import ./src/fraction { Fraction, alternate }
 import ./src/integer_version
+import ./src/peaks
 import ./src/polynomial { Rival, error_of, value_of }
 import ./src/refusal
 import ./src/samples { ErrorKind, Limit, Samples, is_bad_grid, is_in, is_rising }
 
 pub type Fit = fitting.Fit
-pub type Peak = fitting.Peak
+pub type Peak = peaks.Peak
 pub type RuledOut = fitting.RuledOut
 pub type Format = fixed_point.Format
 pub type WordBits = fixed_point.WordBits
@@ -76,6 +77,9 @@ pub fn fit(
     }
   }
 
+  // The peaks alternate in sign and match in size, but for the rounding of the coefficients.
+  claim if succeeds { target.has_true_peaks(result, function, grid) }
+
   // No polynomial of a lower degree would have done.
   claim if succeeds and result.degree > 0 {
     target.is_out_of_reach(result.degree - 1, function, grid)
@@ -99,6 +103,7 @@ pub fn fit(
   proof bounds_are_the_grids(target, function, grid, samples)
   found = fitting.lowest_degree(samples, limit, max_degree)
   proof errors_are_the_grids(target, function, grid, samples, found)
+  proof peaks_are_the_grids(target, function, grid, samples, found)
   found
 }
 
@@ -167,6 +172,40 @@ spec fn Target.stays_within(
   grid: [F64],
 ) -> Bool {
   every x in grid { @error_of(coefficients, function, x).is_within(size) }
+}
+
+// Each peak has the error of the coefficients that are returned. Those are rounded from a
+// polynomial whose errors at the peaks alternate and match exactly.
+spec fn Target.has_true_peaks(self, found: Fit, function: fn(F64) -> F64, grid: [F64]) -> Bool {
+  opaque
+
+  inputs = found.peaks.map(peak => peak.input)
+  is_rising(inputs)
+    and (inputs.size == found.degree + 2
+      or inputs.size == found.degree + 1 and every x in grid {
+        any input in inputs { input == x }
+      })
+    and (every peak in found.peaks {
+      is_in(grid, peak.input)
+        and rounds_outward_to(
+          @error_of(exact_all(found.coefficients), function, peak.input),
+          peak.error,
+        )
+    })
+    and any best: Rival, level: Fraction {
+      fitting.is_rounded_from(found, best, level)
+        and @alternates_at(found.peaks, best, level, function)
+    }
+}
+
+spec fn Target.alternates_at(
+  self,
+  all: [Peak],
+  best: Rival,
+  level: Fraction,
+  function: fn(F64) -> F64,
+) -> Bool {
+  alternate(all.map(peak => @error_of(best.coefficients, function, peak.input)), level)
 }
 
 // Every polynomial of this degree or lower misses the target somewhere on the grid.

@@ -4,8 +4,9 @@ part proofs/fitting
 
 import ./evidence { checked_level, inputs_at, is_lower_bound, reaches_at }
 import ./exchange
-import ./float { exact, exact_all, rounds_inward_to, rounds_outward_to }
+import ./float { exact, exact_all, rounds_inward_to, rounds_outward_to, rounds_to }
 import ./fraction { Fraction, equals_compare_alike, equals_have_one_size, order_is_transitive }
+import ./peaks { Peak }
 import ./polynomial { Polynomial, Rival, error_of, has_the_same_error }
 import ./ratio { Ratio }
 import ./reference { Reference }
@@ -35,9 +36,6 @@ pub data Fit {
   ruled_out: List<RuledOut>,
 }
 
-// The error at an input, which is positive if the polynomial is above the function.
-pub data Peak { input: F64, error: F64 }
-
 // At these degree + 2 inputs, a polynomial of this degree has errors of one size that alternate in
 // sign, so none does better at all of them. `error` is that size, rounded down.
 pub data RuledOut { degree: Size, inputs: List<F64>, error: F64 }
@@ -65,6 +63,7 @@ pub fn lowest_degree(samples: Samples, limit: Limit, max_degree: Size) -> Fit fa
     has_true_error(result, samples) and meets_target(result, samples, limit)
   }
 
+  claim if succeeds { has_true_peaks(result, samples) }
   claim if succeeds { is_unbeatable(samples, result.degree, result.least_error) }
   claim if succeeds {
     result.ruled_out.size == result.degree and are_ruled_out(result.ruled_out, samples, limit)
@@ -112,7 +111,8 @@ fn try_degree(samples: Samples, degree: Size, limit: Limit) -> Verdict {
   }
 
   claim if result is :enough(best) {
-    is_lower_bound(samples, best.positions, degree, best.least_error.value())
+    is_reference(best.positions, samples, degree)
+      and is_lower_bound(samples, best.positions, degree, best.least_error.value())
   }
 
   // This degree passes through every sample, so the search never goes beyond it.
@@ -143,8 +143,10 @@ fn try_degree(samples: Samples, degree: Size, limit: Limit) -> Verdict {
 fn rounded(samples: Samples, best: Best, limit: Limit, take ruled_out: List<RuledOut>) -> Fit
     fails Refusal {
   require best.polynomial.numerators.size == ruled_out.size + 1
+  proved require is_reference(best.positions, samples, ruled_out.size)
   proved require is_lower_bound(samples, best.positions, ruled_out.size, best.least_error.value())
 
+  claim if succeeds { has_true_peaks(result, samples) }
   claim if succeeds {
     identical(result.ruled_out, old ruled_out)
       and is_unbeatable(samples, result.degree, result.least_error)
@@ -162,8 +164,13 @@ fn rounded(samples: Samples, best: Best, limit: Limit, take ruled_out: List<Rule
     reason is :lost_in_rounding(miss) and miss.degree == ruled_out.size and miss.error > limit
   }
 
+  if not peaks.is_level(best.polynomial, samples, best.positions, best.least_error) {
+    panic("a reference's errors alternate and match")
+  }
+
   degree = ruled_out.size
-  coefficients = best.polynomial.coefficients(samples).map(ratio => ratio.nearest())
+  unrounded = best.polynomial.coefficients(samples)
+  coefficients = unrounded.map(ratio => ratio.nearest())
   if not coefficients.all(c => c.is_finite()) {
     fail :lost_in_rounding(Miss { degree, error: F64.infinity() })
   }
@@ -176,11 +183,6 @@ fn rounded(samples: Samples, best: Best, limit: Limit, take ruled_out: List<Rule
   // Moving on to a higher degree would pass over one that nothing has ruled out.
   if worst.size.exceeds_float(limit) { fail :lost_in_rounding(Miss { degree, error }) }
 
-  peaks = best.positions.map(position => {
-    sample = samples.all[position]
-    Peak { input: sample.input, error: polynomial.error_at(sample.point).rounded_outward() }
-  })
-
   least_error = best.least_error.rounded_inward()
   proof a_rounded_level_is_unbeatable(
     samples,
@@ -189,16 +191,22 @@ fn rounded(samples: Samples, best: Best, limit: Limit, take ruled_out: List<Rule
     best.least_error.value(),
     least_error,
   )
-  Fit {
+  found = Fit {
     degree,
     coefficients,
     error,
     worst_input: worst.input,
     float_error: float_error(coefficients, samples),
     least_error,
-    peaks,
+    peaks: peaks.measured(coefficients, samples, best.positions),
     ruled_out,
   }
+
+  proof the_peaks_are_true(found, samples, best, Rival {
+    coefficients: unrounded.map(ratio => ratio.value()),
+  })
+
+  found
 }
 
 fn float_error(coefficients: [F64], samples: Samples) -> F64 {
@@ -291,4 +299,32 @@ pub spec fn is_evidence(evidence: RuledOut, samples: Samples, limit: F64) -> Boo
         }
       }
     }
+}
+
+spec fn is_reference(positions: [Size], samples: Samples, degree: Int) -> Bool {
+  positions.size == degree + 2
+    or positions.size == degree + 1 == samples.all.size
+      and every i, position in positions { position == i }
+}
+
+pub spec fn has_true_peaks(fit: Fit, samples: Samples) -> Bool {
+  opaque
+
+  (fit.peaks.size == fit.degree + 2
+      or fit.peaks.size == fit.degree + 1 and every sample in samples.all {
+        any peak in fit.peaks { identical(peak.input, sample.input) }
+      })
+    and peaks.are_measured(fit.peaks, exact_all(fit.coefficients), samples)
+    and any best: Rival, level: Fraction {
+      is_rounded_from(fit, best, level)
+        and peaks.are_level(fit.peaks, best.coefficients, samples, level)
+    }
+}
+
+// The coefficients are the nearest floats to this polynomial's, and `least_error` is the level,
+// rounded down.
+pub spec fn is_rounded_from(fit: Fit, best: Rival, level: Fraction) -> Bool {
+  rounds_inward_to(level, fit.least_error)
+    and best.coefficients.size == fit.coefficients.size
+    and every k, coefficient in fit.coefficients { rounds_to(best.coefficients[k], coefficient) }
 }

@@ -45,3 +45,11 @@ pub spec fn Fraction.has_nearest_whole(self, n: Int) -> Bool {
   miss = 2 * (n * @bottom - @top)
   -@bottom < miss < @bottom or n % 2 == 0 and -@bottom <= miss <= @bottom
 }
+
+// Whether these all have the same size, and alternate in sign unless that's 0.
+pub spec fn alternate(errors: [Fraction], size: Fraction) -> Bool {
+  every i in 0..errors.size {
+    errors[i].abs().equals(size)
+      and (i == 0 or size.top == 0 or (errors[i].top < 0) != (errors[i - 1].top < 0))
+  }
+}

@@ -164,6 +164,11 @@ pub spec fn Samples.are_from(self, function: fn(F64) -> F64, grid: [F64]) -> Boo
     }
 }
 
+// The sample at one of the inputs.
+pub spec fn Samples.at(self, x: F64) -> Sample {
+  @all.first_where(sample => identical(sample.input, x)) else @all[0]
+}
+
 // Whether these are some of the samples' inputs, in rising order.
 pub spec fn Samples.has_rising(self, inputs: [F64]) -> Bool {
   is_rising(inputs) and every x in inputs {

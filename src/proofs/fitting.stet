@@ -119,3 +119,22 @@ proof fn a_high_level_is_evidence(
     order_is_transitive(exact(limit), level, other.abs())
   }
 }
+
+proof fn the_peaks_are_true(fit: Fit, samples: Samples, best: Best, unrounded: Rival) {
+  spec level = best.least_error.value()
+
+  require is_reference(best.positions, samples, fit.degree), is_rounded_from(fit, unrounded, level)
+  require best.polynomial.value().stands_for(unrounded.coefficients, samples)
+  require fraction.alternate(peaks.errors_at(best.polynomial, samples, best.positions), level)
+  require peaks.are_at(fit.peaks, samples, best.positions)
+  require peaks.are_measured(fit.peaks, exact_all(fit.coefficients), samples)
+
+  claim has_true_peaks(fit, samples)
+
+  peaks.level_in_the_callers_units(
+    fit.peaks, best.polynomial, unrounded.coefficients, samples, best.positions, level,
+  )
+  if fit.peaks.size == fit.degree + 1 {
+    prove every i, sample in samples.all { identical(fit.peaks[i].input, sample.input) }
+  }
+}

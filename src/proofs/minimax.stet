@@ -174,3 +174,54 @@ proof fn bounds_are_the_grids(
     evidence_on_the_grid(target, function, grid, samples, evidence)
   }
 }
+
+proof fn peak_errors_are_the_grids(
+  target: Target,
+  function: fn(F64) -> F64,
+  grid: [F64],
+  samples: Samples,
+  all: [Peak],
+  rival: Rival,
+) {
+  require samples.kind == target.kind(), samples.are_from(function, grid)
+  require samples.has_rising(all.map(peak => peak.input))
+
+  claim every peak in all {
+    is_in(grid, peak.input)
+      and error_of(rival.coefficients, samples.at(peak.input), samples.kind)
+        == target.error_of(rival.coefficients, function, peak.input)
+  }
+
+  samples_are_on_the_grid(target, function, grid, samples, rival)
+  prove every i, peak in all { identical(all.map(other => other.input)[i], peak.input) }
+  prove every peak in all {
+    any sample in samples.all { identical(sample.input, peak.input) }
+  }
+}
+
+proof fn peaks_are_the_grids(
+  target: Target,
+  function: fn(F64) -> F64,
+  grid: [F64],
+  samples: Samples,
+  found: Fit,
+) {
+  require samples.kind == target.kind(), samples.are_from(function, grid)
+  require fitting.has_true_peaks(found, samples)
+
+  claim target.has_true_peaks(found, function, grid)
+
+  peak_errors_are_the_grids(target, function, grid, samples, found.peaks, Rival {
+    coefficients: exact_all(found.coefficients),
+  })
+
+  prove every best: Rival, level: Fraction {
+    if peaks.are_level(found.peaks, best.coefficients, samples, level) {
+      target.alternates_at(found.peaks, best, level, function)
+    }
+  } by {
+    peak_errors_are_the_grids(target, function, grid, samples, found.peaks, best)
+    prove found.peaks.map(peak => error_of(best.coefficients, samples.at(peak.input), samples.kind))
+      == found.peaks.map(peak => target.error_of(best.coefficients, function, peak.input))
+  }
+}
