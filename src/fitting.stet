@@ -5,7 +5,7 @@ part proofs/fitting
 import ./evidence { checked_level, inputs_at, is_lower_bound, reaches_at }
 import ./exchange
 import ./float { exact, exact_all, rounds_inward_to, rounds_outward_to, rounds_to }
-import ./fraction { Fraction, equals_compare_alike, equals_have_one_size, order_is_transitive }
+import ./fraction { Fraction, order_is_transitive }
 import ./peaks { Peak }
 import ./polynomial { Polynomial, Rival, error_of, has_the_same_error }
 import ./ratio { Ratio }
@@ -178,7 +178,7 @@ fn rounded(samples: Samples, best: Best, limit: Limit, take ruled_out: List<Rule
   polynomial = Polynomial.from_floats(coefficients, samples)
   worst = polynomial.largest_error(samples)
   error = worst.size.rounded_outward()
-  proof the_worst_is_the_callers(polynomial, coefficients, samples, worst, error, limit)
+  proof the_error_is_true(polynomial, coefficients, samples, worst, error, limit)
 
   // Moving on to a higher degree would pass over one that nothing has ruled out.
   if worst.size.exceeds_float(limit) { fail :lost_in_rounding(Miss { degree, error }) }
@@ -226,18 +226,13 @@ pub spec fn has_true_error(fit: Fit, samples: Samples) -> Bool {
     and is_true_error(exact_all(fit.coefficients), samples, fit.worst_input, fit.error)
 }
 
-// No sample does worse than the one at this input, and `error` is its error's size, rounded up.
 pub spec fn is_true_error(
   coefficients: [Fraction],
   samples: Samples,
   input: F64,
   error: F64,
 ) -> Bool {
-  any worst in samples.all {
-    identical(worst.input, input)
-      and rounds_outward_to(error_of(coefficients, worst, samples.kind).abs(), error)
-      and all_within(coefficients, samples, error_of(coefficients, worst, samples.kind).abs())
-  }
+  worst.is_true_error(samples, input, error, sample => error_of(coefficients, sample, samples.kind))
 }
 
 pub spec fn meets_target(fit: Fit, samples: Samples, limit: F64) -> Bool {
@@ -247,7 +242,7 @@ pub spec fn meets_target(fit: Fit, samples: Samples, limit: F64) -> Bool {
 }
 
 pub spec fn all_within(coefficients: [Fraction], samples: Samples, size: Fraction) -> Bool {
-  every sample in samples.all { error_of(coefficients, sample, samples.kind).is_within(size) }
+  worst.all_within(samples, size, sample => error_of(coefficients, sample, samples.kind))
 }
 
 // No polynomial of this degree or lower meets the limit, whatever fractions its coefficients are.

@@ -125,9 +125,13 @@ pub spec fn word_for(x: F64, places: Int) -> Int {
 }
 
 // Whether the answer is x's word if that fits, and none if it doesn't.
-pub spec fn Format.encodes(self, x: F64, places: Int, answer: Int?) -> Bool {
+spec fn Format.encodes(self, x: F64, places: Int, answer: Int?) -> Bool {
   (answer is not none) == (x.is_finite() and @holds(word_for(x, places)))
     and if answer is some(word) { word == word_for(x, places) }
+}
+
+pub spec fn words_for(format: Format, coefficients: [F64]) -> List<Int> {
+  coefficients.map(coefficient => word_for(coefficient, format.fraction_bits))
 }
 
 pub spec fn Format.holds(self, n: Int) -> Bool {
@@ -149,5 +153,18 @@ pub spec fn never_overflows(format: Format, coefficients: [Int], input: Int) -> 
   format.holds(input) and every k in 0..coefficients.size {
     format.holds(rounded_product(format, unbounded(format, coefficients[k + 1..], input), input))
       and format.holds(unbounded(format, coefficients[k..], input))
+  }
+}
+
+// Whether a device gets from x to an output with no overflow.
+pub spec fn runs_at(format: Format, coefficients: [Int], x: F64) -> Bool {
+  never_overflows(format, coefficients, word_for(x, format.input_fraction_bits))
+}
+
+// The number that the device's output for x stands for.
+pub spec fn output_at(format: Format, coefficients: [Int], x: F64) -> Fraction {
+  Fraction {
+    top: unbounded(format, coefficients, word_for(x, format.input_fraction_bits)),
+    bottom: power(2, format.fraction_bits),
   }
 }

@@ -1,13 +1,15 @@
 // Rounds a polynomial to fixed point, and measures it by running it on every input of the grid.
 
-import big { Integer, power }
-import ./fixed_point { Format, horner, never_overflows, unbounded, word_for }
+import big { Integer }
+import ./fixed_point {
+  Format, horner, never_overflows, output_at, runs_at, unbounded, word_for, words_for,
+}
 import ./float { exact }
 import ./fraction { Fraction }
 import ./ratio { Ratio, power_of_two }
 import ./refusal { Refusal }
-import ./samples { Limit, Sample, Samples }
-import ./worst { Worst }
+import ./samples { Limit, Sample, Samples, errors_agree }
+import ./worst { Worst, all_within, is_true_error, the_worst_is_the_callers }
 
 // A polynomial in fixed point that doesn't overflow at any input of its grid.
 pub type IntegerVersion {
@@ -27,43 +29,54 @@ pub fn rounded(floats: [F64], format: Format, samples: Samples, limit: Limit) ->
     fails Refusal {
   require floats.all(c => c.is_finite())
 
+  spec words = words_for(format, floats)
+
+  // The words are the coefficients, rounded, and no overflow on the grid gets through.
   claim if succeeds {
     result.format == format
-      and result.coefficients.size == floats.size
-      and every word in result.coefficients { format.holds(word) }
+      and result.coefficients == words
+      and (every word in words { format.holds(word) })
+      and every sample in samples.all { runs_at(format, words, sample.input) }
   }
 
-  // The words are the coefficients, rounded. One that doesn't fit is refused, and no other is.
-  claim if succeeds {
-    every k, word in result.coefficients { word == word_for(floats[k], format.fraction_bits) }
-  }
+  claim if succeeds { has_true_error(result, samples, limit) }
 
-  claim if fails :coefficient_overflow(k) {
-    k < floats.size and not format.holds(word_for(floats[k], format.fraction_bits))
-  }
-
-  // No overflow on the grid gets through.
-  claim if succeeds {
-    every sample in samples.all { runs_at(sample, result.coefficients, format) }
-  }
-
-  claim if succeeds {
-    largest_error(result.coefficients, format, samples) returns worst
-      and identical(result.error, worst.size.rounded_outward())
-      and identical(result.worst_input, worst.input)
-      and result.meets_target == not worst.size.value().exceeds(exact(limit))
+  // Nothing else is refused.
+  claim if fails reason {
+    reason is :coefficient_overflow(k) and k < words.size and not format.holds(words[k])
+      or any sample in samples.all { is_overflow_at(sample.input, reason, words, format) }
   }
 
   var coefficients = List<Int>()
   for k, coefficient in floats {
+    invariant coefficients == words[..k] and every word in coefficients { format.holds(word) }
+
     coefficients.push(format.encode_value(coefficient) else fail :coefficient_overflow(k))
   }
 
+  prove coefficients == words
   worst = largest_error(coefficients, format, samples)
+  error = worst.size.rounded_outward()
+  prove every sample in samples.all {
+    measured(sample, coefficients, format, samples)
+      .equals(true_error(sample, coefficients, format, samples))
+  } by {
+    spec output = output_at(format, coefficients, sample.input)
+    errors_agree(samples, sample, output, samples.in_point_units(output))
+  }
+
+  proof the_worst_is_the_callers(
+    samples,
+    worst,
+    error,
+    limit,
+    sample => measured(sample, coefficients, format, samples),
+    sample => true_error(sample, coefficients, format, samples),
+  )
   IntegerVersion {
     format,
     coefficients,
-    error: worst.size.rounded_outward(),
+    error,
     worst_input: worst.input,
     meets_target: not worst.size.exceeds_float(limit),
   }
@@ -79,23 +92,25 @@ pub fn IntegerVersion.evaluate(self, input: Int) -> Int? {
 }
 
 fn largest_error(coefficients: [Int], format: Format, samples: Samples) -> Worst fails Refusal {
-  claim succeeds == every sample in samples.all { runs_at(sample, coefficients, format) }
-
-  // No sample's error is larger than the result, and the sample that it names has that error.
+  claim succeeds == every sample in samples.all { runs_at(format, coefficients, sample.input) }
   claim if succeeds {
-    (every sample in samples.all {
-      true_error(sample, coefficients, format, samples).is_within(result.size.value())
-    })
-      and any sample in samples.all {
-        identical(sample.input, result.input)
-          and true_error(sample, coefficients, format, samples).reaches(result.size.value())
-      }
+    result.is_largest(samples, sample => measured(sample, coefficients, format, samples))
+  }
+
+  claim if fails reason {
+    any sample in samples.all { is_overflow_at(sample.input, reason, coefficients, format) }
   }
 
   var worst = Worst(samples.all[0].input)
   for at, sample in samples.all {
     invariant every i in 0..at {
-      true_error(samples.all[i], coefficients, format, samples).is_within(worst.size.value())
+      measured(samples.all[i], coefficients, format, samples).is_within(worst.size.value())
+    }
+
+    invariant every i in 0..at { runs_at(format, coefficients, samples.all[i].input) }
+    invariant any other in samples.all {
+      identical(other.input, worst.input)
+        and measured(other, coefficients, format, samples).reaches(worst.size.value())
     }
 
     worst.include(sample.input, error_at(sample, coefficients, format, samples))
@@ -106,10 +121,14 @@ fn largest_error(coefficients: [Int], format: Format, samples: Samples) -> Worst
 
 fn error_at(sample: Sample, coefficients: [Int], format: Format, samples: Samples) -> Ratio
     fails Refusal {
-  claim succeeds == runs_at(sample, coefficients, format)
+  proved require sample.input.is_finite()
+
+  claim succeeds == runs_at(format, coefficients, sample.input)
   claim if succeeds {
-    result.value() == true_error(sample, coefficients, format, samples)
+    result.value() == measured(sample, coefficients, format, samples)
   }
+
+  claim if fails reason { is_overflow_at(sample.input, reason, coefficients, format) }
 
   input = format.encode_input(sample.input) else fail :input_overflow(sample.input)
   output = horner(format, coefficients, input) else fail :arithmetic_overflow(sample.input)
@@ -121,18 +140,40 @@ fn error_at(sample: Sample, coefficients: [Int], format: Format, samples: Sample
   sample.point.error_of(samples.to_point_units(estimate))
 }
 
-spec fn runs_at(sample: Sample, coefficients: [Int], format: Format) -> Bool {
-  format.encode_input(sample.input) is some(input) and never_overflows(format, coefficients, input)
+// Whether this refusal names x, and says truly what overflows there.
+pub spec fn is_overflow_at(x: F64, reason: Refusal, words: [Int], format: Format) -> Bool {
+  input_fits = format.holds(word_for(x, format.input_fraction_bits))
+  match reason {
+    :input_overflow(named) => identical(named, x) and not input_fits
+    :arithmetic_overflow(named) =>
+      identical(named, x) and input_fits and not runs_at(format, words, x)
+    else => false
+  }
+}
+
+pub spec fn has_true_error(fixed: IntegerVersion, samples: Samples, limit: F64) -> Bool {
+  words = fixed.coefficients
+  is_true_error(
+    samples,
+    fixed.worst_input,
+    fixed.error,
+    sample => true_error(sample, words, fixed.format, samples),
+  )
+    and fixed.meets_target == all_within(
+      samples,
+      exact(limit),
+      sample => true_error(sample, words, fixed.format, samples),
+    )
 }
 
 // The error of the integer arithmetic's output, at a sample where it runs.
-spec fn true_error(
-  sample: Sample,
-  coefficients: [Int],
-  format: Format,
-  samples: Samples,
-) -> Fraction {
-  output = unbounded(format, coefficients, format.encode_input(sample.input) else 0)
-  top = output * power(2, samples.value_places)
-  sample.point.true_error(Fraction { top, bottom: power(2, format.fraction_bits) })
+pub spec fn true_error(sample: Sample, words: [Int], format: Format, samples: Samples) -> Fraction {
+  samples.kind.error(output_at(format, words, sample.input), exact(sample.value))
+}
+
+// The same error, as it's worked out in a Point's units.
+spec fn measured(sample: Sample, words: [Int], format: Format, samples: Samples) -> Fraction {
+  opaque
+
+  sample.point.true_error(samples.in_point_units(output_at(format, words, sample.input)))
 }

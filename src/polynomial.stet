@@ -61,7 +61,7 @@ pub fn Polynomial.error_at(self, point: Point) -> Ratio {
 }
 
 pub fn Polynomial.largest_error(self, samples: Samples) -> Worst {
-  claim @has_largest_error(samples, result)
+  claim result.is_largest(samples, sample => @true_error(sample.point))
 
   var worst = Worst(samples.all[0].input)
   for at, sample in samples.all {
@@ -117,11 +117,3 @@ pub spec fn Scaled.true_error(self, point: Point) -> Fraction {
 }
 
 pub spec fn Polynomial.true_error(self, point: Point) -> Fraction { @value().true_error(point) }
-
-// No sample's error is larger than the worst, and the sample that it names has that error.
-pub spec fn Polynomial.has_largest_error(self, samples: Samples, worst: Worst) -> Bool {
-  (every sample in samples.all { @true_error(sample.point).is_within(worst.size.value()) })
-    and any sample in samples.all {
-      identical(sample.input, worst.input) and @true_error(sample.point).reaches(worst.size.value())
-    }
-}

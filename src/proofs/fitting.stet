@@ -2,38 +2,21 @@
 
 part of fitting
 
-proof fn a_larger_size_holds_too(
-  coefficients: [Fraction],
-  samples: Samples,
-  size: Fraction,
-  larger: Fraction,
-) {
-  require all_within(coefficients, samples, size), not size.exceeds(larger)
-
-  claim all_within(coefficients, samples, larger)
-
-  prove every sample in samples.all {
-    error_of(coefficients, sample, samples.kind).is_within(larger)
-  } by {
-    order_is_transitive(error_of(coefficients, sample, samples.kind).abs(), size, larger)
-  }
-}
-
-proof fn the_worst_is_the_callers(
+proof fn the_error_is_true(
   polynomial: Polynomial,
   floats: [F64],
   samples: Samples,
-  worst: Worst,
+  largest: Worst,
   error: F64,
   limit: Limit,
 ) {
   spec coefficients = exact_all(floats)
-  spec size = worst.size.value()
+  spec size = largest.size.value()
 
-  require polynomial.value().stands_for(coefficients, samples)
-  require polynomial.has_largest_error(samples, worst), rounds_outward_to(size, error)
+  require polynomial.value().stands_for(coefficients, samples), rounds_outward_to(size, error)
+  require largest.is_largest(samples, sample => polynomial.true_error(sample.point))
 
-  claim is_true_error(coefficients, samples, worst.input, error)
+  claim is_true_error(coefficients, samples, largest.input, error)
   claim (error > limit) == size.exceeds(exact(limit))
   claim error > limit
     or error <= limit
@@ -41,34 +24,19 @@ proof fn the_worst_is_the_callers(
       and all_within(coefficients, samples, exact(limit))
 
   prove every sample in samples.all {
-    error_of(coefficients, sample, samples.kind).is_within(size)
+    polynomial.true_error(sample.point).equals(error_of(coefficients, sample, samples.kind))
   } by {
     has_the_same_error(polynomial.value(), coefficients, samples, sample)
-    equals_have_one_size(
-      polynomial.true_error(sample.point),
-      error_of(coefficients, sample, samples.kind),
-      size,
-    )
   }
 
-  if samples.all.first_where(
-    sample => identical(sample.input, worst.input)
-      and polynomial.true_error(sample.point).reaches(size)
-  ) is some(sample) {
-    spec there = error_of(coefficients, sample, samples.kind)
-    has_the_same_error(polynomial.value(), coefficients, samples, sample)
-    equals_have_one_size(polynomial.true_error(sample.point), there, size)
-    prove size.equals(there.abs())
-    equals_have_one_size(size, there.abs(), size)
-    float.equals_round_alike(size, there.abs(), error)
-    a_larger_size_holds_too(coefficients, samples, size, there.abs())
-  }
-
-  float.outward_keeps_its_side(size, error, limit)
-  if not error > limit {
-    a_larger_size_holds_too(coefficients, samples, size, exact(error))
-    a_larger_size_holds_too(coefficients, samples, size, exact(limit))
-  }
+  worst.the_worst_is_the_callers(
+    samples,
+    largest,
+    error,
+    limit,
+    sample => polynomial.true_error(sample.point),
+    sample => error_of(coefficients, sample, samples.kind),
+  )
 }
 
 proof fn a_rounded_level_is_unbeatable(
