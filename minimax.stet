@@ -6,10 +6,10 @@ pub module
 part src/proofs/minimax
 
 import ./src/fitting
-import ./src/fixed_point
+import ./src/fixed_point { output_at, runs_at, words_for }
 import ./src/float { exact, exact_all, rounds_outward_to }
 import ./src/fraction { Fraction, alternate }
-import ./src/integer_version
+import ./src/integer_version { is_overflow_at }
 import ./src/peaks
 import ./src/polynomial { Rival, error_of, value_of }
 import ./src/refusal
@@ -46,10 +46,34 @@ pub fn approximate(
   format: Format,
   max_degree: Size = default_max_degree,
 ) -> Approximation fails Refusal {
+  // So all that's claimed of `fit` holds here too.
+  claim if succeeds {
+    fit(function, grid, target, max_degree) returns alone and identical(result.fit, alone)
+  }
+
+  // The words are the fit's coefficients, rounded, and nothing overflows on the grid.
+  claim if succeeds {
+    words = result.fixed.coefficients
+    result.fixed.format == format
+      and words == words_for(format, result.fit.coefficients)
+      and (every word in words { format.holds(word) })
+      and every x in grid { runs_at(format, words, x) }
+  }
+
+  claim if succeeds { target.has_true_fixed_error(result.fixed, function, grid) }
+
+  // A call is refused only if `fit` refuses it, or for an overflow that's really there.
+  claim if fails reason {
+    fit(function, grid, target, max_degree) fails same and identical(reason, same)
+      or fit(function, grid, target, max_degree) returns alone
+        and is_true_overflow(reason, words_for(format, alone.coefficients), format, grid)
+  }
+
   (kind, limit) = target.checked()
   samples = Samples.of(function, grid, kind)
   found = fitting.lowest_degree(samples, limit, max_degree)
   fixed = integer_version.rounded(found.coefficients, format, samples, limit)
+  proof fixed_errors_are_the_grids(target, function, grid, samples, fixed)
   Approximation { fit: found, fixed }
 }
 
@@ -276,4 +300,37 @@ spec fn Target.is_true_refusal(
       and (miss.degree == 0 or @is_out_of_reach(miss.degree - 1, function, grid))
     else => is_bad_grid(reason, function, grid, @kind())
   }
+}
+
+// No input does worse than `worst_input`, `error` is the size of its error, rounded up, and
+// `meets_target` is true exactly if every input's error is within the target.
+spec fn Target.has_true_fixed_error(
+  self,
+  fixed: IntegerVersion,
+  function: fn(F64) -> F64,
+  grid: [F64],
+) -> Bool {
+  opaque
+
+  if not is_in(grid, fixed.worst_input) { return false }
+  largest = @fixed_error(fixed, function, fixed.worst_input).abs()
+  rounds_outward_to(largest, fixed.error)
+    and (every x in grid { @fixed_error(fixed, function, x).is_within(largest) })
+    and fixed.meets_target
+      == every x in grid { @fixed_error(fixed, function, x).is_within(exact(@size())) }
+}
+
+// The exact error of what a device outputs for x.
+spec fn Target.fixed_error(
+  self,
+  fixed: IntegerVersion,
+  function: fn(F64) -> F64,
+  x: F64,
+) -> Fraction {
+  @kind().error(output_at(fixed.format, fixed.coefficients, x), exact(function(x)))
+}
+
+spec fn is_true_overflow(reason: Refusal, words: [Int], format: Format, grid: [F64]) -> Bool {
+  reason is :coefficient_overflow(k) and k < words.size and not format.holds(words[k])
+    or any x in grid { is_overflow_at(x, reason, words, format) }
 }

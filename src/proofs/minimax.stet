@@ -225,3 +225,40 @@ proof fn peaks_are_the_grids(
       == found.peaks.map(peak => target.error_of(best.coefficients, function, peak.input))
   }
 }
+
+proof fn fixed_errors_are_the_grids(
+  target: Target,
+  function: fn(F64) -> F64,
+  grid: [F64],
+  samples: Samples,
+  fixed: IntegerVersion,
+) {
+  spec words = fixed.coefficients
+
+  require samples.kind == target.kind(), samples.are_from(function, grid)
+  require integer_version.has_true_error(fixed, samples, target.size())
+  require every sample in samples.all { runs_at(fixed.format, words, sample.input) }
+
+  claim target.has_true_fixed_error(fixed, function, grid)
+  claim every x in grid { runs_at(fixed.format, words, x) }
+
+  prove every sample in samples.all {
+    is_in(grid, sample.input)
+      and integer_version.true_error(sample, words, fixed.format, samples)
+        == target.fixed_error(fixed, function, sample.input)
+  }
+
+  prove every x in grid {
+    runs_at(fixed.format, words, x) and any sample in samples.all {
+      integer_version.true_error(sample, words, fixed.format, samples)
+        == target.fixed_error(fixed, function, x)
+    }
+  } by {
+    if samples.all.first_where(sample => sample.input == x and sample.value == function(x))
+        is some(sample) {
+      prove float.steps(sample.input) == float.steps(x)
+        and exact(sample.value) == exact(function(x))
+      prove output_at(fixed.format, words, sample.input) == output_at(fixed.format, words, x)
+    }
+  }
+}
