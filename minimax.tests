@@ -81,6 +81,24 @@ test "the grid's order and repeats make no difference" {
     == fit(x => x.ln(), grid, :absolute(1e-4))
 }
 
+test "the function is called once for each item, in order, until one is refused" {
+  var calls = List<F64>()
+  _ = fit(x => {
+    calls.push(x)
+    x
+  }, [2.0, 1.0, 2.0, 3.0], :absolute(0.0))
+
+  expect calls == [2.0, 1.0, 2.0, 3.0]
+
+  calls.clear()
+  expect fit(x => {
+    calls.push(x)
+    x.ln()
+  }, [2.0, 0.0, 1.0], :absolute(0.0)) fails :value_not_finite(_)
+
+  expect calls == [2.0, 0.0]
+}
+
 test "a target that isn't a size is refused" {
   limit = each(-1e-9, F64.nan(), F64.infinity())
   expect fit(x => x, [1.0], each(Target.absolute(limit), Target.relative(limit))) fails :bad_target

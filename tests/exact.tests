@@ -78,20 +78,56 @@ fn Problem.error(self, x: F64, estimate: Exact) -> Exact {
   estimate.minus(exact(@value(x))).over(@scale(x))
 }
 
-// Returns the size of the errors that alternate at these inputs, by divided differences.
-fn Problem.level(self, inputs: [F64]) -> Exact {
+// Returns the last of the errors that alternate and match at these inputs, by divided differences.
+fn Problem.last_error(self, inputs: [F64]) -> Exact {
   var values = whole(0), scales = whole(0)
   for x in inputs {
-    var product = whole(1)
-    for other in inputs {
-      if other != x { product = product.times(exact(x).minus(exact(other))) }
-    }
-
-    values = values.plus(exact(@value(x)).over(product))
+    product = distance_product(x, inputs)
+    values = values.minus(exact(@value(x)).over(product))
     scales = scales.plus(@scale(x).over(product.size()))
   }
 
-  values.size().over(scales)
+  values.over(scales)
+}
+
+fn Problem.level(self, inputs: [F64]) -> Exact { @last_error(inputs).size() }
+
+fn distance_product(x: F64, inputs: [F64]) -> Exact {
+  var product = whole(1)
+  for other in inputs {
+    if other != x { product = product.times(exact(x).minus(exact(other))) }
+  }
+
+  product
+}
+
+// Returns a degree's best polynomial and its error. That's level at whichever degree + 2 inputs
+// have the highest level, and is found from there by Lagrange's formula.
+fn Problem.best(self, degree: Int) -> (List<Exact>, Exact) {
+  grid = @grid()
+  var inputs = grid, error = whole(0)
+  for mask in 0..1 << grid.size {
+    chosen = List.filled_by(grid.size, i => i).filter(i => ((mask >> i) & 1) == 1).map(i => grid[i])
+    if chosen.size == degree + 2 and not error.size().is_above(@level(chosen)) {
+      inputs = chosen
+      error = @last_error(chosen)
+    }
+  }
+
+  var coefficients = List.filled(degree + 1, whole(0))
+  for i, x in inputs {
+    sign = whole(if (inputs.size - i) % 2 == 1 { 1 } else { -1 })
+    estimate = exact(@value(x)).plus(error.times(sign).times(@scale(x)))
+    var term: List<Exact> = [estimate.over(distance_product(x, inputs))]
+    for root in inputs.filter(other => other != x) {
+      term.insert(0, whole(0))
+      for k in 0..term.size - 1 { term[k] = term[k].minus(term[k + 1].times(exact(root))) }
+    }
+
+    for k in 0..=degree { coefficients[k] = coefficients[k].plus(term[k]) }
+  }
+
+  (coefficients, error.size())
 }
 
 // Returns the first input whose estimate has the largest error, and that error's size.
@@ -121,6 +157,12 @@ fn check_fit(problem: Problem, found: Fit) {
   expect found.worst_input == input and error.rounds_up_to(found.error)
   expect not error.is_above(exact(problem.limit))
 
+  if problem.grid().all(x => found.evaluate(x).is_finite()) {
+    expect problem.worst(x => exact(found.evaluate(x))).1.rounds_up_to(found.float_error)
+  } else {
+    expect found.float_error == F64.infinity()
+  }
+
   for peak in found.peaks {
     there = problem.error(peak.input, polynomial_at(found.coefficients, peak.input))
     expect there.size().rounds_up_to(peak.error.abs())
@@ -139,6 +181,33 @@ fn check_fit(problem: Problem, found: Fit) {
     shown = problem.level(evidence.inputs)
     expect shown.is_above(exact(problem.limit)) and shown.rounds_down_to(evidence.error)
   }
+}
+
+// Checks a small problem's fit, or its refusal, against the best polynomial of each degree in turn.
+fn checked_by_brute_force(problem: Problem) -> Fit? {
+  var degree = 0
+  while problem.best(degree).1.is_above(exact(problem.limit)) { degree += 1 }
+  (unrounded, level) = problem.best(degree)
+  floats = unrounded.map(c => c.top.divide_to_float(c.bottom) else F64.infinity())
+
+  found = fit(
+    x => problem.value(x),
+    problem.grid(),
+    problem.target(),
+  ) catch :lost_in_rounding(miss) {
+    expect miss.degree == degree
+    if floats.all(c => c.is_finite()) {
+      (_, error) = problem.worst(x => polynomial_at(floats, x))
+      expect error.is_above(exact(problem.limit)) and error.rounds_up_to(miss.error)
+    } else {
+      expect miss.error == F64.infinity()
+    }
+
+    return none
+  }
+
+  expect found.coefficients == floats and level.rounds_down_to(found.least_error)
+  found
 }
 
 // Returns the nearest whole number to x * 2^places, or none if a word can't hold it.
@@ -227,7 +296,7 @@ test "a small table's numbers are right to the last bit" (
 ) {
   table = rows.map(((x, y)) => (F64(x) / 5.0, F64(y) / 3.0 + 0.1))
   problem = Problem(table, (F64(step) + 0.5) / 128.0, is_relative)
-  found = fit(x => problem.value(x), problem.grid(), problem.target())
+  found = checked_by_brute_force(problem) else panic("rounding spoils no small table's fit")
   check_fit(problem, found)
   check_approximation(problem, found, format)
   check_approximation(problem, found, Format(8, 4))
@@ -242,15 +311,16 @@ test "the numbers for any floats are right to the last bit" (
   table = rows.filter(((x, y)) => x.is_finite() and y.is_finite() and (y != 0.0 or not is_relative))
   if table.is_empty() or not limit.is_finite() { return }
   problem = Problem(table, limit.abs(), is_relative)
-  found = fit(
-    x => problem.value(x),
-    problem.grid(),
-    problem.target(),
-  ) catch :lost_in_rounding(miss) {
-    expect miss.error > problem.limit
-    return
-  }
-
+  found = checked_by_brute_force(problem) else return
   check_fit(problem, found)
   check_approximation(problem, found, format)
+}
+
+// The function is so close to a polynomial that only the last bits of its values decide the best
+// one, where the search's float screen is most likely to be wrong.
+test "the best polynomial is found when the errors are near a float's precision" {
+  offset = each(0.0, 1.0, 1000.0)
+  rows = even_grid(0.1, 0.9, 7).map(x => (offset + x, 1.0 + x / 3.0 - x * x / 7.0))
+  problem = Problem(rows, each(1e-12, 1e-15, 1e-16, 0.0), each(false, true))
+  if checked_by_brute_force(problem) is some(found) { check_fit(problem, found) }
 }
