@@ -13,7 +13,7 @@ import ./src/integer_version { is_overflow_at }
 import ./src/peaks
 import ./src/polynomial { Rival, error_of, value_of }
 import ./src/refusal
-import ./src/samples { ErrorKind, Limit, Samples, is_bad_grid, is_in, is_rising }
+import ./src/samples { ErrorKind, Limit, Samples, has_an_error, is_bad_grid, is_in, is_rising }
 
 pub type Fit = fitting.Fit
 pub type Peak = peaks.Peak
@@ -46,7 +46,7 @@ pub fn approximate(
   format: Format,
   max_degree: Size = default_max_degree,
 ) -> Approximation fails Refusal {
-  // So all that's claimed of `fit` holds here too.
+  // The fit is the one that `fit` returns, so all that's claimed there holds here too.
   claim if succeeds {
     fit(function, grid, target, max_degree) returns alone and identical(result.fit, alone)
   }
@@ -60,6 +60,7 @@ pub fn approximate(
       and every x in grid { runs_at(format, words, x) }
   }
 
+  // The integer version's error is the true maximum of what a device computes.
   claim if succeeds { target.has_true_fixed_error(result.fixed, function, grid) }
 
   // A call is refused only if `fit` refuses it, or for an overflow that's really there.
@@ -90,6 +91,11 @@ pub fn fit(
       and every coefficient in result.coefficients { coefficient.is_finite() }
   }
 
+  // An infinity or a NaN never gets through, and nor does an error that's relative to 0.
+  claim if succeeds {
+    target.size().is_finite() and every x in grid { has_an_error(x, function(x), target.kind()) }
+  }
+
   // No input does worse than `worst_input`, and `error` is the size of its error, rounded up.
   claim if succeeds { target.has_true_error(result, function, grid) }
 
@@ -109,12 +115,14 @@ pub fn fit(
     target.is_out_of_reach(result.degree - 1, function, grid)
   }
 
+  // Each lower degree has evidence that's enough by itself.
   claim if succeeds {
     result.ruled_out.size == result.degree and every degree, evidence in result.ruled_out {
       evidence.degree == degree and target.is_ruled_out_by(evidence, function, grid)
     }
   }
 
+  // No polynomial of this degree does better than `least_error`.
   claim if succeeds {
     target.is_unbeatable(result.degree, result.least_error, function, grid)
   }

@@ -30,9 +30,7 @@ pub fn measured(coefficients: [F64], samples: Samples, positions: [Size]) -> Lis
 
 // Whether a polynomial's errors at these positions have the level's size, and alternate in sign.
 pub fn is_level(polynomial: Polynomial, samples: Samples, positions: [Size], level: Ratio) -> Bool {
-  claim if result {
-    alternate(errors_at(polynomial, samples, positions), level.value())
-  }
+  claim result == alternate(errors_at(polynomial, samples, positions), level.value())
 
   errors = positions.map(position => polynomial.error_at(samples.all[position].point))
   for i, error in errors {
