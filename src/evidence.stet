@@ -1,4 +1,4 @@
-// Checks what the search found, which is the only way that anything is proved about it.
+// Checks the reference that the search found, and turns it into a bound in the caller's units.
 
 import ./bound { Term, lower_bound }
 import ./exchange { Stop }
@@ -27,7 +27,6 @@ pub fn checked_level(samples: Samples, stop: Stop, degree: Size) -> Ratio {
   } by {
     spec scaled = in_point_units(rival.coefficients, samples)
     point_units_stand_for_it(rival.coefficients, samples)
-    prove bound.reaches_somewhere(scaled, terms, level.value())
     if terms.find_where(term => scaled.true_error(term.point).reaches(level.value())) is some(i) {
       spec sample = samples.all[stop.positions[i]]
       has_the_same_error(scaled, rival.coefficients, samples, sample)

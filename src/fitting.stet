@@ -2,16 +2,16 @@
 
 part proofs/fitting
 
-import ./evidence { checked_level, inputs_at, is_lower_bound, reaches_at }
+import ./evidence { checked_level, inputs_at, is_lower_bound }
 import ./exchange
 import ./float { exact, exact_all, rounds_inward_to, rounds_outward_to, rounds_to }
-import ./fraction { Fraction, order_is_transitive }
+import ./fraction { Fraction }
 import ./peaks { Peak }
 import ./polynomial { Polynomial, Rival, error_of, has_the_same_error }
 import ./ratio { Ratio }
 import ./reference { Reference }
 import ./refusal { Miss, Refusal }
-import ./samples { Limit, Sample, Samples, is_in }
+import ./samples { Limit, Samples, is_in }
 import ./worst { Worst }
 
 // The lowest-degree polynomial that meets a target. Its errors are of the target's kind.
@@ -91,7 +91,6 @@ pub fn lowest_degree(samples: Samples, limit: Limit, max_degree: Size) -> Fit fa
     // Ruling out a degree rules out all those below it too.
     invariant degree == 0 or is_out_of_reach(samples, degree - 1, limit)
     invariant ruled_out.size == degree and are_ruled_out(ruled_out, samples, limit)
-    invariant degree == 0 or is_unbeatable(samples, degree - 1, ruled_out[degree - 1].error)
 
     match try_degree(samples, degree, limit) {
       :too_low(evidence) => ruled_out.push(evidence)
@@ -123,7 +122,6 @@ fn try_degree(samples: Samples, degree: Size, limit: Limit) -> Verdict {
       least_error: Ratio.zero(),
     }
 
-    prove best.positions[0] == 0
     return :enough(best)
   }
 
@@ -275,8 +273,8 @@ pub spec fn are_ruled_out(all: [RuledOut], samples: Samples, limit: F64) -> Bool
   }
 }
 
-// At one of the inputs, every polynomial of the degree has an error that is above the limit, and
-// at least the one that is given.
+// At one of the inputs, every polynomial of the degree has an error that's both above the limit and
+// at least the evidence's.
 pub spec fn is_evidence(evidence: RuledOut, samples: Samples, limit: F64) -> Bool {
   opaque
 

@@ -73,18 +73,13 @@ fn nearest_whole(digits: Int, exponent: Int) -> i128? {
     return none
   }
 
-  if exponent >= 0 {
-    proof power_of_two_is_shift(exponent)
-    return i128(digits) * (i128(1) << exponent)
-  }
+  if exponent >= 0 { return i128(digits) * (i128(1) << exponent) }
 
   if exponent < -54 {
     proof exponents_add(2, 54, -exponent - 54)
-    proof power_of_two_is_shift(54)
     return 0
   }
 
-  proof power_of_two_is_shift(-exponent)
   unit = 1 << -exponent
   below = digits >> -exponent
   twice_rest = 2 * (digits - below * unit)

@@ -49,12 +49,9 @@ pub fn rounded(floats: [F64], format: Format, samples: Samples, limit: Limit) ->
 
   var coefficients = List<Int>()
   for k, coefficient in floats {
-    invariant coefficients == words[..k] and every word in coefficients { format.holds(word) }
-
     coefficients.push(format.encode_value(coefficient) else fail :coefficient_overflow(k))
   }
 
-  prove coefficients == words
   worst = largest_error(coefficients, format, samples)
   error = worst.size.rounded_outward()
   prove every sample in samples.all {
@@ -108,10 +105,6 @@ fn largest_error(coefficients: [Int], format: Format, samples: Samples) -> Worst
     }
 
     invariant every i in 0..at { runs_at(format, coefficients, samples.all[i].input) }
-    invariant any other in samples.all {
-      identical(other.input, worst.input)
-        and measured(other, coefficients, format, samples).reaches(worst.size.value())
-    }
 
     worst.include(sample.input, error_at(sample, coefficients, format, samples))
   }

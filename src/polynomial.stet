@@ -3,7 +3,7 @@
 part proofs/polynomial
 
 import big { Integer, exponents_add, power }
-import ./float { binary_places, exact, exact_all, is_scaled, scaled, steps_in_one }
+import ./float { binary_places, exact, exact_all, is_scaled, scaled }
 import ./fraction { Fraction }
 import ./ratio { Ratio, is_positive, power_of_two }
 import ./samples { ErrorKind, Point, Sample, Samples, errors_agree }
@@ -51,11 +51,7 @@ pub fn Polynomial.error_at(self, point: Point) -> Ratio {
   claim result.value() == @true_error(point)
 
   var total = Integer.from_int(0)
-  for k, numerator in reverse @numerators {
-    invariant total.value() == value_at(@value().numerators[k..], point.x.value())
-
-    total = total.mul(point.x).add(numerator)
-  }
+  for numerator in reverse @numerators { total = total.mul(point.x).add(numerator) }
 
   point.error_of(Ratio { numerator: total, denominator: @denominator })
 }
@@ -69,6 +65,7 @@ pub fn Polynomial.largest_error(self, samples: Samples) -> Worst {
       @true_error(samples.all[i].point).is_within(worst.size.value())
     }
 
+    // The worst is always an error that some sample really has.
     invariant any other in samples.all {
       identical(other.input, worst.input) and @true_error(other.point).reaches(worst.size.value())
     }

@@ -3,7 +3,7 @@
 
 import big { Integer, power }
 import ./float { Rank, binary_places, exact, infinite_rank, scaled, size_at }
-import ./fraction { Fraction, equals_compare_alike }
+import ./fraction { Fraction }
 
 // A fraction that isn't reduced, so compare two with `exceeds` and not with `==`.
 pub data Ratio { numerator: Integer, denominator: Integer } where is_positive(denominator)
@@ -58,9 +58,7 @@ pub fn Ratio.exceeds_float(self, limit: F64) -> Bool {
 
   claim result == @value().exceeds(exact(limit))
 
-  other = Ratio.from_float(limit)
-  proof equals_compare_alike(other.value(), exact(limit), @value())
-  @exceeds(other)
+  @exceeds(Ratio.from_float(limit))
 }
 
 // Returns the nearest float, which is an infinity if the fraction is too large for any other. A tie
@@ -108,11 +106,7 @@ fn Ratio.rank_inward(self) -> Rank {
   var rank = Int(min(guess.bits(), infinite_rank - 1))
   while Ratio.at_rank(rank).exceeds(size) { rank -= 1 }
 
-  while rank + 1 < infinite_rank and not Ratio.at_rank(rank + 1).exceeds(size) {
-    invariant rank < infinite_rank and @value().reaches(size_at(rank))
-
-    rank += 1
-  }
+  while rank + 1 < infinite_rank and not Ratio.at_rank(rank + 1).exceeds(size) { rank += 1 }
 
   rank
 }

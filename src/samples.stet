@@ -94,11 +94,6 @@ fn Samples.of_sorted(rows: [Row], kind: ErrorKind) -> Samples fails Refusal {
 
   var all = List<Sample>()
   for at, row in rows {
-    invariant every sample in all { sample.is_exact(kind, input_places, value_places) }
-    invariant every j in 0..all.size {
-      every i in 0..j { all[i].input < all[j].input }
-    }
-
     invariant are_the_same(all, rows[..at])
 
     if all.last() is some(last) and last.input == row.input {

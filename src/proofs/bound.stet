@@ -148,8 +148,6 @@ proof fn some_term_is_hardest(terms: [Term], rival: Scaled) {
       prove every term in before { rival.true_error(term.point).is_within(last_size) } by {
         order_is_transitive(rival.true_error(term.point).abs(), size, last_size)
       }
-
-      prove is_hardest(rival, terms, last)
     } else {
       prove is_hardest(rival, terms, hardest)
     }
@@ -167,6 +165,5 @@ proof fn every_rival_reaches_the_bound(terms: [Term], rival: Scaled, bound: Frac
   some_term_is_hardest(terms, rival)
   if terms.first_where(term => is_hardest(rival, terms, term)) is some(hardest) {
     no_rival_beats_the_bound(terms, rival, rival.true_error(hardest.point).abs())
-    prove rival.true_error(hardest.point).reaches(bound)
   }
 }

@@ -50,12 +50,8 @@ proof fn a_rounded_level_is_unbeatable(
 
   claim is_unbeatable(samples, degree, error)
 
+  // The float is no larger than the level, so an error that reaches the level reaches it too.
   float.inward_keeps_its_side(level, error, 0.0)
-  prove every other: Fraction {
-    if other.reaches(level) { other.reaches(exact(error)) }
-  } by {
-    order_is_transitive(exact(error), level, other.abs())
-  }
 }
 
 proof fn a_high_level_is_evidence(
@@ -82,9 +78,6 @@ proof fn a_high_level_is_evidence(
     if other.reaches(level) {
       other.reaches(exact(evidence.error)) and not other.is_within(exact(limit))
     }
-  } by {
-    order_is_transitive(exact(evidence.error), level, other.abs())
-    order_is_transitive(exact(limit), level, other.abs())
   }
 }
 

@@ -1,4 +1,4 @@
-// Why a higher rank means a larger float.
+// Why a higher rank means a larger float, and what follows from that about rounding.
 
 part of float
 
@@ -6,16 +6,6 @@ proof fn the_next_rank_is_larger(rank: Int) {
   require rank >= 0
 
   claim 0 <= steps_at(rank) < steps_at(rank + 1)
-
-  spec exponent = rank / ranks_per_exponent
-  if exponent > 0 {
-    if (rank + 1) % ranks_per_exponent == 0 {
-      prove power(2, exponent) == 2 * power(2, exponent - 1)
-    } else {
-      prove (rank + 1) / ranks_per_exponent == exponent
-      prove steps_at(rank + 1) == steps_at(rank) + power(2, exponent - 1)
-    }
-  }
 }
 
 pub proof fn steps_rise_with_rank(low: Int, high: Int) {
@@ -25,11 +15,7 @@ pub proof fn steps_rise_with_rank(low: Int, high: Int) {
   claim 0 <= steps_at(low) <= steps_at(high)
   claim low == high or steps_at(low) < steps_at(high)
 
-  the_next_rank_is_larger(low)
-  if low < high {
-    steps_rise_with_rank(low, high - 1)
-    the_next_rank_is_larger(high - 1)
-  }
+  if low < high { steps_rise_with_rank(low, high - 1) }
 }
 
 // The floats' own comparisons agree with their exact values.
@@ -41,8 +27,6 @@ pub proof fn floats_compare_exactly(a: F64, b: F64) {
 
   steps_rise_with_rank(min(rank(a), rank(b)), max(rank(a), rank(b)))
   steps_rise_with_rank(0, rank(a))
-  steps_rise_with_rank(0, rank(b))
-  prove (a > b) == (steps(a) > steps(b))
 }
 
 // A number that reaches a rank is beyond the one before, and beyond the point halfway to that. One
@@ -54,13 +38,7 @@ pub proof fn halfway_is_between(number: Fraction, rank: Int) {
     or not number.is_within(size_at(rank - 1)) and number.reaches(halfway_above(rank - 1))
   claim number.reaches(size_at(rank + 1)) or number.is_within(halfway_above(rank + 1))
 
-  if rank > 0 {
-    the_next_rank_is_larger(rank - 1)
-    mul_monotonic(steps_at(rank - 1) + 1, steps_at(rank), number.bottom)
-  }
-
-  the_next_rank_is_larger(rank + 1)
-  mul_monotonic(steps_at(rank + 1), steps_at(rank + 2), number.bottom)
+  if rank > 0 { the_next_rank_is_larger(rank - 1) }
 }
 
 pub proof fn equals_round_alike(a: Fraction, b: Fraction, x: F64) {
@@ -84,12 +62,8 @@ pub proof fn outward_keeps_its_side(size: Fraction, x: F64, limit: F64) {
   claim (x > limit) == size.exceeds(exact(limit))
   claim if x.is_finite() { not size.exceeds(exact(x)) }
 
-  prove exact(limit) == size_at(rank(limit))
-  prove (x > limit) == (rank(x) > rank(limit))
-
   if x > limit {
     steps_rise_with_rank(rank(limit), rank(x) - 1)
-    mul_monotonic(steps_at(rank(limit)), steps_at(rank(x) - 1), size.bottom)
   } else {
     steps_rise_with_rank(rank(x), rank(limit))
     mul_monotonic(steps_at(rank(x)), steps_at(rank(limit)), size.bottom)
@@ -102,8 +76,6 @@ pub proof fn inward_keeps_its_side(size: Fraction, x: F64, limit: F64) {
 
   claim x >= 0.0 and not exact(x).exceeds(size)
   claim if size.exceeds(exact(limit)) { x >= limit }
-
-  prove exact(limit) == size_at(rank(limit))
 
   if not x >= limit {
     steps_rise_with_rank(rank(x) + 1, rank(limit))

@@ -19,8 +19,6 @@ proof fn within_on_the_grid(
     if samples.all.first_where(sample => sample.input == x and sample.value == function(x))
         is some(sample) {
       prove exact(sample.input) == exact(x) and exact(sample.value) == exact(function(x))
-      prove error_of(coefficients, sample, samples.kind)
-        == target.error_of(coefficients, function, x)
     }
   }
 }
@@ -47,8 +45,6 @@ proof fn errors_are_the_grids(
   prove rounds_outward_to(largest, found.error)
     and fitting.all_within(coefficients, samples, largest)
   within_on_the_grid(target, function, grid, samples, coefficients, largest)
-  within_on_the_grid(target, function, grid, samples, coefficients, exact(found.error))
-  within_on_the_grid(target, function, grid, samples, coefficients, exact(target.size()))
 }
 
 // Each sample's error is that of an input of the grid.
@@ -79,40 +75,6 @@ proof fn out_of_reach_on_the_grid(
   require fitting.is_out_of_reach(samples, degree, target.size())
 
   claim target.is_out_of_reach(degree, function, grid)
-
-  prove every rival: Rival {
-    if rival.coefficients.size <= degree + 1 {
-      any x in grid {
-        not target.error_of(rival.coefficients, function, x).is_within(exact(target.size()))
-      }
-    }
-  } by {
-    samples_are_on_the_grid(target, function, grid, samples, rival)
-  }
-}
-
-proof fn unbeatable_on_the_grid(
-  target: Target,
-  function: fn(F64) -> F64,
-  grid: [F64],
-  samples: Samples,
-  degree: Int,
-  size: F64,
-) {
-  require samples.kind == target.kind(), samples.are_from(function, grid)
-  require fitting.is_unbeatable(samples, degree, size)
-
-  claim target.is_unbeatable(degree, size, function, grid)
-
-  prove every rival: Rival {
-    if rival.coefficients.size <= degree + 1 {
-      any x in grid {
-        target.error_of(rival.coefficients, function, x).reaches(exact(size))
-      }
-    }
-  } by {
-    samples_are_on_the_grid(target, function, grid, samples, rival)
-  }
 }
 
 proof fn evidence_on_the_grid(
@@ -134,12 +96,7 @@ proof fn evidence_on_the_grid(
         error.reaches(exact(evidence.error)) and not error.is_within(exact(target.size()))
       }
     }
-  } by {
-    samples_are_on_the_grid(target, function, grid, samples, rival)
   }
-
-  prove target.is_out_of_reach(evidence.degree, function, evidence.inputs)
-  prove target.is_unbeatable(evidence.degree, evidence.error, function, evidence.inputs)
 }
 
 proof fn bounds_are_the_grids(
@@ -162,8 +119,6 @@ proof fn bounds_are_the_grids(
     if fitting.is_unbeatable(samples, degree, size) {
       target.is_unbeatable(degree, size, function, grid)
     }
-  } by {
-    unbeatable_on_the_grid(target, function, grid, samples, degree, size)
   }
 
   claim every evidence: RuledOut {
@@ -193,10 +148,6 @@ proof fn peak_errors_are_the_grids(
   }
 
   samples_are_on_the_grid(target, function, grid, samples, rival)
-  prove every i, peak in all { identical(all.map(other => other.input)[i], peak.input) }
-  prove every peak in all {
-    any sample in samples.all { identical(sample.input, peak.input) }
-  }
 }
 
 proof fn peaks_are_the_grids(

@@ -41,8 +41,6 @@ proof fn step_keeps_proportion(
   spec total = coefficient.plus(product)
 
   claim (numerator + x * rest) * factor * total.bottom == total.top * unit
-
-  prove x * rest * factor * product.bottom == product.top * unit
 }
 
 // This is about the terms from x^k up, divided by x^k.
@@ -67,7 +65,6 @@ proof fn values_agree(
   if k < coefficients.size {
     values_agree(scaled, coefficients, samples, x, input, k + 1)
     exponents_add(2, k * samples.input_places, samples.input_places)
-    prove samples.is_term(scaled.numerators[k], scaled.denominator, coefficients[k], k)
     step_keeps_proportion(
       scaled.numerators[k],
       value_at(scaled.numerators[k + 1..], x),
@@ -138,7 +135,6 @@ pub proof fn point_units_stand_for_it(coefficients: [Fraction], samples: Samples
     point_units_stand_for_it(coefficients[1..], samples)
     spec all = in_point_units(coefficients, samples)
     spec rest = in_point_units(coefficients[1..], samples)
-    prove samples.is_term(all.numerators[0], all.denominator, coefficients[0], 0)
     prove every k in 1..coefficients.size {
       samples.is_term(all.numerators[k], all.denominator, coefficients[k], k)
     } by {

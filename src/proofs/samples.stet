@@ -47,9 +47,6 @@ proof fn units_cancel(
     kind.error(estimate, value)
   )
 
-  spec difference = estimate.plus(value.negated())
-  prove (scaled.top - y * scaled.bottom) * difference.bottom
-    == difference.top * unit * scaled.bottom
   if kind == :relative {
     prove scale * value.bottom == value.abs().top * unit
     prove value.top != 0
