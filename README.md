@@ -85,23 +85,44 @@ A call fails with a `Refusal`, which prints as a sentence.
 | `coefficient_overflow`, `input_overflow`, `arithmetic_overflow` | The integer version overflows on the grid. Use fewer fraction bits, or a wider word. |
 
 ## What's proved and what's tested
-The package turns the grid, the function's values and the coefficients into exact fractions. The
-proofs are about those, and about calls that return.
+The claims are on `fit` and `approximate`, in minimax.stet. They're about your own grid, function
+and target, and the floats that you get back, each taken at its exact value. They cover the calls
+that return or are refused, for a function that has no side effects. They rely on the arithmetic of
+the `big` package, which is proved separately.
 
 **Proved**
-- A fit's error is the true maximum: no input does worse, and `worst_input` does that badly.
-- A fit meets its target. Its exact error is checked on every call, and a miss is refused.
-- No polynomial of a lower degree meets the target, whatever fractions its coefficients are, and
-  `needs_higher_degree` means that none up to `max_degree` does. The evidence against each degree is
-  checked on every call, and what's proved is that this check is enough.
+- A fit's `error` is the true maximum, rounded up to the next float. No input of the grid does
+  worse, and `worst_input` does that badly.
+- Each peak is at an input of the grid, in rising order, and has the error that the returned
+  coefficients have there, rounded away from 0.
+- An integer version's words are the nearest to the fit's coefficients, and nothing overflows on the
+  grid. Its `error` is the true maximum of the arithmetic above, rounded up, and `meets_target` says
+  exactly whether that's within the target.
 - The integer `evaluate` gives just what unlimited integers would, and gives none exactly when the
-  input, a shifted product or a sum doesn't fit.
-- An integer version is returned only if nothing overflows on the grid. Its error is the true
-  maximum of that arithmetic, and `meets_target` says whether that's within the target.
+  input, a shifted product or a sum doesn't fit. `encode_input` and `encode_value` give the nearest
+  word, and none exactly when there's none that fits.
+- A bad target or grid is refused, and each such refusal is true. `approximate` returns the fit that
+  `fit` does, and refuses nothing more than an overflow that's really there.
 
-**Only tested**
-- Sampling the grid, turning floats into fractions and words, rounding errors back to floats, and
-  passing these between the steps.
-- That the exchange ends with the best polynomial of its degree. Small grids are compared with brute
-  force, and exp and |x| with published errors.
-- `peaks`, `least_error`, `float_error`, the numbers in `ruled_out`, and the other refusals.
+**Checked on every call,** with a proof that the check is enough. Nothing is proved about the search
+itself. If it went wrong, the call would be refused, panic or never end, and not break one of these.
+- A fit meets its target at every input of the grid.
+- No polynomial of a lower degree meets the target, whatever fractions its coefficients are. Nor
+  does one up to `max_degree` after `needs_higher_degree`, or one below the degree that
+  `lost_in_rounding` names.
+- Each entry of `ruled_out` names degree + 2 inputs of the grid, at which no polynomial of its
+  degree meets the target.
+- The errors in `ruled_out` and `needs_higher_degree`, and `least_error`, are lower bounds: every
+  polynomial of that degree does at least that badly.
+- The coefficients are the nearest floats to those of a polynomial whose errors at the peaks
+  alternate in sign and match exactly. `least_error` is their size, rounded down.
+
+**Only tested.** tests/exact.tests checks the first three to the last bit, with arithmetic of its
+own.
+- That the exchange ends with the best polynomial of its degree, so that no error is above the
+  peaks, and `lost_in_rounding` is given only when the best one misses. Small grids are compared
+  with brute force, and exp and |x| with published errors.
+- That an error in `ruled_out` is the very size of the errors that alternate at its inputs.
+- `float_error`, and that `worst_input` is the lowest when several inputs tie.
+- That a call ends without a panic, a fit's `evaluate`, `decode_value`, the inputs between the ends
+  of an `even_grid`, and the order in which the function is called.
