@@ -132,6 +132,12 @@ test "a degree that's spoiled only by F64 coefficients is refused, and not passe
   expect fit(t => (10_001.0 + t).sin(), even_grid(-1.0, 1.0, 65), :absolute(1e-6)) succeeds
 }
 
+// The values run from 1e-291 to 1e304, so the errors differ by less than any float.
+test "errors that floats can't rank don't hold the search up" {
+  found = fit(x => (700.0 - x * x).exp(), even_grid(-37.0, 37.0, 2001), :relative(1.0))
+  expect found.degree == 0 and found.peaks.any(peak => peak.input == 0.0)
+}
+
 test "the float error is the worst that evaluate does" {
   grid = even_grid(0.0, 0.5, 200)
   found = fit(x => x.exp(), grid, :absolute(1e-13))
