@@ -43,3 +43,37 @@ test "no error is above the final level" (values: Values, pick: u8, kind: ErrorK
   expect reference.points.size == degree + 2
   expect not reference.leveled().largest_error(samples).size.exceeds(reference.last_error().abs())
 }
+
+// Checks that every exchange takes in an error that's about as far above the level as any. Any one
+// above it would give the right answer in the end, but after a round for each input.
+fn check_exchanges(samples: Samples, degree: Size) {
+  var stop = stop_at(samples, starting_positions(samples.all.size, degree + 2))
+  loop {
+    polynomial = stop.reference.leveled()
+    level = stop.reference.last_error().abs()
+    worst = polynomial.largest_error(samples).size.minus(level)
+    quarter = Ratio { numerator: worst.numerator, denominator: worst.denominator.shl(2) }
+
+    positions = worst_positions(samples, stop)
+    expect positions.any(position => {
+      not quarter.exceeds(polynomial.error_at(samples.all[position].point).abs().minus(level))
+    })
+
+    if positions == stop.positions { return }
+    stop = stop_at(samples, positions)
+  }
+}
+
+test "the worst error is taken in when its excess is too large or too small for a float" {
+  check_exchanges(samples_of([1e300, 1e-100, 1e-200, 1e300], :relative), 0)
+  check_exchanges(samples_of([1e-300, 1e100, 1e200, 1e300, 1e50], :relative), 0)
+}
+
+// Each value is a digit and a half, times a power of two from anywhere in the range of floats.
+type Exponent = Int where -1072 <= it <= 1015
+type WideValues = List<(i8, Exponent)> where 3 <= it.size <= 12
+
+test "the worst error is taken in at any scale" (values: WideValues, pick: u8, kind: ErrorKind) {
+  floats = values.map(((digit, exponent)) => (F64(digit) + 0.5).ldexp(exponent))
+  check_exchanges(samples_of(floats, kind), Int(pick) % min(values.size - 2, 3))
+}
