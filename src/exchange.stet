@@ -7,15 +7,15 @@
 import math { pi }
 import ./ratio { Ratio }
 import ./reference { Reference }
-import ./rough_error { RoughError }
+import ./rough_error { Excess, RoughError }
 import ./samples { Samples }
 
 // Where the search stopped. The positions are those of the reference's points among the samples.
 pub data Stop { positions: List<Size>, reference: Reference }
 
-// A sample that may join the next reference. Its excess is roughly how far the size of its error is
-// above the level. That's 0 for the points of the current reference, and for no others.
-data Candidate { position: Size, is_high: Bool, excess: F64 }
+// A sample that may join the next reference. The points of the current one are right on the level,
+// so their excess has a logarithm of minus infinity, and no other's does.
+data Candidate { position: Size, excess: Excess }
 
 // Returns a reference whose level is above the limit, or else one whose leveled polynomial is the
 // best of this degree over all the samples.
@@ -69,7 +69,8 @@ fn worst_positions(samples: Samples, stop: Stop) -> List<Size> {
       // The sign comes from the point's place, so that the signs alternate even at a level of 0.
       passed += 1
       is_high = ((count - passed) % 2 == 0) != last_error.numerator.negative
-      offer(edit peaks, Candidate { position, is_high, excess: 0.0 }, count)
+      excess = Excess { is_high, log: -F64.infinity() }
+      offer(edit peaks, Candidate { position, excess }, count)
       continue
     }
 
@@ -79,29 +80,27 @@ fn worst_positions(samples: Samples, stop: Stop) -> List<Size> {
       :too_close_to_tell => exact_excess(polynomial.error_at(sample.point), level) else continue
     }
 
-    offer(edit peaks, Candidate { position, is_high: excess > 0.0, excess: excess.abs() }, count)
+    offer(edit peaks, Candidate { position, excess }, count)
   }
 
   if peaks.size > count {
-    _ = peaks.remove(if peaks[0].excess < peaks[count].excess { 0 } else { count })
+    _ = peaks.remove(if peaks[0].excess.log < peaks[count].excess.log { 0 } else { count })
   }
 
   peaks.map(peak => peak.position)
 }
 
-// Returns how far the size of an error is above the level, with the error's sign, or none if it
-// isn't.
-fn exact_excess(error: Ratio, level: Ratio) -> F64? {
+// Returns none if the size of the error isn't above the level.
+fn exact_excess(error: Ratio, level: Ratio) -> Excess? {
   if not error.abs().exceeds(level) { return none }
-  excess = error.abs().minus(level).rounded_outward()
-  if error.numerator.negative { -excess } else { excess }
+  Excess { is_high: not error.is_negative(), log: error.abs().minus(level).log2() }
 }
 
 // Adds a candidate to the peaks, which go on alternating in sign and holding the largest excess.
 // They're thinned as they come, to at most count + 1, since a noisy function has very many.
 fn offer(edit peaks: List<Candidate>, candidate: Candidate, count: Size) {
-  if peaks.last() is some(last) and last.is_high == candidate.is_high {
-    if candidate.excess > last.excess { peaks[peaks.size - 1] = candidate }
+  if peaks.last() is some(last) and last.excess.is_high == candidate.excess.is_high {
+    if candidate.excess.log > last.excess.log { peaks[peaks.size - 1] = candidate }
     return
   }
 
@@ -109,9 +108,9 @@ fn offer(edit peaks: List<Candidate>, candidate: Candidate, count: Size) {
   if peaks.size < count + 2 { return }
 
   // Dropping an inner peak brings two of one sign together, so the smaller of those goes too.
-  at = peaks.find_min_by(peak => peak.excess) else panic("a peak was just added")
+  at = peaks.find_min_by(peak => peak.excess.log) else panic("a peak was just added")
   _ = peaks.remove(at)
   if 0 < at < peaks.size {
-    _ = peaks.remove(if peaks[at - 1].excess < peaks[at].excess { at - 1 } else { at })
+    _ = peaks.remove(if peaks[at - 1].excess.log < peaks[at].excess.log { at - 1 } else { at })
   }
 }

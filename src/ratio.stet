@@ -61,6 +61,18 @@ pub fn Ratio.exceeds_float(self, limit: F64) -> Bool {
   @exceeds(Ratio.from_float(limit))
 }
 
+// Returns about how many times 1 has to be doubled to give this fraction, which has to be positive.
+pub fn Ratio.exponent(self) -> Int {
+  @numerator.magnitude.bit_length() - @denominator.magnitude.bit_length()
+}
+
+// Returns the logarithm to base 2 of a positive fraction, even of one that no float is near.
+pub fn Ratio.log2(self) -> F64 {
+  exponent = @exponent()
+  digits = @numerator.shl(max(-exponent, 0)).divide_to_float(@denominator.shl(max(exponent, 0)))
+  (digits else panic("the digits are between 1/2 and 2")).log2() + F64(exponent)
+}
+
 // Returns the nearest float, which is an infinity if the fraction is too large for any other. A tie
 // goes to the even one.
 pub fn Ratio.nearest(self) -> F64 {

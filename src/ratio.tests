@@ -57,3 +57,9 @@ test "a fraction that's halfway between two floats goes to the even one" {
   expect Ratio { numerator: top.sub_int(1), denominator: power_of_two(0) }.nearest()
     == F64.max_value()
 }
+
+test "a logarithm is right far beyond the range of floats" {
+  expect ratio(3, 5).log2().is_near(F64(0.6).log2(), 1e-15)
+  expect Ratio { numerator: power_of_two(5000), denominator: power_of_two(1) }.log2() == 4999.0
+  expect Ratio { numerator: power_of_two(1), denominator: power_of_two(5000) }.log2() == -4999.0
+}

@@ -12,9 +12,12 @@ data Pair { high: F64, low: F64 }
 
 pub type RoughError { coefficients: List<Pair>, level: F64, kind: ErrorKind }
 
-// Where the size of an error stands against the level. `above` holds roughly how far, which is
-// never 0, with the sign of the error.
-pub type Standing = below | above(F64) | too_close_to_tell
+// An error's sign, and roughly how far its size is above the level. That's kept as a logarithm to
+// base 2, since it may be too large or too small for a float, and such errors mustn't all tie.
+pub data Excess { is_high: Bool, log: F64 }
+
+// Where the size of an error stands against the level.
+pub type Standing = below | above(Excess) | too_close_to_tell
 
 pub fn RoughError.new(polynomial: Polynomial, level: Ratio, samples: Samples) -> RoughError {
   coefficients = polynomial.coefficients(samples).map(exact => {
@@ -57,8 +60,8 @@ pub fn RoughError.standing(self, sample: Sample) -> Standing {
 
   // After an overflow, the slack is infinite or NaN, and neither test passes.
   if excess < -slack { return :below }
-  if excess > slack and excess / scale > 0.0 {
-    return :above((excess / scale).copysign(difference))
+  if excess > slack {
+    return :above(Excess { is_high: difference > 0.0, log: excess.log2() - scale.log2() })
   }
 
   :too_close_to_tell

@@ -11,7 +11,7 @@ fn check_standings(samples: Samples, count: Size) {
       match RoughError(polynomial, level, samples).standing(sample) {
         :below => expect level.exceeds(error.abs())
         :above(excess) => {
-          expect error.abs().exceeds(level) and excess.sign() == F64(error.numerator.sign())
+          expect error.abs().exceeds(level) and excess.is_high == not error.is_negative()
         }
         :too_close_to_tell => {}
       }
@@ -41,5 +41,6 @@ test "it can tell errors apart that are far below a float's precision" {
   expect RoughError(polynomial, Ratio.from_float(0.31e-20), samples).standing(sample) == :below
   expect RoughError(polynomial, Ratio.from_float(0.29e-20), samples).standing(sample)
       is :above(excess)
-    and -1.1e-22 < excess < -0.9e-22
+    and not excess.is_high
+    and 0.9e-22 < excess.log.exp2() < 1.1e-22
 }
