@@ -1,7 +1,8 @@
 import ./reference { Reference }
 
 // Levels a polynomial on the first samples, and checks each standing against the exact error, for
-// levels that are on it and ever closer to it.
+// levels that are on it and ever closer to it. Only a near tie may be left to exact arithmetic,
+// which is far too slow to use on a whole grid.
 fn check_standings(samples: Samples, count: Size) {
   polynomial = Reference(samples.all.first_items(count).map(sample => sample.point)).leveled()
   for sample in samples.all {
@@ -13,19 +14,25 @@ fn check_standings(samples: Samples, count: Size) {
         :above(excess) => {
           expect error.abs().exceeds(level) and excess.is_high == not error.is_negative()
         }
-        :too_close_to_tell => {}
+        :too_close_to_tell => {
+          gap = error.abs().minus(level).abs()
+          expect not Ratio { ..gap, numerator: gap.numerator.shl(40) }.exceeds(level)
+        }
       }
     }
   }
 }
 
-test "a standing is never wrong, for any floats" (rows: [(F64, F64); 5], kind: ErrorKind) {
+test "a standing is never wrong or withheld, for any floats" (
+  rows: [(F64, F64); 5],
+  kind: ErrorKind,
+) {
   value_at = Map.of(rows, row => (row.0.bits(), row.1))
   samples = Samples.of(x => value_at[x.bits()], rows.map(row => row.0), kind) catch _ { return }
   check_standings(samples, 3)
 }
 
-test "a standing is never wrong where terms cancel, underflow or overflow" {
+test "a standing is never wrong or withheld where terms cancel, underflow or overflow" {
   offset = each(0.0, 1.0, 1000.0)
   input_scale = each(1.0, 1e-70, 1e70)
   value_scale = each(1.0, 1e-300, 1e-318, 1e307)
