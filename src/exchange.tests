@@ -69,6 +69,13 @@ test "the worst error is taken in when its excess is too large or too small for 
   check_exchanges(samples_of([1e-300, 1e100, 1e200, 1e300, 1e50], :relative), 0)
 }
 
+test "the worst error is taken in when the screen can barely tell it from the level" {
+  check_exchanges(
+    samples_of([4.0, -0.5, 2.0, -0.5, 0.5, -0.5, F64(-0.5).ldexp(-175)], :relative),
+    2,
+  )
+}
+
 // Each value is a digit and a half, times a power of two from anywhere in the range of floats.
 type Exponent = Int where -1072 <= it <= 1015
 type WideValues = List<(i8, Exponent)> where 3 <= it.size <= 12

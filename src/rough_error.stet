@@ -1,16 +1,29 @@
-// Works out a polynomial's errors in floats, with a bound on how wrong each may be.
+// Works out a polynomial's errors roughly, with a bound on how wrong each may be.
 //
 // An exact error takes arithmetic on thousands of bits, and the search mostly needs to know only
 // whether it's above the level. So it asks here first. Nothing that's reported comes from here.
+//
+// Floats are tried first, since they're much the quickest. Where the terms cancel by more digits
+// than they have, as at a high degree on a grid that isn't centered on 0, short integers are next.
 
+import big { Integer }
 import ./polynomial { Polynomial }
 import ./ratio { Ratio }
-import ./samples { ErrorKind, Sample, Samples }
+import ./samples { ErrorKind, Point, Sample, Samples }
 
 // A number that's the sum of two floats, which gives it twice their digits.
 data Pair { high: F64, low: F64 }
 
-pub type RoughError { coefficients: List<Pair>, level: F64, kind: ErrorKind }
+pub type RoughError { floats: InFloats, integers: InIntegers }
+
+type InFloats { coefficients: List<Pair>, level: F64, kind: ErrorKind }
+
+// The level and the coefficients are multiplied by 2^places, and rounded down. The coefficients are
+// for x / 2^input_bits, whose size is below 1, so that no later step makes a rounding any larger.
+type InIntegers { coefficients: List<Integer>, level: Integer, places: Size, input_bits: Size }
+
+// How many of the level's digits the integers keep.
+const level_bits = 128
 
 // An error's sign, and roughly how far its size is above the level. That's kept as a logarithm to
 // base 2, since it may be too large or too small for a float, and such errors mustn't all tie.
@@ -20,18 +33,30 @@ pub data Excess { is_high: Bool, log: F64 }
 pub type Standing = below | above(Excess) | too_close_to_tell
 
 pub fn RoughError.new(polynomial: Polynomial, level: Ratio, samples: Samples) -> RoughError {
+  RoughError {
+    floats: InFloats(polynomial, level, samples),
+    integers: InIntegers(polynomial, level, samples),
+  }
+}
+
+pub fn RoughError.standing(self, sample: Sample) -> Standing {
+  standing = @floats.standing(sample)
+  if standing is :too_close_to_tell { @integers.standing(sample.point) } else { standing }
+}
+
+fn InFloats.new(polynomial: Polynomial, level: Ratio, samples: Samples) -> InFloats {
   coefficients = polynomial.coefficients(samples).map(exact => {
     high = exact.nearest()
     low = if high.is_finite() { exact.minus(Ratio.from_float(high)).nearest() } else { 0.0 }
     Pair { high, low }
   })
 
-  RoughError { coefficients, level: level.nearest(), kind: samples.kind }
+  InFloats { coefficients, level: level.nearest(), kind: samples.kind }
 }
 
 // Uses the compensated Horner's rule of Graillat, Langlois and Louvet, which finds what each step
 // lost to rounding and carries that along in `low`.
-pub fn RoughError.standing(self, sample: Sample) -> Standing {
+fn InFloats.standing(self, sample: Sample) -> Standing {
   epsilon = F64.epsilon()
   x = sample.input
 
@@ -72,4 +97,48 @@ fn exact_sum(a: F64, b: F64) -> Pair {
   high = a + b
   from_b = high - a
   Pair { high, low: (a - (high - from_b)) + (b - from_b) }
+}
+
+fn InIntegers.new(polynomial: Polynomial, level: Ratio, samples: Samples) -> InIntegers {
+  input_bits = max(
+    samples.all[0].point.x.magnitude.bit_length(),
+    samples.all[samples.all.size - 1].point.x.magnitude.bit_length(),
+  )
+
+  // A level of 0 has no digits to keep, so there the smallest error that a float can be is used.
+  exponent = if level.numerator.is_zero() { -1074 } else { level.exponent() }
+  places = level_bits + max(-exponent, 0)
+  coefficients = List.filled_by(polynomial.numerators.size, k => {
+    floor_of(polynomial.numerators[k].shl(places + k * input_bits), polynomial.denominator)
+  })
+
+  InIntegers {
+    coefficients,
+    level: floor_of(level.numerator.shl(places), level.denominator),
+    places,
+    input_bits,
+  }
+}
+
+fn InIntegers.standing(self, point: Point) -> Standing {
+  var total = Integer.from_int(0)
+  for coefficient in reverse @coefficients {
+    total = total.mul(point.x).shr(@input_bits).add(coefficient)
+  }
+
+  difference = total.sub(point.y.shl(@places))
+  excess = difference.abs().sub(@level.mul(point.scale))
+
+  // Each coefficient, each shift and the level lost less than 1, and the level's loss was scaled.
+  // The slack is twice all that, so that an excess that's returned is good enough to rank by.
+  slack = point.scale.add_int(2 * @coefficients.size).shl(1)
+  if excess.abs().compare(slack) <= 0 { return :too_close_to_tell }
+  if excess.negative { return :below }
+
+  log = Ratio { numerator: excess, denominator: point.scale.shl(@places) }.log2()
+  :above(Excess { is_high: not difference.negative, log })
+}
+
+fn floor_of(numerator: Integer, denominator: Integer) -> Integer {
+  (numerator.div_rem_floor(denominator) else panic("a denominator is positive")).quotient
 }

@@ -7,7 +7,7 @@ fn check_standings(samples: Samples, count: Size) {
   polynomial = Reference(samples.all.first_items(count).map(sample => sample.point)).leveled()
   for sample in samples.all {
     error = polynomial.error_at(sample.point)
-    for nudge in [0.0, 0.5, -0.5, 1e-14, -1e-14, 1e-17, -1e-17] {
+    for nudge in [0.0, 0.5, -0.5, 1e-14, -1e-14, 1e-17, -1e-17, 1e-37, -1e-37, 1e-39, -1e-39] {
       level = error.abs().minus(Ratio.from_float(error.abs().rounded_inward() * nudge))
       match RoughError(polynomial, level, samples).standing(sample) {
         :below => expect level.exceeds(error.abs())
