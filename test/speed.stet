@@ -7,6 +7,9 @@ import tasks
 fn main() {
   // At a high degree on a grid that isn't centered on 0, the terms are huge and have to cancel.
   expect_prompt_refusal(even_grid(0.0, 1.0, 100_001), 0.003)
+
+  // One tiny input gives every input a thousand binary places.
+  expect_prompt_refusal(even_grid(1e-300, 1.0, 1001), 0.001)
 }
 
 fn expect_prompt_refusal(grid: [F64], limit: F64) {
