@@ -32,3 +32,15 @@ test "the errors alternate in sign and match exactly" (inputs: Inputs, kind: Err
     expected = Ratio.zero().minus(expected)
   }
 }
+
+type Count = Int where 3 <= it <= 16
+type Places = Int where 1 <= it <= 1074
+
+// Every step of the search multiplies by the weights. The distance between two ordinary inputs has
+// fewer than 64 digits that matter, and only the distances from the tiny one are longer.
+test "the weights are no longer than the distances need" (count: Count, places: Places) {
+  grid = List.filled_by(count, i => if i == 0 { F64(-1).ldexp(-places) } else { F64(i) / 10.0 })
+  weights = reference_of(Samples.of(x => x, grid, :absolute)).weights
+  longest = count * (count - 1) / 2 * 64 + count * places
+  expect weights.all(weight => weight.magnitude.bit_length() <= longest)
+}
