@@ -29,7 +29,11 @@ pub fn Reference.new(take points: List<Point>) -> Reference {
     division.quotient
   })
 
-  Reference { points, weights, spread }
+  // One tiny input makes every other x a multiple of a huge power of two. Left in, that would be
+  // most of each weight's length.
+  zeros = weights.filter_map(weight => weight.magnitude.trailing_zeros()).min()
+    else panic("no weight is 0")
+  Reference { points, weights: weights.map(weight => weight.shr(zeros)), spread: spread.shr(zeros) }
 }
 
 fn distance_product(points: [Point], from: Size) -> Integer {
