@@ -5,7 +5,7 @@ pub module
 
 part src/proofs/minimax
 
-import ./src/fitting
+import ./src/fitting { Attempt }
 import ./src/fixed_point { output_at, runs_at, words_for }
 import ./src/float { exact, exact_all, rounds_outward_to }
 import ./src/fraction { Fraction, alternate }
@@ -127,12 +127,13 @@ pub fn fit(
     target.is_unbeatable(result.degree, result.least_error, function, grid)
   }
 
-  // A refusal tells the truth. That `lost_in_rounding` had no other way out is only tested.
+  // A refusal tells the truth. After `lost_in_rounding`, other floats might still have done.
   claim if fails reason { target.is_true_refusal(reason, max_degree, function, grid) }
 
   (kind, limit) = target.checked()
   samples = Samples.of(function, grid, kind)
   proof bounds_are_the_grids(target, function, grid, samples)
+  proof misses_are_the_grids(target, function, grid, samples)
   found = fitting.lowest_degree(samples, limit, max_degree)
   proof errors_are_the_grids(target, function, grid, samples, found)
   proof peaks_are_the_grids(target, function, grid, samples, found)
@@ -190,10 +191,21 @@ spec fn Target.error_of(
 spec fn Target.has_true_error(self, found: Fit, function: fn(F64) -> F64, grid: [F64]) -> Bool {
   opaque
 
-  coefficients = exact_all(found.coefficients)
-  if not is_in(grid, found.worst_input) { return false }
-  largest = @error_of(coefficients, function, found.worst_input).abs()
-  rounds_outward_to(largest, found.error) and @stays_within(coefficients, largest, function, grid)
+  @is_true_error(found.coefficients, found.worst_input, found.error, function, grid)
+}
+
+spec fn Target.is_true_error(
+  self,
+  floats: [F64],
+  worst_input: F64,
+  error: F64,
+  function: fn(F64) -> F64,
+  grid: [F64],
+) -> Bool {
+  coefficients = exact_all(floats)
+  if not is_in(grid, worst_input) { return false }
+  largest = @error_of(coefficients, function, worst_input).abs()
+  rounds_outward_to(largest, error) and @stays_within(coefficients, largest, function, grid)
 }
 
 spec fn Target.stays_within(
@@ -211,23 +223,25 @@ spec fn Target.stays_within(
 spec fn Target.has_true_peaks(self, found: Fit, function: fn(F64) -> F64, grid: [F64]) -> Bool {
   opaque
 
-  inputs = found.peaks.map(peak => peak.input)
-  is_rising(inputs)
-    and (inputs.size == found.degree + 2
-      or inputs.size == found.degree + 1 and every x in grid {
-        any input in inputs { input == x }
-      })
+  is_reference(found.peaks, found.degree, grid)
     and (every peak in found.peaks {
-      is_in(grid, peak.input)
-        and rounds_outward_to(
-          @error_of(exact_all(found.coefficients), function, peak.input),
-          peak.error,
-        )
+      rounds_outward_to(@error_of(exact_all(found.coefficients), function, peak.input), peak.error)
     })
     and any best: Rival, level: Fraction {
       fitting.is_rounded_from(found, best, level)
         and @alternates_at(found.peaks, best, level, function)
     }
+}
+
+// The peaks are at degree + 2 rising inputs of the grid, or at all of a grid that has one fewer.
+spec fn is_reference(all: [Peak], degree: Int, grid: [F64]) -> Bool {
+  inputs = all.map(peak => peak.input)
+  is_rising(inputs)
+    and (every peak in all { is_in(grid, peak.input) })
+    and (inputs.size == degree + 2
+      or inputs.size == degree + 1 and every x in grid {
+        any input in inputs { input == x }
+      })
 }
 
 spec fn Target.alternates_at(
@@ -306,8 +320,37 @@ spec fn Target.is_true_refusal(
     :lost_in_rounding(miss) => miss.degree <= max_degree
       and miss.error > @size()
       and (miss.degree == 0 or @is_out_of_reach(miss.degree - 1, function, grid))
+      and @is_lost_in_rounding(miss, function, grid)
     else => is_bad_grid(reason, function, grid, @kind())
   }
+}
+
+// Some polynomial of the degree has errors that alternate and match within the target, and the miss
+// is the true error of the floats that are nearest to its coefficients.
+spec fn Target.is_lost_in_rounding(
+  self,
+  miss: Miss,
+  function: fn(F64) -> F64,
+  grid: [F64],
+) -> Bool {
+  opaque
+
+  any attempt: Attempt { @is_missed_by(attempt, miss, function, grid) }
+}
+
+spec fn Target.is_missed_by(
+  self,
+  attempt: Attempt,
+  miss: Miss,
+  function: fn(F64) -> F64,
+  grid: [F64],
+) -> Bool {
+  attempt.is_for(miss, @size())
+    and is_reference(attempt.peaks, miss.degree, grid)
+    and @alternates_at(attempt.peaks, attempt.unrounded, attempt.level, function)
+    and if attempt.is_finite() {
+      @is_true_error(attempt.floats, attempt.worst_input, miss.error, function, grid)
+    }
 }
 
 // No input does worse than `worst_input`, `error` is the size of its error, rounded up, and

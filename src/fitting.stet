@@ -69,12 +69,13 @@ pub fn lowest_degree(samples: Samples, limit: Limit, max_degree: Size) -> Fit fa
     result.ruled_out.size == result.degree and are_ruled_out(result.ruled_out, samples, limit)
   }
 
-  // Nobody is given more terms than they need, or sent away when there was an answer.
+  // Nobody is given more terms than they need, or sent away without a reason.
   claim if succeeds and result.degree > 0 { is_out_of_reach(samples, result.degree - 1, limit) }
   claim if fails :lost_in_rounding(miss) {
     miss.degree <= max_degree
       and miss.error > limit
       and (miss.degree == 0 or is_out_of_reach(samples, miss.degree - 1, limit))
+      and is_lost_in_rounding(miss, samples, limit)
   }
 
   claim if fails :needs_higher_degree(miss) {
@@ -112,6 +113,7 @@ fn try_degree(samples: Samples, degree: Size, limit: Limit) -> Verdict {
   claim if result is :enough(best) {
     is_reference(best.positions, samples, degree)
       and is_lower_bound(samples, best.positions, degree, best.least_error.value())
+      and not best.least_error.value().exceeds(exact(limit))
   }
 
   // This degree passes through every sample, so the search never goes beyond it.
@@ -141,6 +143,8 @@ fn try_degree(samples: Samples, degree: Size, limit: Limit) -> Verdict {
 fn rounded(samples: Samples, best: Best, limit: Limit, take ruled_out: List<RuledOut>) -> Fit
     fails Refusal {
   require best.polynomial.numerators.size == ruled_out.size + 1
+  require are_rising_positions(best.positions, samples)
+  proved require not best.least_error.value().exceeds(exact(limit))
   proved require is_reference(best.positions, samples, ruled_out.size)
   proved require is_lower_bound(samples, best.positions, ruled_out.size, best.least_error.value())
 
@@ -159,7 +163,10 @@ fn rounded(samples: Samples, best: Best, limit: Limit, take ruled_out: List<Rule
   }
 
   claim if fails reason {
-    reason is :lost_in_rounding(miss) and miss.degree == ruled_out.size and miss.error > limit
+    reason is :lost_in_rounding(miss)
+      and miss.degree == ruled_out.size
+      and miss.error > limit
+      and is_lost_in_rounding(miss, samples, limit)
   }
 
   if not peaks.is_level(best.polynomial, samples, best.positions, best.least_error) {
@@ -169,8 +176,11 @@ fn rounded(samples: Samples, best: Best, limit: Limit, take ruled_out: List<Rule
   degree = ruled_out.size
   unrounded = best.polynomial.coefficients(samples)
   coefficients = unrounded.map(ratio => ratio.nearest())
+  spec rival = Rival { coefficients: unrounded.map(ratio => ratio.value()) }
   if not coefficients.all(c => c.is_finite()) {
-    fail :lost_in_rounding(Miss { degree, error: F64.infinity() })
+    miss = Miss { degree, error: F64.infinity() }
+    proof the_miss_is_true(miss, samples, limit, best, rival, coefficients, 0.0)
+    fail :lost_in_rounding(miss)
   }
 
   polynomial = Polynomial.from_floats(coefficients, samples)
@@ -179,7 +189,11 @@ fn rounded(samples: Samples, best: Best, limit: Limit, take ruled_out: List<Rule
   proof the_error_is_true(polynomial, coefficients, samples, worst, error, limit)
 
   // Moving on to a higher degree would pass over one that nothing has ruled out.
-  if worst.size.exceeds_float(limit) { fail :lost_in_rounding(Miss { degree, error }) }
+  if worst.size.exceeds_float(limit) {
+    miss = Miss { degree, error }
+    proof the_miss_is_true(miss, samples, limit, best, rival, coefficients, worst.input)
+    fail :lost_in_rounding(miss)
+  }
 
   least_error = best.least_error.rounded_inward()
   proof a_rounded_level_is_unbeatable(
@@ -200,11 +214,13 @@ fn rounded(samples: Samples, best: Best, limit: Limit, take ruled_out: List<Rule
     ruled_out,
   }
 
-  proof the_peaks_are_true(found, samples, best, Rival {
-    coefficients: unrounded.map(ratio => ratio.value()),
-  })
-
+  proof the_peaks_are_true(found, samples, best, rival)
   found
+}
+
+fn are_rising_positions(positions: [Size], samples: Samples) -> Bool {
+  (positions.all(position => position < samples.all.size))
+    and every i in 1..positions.size { positions[i - 1] < positions[i] }
 }
 
 fn float_error(coefficients: [F64], samples: Samples) -> F64 {
@@ -303,10 +319,7 @@ spec fn is_reference(positions: [Size], samples: Samples, degree: Int) -> Bool {
 pub spec fn has_true_peaks(fit: Fit, samples: Samples) -> Bool {
   opaque
 
-  (fit.peaks.size == fit.degree + 2
-      or fit.peaks.size == fit.degree + 1 and every sample in samples.all {
-        any peak in fit.peaks { identical(peak.input, sample.input) }
-      })
+  are_enough(fit.peaks, samples, fit.degree)
     and peaks.are_measured(fit.peaks, exact_all(fit.coefficients), samples)
     and any best: Rival, level: Fraction {
       is_rounded_from(fit, best, level)
@@ -320,4 +333,49 @@ pub spec fn is_rounded_from(fit: Fit, best: Rival, level: Fraction) -> Bool {
   rounds_inward_to(level, fit.least_error)
     and best.coefficients.size == fit.coefficients.size
     and every k, coefficient in fit.coefficients { rounds_to(best.coefficients[k], coefficient) }
+}
+
+// A polynomial that was refused: where it's level, and its coefficients before and after rounding.
+pub spec data Attempt {
+  peaks: List<Peak>,
+  level: Fraction,
+  unrounded: Rival,
+  floats: List<F64>,
+  worst_input: F64,
+}
+
+// The level is within the limit, and the floats are the nearest to the coefficients. If one of them
+// is infinite, so is the miss.
+pub spec fn Attempt.is_for(self, miss: Miss, limit: F64) -> Bool {
+  not @level.exceeds(exact(limit))
+    and @unrounded.coefficients.size == @floats.size == miss.degree + 1
+    and (every k, c in @floats { rounds_to(@unrounded.coefficients[k], c) })
+    and (@is_finite() or miss.error == F64.infinity())
+}
+
+pub spec fn Attempt.is_finite(self) -> Bool {
+  every c in @floats { c.is_finite() }
+}
+
+pub spec fn is_lost_in_rounding(miss: Miss, samples: Samples, limit: F64) -> Bool {
+  opaque
+
+  any attempt: Attempt { attempt.shows(miss, samples, limit) }
+}
+
+pub spec fn Attempt.shows(self, miss: Miss, samples: Samples, limit: F64) -> Bool {
+  @is_for(miss, limit)
+    and samples.has_rising(@peaks.map(peak => peak.input))
+    and are_enough(@peaks, samples, miss.degree)
+    and peaks.are_level(@peaks, @unrounded.coefficients, samples, @level)
+    and if @is_finite() {
+      is_true_error(exact_all(@floats), samples, @worst_input, miss.error)
+    }
+}
+
+spec fn are_enough(all: [Peak], samples: Samples, degree: Int) -> Bool {
+  all.size == degree + 2
+    or all.size == degree + 1 and every sample in samples.all {
+      any peak in all { identical(peak.input, sample.input) }
+    }
 }

@@ -99,3 +99,40 @@ proof fn the_peaks_are_true(fit: Fit, samples: Samples, best: Best, unrounded: R
     prove every i, sample in samples.all { identical(fit.peaks[i].input, sample.input) }
   }
 }
+
+proof fn the_miss_is_true(
+  miss: Miss,
+  samples: Samples,
+  limit: F64,
+  best: Best,
+  unrounded: Rival,
+  floats: [F64],
+  worst_input: F64,
+) {
+  spec level = best.least_error.value()
+
+  require is_reference(best.positions, samples, miss.degree)
+  require are_rising_positions(best.positions, samples)
+  require best.polynomial.value().stands_for(unrounded.coefficients, samples)
+  require fraction.alternate(peaks.errors_at(best.polynomial, samples, best.positions), level)
+  require not level.exceeds(exact(limit)),
+    unrounded.coefficients.size == floats.size == miss.degree + 1
+  require every k, c in floats { rounds_to(unrounded.coefficients[k], c) }
+  require if (every c in floats { c.is_finite() }) {
+    is_true_error(exact_all(floats), samples, worst_input, miss.error)
+  } else {
+    miss.error == F64.infinity()
+  }
+
+  claim is_lost_in_rounding(miss, samples, limit)
+
+  spec all = best.positions.map(position => Peak { input: samples.all[position].input, error: 0.0 })
+  peaks.level_in_the_callers_units(
+    all, best.polynomial, unrounded.coefficients, samples, best.positions, level,
+  )
+  if all.size == miss.degree + 1 {
+    prove every i, sample in samples.all { identical(all[i].input, sample.input) }
+  }
+
+  prove Attempt { peaks: all, level, unrounded, floats, worst_input }.shows(miss, samples, limit)
+}

@@ -177,6 +177,58 @@ proof fn peaks_are_the_grids(
   }
 }
 
+proof fn attempt_on_the_grid(
+  target: Target,
+  function: fn(F64) -> F64,
+  grid: [F64],
+  samples: Samples,
+  attempt: Attempt,
+  miss: Miss,
+) {
+  require samples.kind == target.kind(), samples.are_from(function, grid)
+  require attempt.shows(miss, samples, target.size())
+
+  claim target.is_missed_by(attempt, miss, function, grid)
+
+  spec best = attempt.unrounded
+  peak_errors_are_the_grids(target, function, grid, samples, attempt.peaks, best)
+  prove attempt.peaks.map(peak => error_of(best.coefficients, samples.at(peak.input), samples.kind))
+    == attempt.peaks.map(peak => target.error_of(best.coefficients, function, peak.input))
+  prove is_reference(attempt.peaks, miss.degree, grid)
+
+  if attempt.is_finite() {
+    spec coefficients = exact_all(attempt.floats)
+    spec largest = target.error_of(coefficients, function, attempt.worst_input).abs()
+    prove is_in(grid, attempt.worst_input)
+    prove rounds_outward_to(largest, miss.error)
+      and fitting.all_within(coefficients, samples, largest)
+    within_on_the_grid(target, function, grid, samples, coefficients, largest)
+  }
+}
+
+proof fn misses_are_the_grids(
+  target: Target,
+  function: fn(F64) -> F64,
+  grid: [F64],
+  samples: Samples,
+) {
+  require samples.kind == target.kind(), samples.are_from(function, grid)
+
+  claim every miss: Miss {
+    if fitting.is_lost_in_rounding(miss, samples, target.size()) {
+      target.is_lost_in_rounding(miss, function, grid)
+    }
+  }
+
+  prove every miss: Miss, attempt: Attempt {
+    if attempt.shows(miss, samples, target.size()) {
+      target.is_missed_by(attempt, miss, function, grid)
+    }
+  } by {
+    attempt_on_the_grid(target, function, grid, samples, attempt, miss)
+  }
+}
+
 proof fn fixed_errors_are_the_grids(
   target: Target,
   function: fn(F64) -> F64,
