@@ -110,6 +110,13 @@ test "a target beyond max_degree is refused" {
   expect fit(x => x * x, grid, :absolute(0.12), max_degree: 1) fails :needs_higher_degree(found)
     and found == miss
   expect fit(x => x * x, grid, :absolute(0.12), max_degree: 2).degree == 2
+  expect approximate(
+    x => x * x,
+    grid,
+    :absolute(0.12),
+    Format(8, 4),
+    max_degree: 1,
+  ) fails :needs_higher_degree(_)
 }
 
 test "a degree that's spoiled only by F64 coefficients is refused, and not passed over" {
@@ -124,6 +131,11 @@ test "a degree that's spoiled only by F64 coefficients is refused, and not passe
     degree: 1,
     ..,
   })
+
+  // The cosine is 6e-17 at the last input, and coefficients near 1 can't be that exact.
+  quarter_turn = even_grid(0.0, pi / 2.0, 101)
+  expect fit(x => x.cos(), quarter_turn, :relative(0.001)) fails :lost_in_rounding(_)
+  expect fit(x => x.cos(), quarter_turn[..100], :relative(0.001)) succeeds
 
   // Far from 0, the terms are huge and have to cancel. Measuring from the middle cures that.
   expect fit(x => x.sin(), even_grid(1e4, 1e4 + 2.0, 65), :absolute(1e-6)) fails :lost_in_rounding(
@@ -145,6 +157,12 @@ test "the float error is the worst that evaluate does" {
   // Floats that are this close subtract exactly.
   expect grid.map(x => (found.evaluate(x) - x.exp()).abs()).max() == found.float_error
   expect found.float_error != found.error
+}
+
+test "far from 0, rounding can spoil the peaks and evaluate, even for a loose target" {
+  found = fit(x => (x * pi).sin(), even_grid(2000.0, 2001.0, 1001), :absolute(0.02))
+  expect found.degree == 4 and found.least_error < 0.001 and found.error <= 0.02
+  expect found.peaks.all(peak => peak.error > 0.01) and found.float_error > 0.05
 }
 
 test "the float error is infinite if evaluate overflows on the grid" {

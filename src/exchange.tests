@@ -44,6 +44,14 @@ test "no error is above the final level" (values: Values, pick: u8, kind: ErrorK
   expect not reference.leveled().largest_error(samples).size.exceeds(reference.last_error().abs())
 }
 
+test "no error is above the final level at a high degree, where the terms cancel" {
+  offset = each(0.0, 1000.0)
+  grid = List.filled_by(120, i => offset + F64(i) / 119.0)
+  samples = Samples.of(x => (x - offset).sqrt() + 0.01, grid, each(ErrorKind.all))
+  reference = search(samples, 24, no_limit()).reference
+  expect not reference.leveled().largest_error(samples).size.exceeds(reference.last_error().abs())
+}
+
 // Checks that every exchange takes in an error that's about as far above the level as any. Any one
 // above it would give the right answer in the end, but after a round for each input.
 fn check_exchanges(samples: Samples, degree: Size) {
