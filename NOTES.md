@@ -6,6 +6,15 @@
   `meets_target` false.
 - **What if a degree can meet the target, but its coefficients miss it once they're rounded to
   F64?** That degree may not be passed over, and the answer would be wrong, so the call is refused.
+  Only the nearest floats are tried, though others may do. `x => x * x` on
+  `even_grid(1e4, 1e4 + 1.0, 101)` is refused at `:absolute(1e-8)`, which `[0, 0, 1]` meets. The
+  cosine on 0 to `pi / 2.0` is refused at `:relative(0.001)`, and even at 0.5. The alternatives are
+  to search nearby floats, whose peaks would no longer match, or to return exact fractions.
+- **What if rounding to F64 leaves the target met, but spoils the peaks or `evaluate`?** The fit is
+  returned, with the errors that it really has. `x => (x * pi).sin()` on 2000 to 2001, at
+  `:absolute(0.02)`, has peaks that are all positive, and a `float_error` of 0.056. The
+  alternatives are to report the peaks from before the rounding, and to refuse a `float_error` that
+  is above the target.
 - **What is the relative error where the function is 0?** It has none, so the call is refused, and
   the refusal names the input.
 

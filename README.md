@@ -46,7 +46,7 @@ that equals it meets it. `approximate` and `fit` also take `max_degree`, which i
 | `peaks` | The inputs where the error peaks, and the error at each. They alternate in sign and match in size, but for the rounding of the coefficients to F64. |
 | `least_error` | No polynomial of this degree does better. |
 | `ruled_out` | For each lower degree, inputs at which its errors alternate, and their size, which is too large. |
-| `evaluate(x)`, `float_error` | Horner's rule in F64, and its own largest error. The target doesn't apply to this, which matters only near an F64's precision. |
+| `evaluate(x)`, `float_error` | Horner's rule in F64, and its own largest error. The target doesn't apply to this, so look at it before you use `evaluate`. Where large terms cancel, as on a grid far from 0, it can be above even a loose target. |
 
 The integer version has `format`, `coefficients`, `error`, `worst_input`, `meets_target` and
 `evaluate(word)`, which returns none on an overflow. `format.encode_input(x)` makes an input word,
@@ -54,7 +54,9 @@ and `format.decode_value(word)` reads an output.
 
 Every error is against the F64 that your function returns, and **only at the inputs of the grid**.
 To cover all that a device can be given, put all of its inputs in the grid. An ordinary fit on a
-million inputs takes a second or two and about 300 MB.
+million inputs takes a second or two and about 300 MB. The arithmetic is exact, so it takes longer
+at a high degree, or if the inputs differ in size by hundreds of powers of ten. Either can make it
+tens of seconds, and both together minutes. A lower `max_degree` refuses a hopeless target sooner.
 
 ## The integer arithmetic
 Words are signed, and have 2 to 64 bits. `Format(16, 12)` gives everything 12 fraction bits, and
@@ -81,7 +83,7 @@ A call fails with a `Refusal`, which prints as a sentence.
 | `two_values` | The function gave two values for one input, counting 0 and -0 as one. |
 | `relative_to_zero` | The function is 0 at an input, and the target is relative. Leave that input out. |
 | `needs_higher_degree` | Every degree up to `max_degree` was ruled out. |
-| `lost_in_rounding` | The lowest degree's best polynomial misses the target once its coefficients are rounded to F64. Loosen the target, or if the grid is far from 0, fit `t => f(middle + t)`. |
+| `lost_in_rounding` | The lowest degree's best polynomial misses the target once its coefficients are rounded to the nearest F64s. Other F64s might meet it, and aren't looked for. Loosen the target, or if the grid isn't centered on 0, fit `t => f(middle + t)`. For a relative target, leave out any input where the function is all but 0, as the cosine is at `pi / 2.0`. |
 | `coefficient_overflow`, `input_overflow`, `arithmetic_overflow` | The integer version overflows on the grid. Use fewer fraction bits, or a wider word. |
 
 ## What's proved and what's tested
@@ -116,6 +118,8 @@ itself. If it went wrong, the call would be refused, panic or never end, and not
   polynomial of that degree does at least that badly.
 - The coefficients are the nearest floats to those of a polynomial whose errors at the peaks
   alternate in sign and match exactly. `least_error` is their size, rounded down.
+- `lost_in_rounding` comes from such a polynomial too, whose errors at the peaks are within the
+  target. It gives the true error of the nearest floats, or infinity if one of them is infinite.
 
 **Only tested.** tests/exact.tests checks the first three to the last bit, with arithmetic of its
 own.
@@ -126,3 +130,5 @@ own.
 - `float_error`, and that `worst_input` is the lowest when several inputs tie.
 - That a call ends without a panic, a fit's `evaluate`, `decode_value`, the inputs between the ends
   of an `even_grid`, and the order in which the function is called.
+- That the search is quick: each exchange takes in one of the worst errors, only near ties need
+  exact arithmetic, and test/speed.stet limits the time of two awkward requests.

@@ -24,7 +24,8 @@ pub data Fit {
   // The lowest input that has that error.
   worst_input: F64,
   // The largest error of `evaluate`, whose float arithmetic adds roundings of its own. The target
-  // doesn't apply to this, so look at it if the target is close to the precision of an F64.
+  // doesn't apply to this, so look at it before you use `evaluate`. Where large terms cancel, it
+  // can be above even a loose target.
   float_error: F64,
   // No polynomial of this degree has a largest error below this. Only the rounding of the
   // coefficients keeps `error` from matching it.
