@@ -104,6 +104,7 @@ fn largest_error(coefficients: [Int], format: Format, samples: Samples) -> Worst
       measured(samples.all[i], coefficients, format, samples).is_within(worst.size.value())
     }
 
+    // An overflow at any earlier input would have ended the loop.
     invariant every i in 0..at { runs_at(format, coefficients, samples.all[i].input) }
 
     worst.include(sample.input, error_at(sample, coefficients, format, samples))

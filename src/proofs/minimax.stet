@@ -64,19 +64,6 @@ proof fn samples_are_on_the_grid(
   }
 }
 
-proof fn out_of_reach_on_the_grid(
-  target: Target,
-  function: fn(F64) -> F64,
-  grid: [F64],
-  samples: Samples,
-  degree: Int,
-) {
-  require samples.kind == target.kind(), samples.are_from(function, grid)
-  require fitting.is_out_of_reach(samples, degree, target.size())
-
-  claim target.is_out_of_reach(degree, function, grid)
-}
-
 proof fn evidence_on_the_grid(
   target: Target,
   function: fn(F64) -> F64,
@@ -111,8 +98,6 @@ proof fn bounds_are_the_grids(
     if fitting.is_out_of_reach(samples, degree, target.size()) {
       target.is_out_of_reach(degree, function, grid)
     }
-  } by {
-    out_of_reach_on_the_grid(target, function, grid, samples, degree)
   }
 
   claim every degree: Int, size: F64 {
