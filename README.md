@@ -56,7 +56,8 @@ Every error is against the F64 that your function returns, and **only at the inp
 To cover all that a device can be given, put all of its inputs in the grid. An ordinary fit on a
 million inputs takes a second or two and about 300 MB. The arithmetic is exact, so it takes longer
 at a high degree, or if the inputs differ in size by hundreds of powers of ten. Either can make it
-tens of seconds, and both together minutes. A lower `max_degree` refuses a hopeless target sooner.
+tens of seconds, and both together many minutes or more. A lower `max_degree` refuses a hopeless
+target sooner.
 
 ## The integer arithmetic
 Words are signed, and have 2 to 64 bits. `Format(16, 12)` gives everything 12 fraction bits, and
