@@ -24,9 +24,7 @@ pub fn lower_bound(terms: [Term], degree: Size) -> Ratio? {
     }
   }
 
-  for exponent in 0..degree + 1 {
-    if not moment(terms, exponent).is_zero() { return none }
-  }
+  if not cancels_powers(terms, degree) { return none }
 
   var values = Integer.from_int(0), scales = Integer.from_int(0)
   for at, term in terms {
@@ -48,16 +46,31 @@ pub fn lower_bound(terms: [Term], degree: Size) -> Ratio? {
   bound
 }
 
-// Returns the weighted sum of x^exponent.
-fn moment(terms: [Term], exponent: Size) -> Integer {
-  claim result.value() == true_moment(terms, exponent)
+// Whether the weighted sum of x^k is 0 for each k up to the degree.
+fn cancels_powers(terms: [Term], degree: Size) -> Bool {
+  claim result == every k in 0..degree + 1 { true_moment(terms, k) == 0 }
 
-  var total = Integer.from_int(0)
-  for term in terms {
-    total = total.add(term.weight.mul(term.point.x.pow(exponent)))
+  // Each product comes from the last, since multiplying a weight by a whole power is much slower.
+  var products = terms.map(term => term.weight)
+  for exponent in 0..degree + 1 {
+    invariant products.size == terms.size and every i, term in terms {
+      products[i].value() == term.weight.value() * power(term.point.x.value(), exponent)
+    }
+
+    invariant every k in 0..exponent { true_moment(terms, k) == 0 }
+
+    var total = Integer.from_int(0)
+    for at, product in products {
+      invariant total.value() == true_moment(terms[..at], exponent)
+
+      total = total.add(product)
+    }
+
+    if not total.is_zero() { return false }
+    products = List.filled_by(terms.size, i => products[i].mul(terms[i].point.x))
   }
 
-  total
+  true
 }
 
 // Whether a polynomial's error is at least this size at the point of some term.

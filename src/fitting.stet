@@ -220,7 +220,7 @@ fn rounded(samples: Samples, best: Best, limit: Limit, take ruled_out: List<Rule
 }
 
 fn are_rising_positions(positions: [Size], samples: Samples) -> Bool {
-  (positions.all(position => position < samples.all.size))
+  positions.all(position => position < samples.all.size)
     and every i in 1..positions.size { positions[i - 1] < positions[i] }
 }
 

@@ -69,33 +69,26 @@ pub fn Reference.leveled(self) -> Polynomial {
 pub fn Reference.interpolated(self) -> Polynomial { @with_last_error(Ratio.zero()) }
 
 // Uses Lagrange's formula to find the polynomial whose errors alternate, and end with this one.
+//
+// That's the sum of share / (x - point.x), times the product of every (x - point.x). The sum is
+// written out in powers of 1 / x, and then multiplied by one factor at a time, so that the long
+// shares are only ever multiplied by an input. The negative powers cancel, so they aren't kept.
 fn Reference.with_last_error(self, error: Ratio) -> Polynomial {
-  all_roots = with_roots(@points)
   var numerators = List.filled(@points.size, Integer.from_int(0))
   for i, point in @points {
     offset = error.numerator.mul(point.scale).mul_int(@weights[i].sign())
-    share = point.y.mul(error.denominator).add(offset).mul(@weights[i])
+    var share = point.y.mul(error.denominator).add(offset).mul(@weights[i])
+    for edit numerator in reverse numerators {
+      numerator = numerator.add(share)
+      share = share.mul(point.x)
+    }
+  }
 
-    // Dividing out this point's root leaves a polynomial that's 0 at each of the other points.
-    var quotient = Integer.from_int(0)
-    for k in reverse 0..@points.size {
-      quotient = quotient.mul(point.x).add(all_roots[k + 1])
-      numerators[k] = numerators[k].add(share.mul(quotient))
+  for point in @points {
+    for k in 0..numerators.size - 1 {
+      numerators[k] = numerators[k].sub(numerators[k + 1].mul(point.x))
     }
   }
 
   Polynomial { numerators, denominator: @spread.mul(error.denominator) }
-}
-
-// Returns the coefficients of the product of (x - point.x) over the points, constant term first.
-fn with_roots(points: [Point]) -> List<Integer> {
-  var coefficients: List<Integer> = [Integer.from_int(1)]
-  for point in points {
-    coefficients.insert(0, Integer.from_int(0))
-    for k in 0..coefficients.size - 1 {
-      coefficients[k] = coefficients[k].sub(coefficients[k + 1].mul(point.x))
-    }
-  }
-
-  coefficients
 }
