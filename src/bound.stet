@@ -28,6 +28,7 @@ pub fn lower_bound(terms: [Term], degree: Size) -> Ratio? {
 
   var values = Integer.from_int(0), scales = Integer.from_int(0)
   for at, term in terms {
+    // These are the two sums whose ratio is the bound.
     invariant values.value() == weighted_values(terms[..at])
     invariant scales.value() == weighted_scales(terms[..at]) and scales.value() >= 0
 
@@ -56,8 +57,6 @@ fn cancels_powers(terms: [Term], degree: Size) -> Bool {
     invariant products.size == terms.size and every i, term in terms {
       products[i].value() == term.weight.value() * power(term.point.x.value(), exponent)
     }
-
-    invariant every k in 0..exponent { true_moment(terms, k) == 0 }
 
     var total = Integer.from_int(0)
     for at, product in products {

@@ -100,6 +100,7 @@ fn largest_error(coefficients: [Int], format: Format, samples: Samples) -> Worst
 
   var worst = Worst(samples.all[0].input)
   for at, sample in samples.all {
+    // No earlier input does worse than the worst so far.
     invariant every i in 0..at {
       measured(samples.all[i], coefficients, format, samples).is_within(worst.size.value())
     }
