@@ -1,22 +1,7 @@
 # Notes
 
 ## Open questions about the spec
-- **What if the integer version misses the target, but doesn't overflow?** The spec refuses only an
-  overflow, and forbids raising the degree for this. So it's returned, with its own error and with
-  `meets_target` false.
-- **What if a degree can meet the target, but its coefficients miss it once they're rounded to
-  F64?** That degree may not be passed over, and the answer would be wrong, so the call is refused.
-  Only the nearest floats are tried, though others may do. `x => x * x` on
-  `even_grid(1e4, 1e4 + 1.0, 101)` is refused at `:absolute(1e-8)`, which `[0, 0, 1]` meets. The
-  cosine on 0 to `pi / 2.0` is refused at `:relative(0.001)`, and even at 0.5. The alternatives are
-  to search nearby floats, whose peaks would no longer match, or to return exact fractions.
-- **What if rounding to F64 leaves the target met, but spoils the peaks or `evaluate`?** The fit is
-  returned, with the errors that it really has. `x => (x * pi).sin()` on 2000 to 2001, at
-  `:absolute(0.02)`, has peaks that are all positive, and a `float_error` of 0.056. The
-  alternatives are to report the peaks from before the rounding, and to refuse a `float_error` that
-  is above the target.
-- **What is the relative error where the function is 0?** It has none, so the call is refused, and
-  the refusal names the input.
+None.
 
 ## Rules that must always hold
 1. The error that I'm told is the true maximum over my grid. No input does worse, and one does that
@@ -27,8 +12,19 @@
 4. The peaks alternate in sign and match in size, but for the rounding of the coefficients to F64.
 5. The integer version's error comes from the very integers that my device will compute.
 6. I never get an integer version that overflows on my grid.
+7. A routine that I'm given meets my target at every input of my grid, in the very integers that my
+   device computes, and never overflows there.
+8. The error that I'm told, for a routine and for each of its pieces, is the true maximum.
+9. No polynomial of a lower degree would have done for any piece.
 
 ## Other rules
+- An integer version that misses the target, but doesn't overflow, is returned with its own error
+  and with `meets_target` false.
+- A fit tries only the F64s that are nearest to its best coefficients. If they miss the target, the
+  call is refused, even where other floats would have met it.
+- A fit whose peaks or `evaluate` are spoiled by rounding to F64 is returned, with the errors that
+  it really has, so long as it meets the target.
+- A relative target is refused where the function is 0, and the refusal names the input.
 - If several inputs share the largest error, `worst_input` is the lowest.
 - The function is called once for each item of the grid, in the order given, until one is refused.
 - A degree's error in `ruled_out` is the first level that was found above the target, so that
@@ -37,3 +33,14 @@
   Where the best error is 0, or as small as the coefficients' rounding, the peaks needn't alternate.
 - A `Format` with more than 126 fraction bits, or whose input has more than 2 * word_bits - 2, is the
   caller's mistake, and panics. So does an `even_grid` of fewer than two inputs.
+- A routine's piece is cut at its middle only if no degree up to `max_degree` meets the target, or
+  its integers overflow or miss the target. Its degree is never raised to make up for rounding.
+- Moving the grid and the function by a whole number of input words changes only the positions in a
+  routine. Even the errors in its evidence stay the same.
+- A piece's integers are rounded straight from its exact best polynomial, and never pass through
+  F64, so a routine is never `lost_in_rounding`.
+- A piece of degree 0 is the output word that's nearest to its constant, with no shift. If the
+  constant is beyond a word's range, that's the word at the end of the range.
+- A routine's refusals come in this order: the target, the grid, the lowest input that doesn't fit
+  or isn't a word, the lowest input that no output word serves, and the number of pieces. An input
+  whose nearest word doesn't fit counts as not fitting. A `max_pieces` of 0 is always too few.
