@@ -8,7 +8,7 @@ import math { pi }
 import ./ratio { Ratio }
 import ./reference { Reference }
 import ./rough_error { Excess, RoughError }
-import ./samples { Samples }
+import ./view { View }
 
 // Where the search stopped. The positions are those of the reference's points among the samples.
 pub data Stop { positions: List<Size>, reference: Reference }
@@ -19,7 +19,7 @@ data Candidate { position: Size, excess: Excess }
 
 // Returns a reference whose level is above the limit, or else one whose leveled polynomial is the
 // best of this degree over all the samples.
-pub fn search(samples: Samples, degree: Size, limit: Ratio) -> Stop {
+pub fn search(samples: View, degree: Size, limit: Ratio) -> Stop {
   require degree + 2 <= samples.all.size
 
   var stop = stop_at(samples, starting_positions(samples.all.size, degree + 2))
@@ -37,7 +37,7 @@ pub fn search(samples: Samples, degree: Size, limit: Ratio) -> Stop {
   }
 }
 
-fn stop_at(samples: Samples, take positions: List<Size>) -> Stop {
+fn stop_at(samples: View, take positions: List<Size>) -> Stop {
   reference = Reference(positions.map(position => samples.all[position].point))
   Stop { positions, reference }
 }
@@ -56,7 +56,7 @@ fn starting_positions(sample_count: Size, count: Size) -> List<Size> {
 }
 
 // Returns the next reference, which is the current one if no error is above its level.
-fn worst_positions(samples: Samples, stop: Stop) -> List<Size> {
+fn worst_positions(samples: View, stop: Stop) -> List<Size> {
   count = stop.positions.size
   polynomial = stop.reference.leveled()
   last_error = stop.reference.last_error()

@@ -1,4 +1,4 @@
-import ./samples { ErrorKind }
+import ./samples { ErrorKind, Samples }
 
 fn no_limit() -> Ratio { Ratio.from_float(F64.max_value()) }
 
@@ -10,21 +10,21 @@ fn samples_of(values: [F64], kind: ErrorKind) -> Samples {
 test "the best quadratic for a cube peaks where a Chebyshev polynomial does" {
   grid = [-1.0, -0.9, -0.8, -0.7, -0.6, -0.5, 0.0, 0.5, 1.0]
   samples = Samples.of(x => x * x * x, grid, :absolute)
-  stop = search(samples, 2, no_limit())
+  stop = search(View.of(samples), 2, no_limit())
   expect stop.positions.map(position => grid[position]) == [-1.0, -0.5, 0.5, 1.0]
   expect stop.reference.last_error().nearest() == -0.25
 }
 
 test "a spike is found from a reference whose level is 0" {
   samples = samples_of([0.0, 0.0, 0.0, 0.0, 0.0, 1.0, 0.0], :absolute)
-  stop = search(samples, 1, no_limit())
+  stop = search(View.of(samples), 1, no_limit())
   expect stop.positions.has(5) and stop.reference.last_error().abs().nearest() == 0.5
 }
 
 test "the search stops as soon as the level is above the limit, and not when it's equal" {
   samples = samples_of([0.0, 9.0, 2.0], :absolute)
-  expect search(samples, 0, Ratio.from_float(0.5)).positions == [0, 2]
-  expect search(samples, 0, Ratio.from_float(1.0)).positions == [0, 1]
+  expect search(View.of(samples), 0, Ratio.from_float(0.5)).positions == [0, 2]
+  expect search(View.of(samples), 0, Ratio.from_float(1.0)).positions == [0, 1]
 }
 
 test "the starting positions rise from the first sample to the last" (pairs: u8, spare: u16) {
@@ -39,7 +39,7 @@ type Values = List<i8> where 2 <= it.size <= 30
 test "no error is above the final level" (values: Values, pick: u8, kind: ErrorKind) {
   samples = samples_of(values.map(value => F64(value) + 0.5), kind)
   degree = Int(pick) % min(values.size - 1, 6)
-  reference = search(samples, degree, no_limit()).reference
+  reference = search(View.of(samples), degree, no_limit()).reference
   expect reference.points.size == degree + 2
   expect not reference.leveled().largest_error(samples).size.exceeds(reference.last_error().abs())
 }
@@ -48,27 +48,27 @@ test "no error is above the final level at a high degree, where the terms cancel
   offset = each(0.0, 1000.0)
   grid = List.filled_by(120, i => offset + F64(i) / 119.0)
   samples = Samples.of(x => (x - offset).sqrt() + 0.01, grid, each(ErrorKind.all))
-  reference = search(samples, 24, no_limit()).reference
+  reference = search(View.of(samples), 24, no_limit()).reference
   expect not reference.leveled().largest_error(samples).size.exceeds(reference.last_error().abs())
 }
 
 // Checks that every exchange takes in an error that's about as far above the level as any. Any one
 // above it would give the right answer in the end, but after a round for each input.
 fn check_exchanges(samples: Samples, degree: Size) {
-  var stop = stop_at(samples, starting_positions(samples.all.size, degree + 2))
+  var stop = stop_at(View.of(samples), starting_positions(samples.all.size, degree + 2))
   loop {
     polynomial = stop.reference.leveled()
     level = stop.reference.last_error().abs()
     worst = polynomial.largest_error(samples).size.minus(level)
     quarter = Ratio { numerator: worst.numerator, denominator: worst.denominator.shl(2) }
 
-    positions = worst_positions(samples, stop)
+    positions = worst_positions(View.of(samples), stop)
     expect positions.any(position => {
       not quarter.exceeds(polynomial.error_at(samples.all[position].point).abs().minus(level))
     })
 
     if positions == stop.positions { return }
-    stop = stop_at(samples, positions)
+    stop = stop_at(View.of(samples), positions)
   }
 }
 

@@ -12,6 +12,7 @@ import ./ratio { Ratio }
 import ./reference { Reference }
 import ./refusal { Miss, Refusal }
 import ./samples { Limit, Samples, is_in }
+import ./view { View }
 import ./worst { Worst }
 
 // The lowest-degree polynomial that meets a target. Its errors are of the target's kind.
@@ -128,7 +129,7 @@ fn try_degree(samples: Samples, degree: Size, limit: Limit) -> Verdict {
     return :enough(best)
   }
 
-  stop = exchange.search(samples, degree, Ratio.from_float(limit))
+  stop = exchange.search(View.of(samples), degree, Ratio.from_float(limit))
   least_error = checked_level(samples, stop, degree)
   if least_error.exceeds_float(limit) {
     inputs = inputs_at(samples, stop.positions)

@@ -41,9 +41,14 @@ pub fn Polynomial.from_floats(coefficients: [F64], samples: Samples) -> Polynomi
 pub fn Polynomial.coefficients(self, samples: Samples) -> List<Ratio> {
   claim @value().stands_for(result.map(ratio => ratio.value()), samples)
 
-  denominator = @denominator.shl(samples.value_places)
+  @in_units(samples.input_places, samples.value_places)
+}
+
+// Returns the coefficients for x / 2^input_places and y / 2^value_places.
+pub fn Polynomial.in_units(self, input_places: Size, value_places: Size) -> List<Ratio> {
+  denominator = @denominator.shl(value_places)
   List.filled_by(@numerators.size, k => {
-    Ratio { numerator: @numerators[k].shl(k * samples.input_places), denominator }
+    Ratio { numerator: @numerators[k].shl(k * input_places), denominator }
   })
 }
 

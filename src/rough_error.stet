@@ -9,7 +9,8 @@
 import big { Integer }
 import ./polynomial { Polynomial }
 import ./ratio { Ratio }
-import ./samples { ErrorKind, Point, Sample, Samples }
+import ./samples { ErrorKind, Point, Sample }
+import ./view { View }
 
 // A number that's the sum of two floats, which gives it twice their digits.
 data Pair { high: F64, low: F64 }
@@ -32,7 +33,7 @@ pub data Excess { is_high: Bool, log: F64 }
 // Where the size of an error stands against the level.
 pub type Standing = below | above(Excess) | too_close_to_tell
 
-pub fn RoughError.new(polynomial: Polynomial, level: Ratio, samples: Samples) -> RoughError {
+pub fn RoughError.new(polynomial: Polynomial, level: Ratio, samples: View) -> RoughError {
   RoughError {
     floats: InFloats(polynomial, level, samples),
     integers: InIntegers(polynomial, level, samples),
@@ -44,8 +45,8 @@ pub fn RoughError.standing(self, sample: Sample) -> Standing {
   if standing is :too_close_to_tell { @integers.standing(sample.point) } else { standing }
 }
 
-fn InFloats.new(polynomial: Polynomial, level: Ratio, samples: Samples) -> InFloats {
-  coefficients = polynomial.coefficients(samples).map(exact => {
+fn InFloats.new(polynomial: Polynomial, level: Ratio, samples: View) -> InFloats {
+  coefficients = polynomial.in_units(samples.input_places, samples.value_places).map(exact => {
     high = exact.nearest()
     low = if high.is_finite() { exact.minus(Ratio.from_float(high)).nearest() } else { 0.0 }
     Pair { high, low }
@@ -83,7 +84,7 @@ fn InFloats.standing(self, sample: Sample) -> Standing {
   slack = roundings * roundings * terms
     + 4.0 * epsilon * (difference.abs() + (@level + F64.smallest_normal()) * scale)
 
-  // After an overflow, the slack is infinite or NaN, and neither test passes.
+  // After an overflow, or for an input of NaN, the slack is infinite or NaN. Neither test passes.
   if excess < -slack { return :below }
   if excess > slack {
     return :above(Excess { is_high: difference > 0.0, log: excess.log2() - scale.log2() })
@@ -99,7 +100,7 @@ fn exact_sum(a: F64, b: F64) -> Pair {
   Pair { high, low: (a - (high - from_b)) + (b - from_b) }
 }
 
-fn InIntegers.new(polynomial: Polynomial, level: Ratio, samples: Samples) -> InIntegers {
+fn InIntegers.new(polynomial: Polynomial, level: Ratio, samples: View) -> InIntegers {
   input_bits = max(
     samples.all[0].point.x.magnitude.bit_length(),
     samples.all[samples.all.size - 1].point.x.magnitude.bit_length(),

@@ -1,4 +1,5 @@
 import ./reference { Reference }
+import ./samples { Samples }
 
 // Levels a polynomial on the first samples, and checks each standing against the exact error, for
 // levels that are on it and ever closer to it. Only a near tie may be left to exact arithmetic,
@@ -9,7 +10,7 @@ fn check_standings(samples: Samples, count: Size) {
     error = polynomial.error_at(sample.point)
     for nudge in [0.0, 0.5, -0.5, 1e-14, -1e-14, 1e-17, -1e-17, 1e-37, -1e-37, 1e-39, -1e-39] {
       level = error.abs().minus(Ratio.from_float(error.abs().rounded_inward() * nudge))
-      match RoughError(polynomial, level, samples).standing(sample) {
+      match RoughError(polynomial, level, View.of(samples)).standing(sample) {
         :below => expect level.exceeds(error.abs())
         :above(excess) => {
           expect error.abs().exceeds(level) and excess.is_high == not error.is_negative()
@@ -45,8 +46,9 @@ test "it can tell errors apart that are far below a float's precision" {
   samples = Samples.of(_ => 1.0, [0.3], :absolute)
   polynomial = Polynomial.from_floats([1.0, -1e-20], samples)
   sample = samples.all[0]
-  expect RoughError(polynomial, Ratio.from_float(0.31e-20), samples).standing(sample) == :below
-  expect RoughError(polynomial, Ratio.from_float(0.29e-20), samples).standing(sample)
+  expect RoughError(polynomial, Ratio.from_float(0.31e-20), View.of(samples)).standing(sample)
+    == :below
+  expect RoughError(polynomial, Ratio.from_float(0.29e-20), View.of(samples)).standing(sample)
       is :above(excess)
     and not excess.is_high
     and 0.9e-22 < excess.log.exp2() < 1.1e-22
