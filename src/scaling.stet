@@ -1,0 +1,114 @@
+// Rounds an exact polynomial to a device's words, and chooses the shift for each step.
+//
+// A step's *places* are the fraction bits that its total has beyond an output's, which may be fewer
+// than none. Each shift is the difference between one step's places and the next's.
+
+import ./device { Shift, shifted }
+import ./fixed_point { Format }
+import ./ratio { Ratio }
+
+// What `device.run` takes.
+pub data Integers { coefficients: List<Int>, shifts: List<Shift> }
+
+// A step of Horner's rule, and its total at each distance.
+data Step { shift: Shift, coefficient: Int, totals: List<Int> }
+
+// The polynomial turns a distance in input words into output words, and has its constant term
+// first. Each step keeps as many places as fit at all of the distances. Returns none if no shifts
+// will do. Whether the outputs fit, and are good enough, is for the caller to find out.
+pub fn rounded(polynomial: [Ratio], distances: [Int], format: Format) -> Integers? {
+  require polynomial.size > 0
+
+  // Rounding a constant twice could end at a word that isn't the nearest.
+  if polynomial.size == 1 {
+    return Integers { coefficients: [nearest_output(polynomial[0], format)], shifts: [0] }
+  }
+
+  degree = polynomial.size - 1
+  ceilings = most_places(polynomial, format)
+  var places = ceilings[degree]
+  highest = word_at(polynomial[degree], places, format) else panic("it fits at its ceiling")
+  var totals = List.filled(distances.size, highest)
+  var coefficients: List<Int> = [highest], shifts = List<Shift>()
+  for k in reverse 0..degree {
+    step = try finest_step(polynomial[k], ceilings[k], places, totals, distances, format)
+    coefficients.push(step.coefficient)
+    shifts.push(step.shift)
+    places -= step.shift
+    totals = step.totals
+  }
+
+  // This would move all of a word's bits out of it.
+  if places <= -format.word_bits { return none }
+  shifts.push(places)
+  Integers { coefficients: coefficients.reversed(), shifts: shifts.reversed() }
+}
+
+// Returns the word that's nearest to a number of output words, which may be beyond them all.
+pub fn nearest_output(number: Ratio, format: Format) -> Int {
+  largest = Int((i128(1) << (format.word_bits - 1)) - 1)
+  word_at(number, 0, format) else (if number.is_negative() { -largest - 1 } else { largest })
+}
+
+// A shift that's any longer would leave nothing of any product.
+fn longest_shift(format: Format) -> Shift { 2 * format.word_bits - 2 }
+
+// Returns the most places that each step may have. Its coefficient has to fit, and one shift has to
+// take it down to the next step, with a place to spare for that step's sum.
+fn most_places(polynomial: [Ratio], format: Format) -> List<Int> {
+  var ceilings = List<Int>(), places = 0
+  for coefficient in polynomial {
+    places += longest_shift(format) - 1
+    if not coefficient.numerator.is_zero() {
+      places = min(places, format.word_bits - coefficient.exponent())
+    }
+
+    while word_at(coefficient, places, format) is none { places -= 1 }
+    ceilings.push(places)
+  }
+
+  ceilings
+}
+
+// Returns the step with the shortest shift at which nothing overflows. The totals and the places
+// are those of the step before.
+fn finest_step(
+  exact: Ratio,
+  ceiling: Int,
+  places: Int,
+  totals: [Int],
+  distances: [Int],
+  format: Format,
+) -> Step? {
+  for shift in max(places - ceiling, 0)..=longest_shift(format) {
+    coefficient = word_at(exact, places - shift, format) else panic("it fits below its ceiling")
+    sums = next_totals(totals, distances, shift, coefficient, format) else continue
+    return Step { shift, coefficient, totals: sums }
+  }
+
+  none
+}
+
+fn next_totals(
+  totals: [Int],
+  distances: [Int],
+  shift: Shift,
+  coefficient: Int,
+  format: Format,
+) -> List<Int>? {
+  var sums = List<Int>()
+  for i, distance in distances {
+    product = try format.to_word(shifted(totals[i], distance, shift))
+    sums.push(try format.to_word(i128(product) + coefficient))
+  }
+
+  sums
+}
+
+// Returns the whole number that's nearest to number * 2^places, or none if it doesn't fit a word.
+fn word_at(number: Ratio, places: Int, format: Format) -> Int? {
+  top = number.numerator.shl(max(places, 0))
+  whole = top.div_rounded(number.denominator.shl(max(-places, 0)), :half_even)
+    else panic("a denominator is positive")
+  format.to_word(try whole.to_i128())
+}
