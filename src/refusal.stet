@@ -11,6 +11,9 @@ pub type Refusal =
   | coefficient_overflow(Size)
   | input_overflow(F64)
   | arithmetic_overflow(F64)
+  | input_not_a_word(F64)
+  | output_too_coarse(F64)
+  | output_overflow(F64)
 
 // A degree, and an error of that degree's that is too large.
 pub data Miss { degree: Size, error: F64 }
@@ -31,6 +34,12 @@ pub Refusal is Shown {
       :coefficient_overflow(power) => "the coefficient of x^{power} doesn't fit in a word"
       :input_overflow(x) => "the input {x} doesn't fit in a word"
       :arithmetic_overflow(x) => "the integer version overflows at {x}"
+      :input_not_a_word(x) => "the input {x} isn't exactly an input word: "
+        + "round it to one, or give the input more fraction bits"
+      :output_too_coarse(x) => "no output word is within the target at {x}: "
+        + "give the output more fraction bits, or loosen the target"
+      :output_overflow(x) => "the function is too large for an output word at {x}: "
+        + "give the output fewer fraction bits, use a wider word, or loosen the target"
     }
   }
 }

@@ -1,0 +1,45 @@
+import ./samples { ErrorKind }
+
+fn words_of(grid: [F64], format: Format) -> List<Int> {
+  input_words(Samples.of(_ => 1.0, grid, :absolute), format)
+}
+
+test "inputs are taken only if they're exactly words, and the lowest that isn't is named" {
+  format = Format(8, 4)
+  expect words_of([7.9375, -8.0, -0.0, 0.5], format) == [-128, 0, 8, 127]
+  expect words_of([9.0, 8.0, 0.0], format) fails :input_overflow(x) and x == 8.0
+  expect words_of([8.0, 0.3, 0.1], format) fails :input_not_a_word(x) and x == 0.1
+  expect words_of([0.0, 5e-324], format) fails :input_not_a_word(x) and x == 5e-324
+  expect words_of([1.0, -F64(1).ldexp(63)], Format(64, 0)) == [Int.min_value(), 1]
+}
+
+fn refusal_of(values: [F64], kind: ErrorKind, limit: Limit) -> Refusal? {
+  grid = List.filled_by(values.size, i => F64(i))
+  samples = Samples.of(x => values[x.to_int() else panic("the inputs are whole")], grid, kind)
+  check_outputs(samples, Format(8, 1), limit) catch reason { return reason }
+  none
+}
+
+test "the lowest input that no output word serves is named" {
+  expect refusal_of([0.125, 63.625, -64.125], :absolute, 0.125) is none
+  expect refusal_of([0.125, 0.126, 70.0], :absolute, 0.125) == :output_too_coarse(1.0)
+  expect refusal_of([0.125, 70.0, 0.126], :absolute, 0.125) == :output_overflow(1.0)
+  expect refusal_of([10.2, 0.2], :relative, 0.1) == :output_too_coarse(1.0)
+}
+
+test "a value beyond the words is served if the last word is near enough" {
+  expect refusal_of([64.5, -65.0], :absolute, 1.0) is none
+  expect refusal_of([64.5, -65.01], :absolute, 1.0) == :output_overflow(1.0)
+}
+
+test "each refusal says what to change" {
+  expect "{Refusal.input_not_a_word(0.1)}"
+    == "the input 0.1 isn't exactly an input word: "
+      + "round it to one, or give the input more fraction bits"
+  expect "{Refusal.output_too_coarse(300.0)}"
+    == "no output word is within the target at 300: "
+      + "give the output more fraction bits, or loosen the target"
+  expect "{Refusal.output_overflow(3.5)}"
+    == "the function is too large for an output word at 3.5: "
+      + "give the output fewer fraction bits, use a wider word, or loosen the target"
+}
