@@ -132,13 +132,33 @@ fn try_degree(samples: Samples, degree: Size, limit: Limit) -> Verdict {
   stop = exchange.search(View.of(samples), degree, Ratio.from_float(limit))
   least_error = checked_level(samples, stop, degree)
   if least_error.exceeds_float(limit) {
-    inputs = inputs_at(samples, stop.positions)
-    evidence = RuledOut { degree, inputs, error: least_error.rounded_inward() }
-    proof a_high_level_is_evidence(samples, stop.positions, least_error.value(), evidence, limit)
-    return :too_low(evidence)
+    return :too_low(evidence_from(samples, stop.positions, degree, least_error, limit))
   }
 
   :enough(Best { polynomial: stop.reference.leveled(), positions: stop.positions, least_error })
+}
+
+// Returns the evidence that's given by a reference whose level is above the limit.
+pub fn evidence_from(
+  samples: Samples,
+  positions: [Size],
+  degree: Size,
+  level: Ratio,
+  limit: Limit,
+) -> RuledOut {
+  require positions.size == degree + 2
+  proved require is_lower_bound(samples, positions, degree, level.value())
+  proved require level.value().exceeds(exact(limit))
+
+  claim result.degree == degree
+    and is_evidence(result, samples, limit)
+    and is_out_of_reach(samples, degree, limit)
+    and is_unbeatable(samples, degree, result.error)
+
+  inputs = inputs_at(samples, positions)
+  evidence = RuledOut { degree, inputs, error: level.rounded_inward() }
+  proof a_high_level_is_evidence(samples, positions, level.value(), evidence, limit)
+  evidence
 }
 
 // Rounds the coefficients to floats, and measures what the caller will really get.

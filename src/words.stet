@@ -1,4 +1,4 @@
-// Checks that a format's words can stand for a grid's inputs and values.
+// Checks that a format's words can stand for a grid's inputs and values, and measures outputs.
 
 import big { Integer }
 import ./fixed_point { Format }
@@ -6,6 +6,7 @@ import ./ratio { Ratio, power_of_two }
 import ./refusal { Refusal }
 import ./samples { Limit, Sample, Samples }
 import ./scaling { nearest_output }
+import ./worst { Worst }
 
 // Returns the word that each sample's input is, with no rounding.
 pub fn input_words(samples: Samples, format: Format) -> List<Int> fails Refusal {
@@ -38,8 +39,20 @@ pub fn check_outputs(samples: Samples, format: Format, limit: Limit) fails Refus
   }
 }
 
-// Returns the error of an output word at a sample.
-pub fn output_error(output: Int, sample: Sample, samples: Samples, format: Format) -> Ratio {
+// The first of the output words is for the sample at `from`.
+pub fn largest_error(outputs: [Int], from: Size, samples: Samples, format: Format) -> Worst {
+  require outputs.size > 0, from + outputs.size <= samples.all.size
+
+  var worst = Worst(samples.all[from].input)
+  for i, output in outputs {
+    sample = samples.all[from + i]
+    worst.include(sample.input, output_error(output, sample, samples, format))
+  }
+
+  worst
+}
+
+fn output_error(output: Int, sample: Sample, samples: Samples, format: Format) -> Ratio {
   estimate = Ratio {
     numerator: Integer.from_int(output),
     denominator: power_of_two(format.fraction_bits),

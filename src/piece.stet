@@ -1,0 +1,111 @@
+// Tries to serve a run of the samples with one polynomial, in a device's integers.
+
+import ./device { Shift }
+import ./evidence { checked_level }
+import ./exchange { Stop }
+import ./fitting { RuledOut, evidence_from }
+import ./fixed_point { Format }
+import ./polynomial { Polynomial }
+import ./ratio { Ratio }
+import ./reference { Reference }
+import ./samples { Limit, Samples }
+import ./scaling { Integers }
+import ./view { Centered, View }
+import ./words { largest_error }
+
+// A part of a routine. Its errors are of the target's kind, and are at its own inputs of the grid.
+pub data Piece {
+  // The words of its lowest and highest inputs.
+  first_word: Int,
+  last_word: Int,
+  // Its polynomial is in the input word less this.
+  middle: Int,
+  degree: Size,
+  // The coefficient of distance^k is at position k, and has the fraction bits of an output plus the
+  // sum of the shifts from 0 to k.
+  coefficients: List<Int>,
+  // Shift k follows coefficient k. Shift 0 makes the output, and only it can be negative.
+  shifts: List<Shift>,
+  // The largest error of the device's outputs, worked out exactly and then rounded up.
+  error: F64,
+  // The lowest input that has that error.
+  worst_input: F64,
+  // The evidence against each lower degree, starting from 0.
+  ruled_out: List<RuledOut>,
+} where coefficients.size == shifts.size
+
+// What every piece of a routine is made from. There's one word for each sample.
+pub data Job { samples: read Samples, words: [Int], format: Format, limit: Limit, max_degree: Size }
+
+// The best polynomial of the lowest degree that meets the limit, in the distance from a middle.
+data Lowest { polynomial: Polynomial, ruled_out: List<RuledOut> }
+
+// Returns the word that's halfway between two, rounded up. So a distance from it fits in a word.
+pub fn middle_of(first_word: Int, last_word: Int) -> Int {
+  Int((i128(first_word) + last_word + 1) >> 1)
+}
+
+// Returns the piece for the samples from `from` up to `to`, or none if they get no polynomial, or
+// its integers overflow or miss the limit.
+pub fn Job.piece(self, from: Size, to: Size) -> Piece? {
+  require from < to <= @words.size
+
+  inputs = @words[from..to]
+  (first_word, last_word) = (@words[from], @words[to - 1])
+  middle = middle_of(first_word, last_word)
+  distances = inputs.map(word => word - middle)
+  centered = Centered(@samples, from, distances)
+  Lowest { polynomial, ruled_out } = try @lowest_degree(centered.view(), from)
+
+  in_words = polynomial.in_units(0, @samples.value_places).map(coefficient => {
+    Ratio { ..coefficient, numerator: coefficient.numerator.shl(@format.fraction_bits) }
+  })
+
+  Integers { coefficients, shifts } = try scaling.rounded(in_words, distances, @format)
+
+  // Nothing that chose the integers is trusted from here on.
+  var outputs = List<Int>()
+  for word in inputs {
+    outputs.push(try device.run(@format, middle, coefficients, shifts, word))
+  }
+
+  worst = largest_error(outputs, from, @samples, @format)
+  if worst.size.exceeds_float(@limit) { return none }
+
+  Piece {
+    first_word,
+    last_word,
+    middle,
+    degree: ruled_out.size,
+    coefficients,
+    shifts,
+    error: worst.size.rounded_outward(),
+    worst_input: worst.input,
+    ruled_out,
+  }
+}
+
+// The view is of the samples from `from` on. Returns none if every degree is ruled out.
+fn Job.lowest_degree(self, centered: View, from: Size) -> Lowest? {
+  var ruled_out = List<RuledOut>()
+  for degree in 0..@max_degree + 1 {
+    if degree + 1 == centered.all.size {
+      polynomial = Reference(centered.all.map(sample => sample.point)).interpolated()
+      return Lowest { polynomial, ruled_out }
+    }
+
+    // Weights that cancel the powers of a distance cancel those of the input too, so the evidence
+    // is checked at the caller's own inputs.
+    Stop { positions: offsets, reference } =
+      exchange.search(centered, degree, Ratio.from_float(@limit))
+    positions = offsets.map(offset => Size(from + offset))
+    level = checked_level(@samples, Stop { positions, reference }, degree)
+    if not level.exceeds_float(@limit) {
+      return Lowest { polynomial: reference.leveled(), ruled_out }
+    }
+
+    ruled_out.push(evidence_from(@samples, positions, degree, level, @limit))
+  }
+
+  none
+}
