@@ -1,16 +1,19 @@
 // Finds the lowest-degree polynomial that meets a maximum error over a grid, by Remez exchange, and
-// rounds it to fixed point.
+// rounds it to fixed point. It can also cut the grid into pieces, until the integers meet it too.
 
 pub module
 
 part src/proofs/minimax
 
+import ./src/device
 import ./src/fitting { Attempt }
 import ./src/fixed_point { output_at, runs_at, words_for }
 import ./src/float { exact, exact_all, rounds_outward_to }
 import ./src/fraction { Fraction, alternate }
 import ./src/integer_version { is_overflow_at }
 import ./src/peaks
+import ./src/piece
+import ./src/piecewise
 import ./src/polynomial { Rival, error_of, value_of }
 import ./src/refusal
 import ./src/samples { ErrorKind, Limit, Samples, has_an_error, is_bad_grid, is_in, is_rising }
@@ -22,6 +25,9 @@ pub type Format = fixed_point.Format
 pub type WordBits = fixed_point.WordBits
 pub type FractionBits = fixed_point.FractionBits
 pub type IntegerVersion = integer_version.IntegerVersion
+pub type Routine = piecewise.Routine
+pub type Piece = piece.Piece
+pub type Shift = device.Shift
 pub type Refusal = refusal.Refusal
 pub type Miss = refusal.Miss
 
@@ -33,6 +39,8 @@ pub type Target = absolute(F64) | relative(F64)
 // polynomial passed through the whole grid. Beyond this one, F64 coefficients seldom have the
 // digits that a polynomial needs.
 pub const default_max_degree = 40
+
+pub const default_max_pieces = 16
 
 pub data Approximation { fit: Fit, fixed: IntegerVersion }
 
@@ -138,6 +146,21 @@ pub fn fit(
   proof errors_are_the_grids(target, function, grid, samples, found)
   proof peaks_are_the_grids(target, function, grid, samples, found)
   found
+}
+
+// Returns integer arithmetic that meets the target at every input of the grid, each of which has to
+// be exactly an input word. The grid is cut in two wherever one polynomial's integers won't do.
+pub fn routine(
+  function: fn(F64) -> F64,
+  grid: [F64],
+  target: Target,
+  format: Format,
+  max_degree: Size = default_max_degree,
+  max_pieces: Size = default_max_pieces,
+) -> Routine fails Refusal {
+  (kind, limit) = target.checked()
+  samples = Samples.of(function, grid, kind)
+  piecewise.built(samples, format, limit, max_degree, max_pieces)
 }
 
 // Returns evenly spaced inputs, of which the first is exactly `first` and the last exactly `last`.

@@ -86,7 +86,7 @@ fn nearest_whole(digits: Int, exponent: Int) -> i128? {
   if twice_rest < unit or twice_rest == unit and below % 2 == 0 { below } else { below + 1 }
 }
 
-pub fn Format.to_word(self, n: i128) -> Int? {
+internal fn Format.to_word(self, n: i128) -> Int? {
   claim if result is some(word) { word == n and @holds(n) } else { not @holds(n) }
 
   bound = i128(1) << (@word_bits - 1)

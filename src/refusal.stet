@@ -1,4 +1,5 @@
-// Why the package gave no answer. A bare F64 is the input at fault, and a Size is the power of x.
+// Why the package gave no answer. A bare F64 is the input at fault. A Size is the power of x, or
+// the number of pieces that were allowed.
 pub type Refusal =
   | empty_grid
   | input_not_finite(F64)
@@ -14,6 +15,7 @@ pub type Refusal =
   | input_not_a_word(F64)
   | output_too_coarse(F64)
   | output_overflow(F64)
+  | needs_more_pieces(Size)
 
 // A degree, and an error of that degree's that is too large.
 pub data Miss { degree: Size, error: F64 }
@@ -40,6 +42,8 @@ pub Refusal is Shown {
         + "give the output more fraction bits, or loosen the target"
       :output_overflow(x) => "the function is too large for an output word at {x}: "
         + "give the output fewer fraction bits, use a wider word, or loosen the target"
+      :needs_more_pieces(allowed) => "the routine needs more pieces than the {allowed} allowed: "
+        + "raise max_pieces, or loosen the target"
     }
   }
 }

@@ -1,0 +1,69 @@
+// Cuts a grid into pieces until each is served by one polynomial in integers.
+
+import ./device
+import ./fixed_point { Format }
+import ./piece { Job, Piece, middle_of }
+import ./refusal { Refusal }
+import ./samples { Limit, Samples }
+import ./words { check_outputs, input_words, largest_error }
+
+// Integer arithmetic that meets a target at every input of its grid, and never overflows there.
+pub type Routine {
+  pub readonly format: Format,
+  // These are in rising order.
+  pub readonly pieces: List<Piece>,
+  // The largest error on the grid, of the target's kind, worked out exactly and then rounded up.
+  pub readonly error: F64,
+  // The lowest input that has that error.
+  pub readonly worst_input: F64,
+}
+
+pub fn built(
+  samples: Samples,
+  format: Format,
+  limit: Limit,
+  max_degree: Size,
+  max_pieces: Size,
+) -> Routine fails Refusal {
+  words = input_words(samples, format)
+  check_outputs(samples, format, limit)
+  pieces = cut(Job { samples, words, format, limit, max_degree }, max_pieces)
+
+  outputs = words.map(word => output(format, pieces, word) else panic("each piece runs"))
+  worst = largest_error(outputs, 0, samples, format)
+  Routine { format, pieces, error: worst.size.rounded_outward(), worst_input: worst.input }
+}
+
+// Returns the output word for an input word, just as a device would. A word between two pieces
+// belongs to the lower. Returns none for a word outside the grid's range, or if the arithmetic
+// overflows, as it may off the grid.
+pub fn Routine.evaluate(self, input: Int) -> Int? { output(@format, @pieces, input) }
+
+fn output(format: Format, pieces: [Piece], input: Int) -> Int? {
+  if input > (try pieces.last()).last_word { return none }
+  owner = try pieces.get(pieces.partition_point(piece => piece.first_word <= input) - 1)
+  device.run(format, owner.middle, owner.coefficients, owner.shifts, input)
+}
+
+fn cut(job: Job, max_pieces: Size) -> List<Piece> fails Refusal {
+  // The samples before `from` are served. The cuts are among the rest, with the nearest last.
+  var pieces = List<Piece>(), from: Size = 0, cuts = List<Size>()
+  while from < job.words.size {
+    // A cut is never undone, so there's no need to look further.
+    if pieces.size + cuts.size + 1 > max_pieces { fail :needs_more_pieces(max_pieces) }
+
+    to = cuts.last() else job.words.size
+    if job.piece(from, to) is some(served) {
+      pieces.push(served)
+      from = to
+      _ = cuts.pop()
+      continue
+    }
+
+    if to == from + 1 { panic("the nearest output word serves a single input") }
+    middle = middle_of(job.words[from], job.words[to - 1])
+    cuts.push(from + job.words[from..to].partition_point(word => word < middle))
+  }
+
+  pieces
+}

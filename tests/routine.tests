@@ -1,0 +1,131 @@
+// Routines for the requests that users have made, and for the edges of what they may ask.
+
+import math { pi }
+import minimax { Format, Piece, Refusal, Target, routine }
+
+fn format_of(word_bits: Int, input_fraction_bits: Int, fraction_bits: Int) -> Format {
+  Format { word_bits, input_fraction_bits, fraction_bits }
+}
+
+// The inputs that the words from first to last stand for.
+fn inputs(first: Int, last: Int, fraction_bits: Int = 0) -> List<F64> {
+  List.filled_by(last - first + 1, i => F64(first + i).ldexp(-fraction_bits))
+}
+
+// A thermistor's temperature, from a count of a 12-bit ADC.
+fn celsius(count: F64) -> F64 {
+  1.0 / (1.0 / 298.15 + (count / (4096.0 - count)).ln() / 3950.0) - 273.15
+}
+
+test "a thermistor on raw counts is one piece in 16 bits" {
+  found = routine(celsius, inputs(300, 3800), :absolute(0.1), format_of(16, 0, 8))
+  expect found.pieces.map(piece => (piece.middle, piece.degree)) == [(2050, 8)]
+  expect found.error <= 0.1
+  expect found.evaluate(299) is none and found.evaluate(3801) is none
+  expect found.evaluate(300) is not none and found.evaluate(3800) is not none
+}
+
+test "moving the thermistor by a billion counts changes only the positions" {
+  format = format_of(32, 0, 16)
+  near = routine(celsius, inputs(300, 3800), :absolute(0.1), format)
+  far = routine(a => celsius(a - 1e9), inputs(1_000_000_300, 1_000_003_800), :absolute(0.1), format)
+  expect far.pieces.map(piece => (piece.middle, piece.degree)) == [(1_000_002_050, 8)]
+  expect far.pieces.map(piece => (piece.coefficients, piece.shifts, piece.error))
+    == near.pieces.map(piece => (piece.coefficients, piece.shifts, piece.error))
+  expect far.error == near.error and far.worst_input == near.worst_input + 1e9
+}
+
+test "a sine is one piece, unless its top is beyond the output words" {
+  grid = inputs(0, 32767, 15)
+  roomy = routine(x => (pi * x / 2.0).sin(), grid, :absolute(0.0001), format_of(16, 15, 14))
+  expect roomy.pieces.map(piece => piece.degree) == [5]
+
+  tight = routine(x => (pi * x / 2.0).sin(), grid, :absolute(0.0001), format_of(16, 15, 15))
+  expect tight.pieces.size > 1 and tight.evaluate(32767) is some(top) and 32765 <= top <= 32767
+}
+
+test "a corner is cut into two exact lines, if two pieces are allowed" {
+  (grid, format) = (inputs(-100, 99), Format(16, 0))
+  found = routine(x => x.abs(), grid, :absolute(0.0), format, max_degree: 1)
+  expect found.pieces.map(piece => (piece.first_word, piece.middle, piece.degree))
+    == [(-100, -50, 1), (0, 50, 1)]
+  expect found.error == 0.0 and found.worst_input == -100.0
+
+  two = routine(x => x.abs(), grid, :absolute(0.0), format, 1, 2)
+  expect two.pieces == found.pieces and two.error == 0.0 and two.worst_input == -100.0
+  expect routine(x => x.abs(), grid, :absolute(0.0), format, 1, 1) fails :needs_more_pieces(1)
+}
+
+test "a square root in cubics needs more than four pieces" {
+  (grid, format) = (inputs(0, 32767, 15), format_of(16, 15, 14))
+  found = routine(x => x.sqrt(), grid, :absolute(0.001), format, max_degree: 3)
+  expect found.pieces.last() is some(last) and last.first_word == 16384 and last.degree == 2
+  expect routine(x => x.sqrt(), grid, :absolute(0.001), format, 3, 4) fails :needs_more_pieces(4)
+}
+
+test "a reciprocal meets a relative target" {
+  found = routine(x => 1.0 / x, inputs(16384, 32767, 15), :relative(0.001), format_of(16, 15, 13))
+  expect found.pieces.map(piece => piece.degree) == [4] and found.error <= 0.001
+}
+
+test "an output that's too coarse or too narrow is refused at the lowest input" {
+  grid = inputs(300, 3800)
+  expect routine(celsius, grid, :absolute(0.1), format_of(16, 0, 0)) fails :output_too_coarse(x)
+    and x == 300.0
+  expect routine(celsius, grid, :absolute(0.1), format_of(16, 0, 9)) fails :output_overflow(x)
+    and x == 300.0
+}
+
+test "an input that isn't a word is refused, whatever the function" {
+  value = each(0.0, 0.3, 1e300)
+  expect routine(
+    _ => value,
+    [0.0, 0.1, 1.0],
+    :absolute(0.0),
+    Format(16, 12),
+  ) fails :input_not_a_word(x) and x == 0.1
+}
+
+fn refusal_of(function: fn(F64) -> F64, grid: [F64], target: Target) -> Refusal? {
+  _ = routine(function, grid, target, Format(8, 0), max_pieces: 0) catch reason { return reason }
+  none
+}
+
+test "refusals come in order, from the target to the number of pieces" {
+  expect refusal_of(x => x, [], :absolute(-1.0)) == :bad_target
+  expect refusal_of(x => x, [], :absolute(0.0)) == :empty_grid
+  expect refusal_of(x => x.ln(), [0.5, 0.0], :absolute(0.0)) == :value_not_finite(0.0)
+  expect refusal_of(x => x, [0.5, 0.0], :relative(0.0)) == :relative_to_zero(0.0)
+  expect refusal_of(_ => 0.5, [1.0, 128.0], :absolute(0.0)) == :input_overflow(128.0)
+  expect refusal_of(_ => 0.5, [2.0, 1.0], :absolute(0.0)) == :output_too_coarse(1.0)
+  expect refusal_of(_ => 1.0, [2.0, 1.0], :absolute(0.0)) == :needs_more_pieces(0)
+  expect "{Refusal.needs_more_pieces(4)}"
+    == "the routine needs more pieces than the 4 allowed: raise max_pieces, or loosen the target"
+}
+
+test "sixteen pieces are allowed by default" {
+  expect routine(x => x, inputs(1, 16), :absolute(0.0), Format(8, 0), 0).pieces.size == 16
+  expect routine(x => x, inputs(1, 17), :absolute(0.0), Format(8, 0), 0) fails :needs_more_pieces(
+    16
+  )
+}
+
+test "a word between two pieces belongs to the lower, where it may overflow" {
+  grid = [-100.0, -99.0, -98.0, 100.0]
+  found = routine(x => if x < 0.0 { x + 200.0 } else { 0.0 }, grid, :absolute(0.0), Format(8, 0), 1)
+  expect found.pieces.map(piece => (piece.first_word, piece.last_word)) == [(-100, -98), (100, 100)]
+  expect found.evaluate(-73) == 127 and found.evaluate(-72) is none
+  expect found.evaluate(99) is none and found.evaluate(100) == 0
+}
+
+test "a slope that no F64 holds needs no cut" {
+  found = routine(x => x / 3.0, [0.0, 3.0, 6.0], :absolute(0.0), Format(each(8, 64), 0))
+  expect found.pieces.map(piece => piece.degree) == [1] and found.error == 0.0
+}
+
+test "a middle and its distances needn't be floats" {
+  grid = [-F64(1).ldexp(63), 1.0, F64(1).ldexp(62)]
+  found = routine(x => x, grid[1..], :absolute(0.0), Format(64, 0))
+  expect found.pieces.map(piece => (piece.middle, piece.degree)) == [((1 << 61) + 1, 1)]
+  expect routine(x => x, grid, :absolute(0.0), Format(64, 0)).evaluate(-5) == -5
+}
