@@ -2,7 +2,9 @@
 // fractions. None of this is shared with the package.
 
 import big { Integer }
-import minimax { Fit, Format, Target, approximate, even_grid, fit }
+import minimax {
+  Fit, Format, Piece, Routine, RuledOut, Target, approximate, even_grid, fit, routine,
+}
 
 data Exact { top: Integer, bottom: Integer }
 
@@ -175,7 +177,11 @@ fn check_fit(problem: Problem, found: Fit) {
   expect level.rounds_down_to(found.least_error)
 
   expect found.ruled_out.size == found.degree
-  for degree, evidence in found.ruled_out {
+  check_evidence(problem, found.ruled_out)
+}
+
+fn check_evidence(problem: Problem, ruled_out: [RuledOut]) {
+  for degree, evidence in ruled_out {
     expect evidence.degree == degree and evidence.inputs.size == degree + 2
     expect is_rising(evidence.inputs)
     shown = problem.level(evidence.inputs)
@@ -323,4 +329,200 @@ test "the best polynomial is found when the errors are near a float's precision"
   rows = even_grid(0.1, 0.9, 7).map(x => (offset + x, 1.0 + x / 3.0 - x * x / 7.0))
   problem = Problem(rows, each(1e-12, 1e-15, 1e-16, 0.0), each(false, true))
   if checked_by_brute_force(problem) is some(found) { check_fit(problem, found) }
+}
+
+fn two_to(exponent: Int) -> Exact {
+  one = Integer.from_int(1)
+  Exact { top: one.shl(max(exponent, 0)), bottom: one.shl(max(-exponent, 0)) }
+}
+
+fn shifted(n: Exact, shift: Int, format: Format) -> Int? {
+  moved = n.over(two_to(shift)).plus(two_to(-1))
+  in_word((try moved.top.div_rem_floor(moved.bottom)).quotient, format)
+}
+
+// Does what the README tells a device to do for a routine, and returns none where it gives nothing.
+fn routine_output(pieces: [Piece], word: Int, format: Format) -> Int? {
+  if word > pieces[pieces.size - 1].last_word { return none }
+  piece = try pieces.last_where(each_piece => each_piece.first_word <= word)
+  distance = try in_word(whole(word).minus(whole(piece.middle)).top, format)
+  var total = piece.coefficients[piece.degree]
+  for k in reverse 0..piece.degree {
+    product = try shifted(whole(total).times(whole(distance)), piece.shifts[k + 1], format)
+    total = try in_word(whole(product).plus(whole(piece.coefficients[k])).top, format)
+  }
+
+  shifted(whole(total), piece.shifts[0], format)
+}
+
+fn input_word(x: F64, format: Format) -> Int {
+  word_for(x, format.input_fraction_bits, format) else panic("the grid fits")
+}
+
+fn Problem.middle(self, format: Format) -> Int {
+  ends = i128(input_word(@rows[0].0, format)) + input_word(@rows[@rows.size - 1].0, format)
+  Int(-(-ends).floor_div(2))
+}
+
+fn Problem.halves(self, format: Format) -> (Problem, Problem) {
+  below = @rows.count(row => input_word(row.0, format) < @middle(format))
+  (Problem { ..self, rows: @rows[..below] }, Problem { ..self, rows: @rows[below..] })
+}
+
+fn Problem.routine(self, format: Format, max_degree: Int, max_pieces: Int = 99) -> Routine {
+  routine(x => @value(x), @grid(), @target(), format, max_degree, max_pieces)
+}
+
+fn check_routine_error(problem: Problem, found: Routine, input: F64, error: F64) {
+  format = found.format
+  (worst_input, largest) = problem.worst(x => {
+    output =
+      routine_output(found.pieces, input_word(x, format), format) else panic("nothing overflows")
+    whole(output).over(two_to(format.fraction_bits))
+  })
+
+  expect input == worst_input and largest.rounds_up_to(error)
+  expect not largest.is_above(exact(problem.limit))
+}
+
+// Follows the cuts from the whole grid down, and returns the inputs of each piece.
+fn checked_parts(problem: Problem, found: Routine, max_degree: Int) -> List<Problem> {
+  format = found.format
+  words = problem.grid().map(x => input_word(x, format))
+  piece = found.pieces.first_where(each_piece => each_piece.first_word == words[0])
+    else panic("a piece begins at each cut")
+  if piece.last_word != words[words.size - 1] {
+    expect problem.routine(format, max_degree, 1) fails :needs_more_pieces(_)
+    (lower, upper) = problem.halves(format)
+    return checked_parts(lower, found, max_degree) + checked_parts(upper, found, max_degree)
+  }
+
+  expect piece.middle == problem.middle(format) and piece.degree <= max_degree
+  expect piece.coefficients.size == piece.degree + 1 and piece.ruled_out.size == piece.degree
+  expect piece.coefficients.all(c => in_word(Integer.from_int(c), format) is not none)
+  check_evidence(problem, piece.ruled_out)
+  check_routine_error(problem, found, piece.worst_input, piece.error)
+  [problem]
+}
+
+fn check_routine(problem: Problem, found: Routine, max_degree: Int) -> List<Problem> {
+  check_routine_error(problem, found, found.worst_input, found.error)
+  parts = checked_parts(problem, found, max_degree)
+  expect parts.map(part => input_word(part.rows[0].0, found.format))
+    == found.pieces.map(piece => piece.first_word)
+
+  for word in -130..130 {
+    expect found.evaluate(word) == routine_output(found.pieces, word, found.format)
+  }
+
+  parts
+}
+
+test "a routine's numbers are right to the last bit" {
+  rows = even_grid(-2.0, 3.875, 48).map(x => (x, (x + 2.0).sqrt() + (2.0 * x).cos() + 1.5))
+  problem = Problem(rows, each(0.3, 0.05), each(false, true))
+  (word_bits, fraction_bits) = each((8, 4), (16, 12), (64, 60))
+  format = Format { word_bits, input_fraction_bits: 4, fraction_bits }
+  max_degree = each(0, 2, 40)
+  _ = check_routine(problem, problem.routine(format, max_degree), max_degree)
+}
+
+// The coefficients are the nearest to those of the best polynomial in the distance from the middle.
+fn check_coefficients(part: Problem, piece: Piece, format: Format) {
+  rows = part.rows.map(((x, y)) => (F64(input_word(x, format) - piece.middle), y))
+  (best, level) = Problem { ..part, rows }.best(piece.degree)
+  expect not level.is_above(exact(part.limit))
+
+  bound = two_to(format.word_bits - 1)
+  for k, coefficient in best {
+    places = format.fraction_bits + piece.shifts[..k + 1].sum(shift => Int(shift))
+    wanted = coefficient.times(two_to(places))
+    if piece.degree == 0 and wanted.size().is_above(bound.minus(whole(1))) { continue }
+    expect not wanted.minus(whole(piece.coefficients[k])).size().is_above(two_to(-1))
+  }
+}
+
+type Narrow = Int where 2 <= it <= 7
+type Few = Int where 0 <= it <= 4
+
+test "in narrow words, a table is served unless some input has no output word" (
+  rows: Rows,
+  step: u8,
+  is_relative: Bool,
+  word_bits: Narrow,
+  fraction_bits: Few,
+  max_degree: Few,
+) {
+  format = Format { word_bits, input_fraction_bits: 1, fraction_bits }
+  bound = 1 << (word_bits - 1)
+  table = rows.map(((x, y)) => {
+    (F64(x.floor_mod(2 * bound) - bound) / 2.0, (F64(y * bound) / 8.0 + 0.1).ldexp(-fraction_bits))
+  })
+
+  problem = Problem(table, (F64(step) / 64.0 + 0.1).ldexp(-fraction_bits), is_relative)
+  hopeless = problem.grid().first_where(x => {
+    List
+      .filled_by(2 * bound, i => whole(i - bound).over(two_to(fraction_bits)))
+      .all(output => problem.error(x, output).size().is_above(exact(problem.limit)))
+  })
+
+  if hopeless is some(x) {
+    expect problem.routine(format, max_degree) fails reason
+      and (reason == :output_too_coarse(x) or reason == :output_overflow(x))
+    return
+  }
+
+  found = problem.routine(format, max_degree)
+  for i, part in check_routine(problem, found, max_degree) {
+    check_coefficients(part, found.pieces[i], format)
+  }
+
+  count = found.pieces.size
+  expect problem.routine(format, max_degree, count).pieces == found.pieces
+  expect problem.routine(format, max_degree, count - 1) fails :needs_more_pieces(_)
+}
+
+// Returns each piece's lowest input and degree, if rounding never matters.
+fn ideal_pieces(problem: Problem, format: Format, max_degree: Int) -> List<(Int, Size)> {
+  for degree in 0..=max_degree {
+    if not problem.best(degree).1.is_above(exact(problem.limit)) {
+      return [(input_word(problem.rows[0].0, format), degree)]
+    }
+  }
+
+  (lower, upper) = problem.halves(format)
+  ideal_pieces(lower, format, max_degree) + ideal_pieces(upper, format, max_degree)
+}
+
+test "in roomy words, only a piece that has no polynomial is cut" (
+  rows: Rows,
+  step: u8,
+  is_relative: Bool,
+  max_degree: Few,
+) {
+  // No best error of such a table is so close to this target that rounding could cross it.
+  table = rows.map(((x, y)) => (F64(x), F64(y) + 0.5))
+  problem = Problem(table, (F64(step) + 0.3183098861837907) / 128.0, is_relative)
+  format = Format { word_bits: 64, input_fraction_bits: 2, fraction_bits: 50 }
+  expect problem.routine(format, max_degree).pieces.map(piece => (piece.first_word, piece.degree))
+    == ideal_pieces(problem, format, max_degree)
+}
+
+test "any floats that are words get a routine that's right, or have no output word" (
+  rows: [(Int, F64); 4],
+  limit: F64,
+  is_relative: Bool,
+  format: Format,
+) {
+  table = rows
+    .map(((n, y)) => (F64(n >> (64 - format.word_bits)).ldexp(-format.input_fraction_bits), y))
+    .filter(((x, y)) => format.encode_input(x) is not none and y.is_finite() and y != 0.0)
+  if table.is_empty() or not limit.is_finite() { return }
+  problem = Problem(table, limit.abs(), is_relative)
+  found = problem.routine(format, 40) catch reason {
+    expect reason is :output_too_coarse(_) | :output_overflow(_)
+    return
+  }
+
+  _ = check_routine(problem, found, 40)
 }

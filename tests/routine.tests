@@ -1,7 +1,7 @@
 // Routines for the requests that users have made, and for the edges of what they may ask.
 
 import math { pi }
-import minimax { Format, Piece, Refusal, Target, routine }
+import minimax { Format, Piece, Refusal, RuledOut, Target, routine }
 
 fn format_of(word_bits: Int, input_fraction_bits: Int, fraction_bits: Int) -> Format {
   Format { word_bits, input_fraction_bits, fraction_bits }
@@ -128,4 +128,43 @@ test "a middle and its distances needn't be floats" {
   found = routine(x => x, grid[1..], :absolute(0.0), Format(64, 0))
   expect found.pieces.map(piece => (piece.middle, piece.degree)) == [((1 << 61) + 1, 1)]
   expect routine(x => x, grid, :absolute(0.0), Format(64, 0)).evaluate(-5) == -5
+}
+
+fn moved(piece: Piece, words: Int) -> Piece {
+  step = F64(words) / 8.0
+  Piece {
+    ..piece,
+    first_word: piece.first_word + words,
+    last_word: piece.last_word + words,
+    middle: piece.middle + words,
+    worst_input: piece.worst_input + step,
+    ruled_out: piece.ruled_out.map(lower => {
+      RuledOut { ..lower, inputs: lower.inputs.map(x => x + step) }
+    }),
+  }
+}
+
+type Table = List<(i8, i8)> where 1 <= it.size <= 30
+
+// Small whole values make many errors tie, where the least change to the search would show.
+test "moving any table by whole words changes only the positions, even in the evidence" (
+  rows: Table,
+  words: i32,
+  step: u8,
+  max_degree: u8,
+) {
+  values = Map.of_pairs(rows.map(((x, y)) => (Int(x) * 2, F64(y))))
+  near = values.keys().map(word => F64(word) / 8.0)
+  (target, format) = (Target.absolute(F64(step) / 8.0), format_of(40, 3, 20))
+  offset = F64(words) / 8.0
+  here = routine(x => looked_up(values, x), near, target, format, max_degree, 30)
+  far = near.map(x => x + offset).reversed()
+  there = routine(x => looked_up(values, x - offset), far, target, format, max_degree, 30)
+
+  expect there.pieces == here.pieces.map(piece => moved(piece, words))
+  expect there.error == here.error and there.worst_input == here.worst_input + offset
+}
+
+fn looked_up(values: Map<Int, F64>, x: F64) -> F64 {
+  values[(x * 8.0).to_int() else panic("an input is a word")]
 }
