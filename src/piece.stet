@@ -50,6 +50,10 @@ pub fn middle_of(first_word: Int, last_word: Int) -> Int {
 pub fn Job.piece(self, from: Size, to: Size) -> Piece? {
   require from < to <= @words.size
 
+  claim if result is some(piece) {
+    piece.first_word == @words[from] and piece.last_word == @words[to - 1]
+  }
+
   inputs = @words[from..to]
   (first_word, last_word) = (@words[from], @words[to - 1])
   middle = middle_of(first_word, last_word)
@@ -108,4 +112,15 @@ fn Job.lowest_degree(self, centered: View, from: Size) -> Lowest? {
   }
 
   none
+}
+
+// Whether a word is from this piece's lowest input to its highest.
+pub spec fn Piece.covers(self, word: Int) -> Bool { @first_word <= word <= @last_word }
+
+pub spec fn Piece.runs_at(self, format: Format, word: Int) -> Bool {
+  device.never_overflows(format, @coefficients, @shifts, word - @middle)
+}
+
+pub spec fn Piece.output_at(self, word: Int) -> Int {
+  device.unbounded(@coefficients, @shifts, word - @middle, 0)
 }

@@ -5,7 +5,7 @@ import ./fixed_point { Format }
 import ./piece { Job, Piece, middle_of }
 import ./refusal { Refusal }
 import ./samples { Limit, Samples }
-import ./words { check_outputs, input_words, largest_error }
+import ./words { are_words, check_outputs, input_words, largest_error }
 
 // Integer arithmetic that meets a target at every input of its grid, and never overflows there.
 pub type Routine {
@@ -17,6 +17,7 @@ pub type Routine {
   // The lowest input that has that error.
   pub readonly worst_input: F64,
 }
+  claim are_rising(@pieces)
 
 pub fn built(
   samples: Samples,
@@ -37,18 +38,36 @@ pub fn built(
 // Returns the output word for an input word, just as a device would. A word between two pieces
 // belongs to the lower. Returns none for a word outside the grid's range, or if the arithmetic
 // overflows, as it may off the grid.
-pub fn Routine.evaluate(self, input: Int) -> Int? { output(@format, @pieces, input) }
+pub fn Routine.evaluate(self, input: Int) -> Int? {
+  claim (result is not none) == runs_at(@format, @pieces, input)
+  claim if result is some(word) { word == output_at(@pieces, input) }
+
+  output(@format, @pieces, input)
+}
 
 fn output(format: Format, pieces: [Piece], input: Int) -> Int? {
+  proved require are_rising(pieces)
+
+  claim (result is not none) == runs_at(format, pieces, input)
+  claim if result is some(word) { word == output_at(pieces, input) }
+
   if input > (try pieces.last()).last_word { return none }
   owner = try pieces.get(pieces.partition_point(piece => piece.first_word <= input) - 1)
   device.run(format, owner.middle, owner.coefficients, owner.shifts, input)
 }
 
 fn cut(job: Job, max_pieces: Size) -> List<Piece> fails Refusal {
+  proved require are_words(job.words, job.samples, job.format)
+
+  claim if succeeds { are_rising(result) }
+
   // The samples before `from` are served. The cuts are among the rest, with the nearest last.
   var pieces = List<Piece>(), from: Size = 0, cuts = List<Size>()
   while from < job.words.size {
+    invariant are_rising(pieces) and every piece in pieces {
+      0 < from <= job.words.size and piece.last_word <= job.words[from - 1]
+    }
+
     // A cut is never undone, so there's no need to look further.
     if pieces.size + cuts.size + 1 > max_pieces { fail :needs_more_pieces(max_pieces) }
 
@@ -66,4 +85,29 @@ fn cut(job: Job, max_pieces: Size) -> List<Piece> fails Refusal {
   }
 
   pieces
+}
+
+// Each piece lies wholly above those before it.
+pub spec fn are_rising(pieces: [Piece]) -> Bool {
+  every j, piece in pieces {
+    piece.first_word <= piece.last_word
+      and every i in 0..j { pieces[i].last_word < piece.first_word }
+  }
+}
+
+// The position of the piece that a device uses for a word.
+pub spec fn owner_of(pieces: [Piece], word: Int) -> Int? {
+  pieces.find_last_where(piece => piece.first_word <= word)
+}
+
+// Whether a word is in the grid's range, and a device gets from it to an output with no overflow.
+pub spec fn runs_at(format: Format, pieces: [Piece], word: Int) -> Bool {
+  owner_of(pieces, word) is some(i)
+    and word <= pieces[pieces.size - 1].last_word
+    and pieces[i].runs_at(format, word)
+}
+
+// The output word that a device would give if words had no limit.
+pub spec fn output_at(pieces: [Piece], word: Int) -> Int {
+  if owner_of(pieces, word) is some(i) { pieces[i].output_at(word) } else { 0 }
 }
