@@ -3,7 +3,7 @@
 
 pub module
 
-part src/proofs/minimax
+part src/proofs/minimax, src/proofs/routine
 
 import ./src/device
 import ./src/fitting { Attempt }
@@ -12,11 +12,12 @@ import ./src/float { exact, exact_all, rounds_outward_to }
 import ./src/fraction { Fraction, alternate }
 import ./src/integer_version { is_overflow_at }
 import ./src/peaks
-import ./src/piece
-import ./src/piecewise
+import ./src/piece { serves }
+import ./src/piecewise { are_rising, is_covered }
 import ./src/polynomial { Rival, error_of, value_of }
 import ./src/refusal
 import ./src/samples { ErrorKind, Limit, Samples, has_an_error, is_bad_grid, is_in, is_rising }
+import ./src/words { is_word, number_of, word_of }
 
 pub type Fit = fitting.Fit
 pub type Peak = peaks.Peak
@@ -158,9 +159,30 @@ pub fn routine(
   max_degree: Size = default_max_degree,
   max_pieces: Size = default_max_pieces,
 ) -> Routine fails Refusal {
+  // Every input is exactly a word, from which a device gets to an output that meets the target.
+  claim if succeeds {
+    result.format == format and every x in grid { target.is_met_at(x, result, function) }
+  }
+
+  // The pieces rise, and a device uses for each input the piece that it belongs to.
+  claim if succeeds {
+    0 < result.pieces.size <= max_pieces
+      and are_rising(result.pieces)
+      and every x in grid { is_covered(result.pieces, word_of(format, x)) }
+  }
+
+  // The routine's error is the true maximum on the grid, and each piece's is on its own inputs.
+  claim if succeeds {
+    target.has_true_routine_error(result, function, grid) and every piece in result.pieces {
+      target.has_true_piece_error(piece, format, function, grid)
+    }
+  }
+
   (kind, limit) = target.checked()
   samples = Samples.of(function, grid, kind)
-  piecewise.built(samples, format, limit, max_degree, max_pieces)
+  found = piecewise.built(samples, format, limit, max_degree, max_pieces)
+  proof routine_errors_are_the_grids(target, function, grid, samples, found)
+  found
 }
 
 // Returns evenly spaced inputs, of which the first is exactly `first` and the last exactly `last`.
@@ -407,4 +429,79 @@ spec fn Target.fixed_error(
 spec fn is_true_overflow(reason: Refusal, words: [Int], format: Format, grid: [F64]) -> Bool {
   reason is :coefficient_overflow(k) and k < words.size and not format.holds(words[k])
     or any x in grid { is_overflow_at(x, reason, words, format) }
+}
+
+// The exact error of an output word at x.
+spec fn Target.word_error(
+  self,
+  format: Format,
+  output: Int,
+  function: fn(F64) -> F64,
+  x: F64,
+) -> Fraction {
+  @kind().error(number_of(format, output), exact(function(x)))
+}
+
+// The exact error of what a device outputs for x.
+spec fn Target.routine_error(self, found: Routine, function: fn(F64) -> F64, x: F64) -> Fraction {
+  @word_error(
+    found.format,
+    piecewise.output_at(found.pieces, word_of(found.format, x)),
+    function,
+    x,
+  )
+}
+
+spec fn Target.is_met_at(self, x: F64, found: Routine, function: fn(F64) -> F64) -> Bool {
+  is_word(found.format, x)
+    and piecewise.runs_at(found.format, found.pieces, word_of(found.format, x))
+    and @routine_error(found, function, x).is_within(exact(@size()))
+}
+
+spec fn Target.has_true_routine_error(
+  self,
+  found: Routine,
+  function: fn(F64) -> F64,
+  grid: [F64],
+) -> Bool {
+  opaque
+
+  is_worst(found.worst_input, found.error, grid, _ => true, x => @routine_error(found, function, x))
+}
+
+spec fn Target.has_true_piece_error(
+  self,
+  piece: Piece,
+  format: Format,
+  function: fn(F64) -> F64,
+  grid: [F64],
+) -> Bool {
+  opaque
+
+  is_worst(
+    piece.worst_input,
+    piece.error,
+    grid,
+    x => piece.covers(word_of(format, x)),
+    x => {
+      @word_error(format, piece.output_at(word_of(format, x)), function, x)
+    },
+  )
+}
+
+// Of the grid's inputs that count, none does worse than this one, and no lower one does as badly.
+// `error` is the size of its error, rounded up.
+spec fn is_worst(
+  input: F64,
+  error: F64,
+  grid: [F64],
+  counts: fn(F64) -> Bool,
+  error_at: fn(F64) -> Fraction,
+) -> Bool {
+  largest = error_at(input).abs()
+  is_in(grid, input) and counts(input) and rounds_outward_to(largest, error) and every x in grid {
+    if counts(x) {
+      error_at(x).is_within(largest) and (x >= input or not error_at(x).reaches(largest))
+    }
+  }
 }

@@ -5,13 +5,16 @@ import ./evidence { checked_level }
 import ./exchange { Stop }
 import ./fitting { RuledOut, evidence_from }
 import ./fixed_point { Format }
+import ./float { exact }
 import ./polynomial { Polynomial }
 import ./ratio { Ratio }
 import ./reference { Reference }
 import ./samples { Limit, Samples }
 import ./scaling { Integers }
 import ./view { Centered, View }
-import ./words { largest_error }
+import ./words {
+  are_words, is_worst_between, largest_error, the_largest_is_the_worst, true_error, word_of,
+}
 
 // A part of a routine. Its errors are of the target's kind, and are at its own inputs of the grid.
 pub data Piece {
@@ -49,10 +52,13 @@ pub fn middle_of(first_word: Int, last_word: Int) -> Int {
 // its integers overflow or miss the limit.
 pub fn Job.piece(self, from: Size, to: Size) -> Piece? {
   require from < to <= @words.size
+  proved require are_words(@words, @samples, @format)
 
   claim if result is some(piece) {
     piece.first_word == @words[from] and piece.last_word == @words[to - 1]
   }
+
+  claim if result is some(piece) { serves(piece, @samples, @format, @limit) }
 
   inputs = @words[from..to]
   (first_word, last_word) = (@words[from], @words[to - 1])
@@ -69,14 +75,22 @@ pub fn Job.piece(self, from: Size, to: Size) -> Piece? {
 
   // Nothing that chose the integers is trusted from here on.
   var outputs = List<Int>()
-  for word in inputs {
+  for at, word in inputs {
+    invariant outputs.size == at and every i, output in outputs {
+      output == device.unbounded(coefficients, shifts, @words[from + i] - middle, 0)
+    }
+
+    invariant every i in from..from + at {
+      device.never_overflows(@format, coefficients, shifts, @words[i] - middle)
+    }
+
     outputs.push(try device.run(@format, middle, coefficients, shifts, word))
   }
 
   worst = largest_error(outputs, from, @samples, @format)
   if worst.size.exceeds_float(@limit) { return none }
 
-  Piece {
+  found = Piece {
     first_word,
     last_word,
     middle,
@@ -87,6 +101,23 @@ pub fn Job.piece(self, from: Size, to: Size) -> Piece? {
     worst_input: worst.input,
     ruled_out,
   }
+
+  proof the_largest_is_the_worst(
+    @samples,
+    @format,
+    @words,
+    from,
+    outputs,
+    worst,
+    found.error,
+    @limit,
+    word => found.output_at(word),
+  )
+  prove every i, sample in @samples.all {
+    if found.covers(word_of(@format, sample.input)) { from <= i < to }
+  }
+
+  found
 }
 
 // The view is of the samples from `from` on. Returns none if every degree is ruled out.
@@ -123,4 +154,27 @@ pub spec fn Piece.runs_at(self, format: Format, word: Int) -> Bool {
 
 pub spec fn Piece.output_at(self, word: Int) -> Int {
   device.unbounded(@coefficients, @shifts, word - @middle, 0)
+}
+
+// The piece runs and meets the limit at each of its inputs, and its error is the true maximum.
+pub spec fn serves(piece: Piece, samples: Samples, format: Format, limit: F64) -> Bool {
+  opaque
+
+  piece.error <= limit
+    and is_worst_between(
+      samples,
+      format,
+      piece.first_word,
+      piece.last_word,
+      piece.worst_input,
+      piece.error,
+      word => piece.output_at(word),
+    )
+    and every sample in samples.all {
+      word = word_of(format, sample.input)
+      if piece.covers(word) {
+        piece.runs_at(format, word)
+          and true_error(piece.output_at(word), sample, samples, format).is_within(exact(limit))
+      }
+    }
 }

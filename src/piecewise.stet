@@ -2,10 +2,14 @@
 
 import ./device
 import ./fixed_point { Format }
-import ./piece { Job, Piece, middle_of }
+import ./float { exact }
+import ./piece { Job, Piece, middle_of, serves }
 import ./refusal { Refusal }
-import ./samples { Limit, Samples }
-import ./words { are_words, check_outputs, input_words, largest_error }
+import ./samples { Limit, Sample, Samples }
+import ./words {
+  are_words, check_outputs, input_words, is_word, is_worst_between, largest_error,
+  the_largest_is_the_worst, true_error, word_of,
+}
 
 // Integer arithmetic that meets a target at every input of its grid, and never overflows there.
 pub type Routine {
@@ -26,13 +30,37 @@ pub fn built(
   max_degree: Size,
   max_pieces: Size,
 ) -> Routine fails Refusal {
+  claim if succeeds {
+    result.format == format
+      and 0 < result.pieces.size <= max_pieces
+      and (every piece in result.pieces { serves(piece, samples, format, limit) })
+      and (every sample in samples.all { serves_at(result.pieces, sample, samples, format, limit) })
+      and has_true_error(result, samples)
+  }
+
   words = input_words(samples, format)
   check_outputs(samples, format, limit)
   pieces = cut(Job { samples, words, format, limit, max_degree }, max_pieces)
 
   outputs = words.map(word => output(format, pieces, word) else panic("each piece runs"))
   worst = largest_error(outputs, 0, samples, format)
-  Routine { format, pieces, error: worst.size.rounded_outward(), worst_input: worst.input }
+  error = worst.size.rounded_outward()
+  proof the_largest_is_the_worst(
+    samples,
+    format,
+    words,
+    0,
+    outputs,
+    worst,
+    error,
+    limit,
+    word => output_at(pieces, word),
+  )
+  prove every i, sample in samples.all { serves_at(pieces, sample, samples, format, limit) } by {
+    the_owner_serves(pieces, i, samples, format, limit)
+  }
+
+  Routine { format, pieces, error, worst_input: worst.input }
 }
 
 // Returns the output word for an input word, just as a device would. A word between two pieces
@@ -59,13 +87,31 @@ fn output(format: Format, pieces: [Piece], input: Int) -> Int? {
 fn cut(job: Job, max_pieces: Size) -> List<Piece> fails Refusal {
   proved require are_words(job.words, job.samples, job.format)
 
-  claim if succeeds { are_rising(result) }
+  claim if succeeds {
+    are_rising(result)
+      and 0 < result.size <= max_pieces
+      and result[0].first_word == job.words[0]
+      and result[result.size - 1].last_word == job.words[job.words.size - 1]
+      and (every piece in result { serves(piece, job.samples, job.format, job.limit) })
+      and every word in job.words {
+        any piece in result { piece.covers(word) }
+      }
+  }
 
   // The samples before `from` are served. The cuts are among the rest, with the nearest last.
   var pieces = List<Piece>(), from: Size = 0, cuts = List<Size>()
   while from < job.words.size {
     invariant are_rising(pieces) and every piece in pieces {
       0 < from <= job.words.size and piece.last_word <= job.words[from - 1]
+    }
+
+    invariant pieces.size <= max_pieces and (from == 0) == (pieces.size == 0)
+    invariant pieces.size == 0
+      or pieces[0].first_word == job.words[0]
+        and pieces[pieces.size - 1].last_word == job.words[from - 1]
+    invariant every piece in pieces { serves(piece, job.samples, job.format, job.limit) }
+    invariant every i in 0..from {
+      any piece in pieces { piece.covers(job.words[i]) }
     }
 
     // A cut is never undone, so there's no need to look further.
@@ -110,4 +156,55 @@ pub spec fn runs_at(format: Format, pieces: [Piece], word: Int) -> Bool {
 // The output word that a device would give if words had no limit.
 pub spec fn output_at(pieces: [Piece], word: Int) -> Int {
   if owner_of(pieces, word) is some(i) { pieces[i].output_at(word) } else { 0 }
+}
+
+// The word is among the inputs of the piece that a device uses for it.
+pub spec fn is_covered(pieces: [Piece], word: Int) -> Bool {
+  owner_of(pieces, word) is some(i) and pieces[i].covers(word)
+}
+
+pub spec fn serves_at(
+  pieces: [Piece],
+  sample: Sample,
+  samples: Samples,
+  format: Format,
+  limit: F64,
+) -> Bool {
+  word = word_of(format, sample.input)
+  is_word(format, sample.input)
+    and is_covered(pieces, word)
+    and runs_at(format, pieces, word)
+    and true_error(output_at(pieces, word), sample, samples, format).is_within(exact(limit))
+}
+
+pub spec fn has_true_error(found: Routine, samples: Samples) -> Bool {
+  pieces = found.pieces
+  pieces.size > 0
+    and is_worst_between(
+      samples,
+      found.format,
+      pieces[0].first_word,
+      pieces[pieces.size - 1].last_word,
+      found.worst_input,
+      found.error,
+      word => output_at(pieces, word),
+    )
+}
+
+proof fn the_owner_serves(pieces: [Piece], at: Int, samples: Samples, format: Format, limit: F64) {
+  require 0 <= at < samples.all.size
+
+  spec sample = samples.all[at]
+  spec word = word_of(format, sample.input)
+
+  require are_rising(pieces), is_word(format, sample.input)
+  require every piece in pieces { serves(piece, samples, format, limit) }
+  require any piece in pieces { piece.covers(word) }
+
+  claim serves_at(pieces, sample, samples, format, limit)
+
+  if pieces.find_where(piece => piece.covers(word)) is some(i) {
+    prove owner_of(pieces, word) == i
+    prove serves(pieces[i], samples, format, limit)
+  }
 }

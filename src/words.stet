@@ -4,10 +4,11 @@ part proofs/words
 
 import big { Integer, power }
 import ./fixed_point { Format, word_for }
-import ./float { exact, is_scaled }
+import ./float { exact, is_scaled, rounds_outward_to }
+import ./fraction { Fraction, equals_have_one_size, order_is_transitive }
 import ./ratio { Ratio, power_of_two }
 import ./refusal { Refusal }
-import ./samples { Limit, Sample, Samples }
+import ./samples { Limit, Sample, Samples, errors_agree }
 import ./scaling { nearest_output }
 import ./worst { Worst }
 
@@ -62,21 +63,45 @@ pub fn check_outputs(samples: Samples, format: Format, limit: Limit) fails Refus
 pub fn largest_error(outputs: [Int], from: Size, samples: Samples, format: Format) -> Worst {
   require outputs.size > 0, from + outputs.size <= samples.all.size
 
+  claim is_largest(result, errors_of(outputs, from, samples, format), from, samples)
+
+  spec errors = errors_of(outputs, from, samples, format)
   var worst = Worst(samples.all[from].input)
+  spec var worst_at = 0
   for i, output in outputs {
+    invariant 0 <= worst_at < outputs.size and (worst_at < i or worst_at == 0)
+    invariant identical(worst.input, samples.all[from + worst_at].input)
+    invariant if i == 0 {
+      worst.size.value().top == 0
+    } else {
+      errors[worst_at].abs().equals(worst.size.value())
+    }
+
+    invariant every j in 0..i { errors[j].is_within(worst.size.value()) }
+    invariant every j in 0..worst_at { not errors[j].reaches(worst.size.value()) }
+
     sample = samples.all[from + i]
-    worst.include(sample.input, output_error(output, sample, samples, format))
+    error = output_error(output, sample, samples, format)
+    spec before = worst.size.value()
+    proof equals_have_one_size(error.value(), errors[i], before)
+    worst.include(sample.input, error)
+    spec worst_at = if error.value().is_within(before) { worst_at } else { i }
   }
 
   worst
 }
 
 fn output_error(output: Int, sample: Sample, samples: Samples, format: Format) -> Ratio {
+  proved require sample.is_exact(samples.kind, samples.input_places, samples.value_places)
+
+  claim result.value().equals(true_error(output, sample, samples, format))
+
   estimate = Ratio {
     numerator: Integer.from_int(output),
     denominator: power_of_two(format.fraction_bits),
   }
 
+  proof errors_agree(samples, sample, estimate.value(), samples.in_point_units(estimate.value()))
   sample.point.error_of(samples.to_point_units(estimate))
 }
 
@@ -106,5 +131,73 @@ pub spec fn is_bad_input(x: F64, reason: Refusal, format: Format) -> Bool {
     :input_not_a_word(named) =>
       identical(named, x) and format.holds(word_of(format, x)) and not is_word(format, x)
     else => false
+  }
+}
+
+// The number that an output word stands for.
+pub spec fn number_of(format: Format, output: Int) -> Fraction {
+  Fraction { top: output, bottom: power(2, format.fraction_bits) }
+}
+
+pub spec fn true_error(output: Int, sample: Sample, samples: Samples, format: Format) -> Fraction {
+  samples.kind.error(number_of(format, output), exact(sample.value))
+}
+
+pub spec fn errors_of(
+  outputs: [Int],
+  from: Int,
+  samples: Samples,
+  format: Format,
+) -> List<Fraction> {
+  range_list(0, outputs.size).map(
+    i => true_error(outputs[i], samples.all.get(from + i) else samples.all[0], samples, format)
+  )
+}
+
+// The errors are those of the samples from `from` on, and the worst is the first of the largest.
+pub spec fn is_largest(worst: Worst, errors: [Fraction], from: Int, samples: Samples) -> Bool {
+  any at in 0..errors.size { is_largest_at(at, worst, errors, from, samples) }
+}
+
+spec fn is_largest_at(
+  at: Int,
+  worst: Worst,
+  errors: [Fraction],
+  from: Int,
+  samples: Samples,
+) -> Bool {
+  0 <= from + at < samples.all.size
+    and identical(worst.input, samples.all[from + at].input)
+    and is_first_largest(errors, at, worst.size.value())
+}
+
+spec fn is_first_largest(errors: [Fraction], at: Int, size: Fraction) -> Bool {
+  0 <= at < errors.size and errors[at].abs().equals(size) and every j, error in errors {
+    error.is_within(size) and (j >= at or not error.reaches(size))
+  }
+}
+
+// Among the samples whose words are from first to last, none does worse than the one at `input`,
+// and none below it does as badly. `error` is the size of its error, rounded up.
+pub spec fn is_worst_between(
+  samples: Samples,
+  format: Format,
+  first: Int,
+  last: Int,
+  input: F64,
+  error: F64,
+  output_for: fn(Int) -> Int,
+) -> Bool {
+  first <= word_of(format, input) <= last and any worst in samples.all {
+    largest = true_error(output_for(word_of(format, input)), worst, samples, format).abs()
+    identical(worst.input, input)
+      and rounds_outward_to(largest, error)
+      and every sample in samples.all {
+        word = word_of(format, sample.input)
+        there = true_error(output_for(word), sample, samples, format)
+        if first <= word <= last {
+          there.is_within(largest) and (sample.input >= input or not there.reaches(largest))
+        }
+      }
   }
 }

@@ -17,3 +17,129 @@ proof fn words_rise(format: Format, low: F64, high: F64) {
 
   float.floats_compare_exactly(high, low)
 }
+
+pub proof fn the_largest_is_the_worst(
+  samples: Samples,
+  format: Format,
+  words: [Int],
+  from: Int,
+  outputs: [Int],
+  worst: Worst,
+  error: F64,
+  limit: Limit,
+  output_for: fn(Int) -> Int,
+) {
+  spec errors = errors_of(outputs, from, samples, format)
+  spec size = worst.size.value()
+  spec to = from + outputs.size
+
+  require are_words(words, samples, format), 0 <= from < to <= words.size
+  require every i, output in outputs { output == output_for(words[from + i]) }
+  require is_largest(worst, errors, from, samples), rounds_outward_to(size, error)
+
+  claim is_worst_between(
+    samples,
+    format,
+    words[from],
+    words[to - 1],
+    worst.input,
+    error,
+    output_for,
+  )
+  claim (error <= limit) == not size.exceeds(exact(limit))
+  claim if error <= limit {
+    every i in from..to {
+      true_error(output_for(words[i]), samples.all[i], samples, format).is_within(exact(limit))
+    }
+  }
+
+  prove every i in from..to {
+    true_error(output_for(words[i]), samples.all[i], samples, format) == errors[i - from]
+  }
+
+  if range_list(0, errors.size).first_where(at => is_largest_at(at, worst, errors, from, samples))
+      is some(at) {
+    the_size_is_an_errors(errors, at, size, error, limit)
+    positions_are_words(samples, format, words, from, errors, at, error, output_for)
+  }
+}
+
+proof fn the_size_is_an_errors(
+  errors: [Fraction],
+  at: Int,
+  size: Fraction,
+  error: F64,
+  limit: Limit,
+) {
+  require is_first_largest(errors, at, size), rounds_outward_to(size, error)
+
+  spec largest = errors[at].abs()
+
+  claim is_first_largest(errors, at, largest) and rounds_outward_to(largest, error)
+  claim (error <= limit) == not size.exceeds(exact(limit))
+  claim if error <= limit {
+    every other in errors { other.is_within(exact(limit)) }
+  } by {
+    prove every other in errors { other.is_within(exact(limit)) } by {
+      order_is_transitive(other.abs(), size, exact(limit))
+    }
+  }
+
+  float.outward_keeps_its_side(size, error, limit)
+  float.equals_round_alike(largest, size, error)
+  prove every other in errors {
+    other.is_within(largest) == other.is_within(size)
+      and other.reaches(largest) == other.reaches(size)
+  } by {
+    fraction.equals_compare_alike(largest, size, other.abs())
+  }
+}
+
+proof fn positions_are_words(
+  samples: Samples,
+  format: Format,
+  words: [Int],
+  from: Int,
+  errors: [Fraction],
+  at: Int,
+  error: F64,
+  output_for: fn(Int) -> Int,
+) {
+  spec to = from + errors.size
+
+  require are_words(words, samples, format), 0 <= from < to <= words.size, 0 <= at < errors.size
+  require is_first_largest(errors, at, errors[at].abs()), rounds_outward_to(errors[at].abs(), error)
+  require every i in from..to {
+    true_error(output_for(words[i]), samples.all[i], samples, format) == errors[i - from]
+  }
+
+  spec worst = samples.all[from + at]
+
+  claim is_worst_between(
+    samples,
+    format,
+    words[from],
+    words[to - 1],
+    worst.input,
+    error,
+    output_for,
+  )
+
+  prove words[from] <= words[from + at] <= words[to - 1]
+    and words[from + at] == word_of(format, worst.input)
+  spec largest = true_error(output_for(word_of(format, worst.input)), worst, samples, format).abs()
+  prove largest == errors[at].abs()
+  prove every i, sample in samples.all {
+    word = word_of(format, sample.input)
+    there = true_error(output_for(word), sample, samples, format)
+    if words[from] <= word <= words[to - 1] {
+      there.is_within(largest) and (sample.input >= worst.input or not there.reaches(largest))
+    }
+  } by {
+    if words[from] <= words[i] <= words[to - 1] {
+      prove from <= i < to and (sample.input >= worst.input or i - from < at)
+      prove true_error(output_for(word_of(format, sample.input)), sample, samples, format)
+        == errors[i - from]
+    }
+  }
+}

@@ -1,0 +1,120 @@
+// Carries what's known about a routine's samples over to the grid that they came from.
+
+part of minimax
+
+// Each input of the grid has a sample with the same word and the same value, even if one is -0.
+proof fn inputs_have_samples(
+  function: fn(F64) -> F64,
+  grid: [F64],
+  samples: Samples,
+  format: Format,
+) {
+  require samples.are_from(function, grid)
+
+  claim every x in grid {
+    any sample in samples.all {
+      sample.input == x
+        and is_word(format, sample.input) == is_word(format, x)
+        and word_of(format, sample.input) == word_of(format, x)
+        and exact(sample.value) == exact(function(x))
+    }
+  } by {
+    if samples.all.first_where(sample => sample.input == x and sample.value == function(x))
+        is some(sample) {
+      prove float.steps(sample.input) == float.steps(x)
+        and exact(sample.value) == exact(function(x))
+    }
+  }
+}
+
+proof fn worst_on_the_grid(
+  target: Target,
+  function: fn(F64) -> F64,
+  grid: [F64],
+  samples: Samples,
+  format: Format,
+  first: Int,
+  last: Int,
+  input: F64,
+  error: F64,
+  output_for: fn(Int) -> Int,
+) {
+  require samples.kind == target.kind(), samples.are_from(function, grid)
+  require words.is_worst_between(samples, format, first, last, input, error, output_for)
+
+  claim is_worst(
+    input,
+    error,
+    grid,
+    x => first <= word_of(format, x) <= last,
+    x => target.word_error(format, output_for(word_of(format, x)), function, x),
+  )
+
+  inputs_have_samples(function, grid, samples, format)
+  spec largest =
+    target.word_error(format, output_for(word_of(format, input)), function, input).abs()
+  prove is_in(grid, input) and rounds_outward_to(largest, error)
+  prove every sample in samples.all {
+    word = word_of(format, sample.input)
+    there = words.true_error(output_for(word), sample, samples, format)
+    if first <= word <= last {
+      there.is_within(largest) and (sample.input >= input or not there.reaches(largest))
+    }
+  }
+}
+
+proof fn routine_errors_are_the_grids(
+  target: Target,
+  function: fn(F64) -> F64,
+  grid: [F64],
+  samples: Samples,
+  found: Routine,
+) {
+  spec format = found.format
+  spec pieces = found.pieces
+
+  require samples.kind == target.kind(), samples.are_from(function, grid)
+  require piecewise.has_true_error(found, samples)
+  require every piece in pieces { serves(piece, samples, format, target.size()) }
+  require every sample in samples.all {
+    piecewise.serves_at(pieces, sample, samples, format, target.size())
+  }
+
+  claim every x in grid {
+    target.is_met_at(x, found, function) and is_covered(pieces, word_of(format, x))
+  }
+
+  claim target.has_true_routine_error(found, function, grid)
+  claim every piece in pieces { target.has_true_piece_error(piece, format, function, grid) } by {
+    worst_on_the_grid(
+      target,
+      function,
+      grid,
+      samples,
+      format,
+      piece.first_word,
+      piece.last_word,
+      piece.worst_input,
+      piece.error,
+      word => piece.output_at(word),
+    )
+  }
+
+  inputs_have_samples(function, grid, samples, format)
+  spec first = pieces[0].first_word
+  spec last = pieces[pieces.size - 1].last_word
+  prove every x in grid { is_covered(pieces, word_of(format, x)) }
+  prove every x in grid { first <= word_of(format, x) <= last }
+  worst_on_the_grid(
+    target,
+    function,
+    grid,
+    samples,
+    format,
+    first,
+    last,
+    found.worst_input,
+    found.error,
+    word => piecewise.output_at(pieces, word),
+  )
+}
