@@ -12,7 +12,7 @@ import ./src/float { exact, exact_all, rounds_outward_to }
 import ./src/fraction { Fraction, alternate }
 import ./src/integer_version { is_overflow_at }
 import ./src/peaks
-import ./src/piece { serves }
+import ./src/piece { is_lowest, serves }
 import ./src/piecewise { are_rising, is_covered }
 import ./src/polynomial { Rival, error_of, value_of }
 import ./src/refusal
@@ -178,10 +178,23 @@ pub fn routine(
     }
   }
 
+  // No polynomial of a lower degree would have done for any piece.
+  claim if succeeds {
+    every piece in result.pieces {
+      piece.degree <= max_degree and target.has_lowest_degree(piece, format, function, grid)
+    }
+  }
+
   (kind, limit) = target.checked()
   samples = Samples.of(function, grid, kind)
   found = piecewise.built(samples, format, limit, max_degree, max_pieces)
   proof routine_errors_are_the_grids(target, function, grid, samples, found)
+  prove every piece in found.pieces {
+    piece.degree <= max_degree and target.has_lowest_degree(piece, format, function, grid)
+  } by {
+    degree_on_the_grid(target, function, grid, samples, format, piece, max_degree)
+  }
+
   found
 }
 
@@ -504,4 +517,23 @@ spec fn is_worst(
       error_at(x).is_within(largest) and (x >= input or not error_at(x).reaches(largest))
     }
   }
+}
+
+// The degree below is out of reach on the piece's own inputs, and each lower degree has evidence
+// there that's enough by itself.
+spec fn Target.has_lowest_degree(
+  self,
+  piece: Piece,
+  format: Format,
+  function: fn(F64) -> F64,
+  grid: [F64],
+) -> Bool {
+  opaque
+
+  own = grid.filter(x => piece.covers(word_of(format, x)))
+  (piece.degree == 0 or @is_out_of_reach(piece.degree - 1, function, own))
+    and piece.ruled_out.size == piece.degree
+    and every degree, evidence in piece.ruled_out {
+      evidence.degree == degree and @is_ruled_out_by(evidence, function, own)
+    }
 }

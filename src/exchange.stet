@@ -22,6 +22,8 @@ data Candidate { position: Size, excess: Excess }
 pub fn search(samples: View, degree: Size, limit: Ratio) -> Stop {
   require degree + 2 <= samples.all.size
 
+  claim every position in result.positions { position < samples.all.size }
+
   var stop = stop_at(samples, starting_positions(samples.all.size, degree + 2))
   loop {
     level = stop.reference.last_error().abs()

@@ -154,6 +154,11 @@ pub fn evidence_from(
     and is_evidence(result, samples, limit)
     and is_out_of_reach(samples, degree, limit)
     and is_unbeatable(samples, degree, result.error)
+  claim every x in result.inputs {
+    any position in positions {
+      position < samples.all.size and identical(x, samples.all[position].input)
+    }
+  }
 
   inputs = inputs_at(samples, positions)
   evidence = RuledOut { degree, inputs, error: level.rounded_inward() }

@@ -3,7 +3,7 @@
 import ./device { Shift }
 import ./evidence { checked_level }
 import ./exchange { Stop }
-import ./fitting { RuledOut, evidence_from }
+import ./fitting { RuledOut, are_ruled_out, evidence_from }
 import ./fixed_point { Format }
 import ./float { exact }
 import ./polynomial { Polynomial }
@@ -35,7 +35,7 @@ pub data Piece {
   worst_input: F64,
   // The evidence against each lower degree, starting from 0.
   ruled_out: List<RuledOut>,
-} where coefficients.size == shifts.size
+} where coefficients.size == shifts.size == degree + 1
 
 // What every piece of a routine is made from. There's one word for each sample.
 pub data Job { samples: read Samples, words: [Int], format: Format, limit: Limit, max_degree: Size }
@@ -45,6 +45,8 @@ data Lowest { polynomial: Polynomial, ruled_out: List<RuledOut> }
 
 // Returns the word that's halfway between two, rounded up. So a distance from it fits in a word.
 pub fn middle_of(first_word: Int, last_word: Int) -> Int {
+  claim 0 <= 2 * result - (first_word + last_word) <= 1
+
   Int((i128(first_word) + last_word + 1) >> 1)
 }
 
@@ -59,6 +61,7 @@ pub fn Job.piece(self, from: Size, to: Size) -> Piece? {
   }
 
   claim if result is some(piece) { serves(piece, @samples, @format, @limit) }
+  claim if result is some(piece) { is_lowest(piece, @samples, @format, @limit, @max_degree) }
 
   inputs = @words[from..to]
   (first_word, last_word) = (@words[from], @words[to - 1])
@@ -122,8 +125,23 @@ pub fn Job.piece(self, from: Size, to: Size) -> Piece? {
 
 // The view is of the samples from `from` on. Returns none if every degree is ruled out.
 fn Job.lowest_degree(self, centered: View, from: Size) -> Lowest? {
+  proved require are_words(@words, @samples, @format)
+  require centered.all.size > 0, from + centered.all.size <= @words.size
+
+  spec first_word = @words[from]
+  spec last_word = @words[from + centered.all.size - 1]
+
+  claim if result is some(lowest) {
+    lowest.ruled_out.size <= @max_degree
+      and are_ruled_out(lowest.ruled_out, @samples, @limit)
+      and are_between(lowest.ruled_out, @format, first_word, last_word)
+  }
+
   var ruled_out = List<RuledOut>()
   for degree in 0..@max_degree + 1 {
+    invariant ruled_out.size == degree and are_ruled_out(ruled_out, @samples, @limit)
+    invariant are_between(ruled_out, @format, first_word, last_word)
+
     if degree + 1 == centered.all.size {
       polynomial = Reference(centered.all.map(sample => sample.point)).interpolated()
       return Lowest { polynomial, ruled_out }
@@ -177,4 +195,25 @@ pub spec fn serves(piece: Piece, samples: Samples, format: Format, limit: F64) -
           and true_error(piece.output_at(word), sample, samples, format).is_within(exact(limit))
       }
     }
+}
+
+// Each lower degree is ruled out at some of the piece's own inputs.
+pub spec fn is_lowest(
+  piece: Piece,
+  samples: Samples,
+  format: Format,
+  limit: F64,
+  max_degree: Int,
+) -> Bool {
+  opaque
+
+  piece.ruled_out.size == piece.degree <= max_degree
+    and are_ruled_out(piece.ruled_out, samples, limit)
+    and are_between(piece.ruled_out, format, piece.first_word, piece.last_word)
+}
+
+spec fn are_between(all: [RuledOut], format: Format, first_word: Int, last_word: Int) -> Bool {
+  every evidence in all {
+    every x in evidence.inputs { first_word <= word_of(format, x) <= last_word }
+  }
 }

@@ -3,7 +3,7 @@
 import ./device
 import ./fixed_point { Format }
 import ./float { exact }
-import ./piece { Job, Piece, middle_of, serves }
+import ./piece { Job, Piece, is_lowest, middle_of, serves }
 import ./refusal { Refusal }
 import ./samples { Limit, Sample, Samples }
 import ./words {
@@ -30,6 +30,10 @@ pub fn built(
   max_degree: Size,
   max_pieces: Size,
 ) -> Routine fails Refusal {
+  claim if succeeds {
+    every piece in result.pieces { is_lowest(piece, samples, format, limit, max_degree) }
+  }
+
   claim if succeeds {
     result.format == format
       and 0 < result.pieces.size <= max_pieces
@@ -98,6 +102,12 @@ fn cut(job: Job, max_pieces: Size) -> List<Piece> fails Refusal {
       }
   }
 
+  claim if succeeds {
+    every piece in result {
+      is_lowest(piece, job.samples, job.format, job.limit, job.max_degree)
+    }
+  }
+
   // The samples before `from` are served. The cuts are among the rest, with the nearest last.
   var pieces = List<Piece>(), from: Size = 0, cuts = List<Size>()
   while from < job.words.size {
@@ -110,6 +120,10 @@ fn cut(job: Job, max_pieces: Size) -> List<Piece> fails Refusal {
       or pieces[0].first_word == job.words[0]
         and pieces[pieces.size - 1].last_word == job.words[from - 1]
     invariant every piece in pieces { serves(piece, job.samples, job.format, job.limit) }
+    invariant every piece in pieces {
+      is_lowest(piece, job.samples, job.format, job.limit, job.max_degree)
+    }
+
     invariant every i in 0..from {
       any piece in pieces { piece.covers(job.words[i]) }
     }

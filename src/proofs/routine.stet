@@ -118,3 +118,49 @@ proof fn routine_errors_are_the_grids(
     word => piecewise.output_at(pieces, word),
   )
 }
+
+proof fn evidence_on_a_part(
+  target: Target,
+  function: fn(F64) -> F64,
+  grid: [F64],
+  own: [F64],
+  evidence: RuledOut,
+) {
+  require target.is_ruled_out_by(evidence, function, grid),
+    every x in evidence.inputs { is_in(own, x) }
+
+  claim target.is_ruled_out_by(evidence, function, own)
+  claim target.is_out_of_reach(evidence.degree, function, own)
+
+  prove target.is_out_of_reach(evidence.degree, function, evidence.inputs)
+}
+
+proof fn degree_on_the_grid(
+  target: Target,
+  function: fn(F64) -> F64,
+  grid: [F64],
+  samples: Samples,
+  format: Format,
+  piece: Piece,
+  max_degree: Int,
+) {
+  require samples.kind == target.kind(), samples.are_from(function, grid)
+  require is_lowest(piece, samples, format, target.size(), max_degree)
+
+  claim piece.degree <= max_degree and target.has_lowest_degree(piece, format, function, grid)
+
+  spec own = grid.filter(x => piece.covers(word_of(format, x)))
+  prove every degree, evidence in piece.ruled_out {
+    evidence.degree == degree
+      and target.is_ruled_out_by(evidence, function, own)
+      and target.is_out_of_reach(degree, function, own)
+  } by {
+    evidence_on_the_grid(target, function, grid, samples, evidence)
+    prove every x in evidence.inputs { is_in(grid, x) and piece.covers(word_of(format, x)) }
+    evidence_on_a_part(target, function, grid, own, evidence)
+  }
+
+  if piece.degree > 0 {
+    prove piece.ruled_out[piece.degree - 1].degree == piece.degree - 1
+  }
+}
