@@ -16,8 +16,10 @@ import ./src/piece { is_lowest, serves }
 import ./src/piecewise { are_rising, is_covered }
 import ./src/polynomial { Rival, error_of, value_of }
 import ./src/refusal
-import ./src/samples { ErrorKind, Limit, Samples, has_an_error, is_bad_grid, is_in, is_rising }
-import ./src/words { is_word, number_of, word_of }
+import ./src/samples {
+  ErrorKind, Limit, Sample, Samples, has_an_error, is_bad_grid, is_in, is_rising,
+}
+import ./src/words { is_bad_input, is_word, names_output, number_of, word_of }
 
 pub type Fit = fitting.Fit
 pub type Peak = peaks.Peak
@@ -185,8 +187,15 @@ pub fn routine(
     }
   }
 
+  // A refusal tells the truth about the target, the grid or the format. That more pieces are needed
+  // is said only when nothing else is wrong.
+  claim if fails reason {
+    target.is_true_routine_refusal(reason, format, max_pieces, function, grid)
+  }
+
   (kind, limit) = target.checked()
   samples = Samples.of(function, grid, kind)
+  proof routine_refusals_are_the_grids(target, function, grid, samples, format, max_pieces)
   found = piecewise.built(samples, format, limit, max_degree, max_pieces)
   proof routine_errors_are_the_grids(target, function, grid, samples, found)
   prove every piece in found.pieces {
@@ -536,4 +545,34 @@ spec fn Target.has_lowest_degree(
     and every degree, evidence in piece.ruled_out {
       evidence.degree == degree and @is_ruled_out_by(evidence, function, own)
     }
+}
+
+// Whether some output word meets the target at x.
+spec fn Target.has_an_output(self, format: Format, function: fn(F64) -> F64, x: F64) -> Bool {
+  opaque
+
+  any output: Int {
+    format.holds(output) and @word_error(format, output, function, x).is_within(exact(@size()))
+  }
+}
+
+spec fn Target.is_true_routine_refusal(
+  self,
+  reason: Refusal,
+  format: Format,
+  max_pieces: Int,
+  function: fn(F64) -> F64,
+  grid: [F64],
+) -> Bool {
+  match reason {
+    :bad_target => not (@size().is_finite() and @size() >= 0.0)
+    :input_overflow(x) | :input_not_a_word(x) => is_in(grid, x) and is_bad_input(x, reason, format)
+    :output_too_coarse(x) | :output_overflow(x) => is_in(grid, x)
+      and names_output(x, function(x), reason, format)
+      and not @has_an_output(format, function, x)
+      and every lower in grid { lower >= x or @has_an_output(format, function, lower) }
+    :needs_more_pieces(allowed) => allowed == max_pieces
+      and every x in grid { is_word(format, x) and @has_an_output(format, function, x) }
+    else => is_bad_grid(reason, function, grid, @kind())
+  }
 }

@@ -7,8 +7,8 @@ import ./piece { Job, Piece, is_lowest, middle_of, serves }
 import ./refusal { Refusal }
 import ./samples { Limit, Sample, Samples }
 import ./words {
-  are_words, check_outputs, input_words, is_word, is_worst_between, largest_error,
-  the_largest_is_the_worst, true_error, word_of,
+  are_words, check_outputs, has_an_output, input_words, is_bad_input, names_output, is_word,
+  is_worst_between, largest_error, the_largest_is_the_worst, true_error, word_of,
 }
 
 // Integer arithmetic that meets a target at every input of its grid, and never overflows there.
@@ -41,6 +41,8 @@ pub fn built(
       and (every sample in samples.all { serves_at(result.pieces, sample, samples, format, limit) })
       and has_true_error(result, samples)
   }
+
+  claim if fails reason { is_true_refusal(reason, samples, format, limit, max_pieces) }
 
   words = input_words(samples, format)
   check_outputs(samples, format, limit)
@@ -107,6 +109,8 @@ fn cut(job: Job, max_pieces: Size) -> List<Piece> fails Refusal {
       is_lowest(piece, job.samples, job.format, job.limit, job.max_degree)
     }
   }
+
+  claim if fails reason { reason == :needs_more_pieces(max_pieces) }
 
   // The samples before `from` are served. The cuts are among the rest, with the nearest last.
   var pieces = List<Piece>(), from: Size = 0, cuts = List<Size>()
@@ -203,6 +207,31 @@ pub spec fn has_true_error(found: Routine, samples: Samples) -> Bool {
       found.error,
       word => output_at(pieces, word),
     )
+}
+
+pub spec fn is_true_refusal(
+  reason: Refusal,
+  samples: Samples,
+  format: Format,
+  limit: F64,
+  max_pieces: Int,
+) -> Bool {
+  match reason {
+    :input_overflow(_) | :input_not_a_word(_) => any sample in samples.all {
+      is_bad_input(sample.input, reason, format)
+    }
+    :output_too_coarse(_) | :output_overflow(_) => any sample in samples.all {
+      names_output(sample.input, sample.value, reason, format)
+        and not has_an_output(sample, samples, format, limit)
+        and every lower in samples.all {
+          lower.input >= sample.input or has_an_output(lower, samples, format, limit)
+        }
+    }
+    :needs_more_pieces(allowed) => allowed == max_pieces and every sample in samples.all {
+      is_word(format, sample.input) and has_an_output(sample, samples, format, limit)
+    }
+    else => false
+  }
 }
 
 proof fn the_owner_serves(pieces: [Piece], at: Int, samples: Samples, format: Format, limit: F64) {

@@ -3,8 +3,10 @@
 // A step's *places* are the fraction bits that its total has beyond an output's, which may be fewer
 // than none. Each shift is the difference between one step's places and the next's.
 
+import big { Integer }
 import ./device { Shift, shifted }
 import ./fixed_point { Format }
+import ./fraction { Fraction }
 import ./ratio { Ratio }
 
 // What `device.run` takes.
@@ -46,8 +48,21 @@ pub fn rounded(polynomial: [Ratio], distances: [Int], format: Format) -> Integer
 
 // Returns the word that's nearest to a number of output words, which may be beyond them all.
 pub fn nearest_output(number: Ratio, format: Format) -> Int {
+  claim is_nearest_word(result, number.value(), format)
+
   largest = Int((i128(1) << (format.word_bits - 1)) - 1)
-  word_at(number, 0, format) else (if number.is_negative() { -largest - 1 } else { largest })
+  whole = nearest_whole(number.numerator, number.denominator)
+  if whole.compare(Integer.from_int(largest)) > 0 {
+    proof mul_monotonic(largest + 1, whole.value(), number.denominator.value())
+    return largest
+  }
+
+  if whole.compare(Integer.from_int(-largest - 1)) < 0 {
+    proof mul_monotonic(whole.value(), -largest - 2, number.denominator.value())
+    return -largest - 1
+  }
+
+  whole.to_int() else panic("a word fits in an Int")
 }
 
 // A shift that's any longer would leave nothing of any product.
@@ -108,7 +123,17 @@ fn next_totals(
 // Returns the whole number that's nearest to number * 2^places, or none if it doesn't fit a word.
 fn word_at(number: Ratio, places: Int, format: Format) -> Int? {
   top = number.numerator.shl(max(places, 0))
-  whole = top.div_rounded(number.denominator.shl(max(-places, 0)), :half_even)
-    else panic("a denominator is positive")
-  format.to_word(try whole.to_i128())
+  format.to_word(try nearest_whole(top, number.denominator.shl(max(-places, 0))).to_i128())
+}
+
+fn nearest_whole(top: Integer, bottom: Integer) -> Integer {
+  top.div_rounded(bottom, :half_even) else panic("a denominator is positive")
+}
+
+// The word fits, and no other that does is nearer to the number.
+pub spec fn is_nearest_word(word: Int, number: Fraction, format: Format) -> Bool {
+  miss = 2 * (word * number.bottom - number.top)
+  format.holds(word)
+    and (miss <= number.bottom or not format.holds(word - 1))
+    and (miss >= -number.bottom or not format.holds(word + 1))
 }

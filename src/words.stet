@@ -9,7 +9,7 @@ import ./fraction { Fraction, equals_have_one_size, order_is_transitive }
 import ./ratio { Ratio, power_of_two }
 import ./refusal { Refusal }
 import ./samples { Limit, Sample, Samples, errors_agree }
-import ./scaling { nearest_output }
+import ./scaling { is_nearest_word, nearest_output }
 import ./worst { Worst }
 
 // Returns the word that each sample's input is, with no rounding.
@@ -46,13 +46,31 @@ pub fn input_words(samples: Samples, format: Format) -> List<Int> fails Refusal 
 
 // Refuses the lowest input at which no output word is within the limit.
 pub fn check_outputs(samples: Samples, format: Format, limit: Limit) fails Refusal {
-  for sample in samples.all {
+  claim if succeeds {
+    every sample in samples.all { has_an_output(sample, samples, format, limit) }
+  }
+
+  claim if fails reason {
+    any sample in samples.all {
+      names_output(sample.input, sample.value, reason, format)
+        and not has_an_output(sample, samples, format, limit)
+        and every lower in samples.all {
+          lower.input >= sample.input or has_an_output(lower, samples, format, limit)
+        }
+    }
+  }
+
+  for at, sample in samples.all {
+    invariant every i in 0..at { has_an_output(samples.all[i], samples, format, limit) }
+
     value = Ratio {
       numerator: sample.point.y.shl(format.fraction_bits),
       denominator: power_of_two(samples.value_places),
     }
 
-    error = output_error(nearest_output(value, format), sample, samples, format)
+    nearest = nearest_output(value, format)
+    error = output_error(nearest, sample, samples, format)
+    proof the_nearest_decides(nearest, sample, samples, format, limit, error.value())
     if not error.abs().exceeds_float(limit) { continue }
     if format.encode_value(sample.value) is none { fail :output_overflow(sample.input) }
     fail :output_too_coarse(sample.input)
@@ -200,4 +218,20 @@ pub spec fn is_worst_between(
         }
       }
   }
+}
+
+// Whether some output word is within the limit at this sample.
+pub spec fn has_an_output(sample: Sample, samples: Samples, format: Format, limit: F64) -> Bool {
+  opaque
+
+  any output: Int {
+    format.holds(output) and true_error(output, sample, samples, format).is_within(exact(limit))
+  }
+}
+
+// Whether this refusal names x, and says truly whether its value is beyond the output words.
+pub spec fn names_output(x: F64, value: F64, reason: Refusal, format: Format) -> Bool {
+  fits = format.holds(word_for(value, format.fraction_bits))
+  reason is :output_too_coarse(named) and identical(named, x) and fits
+    or reason is :output_overflow(too_large) and identical(too_large, x) and not fits
 }

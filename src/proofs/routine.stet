@@ -164,3 +164,74 @@ proof fn degree_on_the_grid(
     prove piece.ruled_out[piece.degree - 1].degree == piece.degree - 1
   }
 }
+
+proof fn same_outputs(
+  target: Target,
+  function: fn(F64) -> F64,
+  samples: Samples,
+  format: Format,
+  sample: Sample,
+  x: F64,
+) {
+  require samples.kind == target.kind(), exact(sample.value) == exact(function(x))
+
+  claim words.has_an_output(sample, samples, format, target.size())
+    == target.has_an_output(format, function, x)
+
+  prove every output: Int {
+    words.true_error(output, sample, samples, format)
+      == target.word_error(format, output, function, x)
+  }
+}
+
+proof fn refusal_on_the_grid(
+  target: Target,
+  function: fn(F64) -> F64,
+  grid: [F64],
+  samples: Samples,
+  format: Format,
+  max_pieces: Int,
+  reason: Refusal,
+) {
+  require samples.kind == target.kind(), samples.are_from(function, grid)
+  require piecewise.is_true_refusal(reason, samples, format, target.size(), max_pieces)
+
+  claim target.is_true_routine_refusal(reason, format, max_pieces, function, grid)
+
+  inputs_have_samples(function, grid, samples, format)
+  prove every sample in samples.all {
+    is_in(grid, sample.input) and identical(sample.value, function(sample.input))
+  }
+
+  prove every sample in samples.all {
+    every x in grid {
+      if exact(sample.value) == exact(function(x)) {
+        words.has_an_output(sample, samples, format, target.size())
+          == target.has_an_output(format, function, x)
+      }
+    }
+  } by {
+    if exact(sample.value) == exact(function(x)) {
+      same_outputs(target, function, samples, format, sample, x)
+    }
+  }
+}
+
+proof fn routine_refusals_are_the_grids(
+  target: Target,
+  function: fn(F64) -> F64,
+  grid: [F64],
+  samples: Samples,
+  format: Format,
+  max_pieces: Int,
+) {
+  require samples.kind == target.kind(), samples.are_from(function, grid)
+
+  claim every reason: Refusal {
+    if piecewise.is_true_refusal(reason, samples, format, target.size(), max_pieces) {
+      target.is_true_routine_refusal(reason, format, max_pieces, function, grid)
+    }
+  } by {
+    refusal_on_the_grid(target, function, grid, samples, format, max_pieces, reason)
+  }
+}

@@ -143,3 +143,84 @@ proof fn positions_are_words(
     }
   }
 }
+
+proof fn no_word_is_nearer(nearest: Int, other: Int, number: Fraction, format: Format) {
+  require is_nearest_word(nearest, number, format), format.holds(other)
+
+  claim (nearest * number.bottom - number.top).abs() <= (other * number.bottom - number.top).abs()
+
+  if other > nearest { mul_monotonic(nearest + 1, other, number.bottom) }
+  if other < nearest { mul_monotonic(other, nearest - 1, number.bottom) }
+}
+
+proof fn no_word_does_better(
+  nearest: Int,
+  other: Int,
+  sample: Sample,
+  samples: Samples,
+  format: Format,
+  size: Fraction,
+) {
+  spec number = Fraction {
+    top: sample.point.y.value() * power(2, format.fraction_bits),
+    bottom: power(2, samples.value_places),
+  }
+
+  require sample.is_exact(samples.kind, samples.input_places, samples.value_places)
+  require is_nearest_word(nearest, number, format), format.holds(other)
+
+  require true_error(other, sample, samples, format).is_within(size)
+
+  claim true_error(nearest, sample, samples, format).is_within(size)
+
+  spec near = samples.in_point_units(number_of(format, nearest))
+  spec far = samples.in_point_units(number_of(format, other))
+  errors_agree(samples, sample, number_of(format, nearest), near)
+  errors_agree(samples, sample, number_of(format, other), far)
+  equals_have_one_size(
+    sample.point.true_error(near),
+    true_error(nearest, sample, samples, format),
+    size,
+  )
+  equals_have_one_size(
+    sample.point.true_error(far),
+    true_error(other, sample, samples, format),
+    size,
+  )
+  no_word_is_nearer(nearest, other, number, format)
+  mul_monotonic(
+    sample.point.true_error(near).abs().top,
+    sample.point.true_error(far).abs().top,
+    size.bottom,
+  )
+}
+
+// If any output word is within the limit, the nearest is.
+proof fn the_nearest_decides(
+  nearest: Int,
+  sample: Sample,
+  samples: Samples,
+  format: Format,
+  limit: F64,
+  error: Fraction,
+) {
+  spec number = Fraction {
+    top: sample.point.y.value() * power(2, format.fraction_bits),
+    bottom: power(2, samples.value_places),
+  }
+
+  require sample.is_exact(samples.kind, samples.input_places, samples.value_places)
+  require is_nearest_word(nearest, number, format),
+    error.equals(true_error(nearest, sample, samples, format))
+
+  claim has_an_output(sample, samples, format, limit) == error.is_within(exact(limit))
+
+  equals_have_one_size(error, true_error(nearest, sample, samples, format), exact(limit))
+  prove every other: Int {
+    if format.holds(other) and true_error(other, sample, samples, format).is_within(exact(limit)) {
+      error.is_within(exact(limit))
+    }
+  } by {
+    no_word_does_better(nearest, other, sample, samples, format, exact(limit))
+  }
+}
