@@ -1,7 +1,8 @@
 # minimax
 Makes a cheap substitute for a costly function. Give it the function, a grid of inputs and the
 largest error that you allow. It finds the lowest-degree polynomial that meets that, by Remez
-exchange, rounds it to fixed point, and measures it again.
+exchange, rounds it to fixed point, and measures it again. If it's the integers that have to meet
+your target, ask for a [routine](#routines), which centers, scales and splits the range for you.
 
 Add it to your project with `stet add PATH/TO/THIS/FOLDER local/minimax`, and then:
 
@@ -34,10 +35,12 @@ demo/main.stet makes a sine, and prints its peaks and the evidence against each 
 |-|-|
 | `approximate(function, grid, target, format)` | Returns `fit` and its integer version, `fixed`. |
 | `fit(function, grid, target)` | Returns just the fit. |
+| `routine(function, grid, target, format)` | Returns integer arithmetic, in one or more pieces, that meets the target. |
 | `even_grid(first, last, count)` | Returns evenly spaced inputs. Any other list of inputs will do, in any order. |
 
 A target is `:absolute(e)`, for p(x) - f(x), or `:relative(e)`, for that divided by |f(x)|. An error
-that equals it meets it. `approximate` and `fit` also take `max_degree`, which is 40 by default.
+that equals it meets it. `approximate`, `fit` and `routine` also take `max_degree`, which is 40 by
+default, and `routine` then takes `max_pieces`, which is 16.
 
 | In a fit | What it is |
 |-|-|
@@ -59,7 +62,7 @@ at a high degree, or if the inputs differ in size by hundreds of powers of ten. 
 tens of seconds, and both together many minutes or more. A lower `max_degree` refuses a hopeless
 target sooner.
 
-## The integer arithmetic
+## The integer version's arithmetic
 Words are signed, and have 2 to 64 bits. `Format(16, 12)` gives everything 12 fraction bits, and
 `Format { word_bits: 16, input_fraction_bits: 15, fraction_bits: 12 }` gives the input its own.
 Inputs and coefficients are rounded to the nearest word, with a tie going to the even one, and the
@@ -74,6 +77,110 @@ for (int k = degree; k >= 0; k--) {
 ```
 It's an overflow if an input, a coefficient, a shifted product or a sum doesn't fit in a word.
 
+## Routines
+A routine meets your target at every input of the grid, in the very integers that your device
+computes, and never overflows there. Each input has to be exactly an input word. The format's
+`fraction_bits` are the output's, and the package chooses those of every number on the way.
+
+```stet
+import local/minimax { Format }
+
+// A thermistor's temperature, from a count of a 12-bit ADC.
+fn celsius(count: F64) -> F64 {
+  1.0 / (1.0 / 298.15 + (count / (4096.0 - count)).ln() / 3950.0) - 273.15
+}
+
+fn main() {
+  counts = minimax.even_grid(300.0, 3800.0, 3501)
+  format = Format { word_bits: 16, input_fraction_bits: 0, fraction_bits: 8 }
+  found = minimax.routine(celsius, counts, :absolute(0.5), format, max_degree: 3)
+  for piece in found.pieces {
+    words = "{piece.first_word} to {piece.last_word}, middle {piece.middle}"
+    Console.print("{words}: {piece.coefficients}, shifts {piece.shifts}")
+  }
+
+  Console.print("the error is {found.error.to_fixed(3)}, at {found.worst_input}")
+}
+```
+```text
+300 to 1174, middle 737: [16210, -12131, 10903, -26893], shifts [0, 10, 10, 11]
+1175 to 2049, middle 1612: [18184, -26429], shifts [1, 11]
+2050 to 3800, middle 2925: [6114, -11891, -13352, -27667], shifts [2, 9, 12, 11]
+the error is 0.478, at 1545
+```
+The whole grid begins as one piece. A piece's polynomial is in the distance from its middle, and has
+the lowest degree that meets the target on its inputs. If there's none up to `max_degree`, or its
+integers overflow or miss the target, the piece is cut in two: the inputs below its middle, and the
+rest. The degree is never raised to make up for rounding, so a target of less than about one step of
+the output can take very many pieces.
+
+A routine has `format`, `pieces` in rising order, `error`, `worst_input` and `evaluate(word)`.
+
+| In a piece | What it is |
+|-|-|
+| `first_word`, `last_word` | The words of its lowest and highest inputs. |
+| `middle` | The word halfway between them, rounded up. |
+| `degree`, `coefficients` | The polynomial in words, with the constant term first. |
+| `shifts` | One for each coefficient, as short as will fit. `shifts[0]` makes the output, and is the only one that can be negative, which moves it left. |
+| `error`, `worst_input` | The largest error of the device's outputs on its inputs, worked out exactly and rounded up, and the lowest input that has it. |
+| `ruled_out` | The evidence against each lower degree, as in a fit, at your own inputs. |
+
+`evaluate` takes any input word, and does just what this code does. A word between two pieces
+belongs to the lower. A word outside the grid's range, or an overflow, gives nothing. If your grid
+has every word of its range, nothing can overflow, and you can leave out the calls of `fits`.
+
+```c
+#include <stdbool.h>
+#include <stdint.h>
+
+typedef int16_t Word;
+typedef int32_t Wide;  // Two words.
+
+typedef struct {
+  Word first_word, last_word, middle;
+  int degree;
+  const Word *coefficients;
+  const int8_t *shifts;
+} Piece;
+
+static bool fits(Wide n) { return n == (Word)n; }
+
+// Rounds n / 2^shift to the nearest, with a tie going up. >> has to keep the sign.
+static Wide shifted(Wide n, int shift) {
+  if (shift <= 0) return n * ((Wide)1 << -shift);
+  return (n >> shift) + ((n >> (shift - 1)) & 1);
+}
+
+bool evaluate(const Piece *pieces, int count, Word input, Word *output) {
+  const Piece *piece = &pieces[count - 1];
+  if (input < pieces[0].first_word || input > piece->last_word) return false;
+  while (input < piece->first_word) piece--;
+
+  if (!fits((Wide)input - piece->middle)) return false;
+  Word distance = input - piece->middle;
+
+  Word total = piece->coefficients[piece->degree];
+  for (int k = piece->degree; k > 0; k--) {
+    Wide carried = shifted((Wide)total * distance, piece->shifts[k]);
+    if (!fits(carried) || !fits(carried + piece->coefficients[k - 1])) return false;
+    total = (Word)carried + piece->coefficients[k - 1];
+  }
+
+  Wide result = shifted(total, piece->shifts[0]);
+  if (!fits(result)) return false;
+  *output = (Word)result;
+  return true;
+}
+```
+For the count 1500 in the example, the device works like this:
+1. The last piece that begins at or below 1500 is the second, so the distance is 1500 - 1612 = -112.
+2. The total begins as -26429. Times -112 that's 2960048, which a shift of 11 rounds to 1445.
+3. Adding 18184 makes 19629, which a shift of 1 rounds to the output, 9815.
+4. That stands for 9815 / 256 = 38.34 degrees, where the function gives 37.88.
+
+A routine on all 65,536 words of 16 bits usually takes under a second, and one for noise can take
+several. The time grows with the number of pieces that are tried.
+
 ## Refusals
 A call fails with a `Refusal`, which prints as a sentence.
 
@@ -83,9 +190,12 @@ A call fails with a `Refusal`, which prints as a sentence.
 | `empty_grid`, `input_not_finite`, `value_not_finite` | There's nothing to measure, or an infinity or NaN. |
 | `two_values` | The function gave two values for one input, counting 0 and -0 as one. |
 | `relative_to_zero` | The function is 0 at an input, and the target is relative. Leave that input out. |
-| `needs_higher_degree` | Every degree up to `max_degree` was ruled out. |
+| `needs_higher_degree` | Every degree up to `max_degree` was ruled out for a fit. |
 | `lost_in_rounding` | The lowest degree's best polynomial misses the target once its coefficients are rounded to the nearest F64s. Other F64s might meet it, and aren't looked for. Loosen the target, or if the grid isn't centered on 0, fit `t => f(middle + t)`. For a relative target, leave out any input where the function is all but 0, as the cosine is at `pi / 2.0`. |
-| `coefficient_overflow`, `input_overflow`, `arithmetic_overflow` | The integer version overflows on the grid. Use fewer fraction bits, or a wider word. |
+| `coefficient_overflow`, `input_overflow`, `arithmetic_overflow` | The integer version overflows on the grid. Use fewer fraction bits, or a wider word. Of these, a routine gives only `input_overflow`. |
+| `input_not_a_word` | A routine's input isn't exactly an input word. Round it to one, or give the input more fraction bits. |
+| `output_too_coarse`, `output_overflow` | No output word is within the target at this input, the lowest such, so no cutting can help. Give the output more fraction bits for the first, and fewer or a wider word for the second, or loosen the target. |
+| `needs_more_pieces` | A routine needs more than `max_pieces`. Allow more, or loosen the target. |
 
 ## What's proved and what's tested
 The claims are on `fit` and `approximate`, in minimax.stet. They're about your own grid, function

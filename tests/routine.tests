@@ -25,6 +25,17 @@ test "a thermistor on raw counts is one piece in 16 bits" {
   expect found.evaluate(300) is not none and found.evaluate(3800) is not none
 }
 
+test "the README's routine is as it's printed there" {
+  found = routine(celsius, inputs(300, 3800), :absolute(0.5), format_of(16, 0, 8), max_degree: 3)
+  expect found.pieces.map(piece => "{piece.first_word} {piece.coefficients} {piece.shifts}") == [
+    "300 [16210, -12131, 10903, -26893] [0, 10, 10, 11]",
+    "1175 [18184, -26429] [1, 11]",
+    "2050 [6114, -11891, -13352, -27667] [2, 9, 12, 11]",
+  ]
+  expect found.error.to_fixed(3) == "0.478" and found.worst_input == 1545.0
+  expect found.evaluate(1500) == 9815
+}
+
 test "moving the thermistor by a billion counts changes only the positions" {
   format = format_of(32, 0, 16)
   near = routine(celsius, inputs(300, 3800), :absolute(0.1), format)

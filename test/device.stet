@@ -1,0 +1,84 @@
+// Compiles the README's C for a routine, and compares it with `evaluate` at each size of word.
+
+import exec
+import io
+import math { pi }
+import minimax { Format, Routine, routine }
+
+fn main() {
+  if exec.which("cc") is none {
+    io.save("{Env.get("SKIP_FILE") else panic("stet test names a file")}", "there's no C compiler")
+    return
+  }
+
+  readme = io.read_text("README.md")
+  block = readme.split_text("```c\n").first_where(part => part.contains("bool evaluate("))
+    else panic("the README has a routine's code")
+  code = block.cut_text("```").0
+
+  for word_bits in [8, 16, 32, 64] {
+    // The grid's words are spread over nearly the whole range, with gaps from 16 bits up.
+    format = Format(word_bits, word_bits - 1)
+    grid = List.filled_by(250, i => F64(i - 125) / 128.0)
+
+    // This is one piece whose last shift goes left.
+    arch = routine(x => 0.9 - 1.8 * x * x, grid, :absolute(0.05), format)
+    if arch.pieces[0].shifts[0] >= 0 { panic("the arch's product is larger than any output") }
+    compare(code, arch)
+
+    // This has pieces of several degrees, and a gap in which the lower one overflows.
+    apart = grid.filter(x => x < -0.6 or x > 0.3)
+    wave = routine(x => (pi * x).sin() * x * 1.6, apart, :absolute(0.012), format, 3, 64)
+    if wave.pieces.size < 2 or wave.evaluate(0) is not none { panic("the gap has an overflow") }
+    compare(code, wave)
+  }
+}
+
+fn compare(code: Str, found: Routine) {
+  bits = found.format.word_bits
+  wide = if bits == 64 { "__int128" } else { "int{2 * bits}_t" }
+  var program =
+    code.replace("int16_t Word", "int{bits}_t Word").replace("int32_t Wide", "{wide} Wide")
+
+  program.add("static const Piece pieces[] = \{\n")
+  for piece in found.pieces {
+    coefficients = piece.coefficients.map(literal).join(", ")
+    shifts = piece.shifts.map(shift => "{shift}").join(", ")
+    program.add(
+      "\{{literal(piece.first_word)}, {literal(piece.last_word)}, {literal(piece.middle)}, "
+    )
+    program.add("{piece.degree}, (const Word[])\{{coefficients}}, (const int8_t[])\{{shifts}}},\n")
+  }
+
+  // Words of up to 16 bits are all tried. In a wider one, the low bits repeat the high ones.
+  spare = max(bits - 16, 0)
+  half = 1 << (bits - spare - 1)
+  inputs = List.filled_by(2 * half, i => ((i - half) << spare) + if spare > 0 { i } else { 0 })
+  program.add("};\nstatic const Word inputs[] = \{{inputs.map(literal).join(",\n")}};\n")
+  program.add(`
+    #include <stdio.h>
+    int main(void) {
+      for (size_t i = 0; i < sizeof inputs / sizeof *inputs; i++) {
+        Word output;
+        if (evaluate(pieces, sizeof pieces / sizeof *pieces, inputs[i], &output)) {
+          printf("%lld\n", (long long)output);
+        } else {
+          puts("none");
+        }
+      }
+    }
+    `)
+
+  io.make_folders("tmp")
+  io.save("tmp/device.c", program, durable: false)
+  _ = exec.output(
+    "cc -fsanitize=undefined -fsanitize-undefined-trap-on-error -o tmp/device tmp/device.c"
+  )
+  expected = inputs.map(word => if found.evaluate(word) is some(n) { "{n}\n" } else { "none\n" })
+  if exec.output("tmp/device") != expected.join("") { panic("the C differs in {bits} bits") }
+}
+
+// C has no literal for the least 64-bit number.
+fn literal(n: Int) -> Text {
+  if n == Int.min_value() { "INT64_MIN" } else { "{n}" }
+}
