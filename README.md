@@ -178,8 +178,9 @@ For the count 1500 in the example, the device works like this:
 3. Adding 18184 makes 19629, which a shift of 1 rounds to the output, 9815.
 4. That stands for 9815 / 256 = 38.34 degrees, where the function gives 37.88.
 
-A routine on all 65,536 words of 16 bits usually takes under a second, and one for noise can take
-several. The time grows with the number of pieces that are tried.
+A routine on all 65,536 words of 16 bits usually takes under a second, and several for noise. The
+time grows with the number of pieces that need a high degree. If you allow thousands, noise can take
+a minute or two, and a lower `max_degree` is much quicker.
 
 ## Refusals
 A call fails with a `Refusal`, which prints as a sentence.
@@ -198,10 +199,10 @@ A call fails with a `Refusal`, which prints as a sentence.
 | `needs_more_pieces` | A routine needs more than `max_pieces`. Allow more, or loosen the target. |
 
 ## What's proved and what's tested
-The claims are on `fit` and `approximate`, in minimax.stet. They're about your own grid, function
-and target, and the floats that you get back, each taken at its exact value. They cover the calls
-that return or are refused, for a function that has no side effects. They rely on the arithmetic of
-the `big` package, which is proved separately.
+The claims are on `fit`, `approximate` and `routine`, in minimax.stet. They're about your own grid,
+function and target, and the floats that you get back, each taken at its exact value. They cover the
+calls that return or are refused, for a function that has no side effects. They rely on the
+arithmetic of the `big` package, which is proved separately.
 
 **Proved**
 - A fit's `error` is the true maximum, rounded up to the next float. No input of the grid does
@@ -216,6 +217,14 @@ the `big` package, which is proved separately.
   word, and none exactly when there's none that fits.
 - A bad target or grid is refused, and each such refusal is true. `approximate` returns the fit that
   `fit` does, and refuses nothing more than an overflow that's really there.
+- A routine's `error` is the true maximum of the device's arithmetic on the grid, rounded up, and
+  `worst_input` is the lowest input that has it. The same holds for each piece on its own inputs.
+- A routine's pieces rise, there are at most `max_pieces`, and the device finds for each input of
+  the grid the piece that it belongs to. Its `evaluate` gives just what unlimited integers would,
+  and gives none exactly when the word is outside the pieces' range or a number doesn't fit.
+- A routine's refusal of a target, a grid or an input is true. Where it says that no output word
+  will do, none will, and every lower input has one. It asks for more pieces only if every input is
+  a word and has one. That the pieces really are too few is only tested.
 
 **Checked on every call,** with a proof that the check is enough. Nothing is proved about the search
 itself. If it went wrong, the call would be refused, panic or never end, and not break one of these.
@@ -231,6 +240,10 @@ itself. If it went wrong, the call would be refused, panic or never end, and not
   alternate in sign and match exactly. `least_error` is their size, rounded down.
 - `lost_in_rounding` comes from such a polynomial too, whose errors at the peaks are within the
   target. It gives the true error of the nearest floats, or infinity if one of them is infinite.
+- Every input of a routine's grid is exactly a word, from which the device gets to an output that
+  meets the target, with no overflow.
+- No polynomial of a lower degree meets the target on a piece's inputs, and each entry of its
+  `ruled_out` shows that at degree + 2 of them.
 
 **Only tested.** tests/exact.tests checks the first three to the last bit, with arithmetic of its
 own.
@@ -238,8 +251,15 @@ own.
   peaks, and `lost_in_rounding` is given only when the best one misses. Small grids are compared
   with brute force, and exp and |x| with published errors.
 - That an error in `ruled_out` is the very size of the errors that alternate at its inputs.
-- `float_error`, and that `worst_input` is the lowest when several inputs tie.
+- `float_error`, and that `worst_input` is the lowest when several inputs tie, in a fit or an
+  integer version.
+- Where a routine's middles and cuts are, that no other piece is cut, and that a single input always
+  serves. Small grids are compared with brute force.
+- That a piece's coefficients are the nearest to its best polynomial's, that its shifts are as short
+  as will fit, and that moving the grid changes only the positions.
+- That the C for a routine gives what `evaluate` does. test/device.stet compiles it for words of 8,
+  16, 32 and 64 bits.
 - That a call ends without a panic, a fit's `evaluate`, `decode_value`, the inputs between the ends
   of an `even_grid`, and the order in which the function is called.
 - That the search is quick: each exchange takes in one of the worst errors, only near ties need
-  exact arithmetic, and test/speed.stet limits the time of two awkward requests.
+  exact arithmetic, and test/speed.stet limits the time of two awkward fits and three routines.
