@@ -19,7 +19,7 @@ import ./src/refusal
 import ./src/samples {
   ErrorKind, Limit, Sample, Samples, has_an_error, is_bad_grid, is_in, is_rising,
 }
-import ./src/words { is_bad_input, is_word, names_output, number_of, word_of }
+import ./src/words { is_bad_input, is_word, names_output, number_of, word_of, yields_to }
 
 pub type Fit = fitting.Fit
 pub type Peak = peaks.Peak
@@ -522,9 +522,7 @@ spec fn is_worst(
 ) -> Bool {
   largest = error_at(input).abs()
   is_in(grid, input) and counts(input) and rounds_outward_to(largest, error) and every x in grid {
-    if counts(x) {
-      error_at(x).is_within(largest) and (x >= input or not error_at(x).reaches(largest))
-    }
+    if counts(x) { yields_to(error_at(x), x < input, largest) }
   }
 }
 
@@ -567,12 +565,27 @@ spec fn Target.is_true_routine_refusal(
   match reason {
     :bad_target => not (@size().is_finite() and @size() >= 0.0)
     :input_overflow(x) | :input_not_a_word(x) => is_in(grid, x) and is_bad_input(x, reason, format)
-    :output_too_coarse(x) | :output_overflow(x) => is_in(grid, x)
-      and names_output(x, function(x), reason, format)
-      and not @has_an_output(format, function, x)
-      and every lower in grid { lower >= x or @has_an_output(format, function, lower) }
+    :output_too_coarse(x) | :output_overflow(x) =>
+      @is_first_unserved(x, reason, format, function, grid)
     :needs_more_pieces(allowed) => allowed == max_pieces
       and every x in grid { is_word(format, x) and @has_an_output(format, function, x) }
     else => is_bad_grid(reason, function, grid, @kind())
   }
+}
+
+// The refusal names x, which is the lowest input that no output word serves.
+spec fn Target.is_first_unserved(
+  self,
+  x: F64,
+  reason: Refusal,
+  format: Format,
+  function: fn(F64) -> F64,
+  grid: [F64],
+) -> Bool {
+  opaque
+
+  is_in(grid, x)
+    and names_output(x, function(x), reason, format)
+    and not @has_an_output(format, function, x)
+    and every lower in grid { lower >= x or @has_an_output(format, function, lower) }
 }

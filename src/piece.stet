@@ -13,7 +13,8 @@ import ./samples { Limit, Samples }
 import ./scaling { Integers }
 import ./view { Centered, View }
 import ./words {
-  are_words, is_worst_between, largest_error, the_largest_is_the_worst, true_error, word_of,
+  all_are_within_the_limit, are_words, is_worst_between, largest_error, the_largest_is_the_worst,
+  true_error, word_of,
 }
 
 // A part of a routine. Its errors are of the target's kind, and are at its own inputs of the grid.
@@ -91,7 +92,10 @@ pub fn Job.piece(self, from: Size, to: Size) -> Piece? {
   }
 
   worst = largest_error(outputs, from, @samples, @format)
-  if worst.size.exceeds_float(@limit) { return none }
+
+  // Rounding up never takes an error across a limit that's a float.
+  error = worst.size.rounded_outward()
+  if error > @limit { return none }
 
   found = Piece {
     first_word,
@@ -100,7 +104,7 @@ pub fn Job.piece(self, from: Size, to: Size) -> Piece? {
     degree: ruled_out.size,
     coefficients,
     shifts,
-    error: worst.size.rounded_outward(),
+    error,
     worst_input: worst.input,
     ruled_out,
   }
@@ -112,7 +116,16 @@ pub fn Job.piece(self, from: Size, to: Size) -> Piece? {
     from,
     outputs,
     worst,
-    found.error,
+    error,
+    word => found.output_at(word),
+  )
+  proof all_are_within_the_limit(
+    @samples,
+    @format,
+    first_word,
+    last_word,
+    worst.input,
+    error,
     @limit,
     word => found.output_at(word),
   )

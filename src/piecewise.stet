@@ -7,7 +7,7 @@ import ./piece { Job, Piece, is_lowest, middle_of, serves }
 import ./refusal { Refusal }
 import ./samples { Limit, Sample, Samples }
 import ./words {
-  are_words, check_outputs, has_an_output, input_words, is_bad_input, names_output, is_word,
+  are_words, check_outputs, has_an_output, input_words, is_bad_input, is_first_unserved, is_word,
   is_worst_between, largest_error, the_largest_is_the_worst, true_error, word_of,
 }
 
@@ -59,7 +59,6 @@ pub fn built(
     outputs,
     worst,
     error,
-    limit,
     word => output_at(pieces, word),
   )
   prove every i, sample in samples.all { serves_at(pieces, sample, samples, format, limit) } by {
@@ -221,11 +220,7 @@ pub spec fn is_true_refusal(
       is_bad_input(sample.input, reason, format)
     }
     :output_too_coarse(_) | :output_overflow(_) => any sample in samples.all {
-      names_output(sample.input, sample.value, reason, format)
-        and not has_an_output(sample, samples, format, limit)
-        and every lower in samples.all {
-          lower.input >= sample.input or has_an_output(lower, samples, format, limit)
-        }
+      is_first_unserved(sample, reason, samples, format, limit)
     }
     :needs_more_pieces(allowed) => allowed == max_pieces and every sample in samples.all {
       is_word(format, sample.input) and has_an_output(sample, samples, format, limit)

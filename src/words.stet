@@ -51,13 +51,7 @@ pub fn check_outputs(samples: Samples, format: Format, limit: Limit) fails Refus
   }
 
   claim if fails reason {
-    any sample in samples.all {
-      names_output(sample.input, sample.value, reason, format)
-        and not has_an_output(sample, samples, format, limit)
-        and every lower in samples.all {
-          lower.input >= sample.input or has_an_output(lower, samples, format, limit)
-        }
-    }
+    any sample in samples.all { is_first_unserved(sample, reason, samples, format, limit) }
   }
 
   for at, sample in samples.all {
@@ -190,9 +184,9 @@ spec fn is_largest_at(
 }
 
 spec fn is_first_largest(errors: [Fraction], at: Int, size: Fraction) -> Bool {
-  0 <= at < errors.size and errors[at].abs().equals(size) and every j, error in errors {
-    error.is_within(size) and (j >= at or not error.reaches(size))
-  }
+  0 <= at < errors.size
+    and errors[at].abs().equals(size)
+    and every j, error in errors { yields_to(error, j < at, size) }
 }
 
 // Among the samples whose words are from first to last, none does worse than the one at `input`,
@@ -206,18 +200,25 @@ pub spec fn is_worst_between(
   error: F64,
   output_for: fn(Int) -> Int,
 ) -> Bool {
-  first <= word_of(format, input) <= last and any worst in samples.all {
-    largest = true_error(output_for(word_of(format, input)), worst, samples, format).abs()
-    identical(worst.input, input)
-      and rounds_outward_to(largest, error)
-      and every sample in samples.all {
-        word = word_of(format, sample.input)
-        there = true_error(output_for(word), sample, samples, format)
-        if first <= word <= last {
-          there.is_within(largest) and (sample.input >= input or not there.reaches(largest))
-        }
-      }
-  }
+  opaque
+
+  worst = samples.at(input)
+  largest = true_error(output_for(word_of(format, input)), worst, samples, format).abs()
+  identical(worst.input, input)
+    and first <= word_of(format, input) <= last
+    and rounds_outward_to(largest, error)
+    and every sample in samples.all {
+      word = word_of(format, sample.input)
+      there = true_error(output_for(word), sample, samples, format)
+      if first <= word <= last { yields_to(there, sample.input < input, largest) }
+    }
+}
+
+// Whether an error is within the largest, and short of it if it comes earlier.
+pub spec fn yields_to(error: Fraction, is_earlier: Bool, largest: Fraction) -> Bool {
+  opaque
+
+  error.is_within(largest) and not (is_earlier and error.reaches(largest))
 }
 
 // Whether some output word is within the limit at this sample.
@@ -234,4 +235,19 @@ pub spec fn names_output(x: F64, value: F64, reason: Refusal, format: Format) ->
   fits = format.holds(word_for(value, format.fraction_bits))
   reason is :output_too_coarse(named) and identical(named, x) and fits
     or reason is :output_overflow(too_large) and identical(too_large, x) and not fits
+}
+
+// The refusal names this sample, which is the lowest that no output word serves.
+pub spec fn is_first_unserved(
+  sample: Sample,
+  reason: Refusal,
+  samples: Samples,
+  format: Format,
+  limit: F64,
+) -> Bool {
+  names_output(sample.input, sample.value, reason, format)
+    and not has_an_output(sample, samples, format, limit)
+    and every lower in samples.all {
+      lower.input >= sample.input or has_an_output(lower, samples, format, limit)
+    }
 }

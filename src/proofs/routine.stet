@@ -51,16 +51,11 @@ proof fn worst_on_the_grid(
   )
 
   inputs_have_samples(function, grid, samples, format)
-  spec largest =
-    target.word_error(format, output_for(word_of(format, input)), function, input).abs()
-  prove is_in(grid, input) and rounds_outward_to(largest, error)
-  prove every sample in samples.all {
-    word = word_of(format, sample.input)
-    there = words.true_error(output_for(word), sample, samples, format)
-    if first <= word <= last {
-      there.is_within(largest) and (sample.input >= input or not there.reaches(largest))
-    }
-  }
+  spec worst = samples.at(input)
+  prove identical(worst.input, input) and any sample in samples.all { identical(sample, worst) }
+  prove is_in(grid, input) and identical(worst.value, function(input))
+  prove words.true_error(output_for(word_of(format, input)), worst, samples, format)
+    == target.word_error(format, output_for(word_of(format, input)), function, input)
 }
 
 proof fn routine_errors_are_the_grids(
@@ -184,6 +179,51 @@ proof fn same_outputs(
   }
 }
 
+proof fn outputs_are_the_grids(
+  target: Target,
+  function: fn(F64) -> F64,
+  grid: [F64],
+  samples: Samples,
+  format: Format,
+) {
+  require samples.kind == target.kind(), samples.are_from(function, grid)
+
+  claim every x in grid {
+    any sample in samples.all {
+      sample.input == x
+        and is_word(format, sample.input) == is_word(format, x)
+        and words.has_an_output(sample, samples, format, target.size())
+          == target.has_an_output(format, function, x)
+    }
+  } by {
+    if samples.all.first_where(sample => sample.input == x and sample.value == function(x))
+        is some(sample) {
+      prove float.steps(sample.input) == float.steps(x)
+        and exact(sample.value) == exact(function(x))
+      same_outputs(target, function, samples, format, sample, x)
+    }
+  }
+}
+
+proof fn unserved_on_the_grid(
+  target: Target,
+  function: fn(F64) -> F64,
+  grid: [F64],
+  samples: Samples,
+  format: Format,
+  reason: Refusal,
+  sample: Sample,
+) {
+  require samples.kind == target.kind(), samples.are_from(function, grid)
+  require is_in(grid, sample.input), identical(sample.value, function(sample.input))
+  require words.is_first_unserved(sample, reason, samples, format, target.size())
+
+  claim target.is_first_unserved(sample.input, reason, format, function, grid)
+
+  outputs_are_the_grids(target, function, grid, samples, format)
+  same_outputs(target, function, samples, format, sample, sample.input)
+}
+
 proof fn refusal_on_the_grid(
   target: Target,
   function: fn(F64) -> F64,
@@ -198,22 +238,19 @@ proof fn refusal_on_the_grid(
 
   claim target.is_true_routine_refusal(reason, format, max_pieces, function, grid)
 
-  inputs_have_samples(function, grid, samples, format)
-  prove every sample in samples.all {
-    is_in(grid, sample.input) and identical(sample.value, function(sample.input))
-  }
-
-  prove every sample in samples.all {
-    every x in grid {
-      if exact(sample.value) == exact(function(x)) {
-        words.has_an_output(sample, samples, format, target.size())
-          == target.has_an_output(format, function, x)
+  match reason {
+    :output_too_coarse(x) | :output_overflow(x) => {
+      prove every sample in samples.all {
+        if words.is_first_unserved(sample, reason, samples, format, target.size()) {
+          target.is_first_unserved(x, reason, format, function, grid)
+        }
+      } by {
+        prove identical(sample.input, x)
+        unserved_on_the_grid(target, function, grid, samples, format, reason, sample)
       }
     }
-  } by {
-    if exact(sample.value) == exact(function(x)) {
-      same_outputs(target, function, samples, format, sample, x)
-    }
+    :needs_more_pieces(_) => outputs_are_the_grids(target, function, grid, samples, format)
+    else => {}
   }
 }
 

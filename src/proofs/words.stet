@@ -26,7 +26,6 @@ pub proof fn the_largest_is_the_worst(
   outputs: [Int],
   worst: Worst,
   error: F64,
-  limit: Limit,
   output_for: fn(Int) -> Int,
 ) {
   spec errors = errors_of(outputs, from, samples, format)
@@ -46,52 +45,74 @@ pub proof fn the_largest_is_the_worst(
     error,
     output_for,
   )
-  claim (error <= limit) == not size.exceeds(exact(limit))
-  claim if error <= limit {
-    every i in from..to {
-      true_error(output_for(words[i]), samples.all[i], samples, format).is_within(exact(limit))
-    }
-  }
 
   prove every i in from..to {
     true_error(output_for(words[i]), samples.all[i], samples, format) == errors[i - from]
   }
 
-  if range_list(0, errors.size).first_where(at => is_largest_at(at, worst, errors, from, samples))
-      is some(at) {
-    the_size_is_an_errors(errors, at, size, error, limit)
+  prove every at in 0..errors.size {
+    if is_largest_at(at, worst, errors, from, samples) {
+      is_worst_between(samples, format, words[from], words[to - 1], worst.input, error, output_for)
+    }
+  } by {
+    the_size_is_an_errors(errors, at, size, error)
     positions_are_words(samples, format, words, from, errors, at, error, output_for)
   }
 }
 
-proof fn the_size_is_an_errors(
-  errors: [Fraction],
-  at: Int,
-  size: Fraction,
-  error: F64,
-  limit: Limit,
-) {
+proof fn the_size_is_an_errors(errors: [Fraction], at: Int, size: Fraction, error: F64) {
   require is_first_largest(errors, at, size), rounds_outward_to(size, error)
 
   spec largest = errors[at].abs()
 
   claim is_first_largest(errors, at, largest) and rounds_outward_to(largest, error)
-  claim (error <= limit) == not size.exceeds(exact(limit))
-  claim if error <= limit {
-    every other in errors { other.is_within(exact(limit)) }
-  } by {
-    prove every other in errors { other.is_within(exact(limit)) } by {
-      order_is_transitive(other.abs(), size, exact(limit))
-    }
-  }
 
-  float.outward_keeps_its_side(size, error, limit)
   float.equals_round_alike(largest, size, error)
-  prove every other in errors {
-    other.is_within(largest) == other.is_within(size)
-      and other.reaches(largest) == other.reaches(size)
-  } by {
+  prove every j, other in errors { yields_to(other, j < at, largest) } by {
     fraction.equals_compare_alike(largest, size, other.abs())
+  }
+}
+
+// If the worst error is within a limit once it's rounded up, so is any other.
+proof fn within_the_limit(
+  other: Fraction,
+  is_earlier: Bool,
+  largest: Fraction,
+  error: F64,
+  limit: Limit,
+) {
+  require yields_to(other, is_earlier, largest), largest.top >= 0
+  require rounds_outward_to(largest, error), error <= limit
+
+  claim other.is_within(exact(limit))
+
+  float.outward_keeps_its_side(largest, error, limit)
+  order_is_transitive(other.abs(), largest, exact(limit))
+}
+
+pub proof fn all_are_within_the_limit(
+  samples: Samples,
+  format: Format,
+  first: Int,
+  last: Int,
+  input: F64,
+  error: F64,
+  limit: Limit,
+  output_for: fn(Int) -> Int,
+) {
+  require is_worst_between(samples, format, first, last, input, error, output_for), error <= limit
+
+  spec largest =
+    true_error(output_for(word_of(format, input)), samples.at(input), samples, format).abs()
+
+  claim every sample in samples.all {
+    if first <= word_of(format, sample.input) <= last {
+      true_error(output_for(word_of(format, sample.input)), sample, samples, format)
+        .is_within(exact(limit))
+    }
+  } by {
+    spec there = true_error(output_for(word_of(format, sample.input)), sample, samples, format)
+    within_the_limit(there, sample.input < input, largest, error, limit)
   }
 }
 
@@ -128,16 +149,16 @@ proof fn positions_are_words(
   prove words[from] <= words[from + at] <= words[to - 1]
     and words[from + at] == word_of(format, worst.input)
   spec largest = true_error(output_for(word_of(format, worst.input)), worst, samples, format).abs()
-  prove largest == errors[at].abs()
+  prove largest == errors[at].abs() and identical(samples.at(worst.input), worst)
   prove every i, sample in samples.all {
     word = word_of(format, sample.input)
     there = true_error(output_for(word), sample, samples, format)
     if words[from] <= word <= words[to - 1] {
-      there.is_within(largest) and (sample.input >= worst.input or not there.reaches(largest))
+      yields_to(there, sample.input < worst.input, largest)
     }
   } by {
     if words[from] <= words[i] <= words[to - 1] {
-      prove from <= i < to and (sample.input >= worst.input or i - from < at)
+      prove from <= i < to and (sample.input < worst.input) == (i - from < at)
       prove true_error(output_for(word_of(format, sample.input)), sample, samples, format)
         == errors[i - from]
     }
