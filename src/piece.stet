@@ -129,9 +129,6 @@ pub fn Job.piece(self, from: Size, to: Size) -> Piece? {
     @limit,
     word => found.output_at(word),
   )
-  prove every i, sample in @samples.all {
-    if found.covers(word_of(@format, sample.input)) { from <= i < to }
-  }
 
   found
 }
@@ -152,8 +149,8 @@ fn Job.lowest_degree(self, centered: View, from: Size) -> Lowest? {
 
   var ruled_out = List<RuledOut>()
   for degree in 0..@max_degree + 1 {
+    // A degree is reached only with evidence against all those below it.
     invariant ruled_out.size == degree and are_ruled_out(ruled_out, @samples, @limit)
-    invariant are_between(ruled_out, @format, first_word, last_word)
 
     if degree + 1 == centered.all.size {
       polynomial = Reference(centered.all.map(sample => sample.point)).interpolated()

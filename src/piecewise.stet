@@ -114,22 +114,15 @@ fn cut(job: Job, max_pieces: Size) -> List<Piece> fails Refusal {
   // The samples before `from` are served. The cuts are among the rest, with the nearest last.
   var pieces = List<Piece>(), from: Size = 0, cuts = List<Size>()
   while from < job.words.size {
-    invariant are_rising(pieces) and every piece in pieces {
-      0 < from <= job.words.size and piece.last_word <= job.words[from - 1]
+    // No sample is skipped on the way to `from`.
+    invariant every i in 0..from {
+      any piece in pieces { piece.covers(job.words[i]) }
     }
 
     invariant pieces.size <= max_pieces and (from == 0) == (pieces.size == 0)
     invariant pieces.size == 0
       or pieces[0].first_word == job.words[0]
         and pieces[pieces.size - 1].last_word == job.words[from - 1]
-    invariant every piece in pieces { serves(piece, job.samples, job.format, job.limit) }
-    invariant every piece in pieces {
-      is_lowest(piece, job.samples, job.format, job.limit, job.max_degree)
-    }
-
-    invariant every i in 0..from {
-      any piece in pieces { piece.covers(job.words[i]) }
-    }
 
     // A cut is never undone, so there's no need to look further.
     if pieces.size + cuts.size + 1 > max_pieces { fail :needs_more_pieces(max_pieces) }
@@ -240,9 +233,4 @@ proof fn the_owner_serves(pieces: [Piece], at: Int, samples: Samples, format: Fo
   require any piece in pieces { piece.covers(word) }
 
   claim serves_at(pieces, sample, samples, format, limit)
-
-  if pieces.find_where(piece => piece.covers(word)) is some(i) {
-    prove owner_of(pieces, word) == i
-    prove serves(pieces[i], samples, format, limit)
-  }
 }

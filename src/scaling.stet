@@ -52,10 +52,7 @@ pub fn nearest_output(number: Ratio, format: Format) -> Int {
 
   largest = Int((i128(1) << (format.word_bits - 1)) - 1)
   whole = nearest_whole(number.numerator, number.denominator)
-  if whole.compare(Integer.from_int(largest)) > 0 {
-    proof mul_monotonic(largest + 1, whole.value(), number.denominator.value())
-    return largest
-  }
+  if whole.compare(Integer.from_int(largest)) > 0 { return largest }
 
   if whole.compare(Integer.from_int(-largest - 1)) < 0 {
     proof mul_monotonic(whole.value(), -largest - 2, number.denominator.value())

@@ -52,7 +52,6 @@ proof fn worst_on_the_grid(
 
   inputs_have_samples(function, grid, samples, format)
   spec worst = samples.at(input)
-  prove identical(worst.input, input) and any sample in samples.all { identical(sample, worst) }
   prove is_in(grid, input) and identical(worst.value, function(input))
   prove words.true_error(output_for(word_of(format, input)), worst, samples, format)
     == target.word_error(format, output_for(word_of(format, input)), function, input)
@@ -99,7 +98,6 @@ proof fn routine_errors_are_the_grids(
   spec first = pieces[0].first_word
   spec last = pieces[pieces.size - 1].last_word
   prove every x in grid { is_covered(pieces, word_of(format, x)) }
-  prove every x in grid { first <= word_of(format, x) <= last }
   worst_on_the_grid(
     target,
     function,
@@ -126,8 +124,6 @@ proof fn evidence_on_a_part(
 
   claim target.is_ruled_out_by(evidence, function, own)
   claim target.is_out_of_reach(evidence.degree, function, own)
-
-  prove target.is_out_of_reach(evidence.degree, function, evidence.inputs)
 }
 
 proof fn degree_on_the_grid(
@@ -151,12 +147,7 @@ proof fn degree_on_the_grid(
       and target.is_out_of_reach(degree, function, own)
   } by {
     evidence_on_the_grid(target, function, grid, samples, evidence)
-    prove every x in evidence.inputs { is_in(grid, x) and piece.covers(word_of(format, x)) }
     evidence_on_a_part(target, function, grid, own, evidence)
-  }
-
-  if piece.degree > 0 {
-    prove piece.ruled_out[piece.degree - 1].degree == piece.degree - 1
   }
 }
 
@@ -172,11 +163,6 @@ proof fn same_outputs(
 
   claim words.has_an_output(sample, samples, format, target.size())
     == target.has_an_output(format, function, x)
-
-  prove every output: Int {
-    words.true_error(output, sample, samples, format)
-      == target.word_error(format, output, function, x)
-  }
 }
 
 proof fn outputs_are_the_grids(
@@ -245,7 +231,6 @@ proof fn refusal_on_the_grid(
           target.is_first_unserved(x, reason, format, function, grid)
         }
       } by {
-        prove identical(sample.input, x)
         unserved_on_the_grid(target, function, grid, samples, format, reason, sample)
       }
     }

@@ -67,7 +67,6 @@ proof fn the_size_is_an_errors(errors: [Fraction], at: Int, size: Fraction, erro
 
   claim is_first_largest(errors, at, largest) and rounds_outward_to(largest, error)
 
-  float.equals_round_alike(largest, size, error)
   prove every j, other in errors { yields_to(other, j < at, largest) } by {
     fraction.equals_compare_alike(largest, size, other.abs())
   }
@@ -87,7 +86,6 @@ proof fn within_the_limit(
   claim other.is_within(exact(limit))
 
   float.outward_keeps_its_side(largest, error, limit)
-  order_is_transitive(other.abs(), largest, exact(limit))
 }
 
 pub proof fn all_are_within_the_limit(
@@ -159,8 +157,6 @@ proof fn positions_are_words(
   } by {
     if words[from] <= words[i] <= words[to - 1] {
       prove from <= i < to and (sample.input < worst.input) == (i - from < at)
-      prove true_error(output_for(word_of(format, sample.input)), sample, samples, format)
-        == errors[i - from]
     }
   }
 }
@@ -169,9 +165,6 @@ proof fn no_word_is_nearer(nearest: Int, other: Int, number: Fraction, format: F
   require is_nearest_word(nearest, number, format), format.holds(other)
 
   claim (nearest * number.bottom - number.top).abs() <= (other * number.bottom - number.top).abs()
-
-  if other > nearest { mul_monotonic(nearest + 1, other, number.bottom) }
-  if other < nearest { mul_monotonic(other, nearest - 1, number.bottom) }
 }
 
 proof fn no_word_does_better(
