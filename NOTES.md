@@ -41,6 +41,8 @@ None.
   F64, so a routine is never `lost_in_rounding`.
 - A piece of degree 0 is the output word that's nearest to its constant, with no shift. If the
   constant is beyond a word's range, that's the word at the end of the range.
+- No shift is longer than 2 * word_bits - 2, so a term that's tiny beside the next, or beside an
+  output's step, may keep fewer bits than would fit. A shift to the left is shorter than a word.
 - A routine's refusals come in this order: the target, the grid, the lowest input that doesn't fit
   or isn't a word, the lowest input that no output word serves, and the number of pieces. An input
   whose nearest word doesn't fit counts as not fitting. A `max_pieces` of 0 is always too few.
