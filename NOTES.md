@@ -1,7 +1,10 @@
 # Notes
 
 ## Open questions about the spec
-None.
+- What should happen when my limits keep an output from meeting my target, as a lowest of 0 does
+  where the function is -1 and the target is 0.5? The ticket for limits doesn't say, and holding the
+  output there would break rule 7. So for now the call is refused, and names the lowest such input.
+  To get a curve that's cut off at a limit, I cut the function off too, as in `x => max(f(x), 0.0)`.
 
 ## Rules that must always hold
 1. The error that I'm told is the true maximum over my grid. No input does worse, and one does that
@@ -16,6 +19,8 @@ None.
    device computes, and never overflows there.
 8. The error that I'm told, for a routine and for each of its pieces, is the true maximum.
 9. No polynomial of a lower degree would have done for any piece.
+10. A routine never gives an output outside my limits, at any input word.
+11. With no limits, a routine's output is never held: it's just what its arithmetic gives.
 
 ## Other rules
 - An integer version that misses the target, but doesn't overflow, is returned with its own error
@@ -35,6 +40,9 @@ None.
   caller's mistake, and panics. So does an `even_grid` of fewer than two inputs.
 - A routine's piece is cut at its middle only if no degree up to `max_degree` meets the target, or
   its integers overflow or miss the target. Its degree is never raised to make up for rounding.
+- My limits play no part in choosing a routine's pieces. A cut and a degree are judged before the
+  output is held, even where holding it would have saved a cut or let a lower degree do.
+- The `error` and `worst_input` of a routine, and of each piece, are those of the held outputs.
 - Moving the grid and the function by a whole number of input words changes only the positions in a
   routine. Even the errors in its evidence stay the same.
 - A piece's integers are rounded straight from its exact best polynomial, and never pass through
@@ -43,6 +51,8 @@ None.
   constant is beyond a word's range, that's the word at the end of the range.
 - No shift is longer than 2 * word_bits - 2, so a term that's tiny beside the next, or beside an
   output's step, may keep fewer bits than would fit. A shift to the left is shorter than a word.
-- A routine's refusals come in this order: the target, the grid, the lowest input that doesn't fit
-  or isn't a word, the lowest input that no output word serves, and the number of pieces. An input
-  whose nearest word doesn't fit counts as not fitting. A `max_pieces` of 0 is always too few.
+- A routine's refusals come in this order: the target, a lowest and then a highest output that
+  doesn't fit in a word, a lowest that's above the highest, the grid, the lowest input that doesn't
+  fit or isn't a word, the lowest input that no output word serves, the lowest input that no word
+  within my limits serves, and the number of pieces. An input whose nearest word doesn't fit counts
+  as not fitting. A `max_pieces` of 0 is always too few.
