@@ -1,5 +1,5 @@
 // Why the package gave no answer. A bare F64 is the input at fault. A Size is the power of x, or
-// the number of pieces that were allowed.
+// the number of pieces that were allowed. An Int is the output limit at fault.
 pub type Refusal =
   | empty_grid
   | input_not_finite(F64)
@@ -16,6 +16,8 @@ pub type Refusal =
   | output_too_coarse(F64)
   | output_overflow(F64)
   | needs_more_pieces(Size)
+  | limit_overflow(Int)
+  | limits_crossed
 
 // A degree, and an error of that degree's that is too large.
 pub data Miss { degree: Size, error: F64 }
@@ -44,6 +46,10 @@ pub Refusal is Shown {
         + "give the output fewer fraction bits, use a wider word, or loosen the target"
       :needs_more_pieces(allowed) => "the routine needs more pieces than the {allowed} allowed: "
         + "raise max_pieces, or loosen the target"
+      :limit_overflow(word) => "the output limit {word} doesn't fit in a word: "
+        + "give one that does, leave it out, or use a wider word"
+      :limits_crossed =>
+        "the lowest output is above the highest: " + "lower lowest_output, or raise highest_output"
     }
   }
 }
