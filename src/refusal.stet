@@ -18,6 +18,7 @@ pub type Refusal =
   | needs_more_pieces(Size)
   | limit_overflow(Int)
   | limits_crossed
+  | limits_miss_target(F64)
 
 // A degree, and an error of that degree's that is too large.
 pub data Miss { degree: Size, error: F64 }
@@ -50,6 +51,8 @@ pub Refusal is Shown {
         + "give one that does, leave it out, or use a wider word"
       :limits_crossed =>
         "the lowest output is above the highest: " + "lower lowest_output, or raise highest_output"
+      :limits_miss_target(x) => "no output between the limits is within the target at {x}: "
+        + "widen the limits, loosen the target, or keep the function between them"
     }
   }
 }

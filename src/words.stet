@@ -6,6 +6,7 @@ import big { Integer, power }
 import ./fixed_point { Format, word_for }
 import ./float { exact, is_scaled, rounds_outward_to }
 import ./fraction { Fraction, equals_have_one_size, order_is_transitive }
+import ./output_limits { OutputLimits, widest_limits }
 import ./ratio { Ratio, power_of_two }
 import ./refusal { Refusal }
 import ./samples { Limit, Sample, Samples, errors_agree }
@@ -57,18 +58,41 @@ pub fn check_outputs(samples: Samples, format: Format, limit: Limit) fails Refus
   for at, sample in samples.all {
     invariant every i in 0..at { has_an_output(samples.all[i], samples, format, limit) }
 
-    value = Ratio {
-      numerator: sample.point.y.shl(format.fraction_bits),
-      denominator: power_of_two(samples.value_places),
-    }
-
-    nearest = nearest_output(value, format)
+    nearest = best_output(sample, samples, format)
     error = output_error(nearest, sample, samples, format)
     proof the_nearest_decides(nearest, sample, samples, format, limit, error.value())
     if not error.abs().exceeds_float(limit) { continue }
     if format.encode_value(sample.value) is none { fail :output_overflow(sample.input) }
     fail :output_too_coarse(sample.input)
   }
+}
+
+// Refuses the lowest input at which no word that the output limits allow is within the limit.
+// Holding an output there would make it miss, whatever the pieces were.
+pub fn check_held_outputs(
+  samples: Samples,
+  format: Format,
+  limit: Limit,
+  output_limits: OutputLimits,
+) fails Refusal {
+  // These allow every word, and `check_outputs` has found one for each input.
+  if output_limits == widest_limits(format) { return }
+
+  for sample in samples.all {
+    held = output_limits.hold(best_output(sample, samples, format))
+    error = output_error(held, sample, samples, format)
+    if error.abs().exceeds_float(limit) { fail :limits_miss_target(sample.input) }
+  }
+}
+
+// Returns the output word that's nearest to a sample's value.
+fn best_output(sample: Sample, samples: Samples, format: Format) -> Int {
+  value = Ratio {
+    numerator: sample.point.y.shl(format.fraction_bits),
+    denominator: power_of_two(samples.value_places),
+  }
+
+  nearest_output(value, format)
 }
 
 // The first of the output words is for the sample at `from`.
