@@ -11,6 +11,7 @@ import ./src/fixed_point { output_at, runs_at, words_for }
 import ./src/float { exact, exact_all, rounds_outward_to }
 import ./src/fraction { Fraction, alternate }
 import ./src/integer_version { is_overflow_at }
+import ./src/output_limits { checked_limits }
 import ./src/peaks
 import ./src/piece { is_lowest, serves }
 import ./src/piecewise { are_rising, is_covered }
@@ -30,6 +31,7 @@ pub type FractionBits = fixed_point.FractionBits
 pub type IntegerVersion = integer_version.IntegerVersion
 pub type Routine = piecewise.Routine
 pub type Piece = piece.Piece
+pub type OutputLimits = output_limits.OutputLimits
 pub type Shift = device.Shift
 pub type Refusal = refusal.Refusal
 pub type Miss = refusal.Miss
@@ -153,6 +155,10 @@ pub fn fit(
 
 // Returns integer arithmetic that meets the target at every input of the grid, each of which has to
 // be exactly an input word. The grid is cut in two wherever one polynomial's integers won't do.
+//
+// The device's last step holds its output between two words, which are the ends of the word's range
+// if they're left out. They change no piece's arithmetic, and are refused if a held output would
+// miss the target.
 pub fn routine(
   function: fn(F64) -> F64,
   grid: [F64],
@@ -160,10 +166,17 @@ pub fn routine(
   format: Format,
   max_degree: Size = default_max_degree,
   max_pieces: Size = default_max_pieces,
+  lowest_output: Int? = none,
+  highest_output: Int? = none,
 ) -> Routine fails Refusal {
   // Every input is exactly a word, from which a device gets to an output that meets the target.
   claim if succeeds {
     result.format == format and every x in grid { target.is_met_at(x, result, function) }
+  }
+
+  // The routine has the limits that were asked for, and `evaluate` never leaves a routine's limits.
+  claim if succeeds {
+    result.output_limits.are_as_asked(format, lowest_output, highest_output)
   }
 
   // The pieces rise, and a device uses for each input the piece that it belongs to.
@@ -176,7 +189,7 @@ pub fn routine(
   // The routine's error is the true maximum on the grid, and each piece's is on its own inputs.
   claim if succeeds {
     target.has_true_routine_error(result, function, grid) and every piece in result.pieces {
-      target.has_true_piece_error(piece, format, function, grid)
+      target.has_true_piece_error(piece, format, result.output_limits, function, grid)
     }
   }
 
@@ -194,9 +207,10 @@ pub fn routine(
   }
 
   (kind, limit) = target.checked()
+  allowed = checked_limits(format, lowest_output, highest_output)
   samples = Samples.of(function, grid, kind)
   proof routine_refusals_are_the_grids(target, function, grid, samples, format, max_pieces)
-  found = piecewise.built(samples, format, limit, max_degree, max_pieces)
+  found = piecewise.built(samples, format, limit, max_degree, max_pieces, allowed)
   proof routine_errors_are_the_grids(target, function, grid, samples, found)
   prove every piece in found.pieces {
     piece.degree <= max_degree and target.has_lowest_degree(piece, format, function, grid)
@@ -468,7 +482,7 @@ spec fn Target.word_error(
 spec fn Target.routine_error(self, found: Routine, function: fn(F64) -> F64, x: F64) -> Fraction {
   @word_error(
     found.format,
-    piecewise.output_at(found.pieces, word_of(found.format, x)),
+    piecewise.output_at(found.pieces, found.output_limits, word_of(found.format, x)),
     function,
     x,
   )
@@ -495,6 +509,7 @@ spec fn Target.has_true_piece_error(
   self,
   piece: Piece,
   format: Format,
+  allowed: OutputLimits,
   function: fn(F64) -> F64,
   grid: [F64],
 ) -> Bool {
@@ -506,7 +521,7 @@ spec fn Target.has_true_piece_error(
     grid,
     x => piece.covers(word_of(format, x)),
     x => {
-      @word_error(format, piece.output_at(word_of(format, x)), function, x)
+      @word_error(format, piece.output_at(allowed, word_of(format, x)), function, x)
     },
   )
 }

@@ -6,6 +6,7 @@ import ./exchange { Stop }
 import ./fitting { RuledOut, are_ruled_out, evidence_from }
 import ./fixed_point { Format }
 import ./float { exact }
+import ./output_limits { OutputLimits }
 import ./polynomial { Polynomial }
 import ./ratio { Ratio }
 import ./reference { Reference }
@@ -30,7 +31,7 @@ pub data Piece {
   coefficients: List<Int>,
   // Shift k follows coefficient k. Shift 0 makes the output, and only it can be negative.
   shifts: List<Shift>,
-  // The largest error of the device's outputs, worked out exactly and then rounded up.
+  // The largest error of the device's held outputs, worked out exactly and then rounded up.
   error: F64,
   // The lowest input that has that error.
   worst_input: F64,
@@ -38,8 +39,16 @@ pub data Piece {
   ruled_out: List<RuledOut>,
 } where coefficients.size == shifts.size == degree + 1
 
-// What every piece of a routine is made from. There's one word for each sample.
-pub data Job { samples: read Samples, words: [Int], format: Format, limit: Limit, max_degree: Size }
+// What every piece of a routine is made from. There's one word for each sample, and some output
+// that the output limits allow is within the limit at each.
+pub data Job {
+  samples: read Samples,
+  words: [Int],
+  format: Format,
+  limit: Limit,
+  max_degree: Size,
+  output_limits: OutputLimits,
+}
 
 // The best polynomial of the lowest degree that meets the limit, in the distance from a middle.
 data Lowest { polynomial: Polynomial, ruled_out: List<RuledOut> }
@@ -61,7 +70,7 @@ pub fn Job.piece(self, from: Size, to: Size) -> Piece? {
     piece.first_word == @words[from] and piece.last_word == @words[to - 1]
   }
 
-  claim if result is some(piece) { serves(piece, @samples, @format, @limit) }
+  claim if result is some(piece) { serves(piece, @samples, @format, @limit, @output_limits) }
   claim if result is some(piece) { is_lowest(piece, @samples, @format, @limit, @max_degree) }
 
   inputs = @words[from..to]
@@ -91,11 +100,18 @@ pub fn Job.piece(self, from: Size, to: Size) -> Piece? {
     outputs.push(try device.run(@format, middle, coefficients, shifts, word))
   }
 
-  worst = largest_error(outputs, from, @samples, @format)
+  // A piece is judged before its outputs are held, so that the output limits never move a cut.
+  unheld = largest_error(outputs, from, @samples, @format)
+  if unheld.size.exceeds_float(@limit) { return none }
+
+  held = outputs.map(output => @output_limits.hold(output))
+  worst = if held == outputs { unheld } else { largest_error(held, from, @samples, @format) }
 
   // Rounding up never takes an error across a limit that's a float.
   error = worst.size.rounded_outward()
-  if error > @limit { return none }
+  if error > @limit {
+    panic("a held output lies between two that are within the limit")
+  }
 
   found = Piece {
     first_word,
@@ -114,10 +130,10 @@ pub fn Job.piece(self, from: Size, to: Size) -> Piece? {
     @format,
     @words,
     from,
-    outputs,
+    held,
     worst,
     error,
-    word => found.output_at(word),
+    word => found.output_at(@output_limits, word),
   )
   proof all_are_within_the_limit(
     @samples,
@@ -127,7 +143,7 @@ pub fn Job.piece(self, from: Size, to: Size) -> Piece? {
     worst.input,
     error,
     @limit,
-    word => found.output_at(word),
+    word => found.output_at(@output_limits, word),
   )
 
   found
@@ -180,12 +196,18 @@ pub spec fn Piece.runs_at(self, format: Format, word: Int) -> Bool {
   device.never_overflows(format, @coefficients, @shifts, word - @middle)
 }
 
-pub spec fn Piece.output_at(self, word: Int) -> Int {
-  device.unbounded(@coefficients, @shifts, word - @middle, 0)
+pub spec fn Piece.output_at(self, output_limits: OutputLimits, word: Int) -> Int {
+  output_limits.held(device.unbounded(@coefficients, @shifts, word - @middle, 0))
 }
 
 // The piece runs and meets the limit at each of its inputs, and its error is the true maximum.
-pub spec fn serves(piece: Piece, samples: Samples, format: Format, limit: F64) -> Bool {
+pub spec fn serves(
+  piece: Piece,
+  samples: Samples,
+  format: Format,
+  limit: F64,
+  output_limits: OutputLimits,
+) -> Bool {
   opaque
 
   piece.error <= limit
@@ -196,13 +218,14 @@ pub spec fn serves(piece: Piece, samples: Samples, format: Format, limit: F64) -
       piece.last_word,
       piece.worst_input,
       piece.error,
-      word => piece.output_at(word),
+      word => piece.output_at(output_limits, word),
     )
     and every sample in samples.all {
       word = word_of(format, sample.input)
+      output = piece.output_at(output_limits, word)
       if piece.covers(word) {
         piece.runs_at(format, word)
-          and true_error(piece.output_at(word), sample, samples, format).is_within(exact(limit))
+          and true_error(output, sample, samples, format).is_within(exact(limit))
       }
     }
 }

@@ -3,12 +3,14 @@
 import ./device
 import ./fixed_point { Format }
 import ./float { exact }
+import ./output_limits { OutputLimits }
 import ./piece { Job, Piece, is_lowest, middle_of, serves }
 import ./refusal { Refusal }
 import ./samples { Limit, Sample, Samples }
 import ./words {
-  are_words, check_outputs, has_an_output, input_words, is_bad_input, is_first_unserved, is_word,
-  is_worst_between, largest_error, the_largest_is_the_worst, true_error, word_of,
+  are_words, check_held_outputs, check_outputs, has_an_output, input_words, is_bad_input,
+  is_first_unserved, is_word, is_worst_between, largest_error, the_largest_is_the_worst, true_error,
+  word_of,
 }
 
 // Integer arithmetic that meets a target at every input of its grid, and never overflows there.
@@ -16,6 +18,8 @@ pub type Routine {
   pub readonly format: Format,
   // These are in rising order.
   pub readonly pieces: List<Piece>,
+  // Every output is held between these.
+  pub readonly output_limits: OutputLimits,
   // The largest error on the grid, of the target's kind, worked out exactly and then rounded up.
   pub readonly error: F64,
   // The lowest input that has that error.
@@ -29,6 +33,7 @@ pub fn built(
   limit: Limit,
   max_degree: Size,
   max_pieces: Size,
+  output_limits: OutputLimits,
 ) -> Routine fails Refusal {
   claim if succeeds {
     every piece in result.pieces { is_lowest(piece, samples, format, limit, max_degree) }
@@ -36,9 +41,12 @@ pub fn built(
 
   claim if succeeds {
     result.format == format
+      and result.output_limits == output_limits
       and 0 < result.pieces.size <= max_pieces
-      and (every piece in result.pieces { serves(piece, samples, format, limit) })
-      and (every sample in samples.all { serves_at(result.pieces, sample, samples, format, limit) })
+      and (every piece in result.pieces { serves(piece, samples, format, limit, output_limits) })
+      and (every sample in samples.all {
+        serves_at(result.pieces, sample, samples, format, limit, output_limits)
+      })
       and has_true_error(result, samples)
   }
 
@@ -46,9 +54,11 @@ pub fn built(
 
   words = input_words(samples, format)
   check_outputs(samples, format, limit)
-  pieces = cut(Job { samples, words, format, limit, max_degree }, max_pieces)
+  check_held_outputs(samples, format, limit, output_limits)
+  pieces = cut(Job { samples, words, format, limit, max_degree, output_limits }, max_pieces)
 
-  outputs = words.map(word => output(format, pieces, word) else panic("each piece runs"))
+  outputs =
+    words.map(word => output(format, pieces, output_limits, word) else panic("each piece runs"))
   worst = largest_error(outputs, 0, samples, format)
   error = worst.size.rounded_outward()
   proof the_largest_is_the_worst(
@@ -59,34 +69,40 @@ pub fn built(
     outputs,
     worst,
     error,
-    word => output_at(pieces, word),
+    word => output_at(pieces, output_limits, word),
   )
-  prove every i, sample in samples.all { serves_at(pieces, sample, samples, format, limit) } by {
-    the_owner_serves(pieces, i, samples, format, limit)
+  prove every i, sample in samples.all {
+    serves_at(pieces, sample, samples, format, limit, output_limits)
+  } by {
+    the_owner_serves(pieces, i, samples, format, limit, output_limits)
   }
 
-  Routine { format, pieces, error, worst_input: worst.input }
+  Routine { format, pieces, output_limits, error, worst_input: worst.input }
 }
 
 // Returns the output word for an input word, just as a device would. A word between two pieces
-// belongs to the lower. Returns none for a word outside the grid's range, or if the arithmetic
-// overflows, as it may off the grid.
+// belongs to the lower, and the last step holds the output between its limits. Returns none for a
+// word outside the grid's range, or if the arithmetic overflows, as it may off the grid.
 pub fn Routine.evaluate(self, input: Int) -> Int? {
   claim (result is not none) == runs_at(@format, @pieces, input)
-  claim if result is some(word) { word == output_at(@pieces, input) }
+  claim if result is some(word) { word == output_at(@pieces, @output_limits, input) }
 
-  output(@format, @pieces, input)
+  // No output is outside the limits, whatever the input.
+  claim if result is some(word) { @output_limits.lowest <= word <= @output_limits.highest }
+
+  output(@format, @pieces, @output_limits, input)
 }
 
-fn output(format: Format, pieces: [Piece], input: Int) -> Int? {
+fn output(format: Format, pieces: [Piece], output_limits: OutputLimits, input: Int) -> Int? {
   proved require are_rising(pieces)
 
   claim (result is not none) == runs_at(format, pieces, input)
-  claim if result is some(word) { word == output_at(pieces, input) }
+  claim if result is some(word) { word == output_at(pieces, output_limits, input) }
 
   if input > (try pieces.last()).last_word { return none }
   owner = try pieces.get(pieces.partition_point(piece => piece.first_word <= input) - 1)
-  device.run(format, owner.middle, owner.coefficients, owner.shifts, input)
+  unheld = try device.run(format, owner.middle, owner.coefficients, owner.shifts, input)
+  output_limits.hold(unheld)
 }
 
 fn cut(job: Job, max_pieces: Size) -> List<Piece> fails Refusal {
@@ -97,7 +113,9 @@ fn cut(job: Job, max_pieces: Size) -> List<Piece> fails Refusal {
       and 0 < result.size <= max_pieces
       and result[0].first_word == job.words[0]
       and result[result.size - 1].last_word == job.words[job.words.size - 1]
-      and (every piece in result { serves(piece, job.samples, job.format, job.limit) })
+      and (every piece in result {
+        serves(piece, job.samples, job.format, job.limit, job.output_limits)
+      })
       and every word in job.words {
         any piece in result { piece.covers(word) }
       }
@@ -163,9 +181,9 @@ pub spec fn runs_at(format: Format, pieces: [Piece], word: Int) -> Bool {
     and pieces[i].runs_at(format, word)
 }
 
-// The output word that a device would give if words had no limit.
-pub spec fn output_at(pieces: [Piece], word: Int) -> Int {
-  if owner_of(pieces, word) is some(i) { pieces[i].output_at(word) } else { 0 }
+// The output word that a device would give if nothing could overflow.
+pub spec fn output_at(pieces: [Piece], output_limits: OutputLimits, word: Int) -> Int {
+  if owner_of(pieces, word) is some(i) { pieces[i].output_at(output_limits, word) } else { 0 }
 }
 
 // The word is among the inputs of the piece that a device uses for it.
@@ -179,12 +197,14 @@ pub spec fn serves_at(
   samples: Samples,
   format: Format,
   limit: F64,
+  output_limits: OutputLimits,
 ) -> Bool {
   word = word_of(format, sample.input)
+  output_word = output_at(pieces, output_limits, word)
   is_word(format, sample.input)
     and is_covered(pieces, word)
     and runs_at(format, pieces, word)
-    and true_error(output_at(pieces, word), sample, samples, format).is_within(exact(limit))
+    and true_error(output_word, sample, samples, format).is_within(exact(limit))
 }
 
 pub spec fn has_true_error(found: Routine, samples: Samples) -> Bool {
@@ -197,7 +217,7 @@ pub spec fn has_true_error(found: Routine, samples: Samples) -> Bool {
       pieces[pieces.size - 1].last_word,
       found.worst_input,
       found.error,
-      word => output_at(pieces, word),
+      word => output_at(pieces, found.output_limits, word),
     )
 }
 
@@ -222,15 +242,22 @@ pub spec fn is_true_refusal(
   }
 }
 
-proof fn the_owner_serves(pieces: [Piece], at: Int, samples: Samples, format: Format, limit: F64) {
+proof fn the_owner_serves(
+  pieces: [Piece],
+  at: Int,
+  samples: Samples,
+  format: Format,
+  limit: F64,
+  output_limits: OutputLimits,
+) {
   require 0 <= at < samples.all.size
 
   spec sample = samples.all[at]
   spec word = word_of(format, sample.input)
 
   require are_rising(pieces), is_word(format, sample.input)
-  require every piece in pieces { serves(piece, samples, format, limit) }
+  require every piece in pieces { serves(piece, samples, format, limit, output_limits) }
   require any piece in pieces { piece.covers(word) }
 
-  claim serves_at(pieces, sample, samples, format, limit)
+  claim serves_at(pieces, sample, samples, format, limit, output_limits)
 }

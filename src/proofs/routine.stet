@@ -69,9 +69,12 @@ proof fn routine_errors_are_the_grids(
 
   require samples.kind == target.kind(), samples.are_from(function, grid)
   require piecewise.has_true_error(found, samples)
-  require every piece in pieces { serves(piece, samples, format, target.size()) }
+  require every piece in pieces {
+    serves(piece, samples, format, target.size(), found.output_limits)
+  }
+
   require every sample in samples.all {
-    piecewise.serves_at(pieces, sample, samples, format, target.size())
+    piecewise.serves_at(pieces, sample, samples, format, target.size(), found.output_limits)
   }
 
   claim every x in grid {
@@ -79,7 +82,9 @@ proof fn routine_errors_are_the_grids(
   }
 
   claim target.has_true_routine_error(found, function, grid)
-  claim every piece in pieces { target.has_true_piece_error(piece, format, function, grid) } by {
+  claim every piece in pieces {
+    target.has_true_piece_error(piece, format, found.output_limits, function, grid)
+  } by {
     worst_on_the_grid(
       target,
       function,
@@ -90,7 +95,7 @@ proof fn routine_errors_are_the_grids(
       piece.last_word,
       piece.worst_input,
       piece.error,
-      word => piece.output_at(word),
+      word => piece.output_at(found.output_limits, word),
     )
   }
 
@@ -108,7 +113,7 @@ proof fn routine_errors_are_the_grids(
     last,
     found.worst_input,
     found.error,
-    word => piecewise.output_at(pieces, word),
+    word => piecewise.output_at(pieces, found.output_limits, word),
   )
 }
 
