@@ -342,7 +342,8 @@ fn shifted(n: Exact, shift: Int, format: Format) -> Int? {
 }
 
 // Does what the README tells a device to do for a routine, and returns none where it gives nothing.
-fn routine_output(pieces: [Piece], word: Int, format: Format) -> Int? {
+fn routine_output(found: Routine, word: Int) -> Int? {
+  (pieces, format) = (found.pieces, found.format)
   if word > pieces[pieces.size - 1].last_word { return none }
   piece = try pieces.last_where(each_piece => each_piece.first_word <= word)
   distance = try in_word(whole(word).minus(whole(piece.middle)).top, format)
@@ -352,7 +353,10 @@ fn routine_output(pieces: [Piece], word: Int, format: Format) -> Int? {
     total = try in_word(whole(product).plus(whole(piece.coefficients[k])).top, format)
   }
 
-  shifted(whole(total), piece.shifts[0], format)
+  output = try shifted(whole(total), piece.shifts[0], format)
+  if output < found.output_limits.lowest { return found.output_limits.lowest }
+  if output > found.output_limits.highest { return found.output_limits.highest }
+  output
 }
 
 fn input_word(x: F64, format: Format) -> Int {
@@ -376,8 +380,7 @@ fn Problem.routine(self, format: Format, max_degree: Int, max_pieces: Int = 99) 
 fn check_routine_error(problem: Problem, found: Routine, input: F64, error: F64) {
   format = found.format
   (worst_input, largest) = problem.worst(x => {
-    output =
-      routine_output(found.pieces, input_word(x, format), format) else panic("nothing overflows")
+    output = routine_output(found, input_word(x, format)) else panic("nothing overflows")
     whole(output).over(two_to(format.fraction_bits))
   })
 
@@ -411,9 +414,7 @@ fn check_routine(problem: Problem, found: Routine, max_degree: Int) -> List<Prob
   expect parts.map(part => input_word(part.rows[0].0, found.format))
     == found.pieces.map(piece => piece.first_word)
 
-  for word in -130..130 {
-    expect found.evaluate(word) == routine_output(found.pieces, word, found.format)
-  }
+  for word in -130..130 { expect found.evaluate(word) == routine_output(found, word) }
 
   parts
 }
@@ -445,6 +446,25 @@ fn check_coefficients(part: Problem, piece: Piece, format: Format) {
 type Narrow = Int where 2 <= it <= 7
 type Few = Int where 0 <= it <= 4
 
+// The values reach a little beyond the output words.
+fn narrow_problem(rows: Rows, step: u8, is_relative: Bool, format: Format) -> Problem {
+  (bound, places) = (1 << (format.word_bits - 1), format.fraction_bits)
+  table = rows.map(((x, y)) => {
+    (F64(x.floor_mod(2 * bound) - bound) / 2.0, (F64(y * bound) / 8.0 + 0.1).ldexp(-places))
+  })
+
+  Problem(table, (F64(step) / 64.0 + 0.1).ldexp(-places), is_relative)
+}
+
+// Returns the first input at which every word from the lowest to the highest misses the target.
+fn Problem.first_unserved(self, format: Format, lowest: Int, highest: Int) -> F64? {
+  @grid().first_where(x => {
+    List
+      .filled_by(highest - lowest + 1, i => whole(lowest + i).over(two_to(format.fraction_bits)))
+      .all(output => @error(x, output).size().is_above(exact(@limit)))
+  })
+}
+
 test "in narrow words, a table is served unless some input has no output word" (
   rows: Rows,
   step: u8,
@@ -455,18 +475,8 @@ test "in narrow words, a table is served unless some input has no output word" (
 ) {
   format = Format { word_bits, input_fraction_bits: 1, fraction_bits }
   bound = 1 << (word_bits - 1)
-  table = rows.map(((x, y)) => {
-    (F64(x.floor_mod(2 * bound) - bound) / 2.0, (F64(y * bound) / 8.0 + 0.1).ldexp(-fraction_bits))
-  })
-
-  problem = Problem(table, (F64(step) / 64.0 + 0.1).ldexp(-fraction_bits), is_relative)
-  hopeless = problem.grid().first_where(x => {
-    List
-      .filled_by(2 * bound, i => whole(i - bound).over(two_to(fraction_bits)))
-      .all(output => problem.error(x, output).size().is_above(exact(problem.limit)))
-  })
-
-  if hopeless is some(x) {
+  problem = narrow_problem(rows, step, is_relative, format)
+  if problem.first_unserved(format, -bound, bound - 1) is some(x) {
     expect problem.routine(format, max_degree) fails reason
       and (reason == :output_too_coarse(x) or reason == :output_overflow(x))
     return
@@ -480,6 +490,64 @@ test "in narrow words, a table is served unless some input has no output word" (
   count = found.pieces.size
   expect problem.routine(format, max_degree, count).pieces == found.pieces
   expect problem.routine(format, max_degree, count - 1) fails :needs_more_pieces(_)
+}
+
+// Limits change only a routine's outputs and errors, unless some input has no word between them.
+fn check_limits(problem: Problem, free: Routine, max_degree: Int, lowest: Int, highest: Int) {
+  (grid, target, format) = (problem.grid(), problem.target(), free.format)
+  hopeless = problem.first_unserved(format, lowest, highest)
+  held = routine(
+    x => problem.value(x),
+    grid,
+    target,
+    format,
+    max_degree,
+    99,
+    lowest,
+    highest,
+  ) catch :limits_miss_target(x) {
+    expect hopeless == x
+    return
+  }
+
+  expect hopeless is none
+  expect held.output_limits.lowest == lowest and held.output_limits.highest == highest
+  _ = check_routine(problem, held, max_degree)
+  expect held.pieces.size == free.pieces.size
+  for i, piece in free.pieces {
+    expect Piece { ..held.pieces[i], error: piece.error, worst_input: piece.worst_input } == piece
+  }
+}
+
+test "in narrow words, limits hold a table's outputs unless some input has no word between them" (
+  rows: Rows,
+  step: u8,
+  is_relative: Bool,
+  word_bits: Narrow,
+  fraction_bits: Few,
+  max_degree: Few,
+  inward: (Few, Few),
+) {
+  format = Format { word_bits, input_fraction_bits: 1, fraction_bits }
+  problem = narrow_problem(rows, step, is_relative, format)
+  free = problem.routine(format, max_degree) catch :output_too_coarse(_) | :output_overflow(_) {
+    return
+  }
+
+  // Limits that are just inside the outputs' range change some, and may or may not be too tight.
+  outputs = problem.grid().filter_map(x => free.evaluate(input_word(x, format))).sorted()
+  (least, most) = (outputs[0], outputs[outputs.size - 1])
+  lowest = min(least + inward.0, most)
+  check_limits(problem, free, max_degree, lowest, max(most - inward.1, lowest))
+}
+
+test "a smooth function's held numbers are right to the last bit" {
+  rows = even_grid(-2.0, 3.875, 48).map(x => (x, (2.0 * x).cos() + 2.0))
+  problem = Problem(rows, 0.1, each(false, true))
+  max_degree = each(1, 40)
+  format = Format { word_bits: 16, input_fraction_bits: 4, fraction_bits: 5 }
+  (lowest, highest) = each((32, 96), (35, 93), (36, 96), (32, 86))
+  check_limits(problem, problem.routine(format, max_degree), max_degree, lowest, highest)
 }
 
 // Returns each piece's lowest input and degree, if rounding never matters.
