@@ -40,7 +40,8 @@ demo/main.stet makes a sine, and prints its peaks and the evidence against each 
 
 A target is `:absolute(e)`, for p(x) - f(x), or `:relative(e)`, for that divided by |f(x)|. An error
 that equals it meets it. `approximate`, `fit` and `routine` also take `max_degree`, which is 40 by
-default, and `routine` then takes `max_pieces`, which is 16.
+default, and `routine` then takes `max_pieces`, which is 16, and the [limits](#limits-on-the-output)
+`lowest_output` and `highest_output`.
 
 | In a fit | What it is |
 |-|-|
@@ -114,7 +115,8 @@ integers overflow or miss the target, the piece is cut in two: the inputs below 
 rest. The degree is never raised to make up for rounding, so a target of less than about one step of
 the output can take very many pieces.
 
-A routine has `format`, `pieces` in rising order, `error`, `worst_input` and `evaluate(word)`.
+A routine has `format`, `pieces` in rising order, `output_limits`, `error`, `worst_input` and
+`evaluate(word)`.
 
 | In a piece | What it is |
 |-|-|
@@ -128,6 +130,7 @@ A routine has `format`, `pieces` in rising order, `error`, `worst_input` and `ev
 `evaluate` takes any input word, and does just what this code does. A word between two pieces
 belongs to the lower. A word outside the grid's range, or an overflow, gives nothing. If your grid
 has every word of its range, nothing can overflow, and you can leave out the calls of `fits`.
+`lowest` and `highest` are the routine's `output_limits`.
 
 ```c
 #include <stdbool.h>
@@ -151,7 +154,7 @@ static Wide shifted(Wide n, int shift) {
   return (n >> shift) + ((n >> (shift - 1)) & 1);
 }
 
-bool evaluate(const Piece *pieces, int count, Word input, Word *output) {
+bool evaluate(const Piece *pieces, int count, Word lowest, Word highest, Word input, Word *output) {
   const Piece *piece = &pieces[count - 1];
   if (input < pieces[0].first_word || input > piece->last_word) return false;
   while (input < piece->first_word) piece--;
@@ -168,6 +171,8 @@ bool evaluate(const Piece *pieces, int count, Word input, Word *output) {
 
   Wide result = shifted(total, piece->shifts[0]);
   if (!fits(result)) return false;
+  if (result < lowest) result = lowest;
+  if (result > highest) result = highest;
   *output = (Word)result;
   return true;
 }
@@ -175,12 +180,52 @@ bool evaluate(const Piece *pieces, int count, Word input, Word *output) {
 For the count 1500 in the example, the device works like this:
 1. The last piece that begins at or below 1500 is the second, so the distance is 1500 - 1612 = -112.
 2. The total begins as -26429. Times -112 that's 2960048, which a shift of 11 rounds to 1445.
-3. Adding 18184 makes 19629, which a shift of 1 rounds to the output, 9815.
-4. That stands for 9815 / 256 = 38.34 degrees, where the function gives 37.88.
+3. Adding 18184 makes 19629, which a shift of 1 rounds to 9815.
+4. No limits were given, so they're -32768 and 32767, and 9815 is the output.
+5. That stands for 9815 / 256 = 38.34 degrees, where the function gives 37.88.
 
 A routine on all 65,536 words of 16 bits usually takes under a second, and several for noise. The
 time grows with the number of pieces that need a high degree. If you allow thousands, noise can take
 a minute or two, and a lower `max_degree` is much quicker.
+
+### Limits on the output
+An output can stray a few steps beyond the values that make sense. To stop that, give `routine` a
+`lowest_output`, a `highest_output` or both. Each is an output word, and is itself allowed. One that
+you leave out is that end of the word's range.
+
+```stet
+import local/minimax { Format }
+
+fn logistic(x: F64) -> F64 { 1.0 / (1.0 + (-x).exp()) }
+
+fn main() {
+  grid = minimax.even_grid(-8.0, 2047.0 / 256.0, 4096)
+  format = Format { word_bits: 16, input_fraction_bits: 8, fraction_bits: 14 }
+
+  // The word 16384 stands for a probability of 1.
+  found = minimax.routine(
+    logistic,
+    grid,
+    :absolute(0.002),
+    format,
+    lowest_output: 0,
+    highest_output: 16384,
+  )
+  Console.print("held from {found.output_limits.lowest} to {found.output_limits.highest}")
+  Console.print("{[-2048, 0, 2047].filter_map(word => found.evaluate(word))}")
+}
+```
+```text
+held from 0 to 16384
+[0, 8175, 16384]
+```
+With no limits, those outputs are -12, 8175 and 16395. The device holds its output as its very last
+step, at words on the grid and between its inputs. An overflow on the way still gives nothing.
+
+The limits change no cut, middle, degree, coefficient or shift. The `error` and `worst_input` of the
+routine, and of each piece, are those of the held outputs, which still meet your target. So if the
+function is further beyond a limit than the target allows, the call is refused. If you want a curve
+that's cut off at a limit, cut the function off too, as in `x => max(f(x), 0.0)`.
 
 ## Refusals
 A call fails with a `Refusal`, which prints as a sentence.
@@ -188,6 +233,7 @@ A call fails with a `Refusal`, which prints as a sentence.
 | Case | Why |
 |-|-|
 | `bad_target` | The target is negative or isn't finite. |
+| `limit_overflow`, `limits_crossed` | A routine's lowest or highest output doesn't fit in a word, or the lowest is above the highest. |
 | `empty_grid`, `input_not_finite`, `value_not_finite` | There's nothing to measure, or an infinity or NaN. |
 | `two_values` | The function gave two values for one input, counting 0 and -0 as one. |
 | `relative_to_zero` | The function is 0 at an input, and the target is relative. Leave that input out. |
@@ -196,6 +242,7 @@ A call fails with a `Refusal`, which prints as a sentence.
 | `coefficient_overflow`, `input_overflow`, `arithmetic_overflow` | The integer version overflows on the grid. Use fewer fraction bits, or a wider word. Of these, a routine gives only `input_overflow`. |
 | `input_not_a_word` | A routine's input isn't exactly an input word. Round it to one, or give the input more fraction bits. |
 | `output_too_coarse`, `output_overflow` | No output word is within the target at this input, the lowest such, so no cutting can help. Give the output more fraction bits for the first, and fewer or a wider word for the second, or loosen the target. |
+| `limits_miss_target` | No output word between your limits is within the target at this input, the lowest such. Widen the limits, loosen the target, or keep the function between them. |
 | `needs_more_pieces` | A routine needs more than `max_pieces`. Allow more, or loosen the target. |
 
 ## What's proved and what's tested

@@ -3,7 +3,7 @@
 import exec
 import io
 import math { pi }
-import minimax { Format, Routine, routine }
+import minimax { Format, Routine, Target, routine }
 
 fn main() {
   if exec.which("cc") is none {
@@ -31,6 +31,16 @@ fn main() {
     wave = routine(x => (pi * x).sin() * x * 1.6, apart, :absolute(0.012), format, 3, 64)
     if wave.pieces.size < 2 or wave.evaluate(0) is not none { panic("the gap has an overflow") }
     compare(code, wave)
+
+    // In the gaps of its grid, this cubic passes its limits of -2/32 and 3/32, and then overflows.
+    unit = 1 << (word_bits - 6)
+    (sparse, target) = ([-0.875, -0.75, 0.0, 0.75, 0.875], Target.absolute(0.02))
+    held = routine(x => x * (0.66 - x * x) * 0.7, sparse, target, format, 3, 1, -2 * unit, 3 * unit)
+    if [-8, 8, 16].map(n => held.evaluate(n * unit)) != [-2 * unit, 3 * unit, none] {
+      panic("the cubic is held at both limits, and overflows at its crest")
+    }
+
+    compare(code, held)
   }
 }
 
@@ -55,12 +65,14 @@ fn compare(code: Str, found: Routine) {
   half = 1 << (bits - spare - 1)
   inputs = List.filled_by(2 * half, i => ((i - half) << spare) + if spare > 0 { i } else { 0 })
   program.add("};\nstatic const Word inputs[] = \{{inputs.map(literal).join(",\n")}};\n")
+  program.add("static const Word lowest = {literal(found.output_limits.lowest)};\n")
+  program.add("static const Word highest = {literal(found.output_limits.highest)};\n")
   program.add(`
     #include <stdio.h>
     int main(void) {
       for (size_t i = 0; i < sizeof inputs / sizeof *inputs; i++) {
         Word output;
-        if (evaluate(pieces, sizeof pieces / sizeof *pieces, inputs[i], &output)) {
+        if (evaluate(pieces, sizeof pieces / sizeof *pieces, lowest, highest, inputs[i], &output)) {
           printf("%lld\n", (long long)output);
         } else {
           puts("none");
