@@ -11,7 +11,7 @@ import ./src/fixed_point { output_at, runs_at, words_for }
 import ./src/float { exact, exact_all, rounds_outward_to }
 import ./src/fraction { Fraction, alternate }
 import ./src/integer_version { is_overflow_at }
-import ./src/output_limits { checked_limits }
+import ./src/output_limits { are_bad_limits, checked_limits }
 import ./src/peaks
 import ./src/piece { is_lowest, serves }
 import ./src/piecewise { are_rising, is_covered }
@@ -179,6 +179,13 @@ pub fn routine(
     result.output_limits.are_as_asked(format, lowest_output, highest_output)
   }
 
+  // With no limits, holding changes no word.
+  claim if succeeds and lowest_output is none and highest_output is none {
+    every word: Int {
+      if format.holds(word) { result.output_limits.held(word) == word }
+    }
+  }
+
   // The pieces rise, and a device uses for each input the piece that it belongs to.
   claim if succeeds {
     0 < result.pieces.size <= max_pieces
@@ -200,16 +207,20 @@ pub fn routine(
     }
   }
 
-  // A refusal tells the truth about the target, the grid or the format. That more pieces are needed
-  // is said only when nothing else is wrong.
+  // A refusal tells the truth about the target, the limits, the grid or the format. That more
+  // pieces are needed is said only when nothing else is wrong.
   claim if fails reason {
-    target.is_true_routine_refusal(reason, format, max_pieces, function, grid)
+    target.is_true_routine_refusal(
+      reason, format, max_pieces, lowest_output, highest_output, function, grid,
+    )
   }
 
   (kind, limit) = target.checked()
   allowed = checked_limits(format, lowest_output, highest_output)
   samples = Samples.of(function, grid, kind)
-  proof routine_refusals_are_the_grids(target, function, grid, samples, format, max_pieces)
+  proof routine_refusals_are_the_grids(
+    target, function, grid, samples, format, max_pieces, lowest_output, highest_output, allowed,
+  )
   found = piecewise.built(samples, format, limit, max_degree, max_pieces, allowed)
   proof routine_errors_are_the_grids(target, function, grid, samples, found)
   prove every piece in found.pieces {
@@ -569,21 +580,46 @@ spec fn Target.has_an_output(self, format: Format, function: fn(F64) -> F64, x: 
   }
 }
 
+// Whether some output word meets the target at x, and isn't beyond a limit that was given.
+spec fn Target.has_an_output_between(
+  self,
+  lowest: Int?,
+  highest: Int?,
+  format: Format,
+  function: fn(F64) -> F64,
+  x: F64,
+) -> Bool {
+  opaque
+
+  any output: Int {
+    format.holds(output)
+      and (lowest else output) <= output <= (highest else output)
+      and @word_error(format, output, function, x).is_within(exact(@size()))
+  }
+}
+
 spec fn Target.is_true_routine_refusal(
   self,
   reason: Refusal,
   format: Format,
   max_pieces: Int,
+  lowest: Int?,
+  highest: Int?,
   function: fn(F64) -> F64,
   grid: [F64],
 ) -> Bool {
   match reason {
     :bad_target => not (@size().is_finite() and @size() >= 0.0)
+    :limit_overflow(_) | :limits_crossed => are_bad_limits(reason, format, lowest, highest)
     :input_overflow(x) | :input_not_a_word(x) => is_in(grid, x) and is_bad_input(x, reason, format)
     :output_too_coarse(x) | :output_overflow(x) =>
       @is_first_unserved(x, reason, format, function, grid)
-    :needs_more_pieces(allowed) => allowed == max_pieces
-      and every x in grid { is_word(format, x) and @has_an_output(format, function, x) }
+    :limits_miss_target(x) => @is_first_shut_out(x, lowest, highest, format, function, grid)
+    :needs_more_pieces(allowed) => allowed == max_pieces and every x in grid {
+      is_word(format, x)
+        and @has_an_output(format, function, x)
+        and @has_an_output_between(lowest, highest, format, function, x)
+    }
     else => is_bad_grid(reason, function, grid, @kind())
   }
 }
@@ -603,4 +639,23 @@ spec fn Target.is_first_unserved(
     and names_output(x, function(x), reason, format)
     and not @has_an_output(format, function, x)
     and every lower in grid { lower >= x or @has_an_output(format, function, lower) }
+}
+
+// x is the lowest input that no output word between the limits serves.
+spec fn Target.is_first_shut_out(
+  self,
+  x: F64,
+  lowest: Int?,
+  highest: Int?,
+  format: Format,
+  function: fn(F64) -> F64,
+  grid: [F64],
+) -> Bool {
+  opaque
+
+  is_in(grid, x)
+    and not @has_an_output_between(lowest, highest, format, function, x)
+    and every lower in grid {
+      lower >= x or @has_an_output_between(lowest, highest, format, function, lower)
+    }
 }

@@ -40,10 +40,13 @@ pub spec fn OutputLimits.held(self, output: Int) -> Int {
 
 pub spec fn OutputLimits.allow(self, output: Int) -> Bool { @lowest <= output <= @highest }
 
+pub spec fn OutputLimits.fit(self, format: Format) -> Bool {
+  format.holds(@lowest) and format.holds(@highest)
+}
+
 // Both are words, and each is the one that was given, or else that end of the word's range.
 pub spec fn OutputLimits.are_as_asked(self, format: Format, lowest: Int?, highest: Int?) -> Bool {
-  format.holds(@lowest)
-    and format.holds(@highest)
+  @fit(format)
     and (if lowest is some(low) { @lowest == low } else { not format.holds(@lowest - 1) })
     and (if highest is some(high) { @highest == high } else { not format.holds(@highest + 1) })
 }

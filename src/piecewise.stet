@@ -8,9 +8,9 @@ import ./piece { Job, Piece, is_lowest, middle_of, serves }
 import ./refusal { Refusal }
 import ./samples { Limit, Sample, Samples }
 import ./words {
-  are_words, check_held_outputs, check_outputs, has_an_output, input_words, is_bad_input,
-  is_first_unserved, is_word, is_worst_between, largest_error, the_largest_is_the_worst, true_error,
-  word_of,
+  are_words, check_held_outputs, check_outputs, has_an_allowed_output, has_an_output, input_words,
+  is_bad_input, is_first_shut_out, is_first_unserved, is_word, is_worst_between, largest_error,
+  the_largest_is_the_worst, true_error, word_of,
 }
 
 // Integer arithmetic that meets a target at every input of its grid, and never overflows there.
@@ -35,6 +35,8 @@ pub fn built(
   max_pieces: Size,
   output_limits: OutputLimits,
 ) -> Routine fails Refusal {
+  proved require output_limits.fit(format)
+
   claim if succeeds {
     every piece in result.pieces { is_lowest(piece, samples, format, limit, max_degree) }
   }
@@ -50,7 +52,9 @@ pub fn built(
       and has_true_error(result, samples)
   }
 
-  claim if fails reason { is_true_refusal(reason, samples, format, limit, max_pieces) }
+  claim if fails reason {
+    is_true_refusal(reason, samples, format, limit, max_pieces, output_limits)
+  }
 
   words = input_words(samples, format)
   check_outputs(samples, format, limit)
@@ -227,6 +231,7 @@ pub spec fn is_true_refusal(
   format: Format,
   limit: F64,
   max_pieces: Int,
+  output_limits: OutputLimits,
 ) -> Bool {
   match reason {
     :input_overflow(_) | :input_not_a_word(_) => any sample in samples.all {
@@ -235,8 +240,13 @@ pub spec fn is_true_refusal(
     :output_too_coarse(_) | :output_overflow(_) => any sample in samples.all {
       is_first_unserved(sample, reason, samples, format, limit)
     }
+    :limits_miss_target(_) => any sample in samples.all {
+      is_first_shut_out(sample, reason, samples, format, limit, output_limits)
+    }
     :needs_more_pieces(allowed) => allowed == max_pieces and every sample in samples.all {
-      is_word(format, sample.input) and has_an_output(sample, samples, format, limit)
+      is_word(format, sample.input)
+        and has_an_output(sample, samples, format, limit)
+        and has_an_allowed_output(sample, samples, format, limit, output_limits)
     }
     else => false
   }

@@ -75,12 +75,40 @@ pub fn check_held_outputs(
   limit: Limit,
   output_limits: OutputLimits,
 ) fails Refusal {
+  proved require output_limits.fit(format)
+  proved require every sample in samples.all { has_an_output(sample, samples, format, limit) }
+
+  claim if succeeds {
+    every sample in samples.all {
+      has_an_allowed_output(sample, samples, format, limit, output_limits)
+    }
+  }
+
+  claim if fails reason {
+    any sample in samples.all {
+      is_first_shut_out(sample, reason, samples, format, limit, output_limits)
+    }
+  }
+
   // These allow every word, and `check_outputs` has found one for each input.
   if output_limits == widest_limits(format) { return }
 
-  for sample in samples.all {
-    held = output_limits.hold(best_output(sample, samples, format))
-    error = output_error(held, sample, samples, format)
+  for at, sample in samples.all {
+    invariant every i in 0..at {
+      has_an_allowed_output(samples.all[i], samples, format, limit, output_limits)
+    }
+
+    nearest = best_output(sample, samples, format)
+    error = output_error(output_limits.hold(nearest), sample, samples, format)
+    proof the_held_nearest_decides(
+      nearest,
+      sample,
+      samples,
+      format,
+      limit,
+      output_limits,
+      error.value(),
+    )
     if error.abs().exceeds_float(limit) { fail :limits_miss_target(sample.input) }
   }
 }
@@ -252,6 +280,40 @@ pub spec fn has_an_output(sample: Sample, samples: Samples, format: Format, limi
   any output: Int {
     format.holds(output) and true_error(output, sample, samples, format).is_within(exact(limit))
   }
+}
+
+// Whether some word that the output limits allow is within the limit at this sample.
+pub spec fn has_an_allowed_output(
+  sample: Sample,
+  samples: Samples,
+  format: Format,
+  limit: F64,
+  output_limits: OutputLimits,
+) -> Bool {
+  opaque
+
+  any output: Int {
+    output_limits.allow(output)
+      and true_error(output, sample, samples, format).is_within(exact(limit))
+  }
+}
+
+// The refusal names this sample, which is the lowest that no allowed word serves.
+pub spec fn is_first_shut_out(
+  sample: Sample,
+  reason: Refusal,
+  samples: Samples,
+  format: Format,
+  limit: F64,
+  output_limits: OutputLimits,
+) -> Bool {
+  reason is :limits_miss_target(named)
+    and identical(named, sample.input)
+    and not has_an_allowed_output(sample, samples, format, limit, output_limits)
+    and every lower in samples.all {
+      lower.input >= sample.input
+        or has_an_allowed_output(lower, samples, format, limit, output_limits)
+    }
 }
 
 // Whether this refusal names x, and says truly whether its value is beyond the output words.

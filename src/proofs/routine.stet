@@ -215,6 +215,77 @@ proof fn unserved_on_the_grid(
   same_outputs(target, function, samples, format, sample, sample.input)
 }
 
+proof fn same_allowed_outputs(
+  target: Target,
+  function: fn(F64) -> F64,
+  samples: Samples,
+  format: Format,
+  lowest: Int?,
+  highest: Int?,
+  allowed: OutputLimits,
+  sample: Sample,
+  x: F64,
+) {
+  require samples.kind == target.kind(), exact(sample.value) == exact(function(x))
+  require allowed.are_as_asked(format, lowest, highest)
+
+  claim words.has_an_allowed_output(sample, samples, format, target.size(), allowed)
+    == target.has_an_output_between(lowest, highest, format, function, x)
+}
+
+proof fn allowed_outputs_are_the_grids(
+  target: Target,
+  function: fn(F64) -> F64,
+  grid: [F64],
+  samples: Samples,
+  format: Format,
+  lowest: Int?,
+  highest: Int?,
+  allowed: OutputLimits,
+) {
+  require samples.kind == target.kind(), samples.are_from(function, grid)
+  require allowed.are_as_asked(format, lowest, highest)
+
+  claim every x in grid {
+    any sample in samples.all {
+      sample.input == x
+        and words.has_an_allowed_output(sample, samples, format, target.size(), allowed)
+          == target.has_an_output_between(lowest, highest, format, function, x)
+    }
+  } by {
+    if samples.all.first_where(sample => sample.input == x and sample.value == function(x))
+        is some(sample) {
+      prove exact(sample.value) == exact(function(x))
+      same_allowed_outputs(target, function, samples, format, lowest, highest, allowed, sample, x)
+    }
+  }
+}
+
+proof fn shut_out_on_the_grid(
+  target: Target,
+  function: fn(F64) -> F64,
+  grid: [F64],
+  samples: Samples,
+  format: Format,
+  lowest: Int?,
+  highest: Int?,
+  allowed: OutputLimits,
+  reason: Refusal,
+  sample: Sample,
+) {
+  spec x = sample.input
+
+  require samples.kind == target.kind(), samples.are_from(function, grid)
+  require allowed.are_as_asked(format, lowest, highest)
+  require is_in(grid, x), identical(sample.value, function(x))
+  require words.is_first_shut_out(sample, reason, samples, format, target.size(), allowed)
+
+  claim target.is_first_shut_out(x, lowest, highest, format, function, grid)
+
+  allowed_outputs_are_the_grids(target, function, grid, samples, format, lowest, highest, allowed)
+  same_allowed_outputs(target, function, samples, format, lowest, highest, allowed, sample, x)
+}
+
 proof fn refusal_on_the_grid(
   target: Target,
   function: fn(F64) -> F64,
@@ -222,12 +293,16 @@ proof fn refusal_on_the_grid(
   samples: Samples,
   format: Format,
   max_pieces: Int,
+  lowest: Int?,
+  highest: Int?,
+  allowed: OutputLimits,
   reason: Refusal,
 ) {
   require samples.kind == target.kind(), samples.are_from(function, grid)
-  require piecewise.is_true_refusal(reason, samples, format, target.size(), max_pieces)
+  require allowed.are_as_asked(format, lowest, highest)
+  require piecewise.is_true_refusal(reason, samples, format, target.size(), max_pieces, allowed)
 
-  claim target.is_true_routine_refusal(reason, format, max_pieces, function, grid)
+  claim target.is_true_routine_refusal(reason, format, max_pieces, lowest, highest, function, grid)
 
   match reason {
     :output_too_coarse(x) | :output_overflow(x) => {
@@ -239,7 +314,23 @@ proof fn refusal_on_the_grid(
         unserved_on_the_grid(target, function, grid, samples, format, reason, sample)
       }
     }
-    :needs_more_pieces(_) => outputs_are_the_grids(target, function, grid, samples, format)
+    :limits_miss_target(x) => {
+      prove every sample in samples.all {
+        if words.is_first_shut_out(sample, reason, samples, format, target.size(), allowed) {
+          target.is_first_shut_out(x, lowest, highest, format, function, grid)
+        }
+      } by {
+        shut_out_on_the_grid(
+          target, function, grid, samples, format, lowest, highest, allowed, reason, sample,
+        )
+      }
+    }
+    :needs_more_pieces(_) => {
+      outputs_are_the_grids(target, function, grid, samples, format)
+      allowed_outputs_are_the_grids(
+        target, function, grid, samples, format, lowest, highest, allowed,
+      )
+    }
     else => {}
   }
 }
@@ -251,14 +342,20 @@ proof fn routine_refusals_are_the_grids(
   samples: Samples,
   format: Format,
   max_pieces: Int,
+  lowest: Int?,
+  highest: Int?,
+  allowed: OutputLimits,
 ) {
   require samples.kind == target.kind(), samples.are_from(function, grid)
+  require allowed.are_as_asked(format, lowest, highest)
 
   claim every reason: Refusal {
-    if piecewise.is_true_refusal(reason, samples, format, target.size(), max_pieces) {
-      target.is_true_routine_refusal(reason, format, max_pieces, function, grid)
+    if piecewise.is_true_refusal(reason, samples, format, target.size(), max_pieces, allowed) {
+      target.is_true_routine_refusal(reason, format, max_pieces, lowest, highest, function, grid)
     }
   } by {
-    refusal_on_the_grid(target, function, grid, samples, format, max_pieces, reason)
+    refusal_on_the_grid(
+      target, function, grid, samples, format, max_pieces, lowest, highest, allowed, reason,
+    )
   }
 }

@@ -161,13 +161,31 @@ proof fn positions_are_words(
   }
 }
 
+spec fn is_no_further(word: Int, other: Int, number: Fraction) -> Bool {
+  (word * number.bottom - number.top).abs() <= (other * number.bottom - number.top).abs()
+}
+
 proof fn no_word_is_nearer(nearest: Int, other: Int, number: Fraction, format: Format) {
   require is_nearest_word(nearest, number, format), format.holds(other)
 
-  claim (nearest * number.bottom - number.top).abs() <= (other * number.bottom - number.top).abs()
+  claim is_no_further(nearest, other, number)
 }
 
-proof fn no_word_does_better(
+proof fn no_allowed_word_is_nearer(
+  nearest: Int,
+  other: Int,
+  number: Fraction,
+  format: Format,
+  output_limits: OutputLimits,
+) {
+  require is_nearest_word(nearest, number, format),
+    output_limits.fit(format),
+    output_limits.allow(other)
+
+  claim is_no_further(output_limits.held(nearest), other, number)
+}
+
+proof fn no_further_word_does_better(
   nearest: Int,
   other: Int,
   sample: Sample,
@@ -181,7 +199,7 @@ proof fn no_word_does_better(
   }
 
   require sample.is_exact(samples.kind, samples.input_places, samples.value_places)
-  require is_nearest_word(nearest, number, format), format.holds(other)
+  require is_no_further(nearest, other, number)
 
   require true_error(other, sample, samples, format).is_within(size)
 
@@ -201,7 +219,6 @@ proof fn no_word_does_better(
     true_error(other, sample, samples, format),
     size,
   )
-  no_word_is_nearer(nearest, other, number, format)
   mul_monotonic(
     sample.point.true_error(near).abs().top,
     sample.point.true_error(far).abs().top,
@@ -235,6 +252,42 @@ proof fn the_nearest_decides(
       error.is_within(exact(limit))
     }
   } by {
-    no_word_does_better(nearest, other, sample, samples, format, exact(limit))
+    no_word_is_nearer(nearest, other, number, format)
+    no_further_word_does_better(nearest, other, sample, samples, format, exact(limit))
+  }
+}
+
+// If any word that the output limits allow is within the limit, the nearest is once it's held.
+proof fn the_held_nearest_decides(
+  nearest: Int,
+  sample: Sample,
+  samples: Samples,
+  format: Format,
+  limit: F64,
+  output_limits: OutputLimits,
+  error: Fraction,
+) {
+  spec held = output_limits.held(nearest)
+  spec number = Fraction {
+    top: sample.point.y.value() * power(2, format.fraction_bits),
+    bottom: power(2, samples.value_places),
+  }
+
+  require sample.is_exact(samples.kind, samples.input_places, samples.value_places)
+  require is_nearest_word(nearest, number, format), output_limits.fit(format)
+  require error.equals(true_error(held, sample, samples, format))
+
+  claim has_an_allowed_output(sample, samples, format, limit, output_limits)
+    == error.is_within(exact(limit))
+
+  equals_have_one_size(error, true_error(held, sample, samples, format), exact(limit))
+  prove every other: Int {
+    if output_limits.allow(other)
+        and true_error(other, sample, samples, format).is_within(exact(limit)) {
+      error.is_within(exact(limit))
+    }
+  } by {
+    no_allowed_word_is_nearer(nearest, other, number, format, output_limits)
+    no_further_word_does_better(held, other, sample, samples, format, exact(limit))
   }
 }
