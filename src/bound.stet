@@ -28,8 +28,10 @@ pub fn lower_bound(terms: [Term], degree: Size) -> Ratio? {
 
   var values = Integer.from_int(0), scales = Integer.from_int(0)
   for at, term in terms {
-    // These are the two sums whose ratio is the bound.
+    // The bound is the ratio of this sum to the next.
     invariant values.value() == weighted_values(terms[..at])
+
+    // This one is never negative.
     invariant scales.value() == weighted_scales(terms[..at]) and scales.value() >= 0
 
     values = values.add(term.weight.mul(term.point.y))

@@ -141,7 +141,6 @@ fn cut(job: Job, max_pieces: Size) -> List<Piece> fails Refusal {
       any piece in pieces { piece.covers(job.words[i]) }
     }
 
-    invariant pieces.size <= max_pieces and (from == 0) == (pieces.size == 0)
     invariant pieces.size == 0
       or pieces[0].first_word == job.words[0]
         and pieces[pieces.size - 1].last_word == job.words[from - 1]

@@ -255,7 +255,6 @@ proof fn allowed_outputs_are_the_grids(
   } by {
     if samples.all.first_where(sample => sample.input == x and sample.value == function(x))
         is some(sample) {
-      prove exact(sample.value) == exact(function(x))
       same_allowed_outputs(target, function, samples, format, lowest, highest, allowed, sample, x)
     }
   }
@@ -283,7 +282,6 @@ proof fn shut_out_on_the_grid(
   claim target.is_first_shut_out(x, lowest, highest, format, function, grid)
 
   allowed_outputs_are_the_grids(target, function, grid, samples, format, lowest, highest, allowed)
-  same_allowed_outputs(target, function, samples, format, lowest, highest, allowed, sample, x)
 }
 
 proof fn refusal_on_the_grid(

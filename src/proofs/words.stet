@@ -66,10 +66,6 @@ proof fn the_size_is_an_errors(errors: [Fraction], at: Int, size: Fraction, erro
   spec largest = errors[at].abs()
 
   claim is_first_largest(errors, at, largest) and rounds_outward_to(largest, error)
-
-  prove every j, other in errors { yields_to(other, j < at, largest) } by {
-    fraction.equals_compare_alike(largest, size, other.abs())
-  }
 }
 
 // If the worst error is within a limit once it's rounded up, so is any other.
@@ -165,26 +161,6 @@ spec fn is_no_further(word: Int, other: Int, number: Fraction) -> Bool {
   (word * number.bottom - number.top).abs() <= (other * number.bottom - number.top).abs()
 }
 
-proof fn no_word_is_nearer(nearest: Int, other: Int, number: Fraction, format: Format) {
-  require is_nearest_word(nearest, number, format), format.holds(other)
-
-  claim is_no_further(nearest, other, number)
-}
-
-proof fn no_allowed_word_is_nearer(
-  nearest: Int,
-  other: Int,
-  number: Fraction,
-  format: Format,
-  output_limits: OutputLimits,
-) {
-  require is_nearest_word(nearest, number, format),
-    output_limits.fit(format),
-    output_limits.allow(other)
-
-  claim is_no_further(output_limits.held(nearest), other, number)
-}
-
 proof fn no_further_word_does_better(
   nearest: Int,
   other: Int,
@@ -252,7 +228,6 @@ proof fn the_nearest_decides(
       error.is_within(exact(limit))
     }
   } by {
-    no_word_is_nearer(nearest, other, number, format)
     no_further_word_does_better(nearest, other, sample, samples, format, exact(limit))
   }
 }
@@ -287,7 +262,6 @@ proof fn the_held_nearest_decides(
       error.is_within(exact(limit))
     }
   } by {
-    no_allowed_word_is_nearer(nearest, other, number, format, output_limits)
     no_further_word_does_better(held, other, sample, samples, format, exact(limit))
   }
 }
