@@ -1,6 +1,6 @@
 // Runs the package on a grid of a million inputs, and up to its default highest degree.
 
-import minimax { Format, approximate, default_max_degree, even_grid, fit }
+import minimax { Format, approximate, default_max_degree, even_grid, fit, routine }
 
 fn main() {
   million = even_grid(0.0, 1.0, (1 << 20) + 1)
@@ -10,6 +10,17 @@ fn main() {
   }
 
   if not found.fixed.meets_target { panic("29 fraction bits are enough for exp") }
+
+  // With no limits, this goes below 0 around a quarter.
+  format = Format { word_bits: 32, input_fraction_bits: 20, fraction_bits: 29 }
+  cube = routine(x => x * x * x, million, :absolute(0.04), format, lowest_output: 0)
+  if cube.pieces.size != 1 or cube.evaluate(1 << 18) != 0 { panic("the cube is held at 0") }
+  for i, x in million {
+    output = cube.evaluate(i) else panic("nothing overflows on the grid")
+    if output < 0 or (format.decode_value(output) - x * x * x).abs() > cube.error {
+      panic("each output is within the limits and the error")
+    }
+  }
 
   // Bernstein showed that the best error for |x| tends to 0.28017 / degree.
   grid = even_grid(-1.0, 1.0, 10_001)
