@@ -268,10 +268,15 @@ arithmetic of the `big` package, which is proved separately.
   `worst_input` is the lowest input that has it. The same holds for each piece on its own inputs.
 - A routine's pieces rise, there are at most `max_pieces`, and the device finds for each input of
   the grid the piece that it belongs to. Its `evaluate` gives just what unlimited integers would,
-  and gives none exactly when the word is outside the pieces' range or a number doesn't fit.
-- A routine's refusal of a target, a grid or an input is true. Where it says that no output word
-  will do, none will, and every lower input has one. It asks for more pieces only if every input is
-  a word and has one. That the pieces really are too few is only tested.
+  held between its limits, and gives none exactly when the word is outside the pieces' range or a
+  number doesn't fit.
+- A routine carries the limits that you gave, or the end of the word's range for one that you left
+  out, and `evaluate` never gives an output outside them, at any input word. With no limits, holding
+  changes no output.
+- A routine's refusal of a target, its limits, a grid or an input is true. Where it says that no
+  output word will do, or none between your limits, none will, and every lower input has one. It
+  asks for more pieces only if every input is a word and has one between your limits. That the
+  pieces really are too few is only tested.
 
 **Checked on every call,** with a proof that the check is enough. Nothing is proved about the search
 itself. If it went wrong, the call would be refused, panic or never end, and not break one of these.
@@ -287,8 +292,8 @@ itself. If it went wrong, the call would be refused, panic or never end, and not
   alternate in sign and match exactly. `least_error` is their size, rounded down.
 - `lost_in_rounding` comes from such a polynomial too, whose errors at the peaks are within the
   target. It gives the true error of the nearest floats, or infinity if one of them is infinite.
-- Every input of a routine's grid is exactly a word, from which the device gets to an output that
-  meets the target, with no overflow.
+- Every input of a routine's grid is exactly a word, from which the device gets to a held output
+  that meets the target, with no overflow.
 - No polynomial of a lower degree meets the target on a piece's inputs, and each entry of its
   `ruled_out` shows that at degree + 2 of them.
 
@@ -304,6 +309,8 @@ own.
   serves. Small grids are compared with brute force.
 - That a piece's coefficients are the nearest to its best polynomial's, that its shifts are as short
   as will fit, and that moving the grid changes only the positions.
+- That your limits change no cut, middle, degree, coefficient or shift, and the order of a routine's
+  refusals.
 - That the C for a routine gives what `evaluate` does. test/device.stet compiles it for words of 8,
   16, 32 and 64 bits.
 - That a call ends without a panic, a fit's `evaluate`, `decode_value`, the inputs between the ends
