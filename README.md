@@ -246,10 +246,13 @@ A call fails with a `Refusal`, which prints as a sentence.
 | `needs_more_pieces` | A routine needs more than `max_pieces`. Allow more, or loosen the target. |
 
 ## What's proved and what's tested
-The claims are on `fit`, `approximate` and `routine`, in minimax.stet. They're about your own grid,
-function and target, and the floats that you get back, each taken at its exact value. They cover the
-calls that return or are refused, for a function that has no side effects. They rely on the
-arithmetic of the `big` package, which is proved separately.
+The main claims are on `fit`, `approximate` and `routine`, in minimax.stet. They cover the calls that
+return or are refused, for a function that has no side effects. They rely on the arithmetic of the
+`big` package, which is proved separately. In all that follows:
+- An error is measured only at the inputs of your grid. Between them it can be much larger.
+- A polynomial is worked out exactly, with each float at its exact value. So a fit that meets the
+  target can still miss it in `evaluate`, which rounds. And a degree that's ruled out might have
+  served a device that rounds or holds its output.
 
 **Proved**
 - A fit's `error` is the true maximum, rounded up to the next float. No input of the grid does
@@ -257,38 +260,41 @@ arithmetic of the `big` package, which is proved separately.
 - Each peak is at an input of the grid, in rising order, and has the error that the returned
   coefficients have there, rounded away from 0.
 - An integer version's words are the nearest to the fit's coefficients, and nothing overflows on the
-  grid. Its `error` is the true maximum of the arithmetic above, rounded up, and `meets_target` says
-  exactly whether that's within the target.
-- The integer `evaluate` gives just what unlimited integers would, and gives none exactly when the
-  input, a shifted product or a sum doesn't fit. `encode_input` and `encode_value` give the nearest
-  word, and none exactly when there's none that fits.
-- A bad target or grid is refused, and each such refusal is true. `approximate` returns the fit that
-  `fit` does, and refuses nothing more than an overflow that's really there.
+  grid. Its `error` is the true maximum of its `evaluate`, rounded up. That may miss the target, and
+  `meets_target` says exactly whether it's met.
+- An integer version's `evaluate` gives just what unlimited integers would, and gives none exactly
+  when the input, a shifted product or a sum doesn't fit.
+- `encode_input` and `encode_value` round to the nearest word. They give none exactly when the
+  number isn't finite, or is out of a word's range once it's rounded.
+- A bad target or grid is refused, and each such refusal is true.
+- `approximate` returns the same fit as `fit`. It refuses only what `fit` refuses, or an overflow
+  that's really there.
 - A routine's `error` is the true maximum of the device's arithmetic on the grid, rounded up, and
   `worst_input` is the lowest input that has it. The same holds for each piece on its own inputs.
 - A routine's pieces rise, there are at most `max_pieces`, and the device finds for each input of
-  the grid the piece that it belongs to. Its `evaluate` gives just what unlimited integers would,
-  held between its limits, and gives none exactly when the word is outside the pieces' range or a
-  number doesn't fit.
+  the grid the piece that it belongs to.
+- A routine's `evaluate` gives just what unlimited integers would, held between its limits. It gives
+  none exactly when the word is below the first piece or above the last, or a number doesn't fit.
 - A routine carries the limits that you gave, or the end of the word's range for one that you left
   out, and `evaluate` never gives an output outside them, at any input word. With no limits, holding
   changes no output.
-- A routine's refusal of a target, its limits, a grid or an input is true. Where it says that no
-  output word will do, or none between your limits, none will, and every lower input has one. It
-  asks for more pieces only if every input is a word and has one between your limits. That the
-  pieces really are too few is only tested.
+- A routine's refusal of a target, its limits, a grid or an input is true. If it says that no output
+  word meets the target at an input, or none between your limits, it names the lowest such input.
+- A routine asks for more pieces only if every input is a word, and at each of them some output word
+  between your limits meets the target. That cutting at the middles really needs more pieces is only
+  tested. Cuts in other places might need fewer.
 
 **Checked on every call,** with a proof that the check is enough. Nothing is proved about the search
-itself. If it went wrong, the call would be refused, panic or never end, and not break one of these.
+itself. If it went wrong, the call might be refused, panic or never end, but these would still hold.
 - A fit meets its target at every input of the grid.
-- No polynomial of a lower degree meets the target, whatever fractions its coefficients are. Nor
-  does one up to `max_degree` after `needs_higher_degree`, or one below the degree that
+- No polynomial of a lower degree than a fit's meets the target, whatever fractions its coefficients
+  are. Nor does one up to `max_degree` after `needs_higher_degree`, or one below the degree that
   `lost_in_rounding` names.
 - Each entry of `ruled_out` names degree + 2 inputs of the grid, at which no polynomial of its
   degree meets the target.
 - The errors in `ruled_out` and `needs_higher_degree`, and `least_error`, are lower bounds: every
   polynomial of that degree does at least that badly.
-- The coefficients are the nearest floats to those of a polynomial whose errors at the peaks
+- A fit's coefficients are the nearest floats to those of a polynomial whose errors at the peaks
   alternate in sign and match exactly. `least_error` is their size, rounded down.
 - `lost_in_rounding` comes from such a polynomial too, whose errors at the peaks are within the
   target. It gives the true error of the nearest floats, or infinity if one of them is infinite.
@@ -317,3 +323,5 @@ own.
   of an `even_grid`, and the order in which the function is called.
 - That the search is quick: each exchange takes in one of the worst errors, only near ties need
   exact arithmetic, and test/speed.stet limits the time of two awkward fits and three routines.
+
+The C loop for an integer version is neither proved nor run by any test.
