@@ -56,3 +56,73 @@ word bits, input fraction bits, output fraction bits, and targets are absolute.
   staircases, noise, exact polynomials and grids spaced by powers.
 - The README's three programs print what it shows, and its C for an integer version gives the
   reported error in four 16-bit formats.
+
+## 2027-01-07, again, at 1a5b789
+Three more bugs, all about time. I found no wrong answer and no panic. The code hasn't changed since
+the review above, so its bug is still open.
+
+README.md says that a fit on a million inputs takes "tens of seconds" at a high degree, and minutes
+only if its inputs also differ in size by hundreds of powers of ten. None of these calls has such
+inputs. Each was timed in a `stet build`, with a core to itself.
+
+### Bug 1: a grid that's spaced by powers, over an F32's range, takes up to a quarter of an hour
+This is how one would sample the F32s from 0 to 1. They span 38 powers of ten.
+```stet
+grid = List.filled_by(100_001, i => (-126.0 * F64(i) / 100_000.0).exp2())
+minimax.fit(x => x.asin(), grid, :absolute(0.001))
+```
+**What it should do:** give `needs_higher_degree` in seconds. The inputs from 0.1 up get that refusal
+in 1.3 s, and it then holds for the whole grid. An even grid of a million gets it in 3 s.
+
+**What it did:** took 107 s, and 922 s with 1,000,001 inputs over the same range.
+
+A fit that succeeds is slow too. atan, with a relative target of 1e-13, on 500,000 such inputs and
+their negatives, takes 124 s. On a million even inputs from -1 to 1 it takes 4 s. Both have degree 31.
+
+### Bug 2: a relative target on a function that falls steeply takes minutes
+```stet
+minimax.fit(x => x.erfc(), minimax.even_grid(0.0, 10.0, 1_000_001), :relative(0.01))
+```
+**What it should do:** give `needs_higher_degree` in seconds. Every 100th input of that grid gets
+that refusal in 4 s, and it then holds for the whole grid.
+
+**What it did:** took 121 s. From 0 to 9, it took 145 s to give `lost_in_rounding`.
+
+### Bug 3: raising `max_degree` takes minutes, even on a small grid
+Raising it is the natural reply to `needs_higher_degree`.
+```stet
+minimax.fit(x => x.abs(), minimax.even_grid(-1.0, 1.0, 2001), :absolute(0.001), max_degree: 200)
+```
+**What it should do:** end in tens of seconds at most, which README.md gives for a high degree on 500
+times as many inputs. It names no degree at which that stops being so.
+
+**What it did:** took 366 s to give `needs_higher_degree`. A `max_degree` of 100 takes 14 s.
+
+### For the owner to decide
+These go on from the list above, and are written the same way.
+
+9. **A looser target can be refused where a tighter one is served.** sin(pi * x / 2) on all 16,385
+   words from 0 to 1 of 16, 14, 14 is one piece with a target of 0.0001, and three with 0.00015. So
+   with a `max_pieces` of 1, the looser target is refused, with the advice to "loosen the target".
+   NOTES.md's rule that a degree is never raised allows this.
+10. **A routine can give nothing between the inputs of an ordinary grid.** sin on
+    `even_grid(0.0, 4.0, 33)` in 16, 12, 14, with a target of 0.0002, has an `error` of 0.00008. But
+    `evaluate` gives none at 62 words from 6403 to 6467, around the crest, though the output could
+    go up to 2. With 257 inputs and 15 output fraction bits, it's 53 words. The routine gives no
+    sign that it has such words.
+11. **The error in `needs_higher_degree` can be far below the best that's possible.** It's only a
+    lower bound, but it reads like the target to try next. exp on 20,001 inputs from -87 to 88, with
+    a relative target of 0.001, is told "at least 0.00114", where the best is above 0.9998. sqrt on
+    10,001 inputs from 0 to 1, with a target of 1e-6, is told 0.0002, where it's about 0.0035.
+
+### What I tried
+- 1,500 random fits and 1,500 random routines, on grids of up to about 1,500 inputs, where the review
+  above checked answers on up to 40. They had absolute and relative targets, and even, random and
+  clustered grids. The 1,984 that weren't refused were checked in Python's fractions. Each fit was
+  the rounded best polynomial of its degree, with true errors and evidence. Each routine met its
+  target with no overflow, and only its positions changed when its grid was moved.
+- Those 1,500 routines again at e63e54d, before there were limits. No answer or refusal differed.
+- About 100 calls for time: relative targets, values that span hundreds of powers of ten, grids of
+  F32s, outliers, a raised `max_degree`, integer tables with a target of 0, and activation functions.
+- A routine on 16,777,216 inputs, as from a 24-bit ADC, which took 14 s and 6 GB.
+- `stet run` and `stet release` of a program that imports the package. Both work.
