@@ -18,6 +18,20 @@ test "an even grid runs from one end to the other" (first: F64, last: F64, inner
   expect if first <= last { grid.is_sorted() } else { grid.reversed().is_sorted() }
 }
 
+test "an even grid around 0 has 0 in its middle, where a sine has no relative error" {
+  end = each(0.7, 0.1)
+  grid = even_grid(-end, end, 7)
+  expect grid[3].bits() == 0 and grid[4..] == grid[..3].reversed().map(x => -x)
+  expect fit(x => x.sin(), grid, :relative(0.001)) fails :relative_to_zero(x) and x == 0.0
+}
+
+test "a falling even grid around 0 is symmetric too, and whole numbers stay whole" {
+  grid = even_grid(0.7, -0.7, 6)
+  expect grid[0] == 0.7 and grid[5] == -0.7 and every i in 1..6 { grid[i - 1] > grid[i] }
+  expect grid == grid.reversed().map(x => -x)
+  expect even_grid(-2.0, 2.0, 5) == [-2.0, -1.0, 0.0, 1.0, 2.0]
+}
+
 test "the best line for a square is returned with its peaks, and the evidence against a constant" {
   expect fit(x => x * x, even_grid(0.0, 1.0, 9), :absolute(0.2)) == Fit {
     degree: 1,
