@@ -238,6 +238,13 @@ pub fn even_grid(first: F64, last: F64, count: Size) -> List<F64> {
 
   claim result.size == count and identical(result[0], first) and identical(result[count - 1], last)
 
+  // Between opposite ends, each input is the opposite of its mirror, and a middle is 0 and not -0.
+  // That finite ends give no NaN is only tested.
+  claim if first == -last and last.is_finite() {
+    (every i in 0..count { result[i] == -result[count - 1 - i] or result[i].is_nan() })
+      and (count % 2 == 0 or identical(result[count / 2], 0.0))
+  }
+
   // Ends that are very far apart are divided by a power of two, so that no step overflows.
   scale = if ((last - first) * F64(count)).is_finite() { 1.0 } else { F64(1).ldexp(64) }
   span = last / scale - first / scale

@@ -1,4 +1,5 @@
 import math { pi }
+import ./src/ratio { Ratio }
 
 test "an even grid has exact ends" {
   expect even_grid(-1.0, 1.0, 5) == [-1.0, -0.5, 0.0, 0.5, 1.0]
@@ -30,6 +31,33 @@ test "a falling even grid around 0 is symmetric too, and whole numbers stay whol
   expect grid[0] == 0.7 and grid[5] == -0.7 and every i in 1..6 { grid[i - 1] > grid[i] }
   expect grid == grid.reversed().map(x => -x)
   expect even_grid(-2.0, 2.0, 5) == [-2.0, -1.0, 0.0, 1.0, 2.0]
+}
+
+// An input is exact wherever a float can be, and otherwise is one of the floats on either side.
+fn check_grid_around_zero(end: F64, steps: Int) {
+  grid = even_grid(-end, end, steps + 1)
+  expect grid == grid.reversed().map(x => -x)
+  expect steps % 2 == 1 or grid[steps / 2].bits() == 0
+  expect if end >= 0.0 { grid.is_sorted() } else { grid.reversed().is_sorted() }
+
+  whole = Ratio.from_float(end)
+  for i, x in grid {
+    place = Ratio {
+      numerator: whole.numerator.mul_int(2 * i - steps),
+      denominator: whole.denominator.mul_int(steps),
+    }
+
+    expect x == place.rounded_inward() or x == place.rounded_outward()
+  }
+}
+
+test "an even grid between any opposite ends is symmetric, and even" (end: F64, inner: u8) {
+  if end.is_finite() { check_grid_around_zero(end, Int(inner) + 1) }
+}
+
+test "an even grid around 0 is exact where floats can be, at any scale" (digits: i32, inner: u8) {
+  steps = Int(inner) + 1
+  check_grid_around_zero(F64(digits * steps).ldexp(each(-1074, -1030, -20, 984)), steps)
 }
 
 test "the best line for a square is returned with its peaks, and the evidence against a constant" {
