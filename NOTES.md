@@ -21,6 +21,7 @@
 9. No polynomial of a lower degree would have done for any piece.
 10. A routine never gives an output outside my limits, at any input word.
 11. With no limits, a routine's output is never held: it's just what its arithmetic gives.
+12. An even grid whose ends are opposites is exactly symmetric, and the middle of an odd count is 0.
 
 ## Other rules
 - An integer version that misses the target, but doesn't overflow, is returned with its own error
@@ -38,6 +39,7 @@
   Where the best error is 0, or as small as the coefficients' rounding, the peaks needn't alternate.
 - A `Format` with more than 126 fraction bits, or whose input has more than 2 * word_bits - 2, is the
   caller's mistake, and panics. So does an `even_grid` of fewer than two inputs.
+- Between opposite ends, an `even_grid`'s input is exactly in its place wherever a float can be.
 - A routine's piece is cut at its middle only if no degree up to `max_degree` meets the target, or
   its integers overflow or miss the target. Its degree is never raised to make up for rounding.
 - My limits play no part in choosing a routine's pieces. A cut and a degree are judged before the

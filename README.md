@@ -36,7 +36,7 @@ demo/main.stet makes a sine, and prints its peaks and the evidence against each 
 | `approximate(function, grid, target, format)` | Returns `fit` and its integer version, `fixed`. |
 | `fit(function, grid, target)` | Returns just the fit. |
 | `routine(function, grid, target, format)` | Returns integer arithmetic, in one or more pieces, that meets the target. |
-| `even_grid(first, last, count)` | Returns evenly spaced inputs. Any other list of inputs will do, in any order. |
+| `even_grid(first, last, count)` | Returns evenly spaced inputs, which are exactly symmetric if the ends are opposites. Any other list of inputs will do, in any order. |
 
 A target is `:absolute(e)`, for p(x) - f(x), or `:relative(e)`, for that divided by |f(x)|. An error
 that equals it meets it. `approximate`, `fit` and `routine` also take `max_degree`, which is 40 by
@@ -266,6 +266,8 @@ return or are refused, for a function that has no side effects. They rely on the
   when the input, a shifted product or a sum doesn't fit.
 - `encode_input` and `encode_value` round to the nearest word. They give none exactly when the
   number isn't finite, or is out of a word's range once it's rounded.
+- An `even_grid` has exactly the ends that you gave. If they're finite and opposite, the middle of
+  an odd count is 0, and each input that isn't NaN is exactly the opposite of its mirror.
 - A bad target or grid is refused, and each such refusal is true.
 - `approximate` returns the same fit as `fit`. It refuses only what `fit` refuses, or an overflow
   that's really there.
@@ -319,8 +321,9 @@ own.
   refusals.
 - That the C for a routine gives what `evaluate` does. test/device.stet compiles it for words of 8,
   16, 32 and 64 bits.
-- That a call ends without a panic, a fit's `evaluate`, `decode_value`, the inputs between the ends
-  of an `even_grid`, and the order in which the function is called.
+- That a call ends without a panic, a fit's `evaluate`, `decode_value`, that the inputs between
+  the finite ends of an `even_grid` are finite and evenly spaced, and the order in which the function
+  is called.
 - That the search is quick: each exchange takes in one of the worst errors, only near ties need
   exact arithmetic, and test/speed.stet limits the time of two awkward fits and three routines.
 

@@ -233,6 +233,7 @@ pub fn routine(
 }
 
 // Returns evenly spaced inputs, of which the first is exactly `first` and the last exactly `last`.
+// If those are opposites, the grid is exactly symmetric.
 pub fn even_grid(first: F64, last: F64, count: Size) -> List<F64> {
   require count >= 2
 
@@ -251,8 +252,24 @@ pub fn even_grid(first: F64, last: F64, count: Size) -> List<F64> {
   List.filled_by(count, i => {
     if i == 0 { return first }
     if i == count - 1 { return last }
-    (first / scale + span * F64(i) / F64(count - 1)) * scale
+    if first != -last {
+      return (first / scale + span * F64(i) / F64(count - 1)) * scale
+    }
+
+    // An input and its mirror come from one number. Adding it to 0 keeps either from being -0.
+    half_steps = 2 * i - (count - 1)
+    if half_steps == 0 { return 0.0 }
+    nearer_last = share_of(last / scale, F64(half_steps.abs()), F64(count - 1)) * scale
+    if half_steps > 0 { 0.0 + nearer_last } else { 0.0 - nearer_last }
   })
+}
+
+// Returns whole * part / parts. What the product and the quotient lose to rounding is added back,
+// so the result is exact if any float is.
+fn share_of(whole: F64, part: F64, parts: F64) -> F64 {
+  product = whole * part
+  quotient = product / parts
+  quotient + ((-quotient).mul_add(parts, product) + whole.mul_add(part, -product)) / parts
 }
 
 fn Target.checked(self) -> (ErrorKind, Limit) fails Refusal {
