@@ -1,7 +1,9 @@
 // Routines for the requests that users have made, and for the edges of what they may ask.
 
 import math { pi }
-import minimax { Format, OutputLimits, Piece, Refusal, Routine, RuledOut, Target, routine }
+import minimax {
+  Format, OutputLimits, Piece, Refusal, Routine, RuledOut, Target, even_grid, routine,
+}
 
 fn format_of(word_bits: Int, input_fraction_bits: Int, fraction_bits: Int) -> Format {
   Format { word_bits, input_fraction_bits, fraction_bits }
@@ -291,4 +293,35 @@ test "holding doesn't hide an overflow" {
   (grid, target, format) = ([-100.0, -99.0, -98.0, 100.0], Target.absolute(0.0), Format(8, 0))
   found = routine(x => if x < 0.0 { x + 200.0 } else { 0.0 }, grid, target, format, 1, 2, 0, 110)
   expect outputs_of(found, [-91, -73, -72]) == [109, 110, none]
+}
+
+fn words_without_output(found: Routine, first: Int, last: Int) -> List<Int> {
+  List.filled_by(last - first + 1, i => first + i).filter(word => found.evaluate(word) is none)
+}
+
+test "a sine has an output at its crest, which is between two inputs" {
+  found = routine(x => x.sin(), even_grid(0.0, 4.0, 33), :absolute(0.0002), format_of(16, 12, 14))
+  expect found.pieces.map(piece => (piece.first_word, piece.last_word, piece.degree))
+    == [(0, 7680, 5), (8192, 16384, 5)]
+  expect words_without_output(found, -1, 16385) == [-1, 16385]
+  expect found.evaluate(6434) is some(crest) and (crest - 16384).abs() <= 4
+}
+
+test "a sine whose crest is beyond the output words is cut until every word has an output" {
+  found = routine(x => x.sin(), even_grid(0.0, 4.0, 257), :absolute(0.0002), format_of(16, 12, 15))
+  expect found.error <= 0.0002 and words_without_output(found, 0, 16384).is_empty()
+}
+
+test "in wide words, a tanh has an output between two pieces" {
+  format = format_of(32, 28, 30)
+  found = routine(x => x.tanh(), even_grid(-4.0, 4.0, 257), :absolute(1e-7), format)
+  expect found.error <= 1e-7
+  expect found.evaluate(-6_000_000) is some(output)
+    and format.decode_value(output).is_near(-0.02235, 0.0001)
+}
+
+test "a parabola with room between its inputs is still one exact piece" {
+  found = routine(x => (x - 2.0).powi(2) - 1.0, [0.0, 1.0, 3.0, 4.0], :absolute(0.0), Format(16, 0))
+  expect found.pieces.map(piece => piece.degree) == [2]
+  expect outputs_of(found, [0, 1, 2, 3, 4]) == [3, 0, -1, 0, 3]
 }
