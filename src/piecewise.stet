@@ -26,6 +26,8 @@ pub type Routine {
   pub readonly worst_input: F64,
 }
   claim are_rising(@pieces)
+  // Nothing overflows between the grid's inputs either.
+  claim runs_throughout(@format, @pieces)
 
 pub fn built(
   samples: Samples,
@@ -89,6 +91,7 @@ pub fn built(
 // word outside the grid's range, or if the arithmetic overflows, as it may off the grid.
 pub fn Routine.evaluate(self, input: Int) -> Int? {
   claim (result is not none) == runs_at(@format, @pieces, input)
+  claim (result is not none) == is_in_range(@format, @pieces, input)
   claim if result is some(word) { word == output_at(@pieces, @output_limits, input) }
 
   // No output is outside the limits, whatever the input.
@@ -182,6 +185,22 @@ pub spec fn runs_at(format: Format, pieces: [Piece], word: Int) -> Bool {
   owner_of(pieces, word) is some(i)
     and word <= pieces[pieces.size - 1].last_word
     and pieces[i].runs_at(format, word)
+}
+
+// Whether a word is from the lowest input to the highest, and its distance from its piece's middle
+// fits in a word.
+spec fn is_in_range(format: Format, pieces: [Piece], word: Int) -> Bool {
+  owner_of(pieces, word) is some(i)
+    and word <= pieces[pieces.size - 1].last_word
+    and format.holds(word - pieces[i].middle)
+}
+
+spec fn runs_throughout(format: Format, pieces: [Piece]) -> Bool {
+  opaque
+
+  every word: Int {
+    if is_in_range(format, pieces, word) { runs_at(format, pieces, word) }
+  }
 }
 
 // The output word that a device would give if nothing could overflow.

@@ -414,9 +414,18 @@ fn check_routine(problem: Problem, found: Routine, max_degree: Int) -> List<Prob
   expect parts.map(part => input_word(part.rows[0].0, found.format))
     == found.pieces.map(piece => piece.first_word)
 
-  for word in -130..130 { expect found.evaluate(word) == routine_output(found, word) }
+  for word in -130..130 { check_output(found, word) }
 
   parts
+}
+
+// A word gives nothing only if it's outside the grid's range, or too far from its piece's middle.
+fn check_output(found: Routine, word: Int) {
+  output = routine_output(found, word)
+  expect found.evaluate(word) == output
+  if output is not none or word > found.pieces[found.pieces.size - 1].last_word { return }
+  piece = found.pieces.last_where(each_piece => each_piece.first_word <= word) else return
+  expect in_word(whole(word).minus(whole(piece.middle)).top, found.format) is none
 }
 
 test "a routine's numbers are right to the last bit" {
@@ -593,4 +602,27 @@ test "any floats that are words get a routine that's right, or have no output wo
   }
 
   _ = check_routine(problem, found, 40)
+}
+
+type Roomy = Int where 8 <= it <= 64
+
+// A polynomial through a few scattered values swings far beyond them.
+test "in words of any width, a sparse table has an output all through each of its gaps" (
+  rows: Rows,
+  step: u8,
+  word_bits: Roomy,
+  max_degree: Few,
+) {
+  format = Format { word_bits, input_fraction_bits: word_bits - 5, fraction_bits: word_bits - 5 }
+  problem = Problem(rows.map(((x, y)) => (F64(x), F64(y))), F64(step) / 128.0, false)
+  found = problem.routine(format, max_degree)
+  _ = check_routine(problem, found, max_degree)
+
+  words = problem.grid().map(x => input_word(x, format))
+  for i in 1..words.size {
+    gap = i128(words[i]) - words[i - 1]
+    for part in 1..16 { check_output(found, Int(words[i - 1] + gap * part / 16)) }
+
+    check_output(found, words[i] - 1)
+  }
 }
