@@ -41,7 +41,7 @@ pub fn shifted(total: Int, factor: Int, shift: Shift) -> i128 {
   (product + ((i128(1) << shift) >> 1)) >> shift
 }
 
-spec fn moved(n: Int, shift: Shift) -> Int {
+pub spec fn moved(n: Int, shift: Shift) -> Int {
   if shift < 0 { n * (1 << -shift) } else { (n + (1 << shift) / 2) >> shift }
 }
 

@@ -129,6 +129,15 @@ fn Ratio.at_rank(rank: Rank) -> Ratio {
   Ratio { numerator: float.step_count(rank), denominator: power_of_two(1074) }
 }
 
+// Returns the quotient, rounded down.
+pub fn floor_of(numerator: Integer, denominator: Integer) -> Integer {
+  require is_positive(denominator)
+
+  claim 0 <= numerator.value() - result.value() * denominator.value() < denominator.value()
+
+  (numerator.div_rem_floor(denominator) else panic("a denominator is positive")).quotient
+}
+
 pub fn power_of_two(exponent: Size) -> Integer {
   claim result.value() == power(2, exponent)
 

@@ -8,7 +8,7 @@
 
 import big { Integer }
 import ./polynomial { Polynomial }
-import ./ratio { Ratio }
+import ./ratio { Ratio, floor_of }
 import ./samples { ErrorKind, Point, Sample }
 import ./view { View }
 
@@ -138,8 +138,4 @@ fn InIntegers.standing(self, point: Point) -> Standing {
 
   log = Ratio { numerator: excess, denominator: point.scale.shl(@places) }.log2()
   :above(Excess { is_high: not difference.negative, log })
-}
-
-fn floor_of(numerator: Integer, denominator: Integer) -> Integer {
-  (numerator.div_rem_floor(denominator) else panic("a denominator is positive")).quotient
 }
