@@ -1,10 +1,7 @@
 # Notes
 
 ## Open questions about the spec
-- What should happen when my limits keep an output from meeting my target, as a lowest of 0 does
-  where the function is -1 and the target is 0.5? The ticket for limits doesn't say, and holding the
-  output there would break rule 7. So for now the call is refused, and names the lowest such input.
-  To get a curve that's cut off at a limit, I cut the function off too, as in `x => max(f(x), 0.0)`.
+None.
 
 ## Rules that must always hold
 1. The error that I'm told is the true maximum over my grid. No input does worse, and one does that
@@ -22,6 +19,8 @@
 10. A routine never gives an output outside my limits, at any input word.
 11. With no limits, a routine's output is never held: it's just what its arithmetic gives.
 12. An even grid whose ends are opposites is exactly symmetric, and the middle of an odd count is 0.
+13. A routine gives an output at every word from its lowest input to its highest, unless the word's
+    distance from its piece's middle doesn't fit in a word.
 
 ## Other rules
 - An integer version that misses the target, but doesn't overflow, is returned with its own error
@@ -41,7 +40,10 @@
   caller's mistake, and panics. So does an `even_grid` of fewer than two inputs.
 - Between opposite ends, an `even_grid`'s input is exactly in its place wherever a float can be.
 - A routine's piece is cut at its middle only if no degree up to `max_degree` meets the target, or
-  its integers overflow or miss the target. Its degree is never raised to make up for rounding.
+  its integers miss the target or have no room at some word before the next piece. Its degree is
+  never raised to make up for rounding.
+- A piece that spans over a million words, not all of them inputs, may get a longer shift or a cut
+  where a total stays within its roundings of a word's end, even if it never quite overflows.
 - My limits play no part in choosing a routine's pieces. A cut and a degree are judged before the
   output is held, even where holding it would have saved a cut or let a lower degree do.
 - The `error` and `worst_input` of a routine, and of each piece, are those of the held outputs.

@@ -80,8 +80,13 @@ It's an overflow if an input, a coefficient, a shifted product or a sum doesn't 
 
 ## Routines
 A routine meets your target at every input of the grid, in the very integers that your device
-computes, and never overflows there. Each input has to be exactly an input word. The format's
-`fraction_bits` are the output's, and the package chooses those of every number on the way.
+computes. Each input has to be exactly an input word. The format's `fraction_bits` are the output's,
+and the package chooses those of every number on the way.
+
+It also gives an output at every word from its lowest input to its highest, between its pieces too.
+The one exception is a word whose distance from its piece's middle doesn't fit in a word, which
+takes a gap between two pieces of more than a quarter of all the words. The target and the errors
+are still about your grid alone, so an output between its inputs can be far off.
 
 ```stet
 import local/minimax { Format }
@@ -111,9 +116,9 @@ the error is 0.478, at 1545
 ```
 The whole grid begins as one piece. A piece's polynomial is in the distance from its middle, and has
 the lowest degree that meets the target on its inputs. If there's none up to `max_degree`, or its
-integers overflow or miss the target, the piece is cut in two: the inputs below its middle, and the
-rest. The degree is never raised to make up for rounding, so a target of less than about one step of
-the output can take very many pieces.
+integers miss the target or have no room at some word before the next piece, the piece is cut in
+two: the inputs below its middle, and the rest. The degree is never raised to make up for rounding,
+so a target of less than about one step of the output can take very many pieces.
 
 A routine has `format`, `pieces` in rising order, `output_limits`, `error`, `worst_input` and
 `evaluate(word)`.
@@ -123,13 +128,13 @@ A routine has `format`, `pieces` in rising order, `output_limits`, `error`, `wor
 | `first_word`, `last_word` | The words of its lowest and highest inputs. |
 | `middle` | The word halfway between them, rounded up. |
 | `degree`, `coefficients` | The polynomial in words, with the constant term first. |
-| `shifts` | One for each coefficient, as short as will fit. `shifts[0]` makes the output, and is the only one that can be negative, which moves it left. |
+| `shifts` | One for each coefficient, as short as leaves room at every word. `shifts[0]` makes the output, and is the only one that can be negative, which moves it left. |
 | `error`, `worst_input` | The largest error of the device's outputs on its inputs, worked out exactly and rounded up, and the lowest input that has it. |
 | `ruled_out` | The evidence against each lower degree, as in a fit, at your own inputs. |
 
 `evaluate` takes any input word, and does just what this code does. A word between two pieces
-belongs to the lower. A word outside the grid's range, or an overflow, gives nothing. If your grid
-has every word of its range, nothing can overflow, and you can leave out the calls of `fits`.
+belongs to the lower. A word outside the grid's range gives nothing, and so does one whose distance
+doesn't fit. Nothing else can overflow, so you can leave out every call of `fits` but the first.
 `lowest` and `highest` are the routine's `output_limits`.
 
 ```c
@@ -220,7 +225,7 @@ held from 0 to 16384
 [0, 8175, 16384]
 ```
 With no limits, those outputs are -12, 8175 and 16395. The device holds its output as its very last
-step, at words on the grid and between its inputs. An overflow on the way still gives nothing.
+step, at words on the grid and between its inputs.
 
 The limits change no cut, middle, degree, coefficient or shift. The `error` and `worst_input` of the
 routine, and of each piece, are those of the held outputs, which still meet your target. So if the
@@ -276,7 +281,8 @@ return or are refused, for a function that has no side effects. They rely on the
 - A routine's pieces rise, there are at most `max_pieces`, and the device finds for each input of
   the grid the piece that it belongs to.
 - A routine's `evaluate` gives just what unlimited integers would, held between its limits. It gives
-  none exactly when the word is below the first piece or above the last, or a number doesn't fit.
+  none exactly when the word is below the first piece or above the last, or its distance from its
+  piece's middle doesn't fit in a word. That nothing else overflows rests on a check, below.
 - A routine carries the limits that you gave, or the end of the word's range for one that you left
   out, and `evaluate` never gives an output outside them, at any input word. With no limits, holding
   changes no output.
@@ -301,7 +307,9 @@ itself. If it went wrong, the call might be refused, panic or never end, but the
 - `lost_in_rounding` comes from such a polynomial too, whose errors at the peaks are within the
   target. It gives the true error of the nearest floats, or infinity if one of them is infinite.
 - Every input of a routine's grid is exactly a word, from which the device gets to a held output
-  that meets the target, with no overflow.
+  that meets the target.
+- No number overflows at any word of a routine's range whose distance fits, on the grid or off it,
+  in words of any width.
 - No polynomial of a lower degree meets the target on a piece's inputs, and each entry of its
   `ruled_out` shows that at degree + 2 of them.
 
@@ -315,6 +323,8 @@ own.
   integer version.
 - Where a routine's middles and cuts are, that no other piece is cut, and that a single input always
   serves. Small grids are compared with brute force.
+- That the check for overflow asks for no needless room on a grid that has every word of its range,
+  or in a piece of up to a million words.
 - That a piece's coefficients are the nearest to its best polynomial's, that its shifts are as short
   as will fit, and that moving the grid changes only the positions.
 - That your limits change no cut, middle, degree, coefficient or shift, and the order of a routine's

@@ -6,7 +6,8 @@ import ./exchange { Stop }
 import ./fitting { RuledOut, are_ruled_out, evidence_from }
 import ./fixed_point { Format }
 import ./float { exact }
-import ./output_limits { OutputLimits }
+import ./headroom { Reach, has_room }
+import ./output_limits { OutputLimits, widest_limits }
 import ./polynomial { Polynomial }
 import ./ratio { Ratio }
 import ./reference { Reference }
@@ -61,7 +62,7 @@ pub fn middle_of(first_word: Int, last_word: Int) -> Int {
 }
 
 // Returns the piece for the samples from `from` up to `to`, or none if they get no polynomial, or
-// its integers overflow or miss the limit.
+// its integers miss the limit or have no room at some word that the piece would be used for.
 pub fn Job.piece(self, from: Size, to: Size) -> Piece? {
   require from < to <= @words.size
   proved require are_words(@words, @samples, @format)
@@ -72,6 +73,7 @@ pub fn Job.piece(self, from: Size, to: Size) -> Piece? {
 
   claim if result is some(piece) { serves(piece, @samples, @format, @limit, @output_limits) }
   claim if result is some(piece) { is_lowest(piece, @samples, @format, @limit, @max_degree) }
+  claim if result is some(piece) { piece.runs_up_to(@format, @last_word_before(to)) }
 
   inputs = @words[from..to]
   (first_word, last_word) = (@words[from], @words[to - 1])
@@ -84,9 +86,14 @@ pub fn Job.piece(self, from: Size, to: Size) -> Piece? {
     Ratio { ..coefficient, numerator: coefficient.numerator.shl(@format.fraction_bits) }
   })
 
-  Integers { coefficients, shifts } = try scaling.rounded(in_words, distances, @format)
+  // No integers could help at a distance that doesn't fit in a word.
+  farthest = min(i128(@last_word_before(to)) - middle, widest_limits(@format).highest)
+  reach = Reach { first: first_word - middle, last: Int(farthest), input_count: inputs.size }
+  Integers { coefficients, shifts } = try scaling.rounded(in_words, reach, @format)
 
   // Nothing that chose the integers is trusted from here on.
+  if not has_room(@format, coefficients, shifts, reach) { return none }
+
   var outputs = List<Int>()
   for at, word in inputs {
     invariant outputs.size == at and every i, output in outputs {
@@ -97,7 +104,7 @@ pub fn Job.piece(self, from: Size, to: Size) -> Piece? {
       device.never_overflows(@format, coefficients, shifts, @words[i] - middle)
     }
 
-    outputs.push(try device.run(@format, middle, coefficients, shifts, word))
+    outputs.push(device.run(@format, middle, coefficients, shifts, word) else panic("there's room"))
   }
 
   // A piece is judged before its outputs are held, so that the output limits never move a cut.
@@ -149,6 +156,14 @@ pub fn Job.piece(self, from: Size, to: Size) -> Piece? {
   found
 }
 
+// Returns the last word that a piece is used for, if its samples end before `to`. A word between
+// two pieces belongs to the lower.
+pub fn Job.last_word_before(self, to: Size) -> Int {
+  require 0 < to <= @words.size
+
+  if to == @words.size { @words[to - 1] } else { @words[to] - 1 }
+}
+
 // The view is of the samples from `from` on. Returns none if every degree is ruled out.
 fn Job.lowest_degree(self, centered: View, from: Size) -> Lowest? {
   proved require are_words(@words, @samples, @format)
@@ -194,6 +209,15 @@ pub spec fn Piece.covers(self, word: Int) -> Bool { @first_word <= word <= @last
 
 pub spec fn Piece.runs_at(self, format: Format, word: Int) -> Bool {
   device.never_overflows(format, @coefficients, @shifts, word - @middle)
+}
+
+// The piece runs from its lowest input up to this word, wherever the distance fits.
+pub spec fn Piece.runs_up_to(self, format: Format, last: Int) -> Bool {
+  opaque
+
+  every word in @first_word..=last {
+    if format.holds(word - @middle) { @runs_at(format, word) }
+  }
 }
 
 pub spec fn Piece.output_at(self, output_limits: OutputLimits, word: Int) -> Int {

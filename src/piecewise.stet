@@ -13,7 +13,8 @@ import ./words {
   the_largest_is_the_worst, true_error, word_of,
 }
 
-// Integer arithmetic that meets a target at every input of its grid, and never overflows there.
+// Integer arithmetic that meets a target at every input of its grid, and has an output between
+// them.
 pub type Routine {
   pub readonly format: Format,
   // These are in rising order.
@@ -83,12 +84,14 @@ pub fn built(
     the_owner_serves(pieces, i, samples, format, limit, output_limits)
   }
 
+  proof no_word_is_left_out(format, pieces)
   Routine { format, pieces, output_limits, error, worst_input: worst.input }
 }
 
 // Returns the output word for an input word, just as a device would. A word between two pieces
-// belongs to the lower, and the last step holds the output between its limits. Returns none for a
-// word outside the grid's range, or if the arithmetic overflows, as it may off the grid.
+// belongs to the lower, and the last step holds the output between its limits. Returns none only
+// for a word that's outside the grid's range, or whose distance from its piece's middle doesn't fit
+// in a word.
 pub fn Routine.evaluate(self, input: Int) -> Int? {
   claim (result is not none) == runs_at(@format, @pieces, input)
   claim (result is not none) == is_in_range(@format, @pieces, input)
@@ -134,6 +137,7 @@ fn cut(job: Job, max_pieces: Size) -> List<Piece> fails Refusal {
     }
   }
 
+  claim if succeeds { run_up_to(job.format, result, job.words[job.words.size - 1]) }
   claim if fails reason { reason == :needs_more_pieces(max_pieces) }
 
   // The samples before `from` are served. The cuts are among the rest, with the nearest last.
@@ -147,6 +151,8 @@ fn cut(job: Job, max_pieces: Size) -> List<Piece> fails Refusal {
     invariant pieces.size == 0
       or pieces[0].first_word == job.words[0]
         and pieces[pieces.size - 1].last_word == job.words[from - 1]
+
+    invariant pieces.size == 0 or run_up_to(job.format, pieces, job.last_word_before(from))
 
     // A cut is never undone, so there's no need to look further.
     if pieces.size + cuts.size + 1 > max_pieces { fail :needs_more_pieces(max_pieces) }
@@ -200,6 +206,13 @@ spec fn runs_throughout(format: Format, pieces: [Piece]) -> Bool {
 
   every word: Int {
     if is_in_range(format, pieces, word) { runs_at(format, pieces, word) }
+  }
+}
+
+// Each piece runs until the next begins, and the last runs up to this word.
+spec fn run_up_to(format: Format, pieces: [Piece], last: Int) -> Bool {
+  every i, piece in pieces {
+    piece.runs_up_to(format, if i + 1 < pieces.size { pieces[i + 1].first_word - 1 } else { last })
   }
 }
 
@@ -288,4 +301,10 @@ proof fn the_owner_serves(
   require any piece in pieces { piece.covers(word) }
 
   claim serves_at(pieces, sample, samples, format, limit, output_limits)
+}
+
+proof fn no_word_is_left_out(format: Format, pieces: [Piece]) {
+  require pieces.size > 0, run_up_to(format, pieces, pieces[pieces.size - 1].last_word)
+
+  claim runs_throughout(format, pieces)
 }

@@ -4,21 +4,19 @@
 // than none. Each shift is the difference between one step's places and the next's.
 
 import big { Integer }
-import ./device { Shift, shifted }
+import ./device { Shift }
 import ./fixed_point { Format }
 import ./fraction { Fraction }
+import ./headroom { Reach, has_room }
 import ./ratio { Ratio }
 
 // What `device.run` takes.
 pub data Integers { coefficients: List<Int>, shifts: List<Shift> }
 
-// A step of Horner's rule, and its total at each distance.
-data Step { shift: Shift, coefficient: Int, totals: List<Int> }
-
 // The polynomial turns a distance in input words into output words, and has its constant term
-// first. Each step keeps as many places as fit at all of the distances. Returns none if no shifts
-// will do. Whether the outputs fit, and are good enough, is for the caller to find out.
-pub fn rounded(polynomial: [Ratio], distances: [Int], format: Format) -> Integers? {
+// first. Each step keeps as many places as have room at all of the distances. Returns none if no
+// shifts will do. Whether the outputs fit, and are good enough, is for the caller to find out.
+pub fn rounded(polynomial: [Ratio], reach: Reach, format: Format) -> Integers? {
   require polynomial.size > 0
 
   // Rounding a constant twice could end at a word that isn't the nearest.
@@ -30,20 +28,18 @@ pub fn rounded(polynomial: [Ratio], distances: [Int], format: Format) -> Integer
   ceilings = most_places(polynomial, format)
   var places = ceilings[degree]
   highest = word_at(polynomial[degree], places, format) else panic("it fits at its ceiling")
-  var totals = List.filled(distances.size, highest)
-  var coefficients: List<Int> = [highest], shifts = List<Shift>()
+
+  // These are the steps so far, with a last shift of 0.
+  var steps = Integers { coefficients: [highest], shifts: [0] }
   for k in reverse 0..degree {
-    step = try finest_step(polynomial[k], ceilings[k], places, totals, distances, format)
-    coefficients.push(step.coefficient)
-    shifts.push(step.shift)
-    places -= step.shift
-    totals = step.totals
+    steps = try with_finest_step(steps, polynomial[k], ceilings[k], places, reach, format)
+    places -= steps.shifts[1]
   }
 
   // This would move all of a word's bits out of it.
   if places <= -format.word_bits { return none }
-  shifts.push(places)
-  Integers { coefficients: coefficients.reversed(), shifts: shifts.reversed() }
+  steps.shifts[0] = places
+  steps
 }
 
 // Returns the word that's nearest to a number of output words, which may be beyond them all.
@@ -82,39 +78,25 @@ fn most_places(polynomial: [Ratio], format: Format) -> List<Int> {
   ceilings
 }
 
-// Returns the step with the shortest shift at which nothing overflows. The totals and the places
-// are those of the step before.
-fn finest_step(
+// Adds the step with the shortest shift that leaves room. The places are those of the step before.
+fn with_finest_step(
+  take steps: Integers,
   exact: Ratio,
   ceiling: Int,
   places: Int,
-  totals: [Int],
-  distances: [Int],
+  reach: Reach,
   format: Format,
-) -> Step? {
+) -> Integers? {
+  steps.coefficients.insert(0, 0)
+  steps.shifts.insert(0, 0)
   for shift in max(places - ceiling, 0)..=longest_shift(format) {
-    coefficient = word_at(exact, places - shift, format) else panic("it fits below its ceiling")
-    sums = next_totals(totals, distances, shift, coefficient, format) else continue
-    return Step { shift, coefficient, totals: sums }
+    steps.coefficients[0] =
+      word_at(exact, places - shift, format) else panic("it fits below its ceiling")
+    steps.shifts[1] = shift
+    if has_room(format, steps.coefficients, steps.shifts, reach) { return steps }
   }
 
   none
-}
-
-fn next_totals(
-  totals: [Int],
-  distances: [Int],
-  shift: Shift,
-  coefficient: Int,
-  format: Format,
-) -> List<Int>? {
-  var sums = List<Int>()
-  for i, distance in distances {
-    product = try format.to_word(shifted(totals[i], distance, shift))
-    sums.push(try format.to_word(i128(product) + coefficient))
-  }
-
-  sums
 }
 
 // Returns the whole number that's nearest to number * 2^places, or none if it doesn't fit a word.

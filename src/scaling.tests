@@ -1,8 +1,12 @@
 import ./device { run }
 import ./fixed_point { WordBits }
 
+fn reach_of(distances: [Int]) -> Reach {
+  Reach { first: distances[0], last: distances[distances.size - 1], input_count: distances.size }
+}
+
 fn in_bytes(polynomial: [F64], distances: [Int]) -> Integers? {
-  rounded(polynomial.map(c => Ratio.from_float(c)), distances, Format(8, 0))
+  rounded(polynomial.map(c => Ratio.from_float(c)), reach_of(distances), Format(8, 0))
 }
 
 test "a constant is the nearest output word, even if it's beyond them all" {
@@ -45,8 +49,10 @@ test "only the output can overflow, and one more place would overflow at any ste
 ) {
   format = Format(word_bits, 0)
   polynomial = terms.map(((digits, exponent)) => Ratio.from_float(F64(digits).ldexp(exponent / 8)))
-  distances = offsets.filter_map(offset => format.to_word(offset))
-  Integers { coefficients, shifts } = rounded(polynomial, distances, format) else return
+  inputs = offsets.filter_map(offset => format.to_word(offset)).sorted()
+  reach = reach_of(if inputs.is_empty() { [0] } else { inputs })
+  distances = List.filled_by(reach.last - reach.first + 1, i => reach.first + i)
+  Integers { coefficients, shifts } = rounded(polynomial, reach, format) else return
   expect -word_bits < shifts[0] and shifts[1..].all(shift => shift >= 0)
   expect shifts.all(shift => shift <= 2 * word_bits - 2)
 

@@ -26,18 +26,23 @@ fn main() {
     if arch.pieces[0].shifts[0] >= 0 { panic("the arch's product is larger than any output") }
     compare(code, arch)
 
-    // This has pieces of several degrees, and a gap in which the lower one overflows.
+    // This has pieces of several degrees, and a gap that the lower one has to reach across.
     apart = grid.filter(x => x < -0.6 or x > 0.3)
     wave = routine(x => (pi * x).sin() * x * 1.6, apart, :absolute(0.012), format, 3, 64)
-    if wave.pieces.size < 2 or wave.evaluate(0) is not none { panic("the gap has an overflow") }
+    if wave.pieces.size < 2 or wave.evaluate(0) is none { panic("the gap has outputs") }
     compare(code, wave)
 
-    // In the gaps of its grid, this cubic passes its limits of -2/32 and 3/32, and then overflows.
+    // The far end of this gap is too far from the lower piece's middle.
+    ends = routine(x => x, [-0.875, 0.875], :absolute(0.0), format, 0)
+    if ends.evaluate(1 << (word_bits - 2)) is not none { panic("the distance doesn't fit") }
+    compare(code, ends)
+
+    // In the gaps of its grid, this cubic passes its limits of -2/32 and 3/32, and needs more room.
     unit = 1 << (word_bits - 6)
     (sparse, target) = ([-0.875, -0.75, 0.0, 0.75, 0.875], Target.absolute(0.02))
     held = routine(x => x * (0.66 - x * x) * 0.7, sparse, target, format, 3, 1, -2 * unit, 3 * unit)
-    if [-8, 8, 16].map(n => held.evaluate(n * unit)) != [-2 * unit, 3 * unit, none] {
-      panic("the cubic is held at both limits, and overflows at its crest")
+    if [-8, 8, 16].map(n => held.evaluate(n * unit)) != [-2 * unit, 3 * unit, 3 * unit] {
+      panic("the cubic is held at both limits, and at its crest")
     }
 
     compare(code, held)

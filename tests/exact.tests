@@ -343,20 +343,28 @@ fn shifted(n: Exact, shift: Int, format: Format) -> Int? {
 
 // Does what the README tells a device to do for a routine, and returns none where it gives nothing.
 fn routine_output(found: Routine, word: Int) -> Int? {
-  (pieces, format) = (found.pieces, found.format)
+  pieces = found.pieces
   if word > pieces[pieces.size - 1].last_word { return none }
   piece = try pieces.last_where(each_piece => each_piece.first_word <= word)
-  distance = try in_word(whole(word).minus(whole(piece.middle)).top, format)
+  output = try piece_output(piece, word, found.format)
+  if output < found.output_limits.lowest { return found.output_limits.lowest }
+  if output > found.output_limits.highest { return found.output_limits.highest }
+  output
+}
+
+fn piece_output(piece: Piece, word: Int, format: Format) -> Int? {
+  distance = try distance_for(piece, word, format)
   var total = piece.coefficients[piece.degree]
   for k in reverse 0..piece.degree {
     product = try shifted(whole(total).times(whole(distance)), piece.shifts[k + 1], format)
     total = try in_word(whole(product).plus(whole(piece.coefficients[k])).top, format)
   }
 
-  output = try shifted(whole(total), piece.shifts[0], format)
-  if output < found.output_limits.lowest { return found.output_limits.lowest }
-  if output > found.output_limits.highest { return found.output_limits.highest }
-  output
+  shifted(whole(total), piece.shifts[0], format)
+}
+
+fn distance_for(piece: Piece, word: Int, format: Format) -> Int? {
+  in_word(whole(word).minus(whole(piece.middle)).top, format)
 }
 
 fn input_word(x: F64, format: Format) -> Int {
@@ -388,6 +396,20 @@ fn check_routine_error(problem: Problem, found: Routine, input: F64, error: F64)
   expect not largest.is_above(exact(problem.limit))
 }
 
+// Inputs are cut only if one piece wouldn't serve them alone, or would overflow in the gap before
+// the next piece. That overflow is looked for in a gap of up to 1,024 words.
+fn check_cut(problem: Problem, found: Routine, max_degree: Int) {
+  format = found.format
+  alone = problem.routine(format, max_degree, 1) catch :needs_more_pieces(_) { return }
+  piece = alone.pieces[0]
+  next = found.pieces.first_where(later => later.first_word > piece.last_word)
+    else panic("only a gap calls for a cut")
+  expect i128(next.first_word) - piece.last_word > 1024
+    or any word in piece.last_word..next.first_word {
+      distance_for(piece, word, format) is not none and piece_output(piece, word, format) is none
+    }
+}
+
 // Follows the cuts from the whole grid down, and returns the inputs of each piece.
 fn checked_parts(problem: Problem, found: Routine, max_degree: Int) -> List<Problem> {
   format = found.format
@@ -395,7 +417,7 @@ fn checked_parts(problem: Problem, found: Routine, max_degree: Int) -> List<Prob
   piece = found.pieces.first_where(each_piece => each_piece.first_word == words[0])
     else panic("a piece begins at each cut")
   if piece.last_word != words[words.size - 1] {
-    expect problem.routine(format, max_degree, 1) fails :needs_more_pieces(_)
+    check_cut(problem, found, max_degree)
     (lower, upper) = problem.halves(format)
     return checked_parts(lower, found, max_degree) + checked_parts(upper, found, max_degree)
   }
@@ -425,7 +447,7 @@ fn check_output(found: Routine, word: Int) {
   expect found.evaluate(word) == output
   if output is not none or word > found.pieces[found.pieces.size - 1].last_word { return }
   piece = found.pieces.last_where(each_piece => each_piece.first_word <= word) else return
-  expect in_word(whole(word).minus(whole(piece.middle)).top, found.format) is none
+  expect distance_for(piece, word, found.format) is none
 }
 
 test "a routine's numbers are right to the last bit" {
@@ -577,10 +599,11 @@ test "in roomy words, only a piece that has no polynomial is cut" (
   is_relative: Bool,
   max_degree: Few,
 ) {
-  // No best error of such a table is so close to this target that rounding could cross it.
+  // No best error of such a table is so close to this target that rounding could cross it, and no
+  // polynomial reaches 2^23 in a gap.
   table = rows.map(((x, y)) => (F64(x), F64(y) + 0.5))
   problem = Problem(table, (F64(step) + 0.3183098861837907) / 128.0, is_relative)
-  format = Format { word_bits: 64, input_fraction_bits: 2, fraction_bits: 50 }
+  format = Format { word_bits: 64, input_fraction_bits: 2, fraction_bits: 40 }
   expect problem.routine(format, max_degree).pieces.map(piece => (piece.first_word, piece.degree))
     == ideal_pieces(problem, format, max_degree)
 }

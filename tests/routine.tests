@@ -123,12 +123,31 @@ test "sixteen pieces are allowed by default" {
   )
 }
 
-test "a word between two pieces belongs to the lower, where it may overflow" {
-  grid = [-100.0, -99.0, -98.0, 100.0]
-  found = routine(x => if x < 0.0 { x + 200.0 } else { 0.0 }, grid, :absolute(0.0), Format(8, 0), 1)
+// A line on three low inputs, and 0 on one that's far above them.
+fn line_before_a_gap(height: F64, highest_output: Int? = none) -> Routine {
+  (grid, target, format) = ([-100.0, -99.0, -98.0, 100.0], Target.absolute(0.0), Format(8, 0))
+  routine(
+    x => if x < 0.0 { x + height } else { 0.0 },
+    grid,
+    target,
+    format,
+    1,
+    4,
+    none,
+    highest_output,
+  )
+}
+
+test "a word between two pieces belongs to the lower, as far as its distance fits in a word" {
+  found = line_before_a_gap(99.0)
   expect found.pieces.map(piece => (piece.first_word, piece.last_word)) == [(-100, -98), (100, 100)]
-  expect found.evaluate(-73) == 127 and found.evaluate(-72) is none
-  expect found.evaluate(99) is none and found.evaluate(100) == 0
+  expect outputs_of(found, [-73, 28, 29, 99, 100]) == [26, 127, none, none, 0]
+}
+
+test "a piece is cut if its output would overflow before the next piece begins" {
+  found = line_before_a_gap(each(100.0, 200.0))
+  expect found.pieces.map(piece => piece.first_word) == [-100, -99, -98, 100]
+  expect words_without_output(found, -100, 30) == [30]
 }
 
 test "a slope that no F64 holds needs no cut" {
@@ -289,10 +308,8 @@ test "holding doesn't save a cut" {
   expect found.pieces.size == 2 and outputs_of(found, [0, 1]) == [1, 1]
 }
 
-test "holding doesn't hide an overflow" {
-  (grid, target, format) = ([-100.0, -99.0, -98.0, 100.0], Target.absolute(0.0), Format(8, 0))
-  found = routine(x => if x < 0.0 { x + 200.0 } else { 0.0 }, grid, target, format, 1, 2, 0, 110)
-  expect outputs_of(found, [-91, -73, -72]) == [109, 110, none]
+test "holding doesn't save a cut that makes room in a gap" {
+  expect line_before_a_gap(200.0, highest_output: 110).pieces == line_before_a_gap(200.0).pieces
 }
 
 fn words_without_output(found: Routine, first: Int, last: Int) -> List<Int> {
@@ -324,4 +341,10 @@ test "a parabola with room between its inputs is still one exact piece" {
   found = routine(x => (x - 2.0).powi(2) - 1.0, [0.0, 1.0, 3.0, 4.0], :absolute(0.0), Format(16, 0))
   expect found.pieces.map(piece => piece.degree) == [2]
   expect outputs_of(found, [0, 1, 2, 3, 4]) == [3, 0, -1, 0, 3]
+}
+
+test "in 64 bits, a crest on the very end of a word gets a longer shift, and not a cut" {
+  format = format_of(64, 60, 60)
+  found = routine(x => (x - 0.25).powi(2) - 1.0, [0.0, 0.125, 0.75, 1.0], :absolute(0.0), format)
+  expect found.pieces.size == 1 and found.evaluate(1 << 58) == -(1 << 60)
 }
