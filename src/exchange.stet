@@ -13,30 +13,55 @@ import ./view { View }
 // Where the search stopped. The positions are those of the reference's points among the samples.
 pub data Stop { positions: List<Size>, reference: Reference }
 
+fn Stop.level(self) -> Ratio { @reference.last_error().abs() }
+
 // A sample that may join the next reference. The points of the current one are right on the level,
 // so their excess has a logarithm of minus infinity, and no other's does.
 data Candidate { position: Size, excess: Excess }
 
 // Returns a reference whose level is above the limit, or else one whose leveled polynomial is the
-// best of this degree over all the samples.
-pub fn search(samples: View, degree: Size, limit: Ratio) -> Stop {
-  require degree + 2 <= samples.all.size
+// best of this degree over all the samples. `lower` is where the search for the degree below
+// stopped, if there was one. It changes only how soon this one ends, and at which such reference.
+pub fn search(samples: View, degree: Size, limit: Ratio, lower: [Size] = []) -> Stop {
+  require degree + 2 <= samples.all.size, lower.is_empty() or lower.size == degree + 1
 
   claim every position in result.positions { position < samples.all.size }
 
-  var stop = stop_at(samples, starting_positions(samples.all.size, degree + 2))
+  var stop = first_stop(samples, degree, limit, lower)
   loop {
-    level = stop.reference.last_error().abs()
+    level = stop.level()
     if level.exceeds(limit) { return stop }
 
     positions = worst_positions(samples, stop)
     if positions == stop.positions { return stop }
 
     stop = stop_at(samples, positions)
-    if not stop.reference.last_error().abs().exceeds(level) {
-      panic("an exchange raises the level")
-    }
+    if not stop.level().exceeds(level) { panic("an exchange raises the level") }
   }
+}
+
+// A fresh start suits a smooth function on an even grid. For others, the lower degree's reference
+// has already found what's hard about them, which could take dozens of exchanges to find again.
+fn first_stop(samples: View, degree: Size, limit: Ratio, lower: [Size]) -> Stop {
+  fresh = stop_at(samples, starting_positions(samples.all.size, degree + 2))
+  if lower.is_empty() or fresh.level().exceeds(limit) { return fresh }
+
+  grown = stop_at(samples, with_one_more(lower, samples.all.size))
+  if grown.level().exceeds(fresh.level()) { grown } else { fresh }
+}
+
+// Adds the position that's in the middle of the longest run of unused ones.
+fn with_one_more(positions: [Size], sample_count: Size) -> List<Size> {
+  require positions.size < sample_count
+
+  runs = List.filled_by(positions.size + 1, i => {
+    (if i == 0 { 0 } else { positions[i - 1] + 1 }, positions.get(i) else sample_count)
+  })
+
+  at = runs.find_max_by(((from, to)) => to - from) else panic("there's a run at each end")
+  var more = copy positions
+  more.insert(at, Size((runs[at].0 + runs[at].1) / 2))
+  more
 }
 
 fn stop_at(samples: View, take positions: List<Size>) -> Stop {

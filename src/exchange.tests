@@ -44,6 +44,37 @@ test "no error is above the final level" (values: Values, pick: u8, kind: ErrorK
   expect not reference.leveled().largest_error(samples).size.exceeds(reference.last_error().abs())
 }
 
+test "one more position is a new one, wherever the others are" (picks: List<u8>, spare: u8) {
+  positions = Set.of(picks).keys().sorted().map(pick => Size(pick))
+  count = max(Int(spare), positions.last() else 0) + 1
+  if positions.size == count { return }
+  more = with_one_more(positions, count)
+  expect more.is_sorted() and more.all(position => position < count)
+  expect Set.of(more).size == positions.size + 1 and Set.of(more).has_all(Set.of(positions))
+}
+
+test "a spike that the lower degree found rules the next out with no exchange" {
+  samples = samples_of(List.filled_by(999, i => if i == 700 { 1.0 } else { 0.0 }), :absolute)
+  limit = Ratio.from_float(0.4)
+  expect first_stop(View.of(samples), 3, limit, [0, 699, 700, 701]).level().exceeds(limit)
+}
+
+test "the best polynomial is the same wherever the lower degree stopped" (
+  values: Values,
+  mask: u32,
+  kind: ErrorKind,
+) {
+  samples = samples_of(values.map(value => F64(value) + 0.5), kind)
+  chosen = List.filled_by(values.size, i => Size(i)).filter(i => ((mask >> i) & 1) == 1)
+  lower = chosen.last_items(min(values.size - 1, 6))
+  if lower.is_empty() { return }
+  fresh = search(View.of(samples), lower.size - 1, no_limit()).reference.leveled()
+  grown = search(View.of(samples), lower.size - 1, no_limit(), lower).reference.leveled()
+  for sample in samples.all {
+    expect grown.error_at(sample.point).minus(fresh.error_at(sample.point)).numerator.is_zero()
+  }
+}
+
 test "no error is above the final level at a high degree, where the terms cancel" {
   offset = each(0.0, 1000.0)
   grid = List.filled_by(120, i => offset + F64(i) / 119.0)

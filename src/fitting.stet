@@ -54,7 +54,8 @@ fn horner(coefficients: [F64], x: F64) -> F64 {
 // The best polynomial of a degree, before its coefficients are rounded.
 data Best { polynomial: Polynomial, positions: List<Size>, least_error: Ratio }
 
-type Verdict = too_low(RuledOut) | enough(Best)
+// A degree that's too low comes with the positions of its evidence.
+type Verdict = too_low(RuledOut, List<Size>) | enough(Best)
 
 pub fn lowest_degree(samples: Samples, limit: Limit, max_degree: Size) -> Fit fails Refusal {
   claim if succeeds {
@@ -89,14 +90,17 @@ pub fn lowest_degree(samples: Samples, limit: Limit, max_degree: Size) -> Fit fa
 
   claim if fails reason { reason is :lost_in_rounding(_) | :needs_higher_degree(_) }
 
-  var ruled_out = List<RuledOut>()
+  var ruled_out = List<RuledOut>(), lower = List<Size>()
   for degree in 0..max_degree + 1 {
     // Ruling out a degree rules out all those below it too.
     invariant degree == 0 or is_out_of_reach(samples, degree - 1, limit)
     invariant ruled_out.size == degree and are_ruled_out(ruled_out, samples, limit)
 
-    match try_degree(samples, degree, limit) {
-      :too_low(evidence) => ruled_out.push(evidence)
+    match try_degree(samples, degree, limit, lower) {
+      :too_low(evidence, positions) => {
+        ruled_out.push(evidence)
+        lower = positions
+      }
       :enough(best) => return rounded(samples, best, limit, ruled_out)
     }
   }
@@ -104,8 +108,8 @@ pub fn lowest_degree(samples: Samples, limit: Limit, max_degree: Size) -> Fit fa
   fail :needs_higher_degree(Miss { degree: max_degree, error: ruled_out[max_degree].error })
 }
 
-fn try_degree(samples: Samples, degree: Size, limit: Limit) -> Verdict {
-  claim if result is :too_low(evidence) {
+fn try_degree(samples: Samples, degree: Size, limit: Limit, lower: [Size]) -> Verdict {
+  claim if result is :too_low(evidence, _) {
     evidence.degree == degree
       and is_evidence(evidence, samples, limit)
       and is_out_of_reach(samples, degree, limit)
@@ -129,10 +133,11 @@ fn try_degree(samples: Samples, degree: Size, limit: Limit) -> Verdict {
     return :enough(best)
   }
 
-  stop = exchange.search(View.of(samples), degree, Ratio.from_float(limit))
+  stop = exchange.search(View.of(samples), degree, Ratio.from_float(limit), lower)
   least_error = checked_level(samples, stop, degree)
   if least_error.exceeds_float(limit) {
-    return :too_low(evidence_from(samples, stop.positions, degree, least_error, limit))
+    evidence = evidence_from(samples, stop.positions, degree, least_error, limit)
+    return :too_low(evidence, stop.positions)
   }
 
   :enough(Best { polynomial: stop.reference.leveled(), positions: stop.positions, least_error })

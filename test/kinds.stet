@@ -63,7 +63,9 @@ fn outcome(name: Str, function: concurrent fn(F64) -> F64, grid: [F64], target: 
   ending = tasks.isolated(limits: tasks.Limits { cpu: :total(60s) }, () => {
     found = fit(function, grid, target) catch :needs_higher_degree(_) { return "refused" }
     "degree {found.degree}"
-  }) catch failure { "{failure}" }
+  }) catch failure {
+    "{failure}"
+  }
 
   Log.line("{name}: {ending}")
   ending
