@@ -5,6 +5,7 @@
 // without a tolerance or a limit on its rounds.
 
 import math { pi }
+import ./polynomial { Polynomial }
 import ./ratio { Ratio }
 import ./reference { Reference }
 import ./rough_error { Excess, RoughError }
@@ -19,6 +20,9 @@ fn Stop.level(self) -> Ratio { @reference.last_error().abs() }
 // so their excess has a logarithm of minus infinity, and no other's does.
 data Candidate { position: Size, excess: Excess }
 
+// How many evenly spread samples a sketch has. That's dozens for each peak of an ordinary error.
+const sketch_size = 2048
+
 // Returns a reference whose level is above the limit, or else one whose leveled polynomial is the
 // best of this degree over all the samples. `lower` is where the search for the degree below
 // stopped, if there was one. It changes only how soon this one ends, and at which such reference.
@@ -32,7 +36,7 @@ pub fn search(samples: View, degree: Size, limit: Ratio, lower: [Size] = []) -> 
     level = stop.level()
     if level.exceeds(limit) { return stop }
 
-    positions = worst_positions(samples, stop)
+    positions = next_positions(samples, stop, lower)
     if positions == stop.positions { return stop }
 
     stop = stop_at(samples, positions)
@@ -83,15 +87,55 @@ fn starting_positions(sample_count: Size, count: Size) -> List<Size> {
 }
 
 // Returns the next reference, which is the current one if no error is above its level.
-fn worst_positions(samples: View, stop: Stop) -> List<Size> {
-  count = stop.positions.size
+//
+// Any error that's above the level will do for an exchange. So all of a large grid is looked at
+// only when a sketch of it has none, which is seldom until the best polynomial has been found.
+fn next_positions(samples: View, stop: Stop, lower: [Size]) -> List<Size> {
   polynomial = stop.reference.leveled()
+  rough = RoughError(polynomial, stop.level(), samples)
+  if samples.all.size > 4 * sketch_size {
+    few = sketch(samples.all.size, stop.positions + lower)
+    positions = worst_positions(samples, few, stop, polynomial, rough)
+    if positions != stop.positions { return positions }
+  }
+
+  worst_positions(samples, List.filled_by(samples.all.size, i => Size(i)), stop, polynomial, rough)
+}
+
+// Returns rising positions that are spread over all the samples, and that crowd ever closer around
+// each of the given ones, which they include. So a peak is closed in on within a few exchanges.
+fn sketch(sample_count: Size, around: [Size]) -> List<Size> {
+  require sample_count >= sketch_size
+
+  var all = List.filled_by(sketch_size, i => Size(i * (sample_count - 1) / (sketch_size - 1)))
+  for position in around {
+    var offset = 0
+    while offset <= sample_count / sketch_size {
+      if position - offset >= 0 { all.push(position - offset) }
+      if position + offset < sample_count { all.push(position + offset) }
+      offset += 1 + offset / 4
+    }
+  }
+
+  all.sort()
+  all.dedup()
+  all
+}
+
+// Chooses from the rising positions in `among`, which include the current reference's.
+fn worst_positions(
+  samples: View,
+  among: [Size],
+  stop: Stop,
+  polynomial: Polynomial,
+  rough: RoughError,
+) -> List<Size> {
+  count = stop.positions.size
   last_error = stop.reference.last_error()
   level = last_error.abs()
-  rough = RoughError(polynomial, level, samples)
 
   var peaks = List<Candidate>(), passed = 0
-  for position, sample in samples.all {
+  for position in among {
     if stop.positions.get(passed) == position {
       // The sign comes from the point's place, so that the signs alternate even at a level of 0.
       passed += 1
@@ -101,6 +145,7 @@ fn worst_positions(samples: View, stop: Stop) -> List<Size> {
       continue
     }
 
+    sample = samples.all[position]
     excess = match rough.standing(sample) {
       :below => continue
       :above(roughly) => roughly

@@ -75,6 +75,32 @@ test "the best polynomial is the same wherever the lower degree stopped" (
   }
 }
 
+type Large = Int where 8193 <= it <= 1 << 40
+
+test "a sketch is short, and has the ends and each given position's neighbors" (
+  count: Large,
+  picks: [Size; 3],
+) {
+  around = picks[..].map(pick => Size(pick % count))
+  few = sketch(count, around)
+  expect few.size < 2 * sketch_size and every i in 1..few.size { few[i - 1] < few[i] }
+  expect few[0] == 0 and few[few.size - 1] == count - 1
+  for position in around {
+    expect few.has(max(position - 1, 0))
+      and few.has(position)
+      and few.has(min(position + 1, count - 1))
+  }
+}
+
+test "a spike that no sketch has is still found" {
+  (spike, degree) = each((1, 0), (3001, 2), (6002, 3), (8998, 5))
+  values = List.filled_by(9000, i => (F64(i) / 3000.0).sin() + if i == spike { 3.0 } else { 1.5 })
+  samples = samples_of(values, each(ErrorKind.all))
+  stop = search(View.of(samples), degree, no_limit())
+  expect not sketch(9000, []).has(spike) and stop.positions.has(spike)
+  expect not stop.reference.leveled().largest_error(samples).size.exceeds(stop.level())
+}
+
 test "no error is above the final level at a high degree, where the terms cancel" {
   offset = each(0.0, 1000.0)
   grid = List.filled_by(120, i => offset + F64(i) / 119.0)
@@ -93,7 +119,7 @@ fn check_exchanges(samples: Samples, degree: Size) {
     worst = polynomial.largest_error(samples).size.minus(level)
     quarter = Ratio { numerator: worst.numerator, denominator: worst.denominator.shl(2) }
 
-    positions = worst_positions(View.of(samples), stop)
+    positions = next_positions(View.of(samples), stop, [])
     expect positions.any(position => {
       not quarter.exceeds(polynomial.error_at(samples.all[position].point).abs().minus(level))
     })
