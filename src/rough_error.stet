@@ -5,6 +5,7 @@
 //
 // Floats are tried first, since they're much the quickest. Where the terms cancel by more digits
 // than they have, as at a high degree on a grid that isn't centered on 0, short integers are next.
+// Longer ones follow for a near tie.
 
 import big { Integer }
 import ./polynomial { Polynomial }
@@ -15,7 +16,7 @@ import ./view { View }
 // A number that's the sum of two floats, which gives it twice their digits.
 data Pair { high: F64, low: F64 }
 
-pub type RoughError { floats: InFloats, integers: InIntegers }
+pub type RoughError { floats: InFloats, integers: List<InIntegers> }
 
 type InFloats { coefficients: List<Pair>, level: F64, kind: ErrorKind }
 
@@ -23,8 +24,10 @@ type InFloats { coefficients: List<Pair>, level: F64, kind: ErrorKind }
 // for x / 2^input_bits, whose size is below 1, so that no later step makes a rounding any larger.
 type InIntegers { coefficients: List<Integer>, level: Integer, places: Size, input_bits: Size }
 
-// How many of the level's digits the integers keep.
-const level_bits = 128
+// How many of the level's digits the integers keep, at each try. A grid that's spaced by powers has
+// very many tiny inputs, whose errors differ only by about their squares. The last is enough for
+// the square of any float.
+const level_bits = [128, 512, 2304]
 
 // An error's sign, and roughly how far its size is above the level. That's kept as a logarithm to
 // base 2, since it may be too large or too small for a float, and such errors mustn't all tie.
@@ -34,15 +37,23 @@ pub data Excess { is_high: Bool, log: F64 }
 pub type Standing = below | above(Excess) | too_close_to_tell
 
 pub fn RoughError.new(polynomial: Polynomial, level: Ratio, samples: View) -> RoughError {
+  // A further try is worthwhile only if its numbers are much shorter than the exact ones.
+  exact_bits = polynomial.denominator.magnitude.bit_length()
+  tries = level_bits.filter(bits => bits == level_bits[0] or 2 * bits < exact_bits)
   RoughError {
     floats: InFloats(polynomial, level, samples),
-    integers: InIntegers(polynomial, level, samples),
+    integers: tries.map(bits => InIntegers(polynomial, level, samples, bits)),
   }
 }
 
 pub fn RoughError.standing(self, sample: Sample) -> Standing {
-  standing = @floats.standing(sample)
-  if standing is :too_close_to_tell { @integers.standing(sample.point) } else { standing }
+  var standing = @floats.standing(sample)
+  for integers in @integers {
+    if standing is not :too_close_to_tell { break }
+    standing = integers.standing(sample.point)
+  }
+
+  standing
 }
 
 fn InFloats.new(polynomial: Polynomial, level: Ratio, samples: View) -> InFloats {
@@ -100,7 +111,7 @@ fn exact_sum(a: F64, b: F64) -> Pair {
   Pair { high, low: (a - (high - from_b)) + (b - from_b) }
 }
 
-fn InIntegers.new(polynomial: Polynomial, level: Ratio, samples: View) -> InIntegers {
+fn InIntegers.new(polynomial: Polynomial, level: Ratio, samples: View, bits: Size) -> InIntegers {
   input_bits = max(
     samples.all[0].point.x.magnitude.bit_length(),
     samples.all[samples.all.size - 1].point.x.magnitude.bit_length(),
@@ -108,7 +119,7 @@ fn InIntegers.new(polynomial: Polynomial, level: Ratio, samples: View) -> InInte
 
   // A level of 0 has no digits to keep, so there the smallest error that a float can be is used.
   exponent = if level.numerator.is_zero() { -1074 } else { level.exponent() }
-  places = level_bits + max(-exponent, 0)
+  places = bits + max(-exponent, 0)
   coefficients = List.filled_by(polynomial.numerators.size, k => {
     floor_of(polynomial.numerators[k].shl(places + k * input_bits), polynomial.denominator)
   })

@@ -53,3 +53,19 @@ test "it can tell errors apart that are far below a float's precision" {
     and not excess.is_high
     and 0.9e-22 < excess.log.exp2() < 1.1e-22
 }
+
+// The errors at 0 and at a tiny input differ by about its square, since the function is even.
+test "at a high degree, it tells any tiny input's error from a peak at 0" {
+  tiny = F64(1).ldexp(each(-70, -126, -300, -1074))
+  half = List.filled_by(9, i => F64(i + 1) / 10.0)
+  grid = half + half.map(x => -x) + [0.0, tiny]
+  samples = Samples.of(x => (5.0 * x).cosh(), grid, each(ErrorKind.all))
+  others = samples.all.filter(sample => sample.input != tiny)
+  reference = Reference(others.map(sample => sample.point))
+  (polynomial, level) = (reference.leveled(), reference.last_error().abs())
+
+  sample = samples.all[10]
+  standing = RoughError(polynomial, level, View.of(samples)).standing(sample)
+  expect sample.input == tiny and standing is not :too_close_to_tell
+  expect (standing is :below) == level.exceeds(polynomial.error_at(sample.point).abs())
+}
