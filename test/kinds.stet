@@ -38,7 +38,11 @@ fn spaced_by_powers(edit rng: Rng, round: Int) -> Bool {
   lowest = -60.0 - 100.0 * rng.float()
   outcome(
     "a grid from 2^{lowest}",
-    x => [x.acos(), x.sqrt(), x.ln()][round],
+    x => match round {
+      0 => x.acos()
+      1 => x.sqrt()
+      else => x.ln()
+    },
     powers_down_to(lowest, 100_001),
     :absolute(0.001 * rng.float()),
   ) == "refused"
@@ -48,7 +52,11 @@ fn steep_fall(edit rng: Rng, round: Int) -> Bool {
   end = 11.0 + 14.0 * rng.float()
   outcome(
     "a steep fall up to {end}",
-    x => [x.erfc(), (-x * x).exp(), (-12.0 * x).exp()][round],
+    x => match round {
+      0 => x.erfc()
+      1 => (-x * x).exp()
+      else => (-12.0 * x).exp()
+    },
     even_grid(0.0, end, 1_000_001),
     :relative(0.1 * rng.float()),
   ) == "refused"
