@@ -55,10 +55,22 @@ pub fn Polynomial.in_units(self, input_places: Size, value_places: Size) -> List
 pub fn Polynomial.error_at(self, point: Point) -> Ratio {
   claim result.value() == @true_error(point)
 
+  @shrunk(@magnified_error_at(point))
+}
+
+// Returns the error times the polynomial's denominator. That's the same for every point, and is so
+// long that leaving it in would be most of the work of comparing two errors.
+fn Polynomial.magnified_error_at(self, point: Point) -> Ratio {
+  claim result.value() == @magnified_error(point)
+
   var total = Integer.from_int(0)
   for numerator in reverse @numerators { total = total.mul(point.x).add(numerator) }
 
-  point.error_of(Ratio { numerator: total, denominator: @denominator })
+  Ratio { numerator: total.sub(point.y.mul(@denominator)), denominator: point.scale }
+}
+
+fn Polynomial.shrunk(self, magnified: Ratio) -> Ratio {
+  Ratio { ..magnified, denominator: magnified.denominator.mul(@denominator) }
 }
 
 pub fn Polynomial.largest_error(self, samples: Samples) -> Worst {
@@ -67,18 +79,33 @@ pub fn Polynomial.largest_error(self, samples: Samples) -> Worst {
   var worst = Worst(samples.all[0].input)
   for at, sample in samples.all {
     invariant every i in 0..at {
-      @true_error(samples.all[i].point).is_within(worst.size.value())
+      @magnified_error(samples.all[i].point).is_within(worst.size.value())
     }
 
     // The worst is always an error that some sample really has.
     invariant any other in samples.all {
-      identical(other.input, worst.input) and @true_error(other.point).reaches(worst.size.value())
+      identical(other.input, worst.input)
+        and @magnified_error(other.point).reaches(worst.size.value())
     }
 
-    worst.include(sample.input, @error_at(sample.point))
+    worst.include(sample.input, @magnified_error_at(sample.point))
   }
 
-  worst
+  size = @shrunk(worst.size)
+  prove every sample in samples.all {
+    @true_error(sample.point).is_within(size.value())
+        == @magnified_error(sample.point).is_within(worst.size.value())
+      and @true_error(sample.point).reaches(size.value())
+        == @magnified_error(sample.point).reaches(worst.size.value())
+  } by {
+    shrinking_keeps_the_order(
+      @magnified_error(sample.point),
+      worst.size.value(),
+      @denominator.value(),
+    )
+  }
+
+  Worst { ..worst, size }
 }
 
 // The value at x of a polynomial in the caller's own units, with the constant term first.
@@ -119,3 +146,7 @@ pub spec fn Scaled.true_error(self, point: Point) -> Fraction {
 }
 
 pub spec fn Polynomial.true_error(self, point: Point) -> Fraction { @value().true_error(point) }
+
+spec fn Polynomial.magnified_error(self, point: Point) -> Fraction {
+  Fraction { top: @true_error(point).top, bottom: point.scale.value() }
+}

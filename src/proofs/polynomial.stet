@@ -149,3 +149,13 @@ pub proof fn point_units_stand_for_it(coefficients: [Fraction], samples: Samples
     }
   }
 }
+
+proof fn shrinking_keeps_the_order(error: Fraction, size: Fraction, factor: Int) {
+  require factor > 0
+
+  spec small_error = Fraction { top: error.top, bottom: error.bottom * factor }
+  spec small_size = Fraction { top: size.top, bottom: size.bottom * factor }
+
+  claim small_error.is_within(small_size) == error.is_within(size)
+  claim small_error.reaches(small_size) == error.reaches(size)
+}
