@@ -58,10 +58,7 @@ and `format.decode_value(word)` reads an output.
 
 Every error is against the F64 that your function returns, and **only at the inputs of the grid**.
 To cover all that a device can be given, put all of its inputs in the grid. An ordinary fit on a
-million inputs takes a second or two and about 300 MB. The arithmetic is exact, so it takes longer
-at a high degree, or if the inputs differ in size by hundreds of powers of ten. Either can make it
-tens of seconds, and both together many minutes or more. A lower `max_degree` refuses a hopeless
-target sooner.
+million inputs takes a second or two and about 300 MB, and [Times](#times) says what takes longer.
 
 ## The integer version's arithmetic
 Words are signed, and have 2 to 64 bits. `Format(16, 12)` gives everything 12 fraction bits, and
@@ -189,10 +186,6 @@ For the count 1500 in the example, the device works like this:
 4. No limits were given, so they're -32768 and 32767, and 9815 is the output.
 5. That stands for 9815 / 256 = 38.34 degrees, where the function gives 37.88.
 
-A routine on all 65,536 words of 16 bits usually takes under a second, and several for noise. The
-time grows with the number of pieces that need a high degree. If you allow thousands, noise can take
-a minute or two, and a lower `max_degree` is much quicker.
-
 ### Limits on the output
 An output can stray a few steps beyond the values that make sense. To stop that, give `routine` a
 `lowest_output`, a `highest_output` or both. Each is an output word, and is itself allowed. One that
@@ -249,6 +242,29 @@ A call fails with a `Refusal`, which prints as a sentence.
 | `output_too_coarse`, `output_overflow` | No output word is within the target at this input, the lowest such, so no cutting can help. Give the output more fraction bits for the first, and fewer or a wider word for the second, or loosen the target. |
 | `limits_miss_target` | No output word between your limits is within the target at this input, the lowest such. Widen the limits, loosen the target, or keep the function between them. |
 | `needs_more_pieces` | A routine needs more than `max_pieces`. Allow more, or loosen the target. |
+
+## Times
+These were measured in a `stet build`, on one core. A grid of powers is evenly spaced in its
+exponent, and ends at 1. Targets are absolute unless they say otherwise.
+
+| Call | Ends with | Time |
+|-|-|-|
+| A routine for a square root or a narrow bell, on all 65,536 words of 16 bits | 10 or 13 pieces | 0.5 s |
+| A routine for exp(-x * x), on a million inputs from -2048 to 2048, to 0.001 | 16 pieces | 4 s |
+| A tent that's 0.002 wide, on a million inputs from -1 to 1, to 0.01 | `needs_higher_degree` | 0.3 s |
+| asin on 100,001 powers from 2^-126, to 0.001 | `needs_higher_degree` | 1 s |
+| erfc on a million inputs from 0 to 10, to a relative 0.01 | `needs_higher_degree` | 1 s |
+| The same from 0 to 9 | `lost_in_rounding`, at degree 39 | 10 s |
+| atan on 500,000 powers from 2^-126 and their opposites, to a relative 1e-13 | Degree 31 | 9 s |
+
+Three things are still slow.
+- **A high degree that's enough, on inputs that span hundreds of powers of ten.** Its error is worked
+  out exactly at every input. A square root on powers from 2^-1000, to 0.0036, needs degree 39. That
+  takes 26 s on 100,001 inputs, and 160 s on a million.
+- **A `max_degree` far above the default.** To rule out every degree for |x| on 2,001 inputs takes
+  7 s up to 100, and 230 s up to 200.
+- **Noise, if you allow a routine thousands of pieces.** On all 65,536 words, 1,512 pieces took 37 s.
+  A lower `max_degree` is much quicker.
 
 ## What's proved and what's tested
 The main claims are on `fit`, `approximate` and `routine`, in minimax.stet. They cover the calls that
@@ -334,7 +350,8 @@ own.
 - That a call ends without a panic, a fit's `evaluate`, `decode_value`, that the inputs between
   the finite ends of an `even_grid` are finite and evenly spaced, and the order in which the function
   is called.
-- That the search is quick: each exchange takes in one of the worst errors, only near ties need
-  exact arithmetic, and test/speed.stet limits the time of two awkward fits and three routines.
+- That the search is quick: on a small grid each exchange takes in one of the worst errors, only near ties need
+  exact arithmetic, and the scripts in test/ limit the time of awkward fits and routines, among them
+  narrow bumps, grids of powers and steep falls.
 
 The C loop for an integer version is neither proved nor run by any test.

@@ -1,4 +1,6 @@
 # Reviews
+Since these reviews, the narrow bump, the second review's bugs 1 and 2, and gap 10 have been fixed.
+The owner has kept the refusal in gap 3, and left the other gaps as they are. Bug 3 is still open.
 
 ## 2027-01-07, at 2e1fd82
 One bug, which is about time. I found no wrong answer and no panic.
