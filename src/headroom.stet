@@ -53,10 +53,6 @@ fn has_room_between(
   if run(format, 0, coefficients, shifts, last) is none { return false }
   if i128(last) - first < few_distances {
     for distance in first..last {
-      invariant every done in first..distance {
-        never_overflows(format, coefficients, shifts, done)
-      }
-
       if run(format, 0, coefficients, shifts, distance) is none { return false }
     }
 

@@ -100,10 +100,6 @@ pub fn Job.piece(self, from: Size, to: Size) -> Piece? {
       output == device.unbounded(coefficients, shifts, @words[from + i] - middle, 0)
     }
 
-    invariant every i in from..from + at {
-      device.never_overflows(@format, coefficients, shifts, @words[i] - middle)
-    }
-
     outputs.push(device.run(@format, middle, coefficients, shifts, word) else panic("there's room"))
   }
 

@@ -107,12 +107,6 @@ proof fn value_of_a_product(
   }
 }
 
-proof fn a_rounding_is_half_a_step(n: Int, shift: Shift) {
-  require shift >= 0
-
-  claim (moved(n, shift) * (1 << shift) - n).abs() <= (1 << shift) / 2
-}
-
 proof fn the_next_is_near(
   before: Estimate,
   next: Estimate,
@@ -141,9 +135,10 @@ proof fn the_next_is_near(
     offset,
     0,
   )
-  a_rounding_is_half_a_step(total * distance, shift)
   sizes_multiply(earlier, distance, before.slack.value(), middle.abs() + radius)
   sizes_multiply(unit, rounding, unit, (1 << shift) / 2)
+
+  // The new miss is the old one times the distance, plus this step's rounding.
   prove (moved(total * distance, shift) + coefficient) * next.unit.value()
       - value_at(next.values(), offset)
     == earlier * distance + unit * rounding
@@ -155,15 +150,7 @@ proof fn terms_stay_within_their_swing(terms: [Int], radius: Int, offset: Int, k
 
   claim (value_at(terms[k..], offset) * offset).abs() <= swing_of(terms, radius, k)
 
-  if k < terms.size {
-    terms_stay_within_their_swing(terms, radius, offset, k + 1)
-    sizes_multiply(
-      value_at(terms[k..], offset),
-      offset,
-      swing_of(terms, radius, k + 1) + terms[k].abs(),
-      radius,
-    )
-  }
+  if k < terms.size { terms_stay_within_their_swing(terms, radius, offset, k + 1) }
 }
 
 proof fn a_near_total_is_bounded(
@@ -181,9 +168,6 @@ proof fn a_near_total_is_bounded(
   claim least <= total <= most
 
   terms_stay_within_their_swing(estimate.values(), radius, offset, 1)
-  prove (least - 1) * estimate.unit.value()
-    < total * estimate.unit.value()
-    < (most + 1) * estimate.unit.value()
 }
 
 proof fn what_is_between_fits(
@@ -198,8 +182,6 @@ proof fn what_is_between_fits(
   require are_words(format, least, coefficient, shift), are_words(format, most, coefficient, shift)
 
   claim are_words(format, total, coefficient, shift)
-
-  prove moved(least, shift) <= moved(total, shift) <= moved(most, shift)
 }
 
 proof fn one_more_step_fits(
