@@ -21,6 +21,8 @@ None.
 12. An even grid whose ends are opposites is exactly symmetric, and the middle of an odd count is 0.
 13. A routine gives an output at every word from its lowest input to its highest, unless the word's
     distance from its piece's middle doesn't fit in a word.
+14. A shortcut for speed changes no degree, coefficient, cut, measured error or kind of refusal. It
+    may change the evidence, a refusal's lower bound or the choice among tied peaks.
 
 ## Other rules
 - An integer version that misses the target, but doesn't overflow, is returned with its own error

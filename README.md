@@ -258,13 +258,13 @@ exponent, and ends at 1. Targets are absolute unless they say otherwise.
 | atan on 500,000 powers from 2^-126 and their opposites, to a relative 1e-13 | Degree 31 | 9 s |
 
 Three things are still slow.
-- **A high degree that's enough, on inputs that span hundreds of powers of ten.** Its error is worked
-  out exactly at every input. A square root on powers from 2^-1000, to 0.0036, needs degree 39. That
-  takes 26 s on 100,001 inputs, and 160 s on a million.
+- **A high degree that's enough, on inputs that span hundreds of powers of ten.** Its error is
+  worked out exactly at every input. A square root on powers from 2^-1000, to 0.0036, needs degree
+  39. That takes 26 s on 100,001 inputs, and 160 s on a million.
 - **A `max_degree` far above the default.** To rule out every degree for |x| on 2,001 inputs takes
   7 s up to 100, and 230 s up to 200.
-- **Noise, if you allow a routine thousands of pieces.** On all 65,536 words, 1,512 pieces took 37 s.
-  A lower `max_degree` is much quicker.
+- **Noise, if you allow a routine thousands of pieces.** On all 65,536 words, 1,512 pieces took
+  37 s. A lower `max_degree` is much quicker.
 
 ## What's proved and what's tested
 The main claims are on `fit`, `approximate` and `routine`, in minimax.stet. They cover the calls that
@@ -340,18 +340,19 @@ own.
 - Where a routine's middles and cuts are, that no other piece is cut, and that a single input always
   serves. Small grids are compared with brute force.
 - That the check for overflow asks for no needless room on a grid that has every word of its range,
-  or in a piece of up to a million words.
+  or in a piece of up to a million words. In any other piece it may, if a number stays within its
+  roundings of a word's end.
 - That a piece's coefficients are the nearest to its best polynomial's, that its shifts are as short
-  as will fit, and that moving the grid changes only the positions.
+  as leaves room, and that moving the grid changes only the positions.
 - That your limits change no cut, middle, degree, coefficient or shift, and the order of a routine's
   refusals.
 - That the C for a routine gives what `evaluate` does. test/device.stet compiles it for words of 8,
   16, 32 and 64 bits.
 - That a call ends without a panic, a fit's `evaluate`, `decode_value`, that the inputs between
-  the finite ends of an `even_grid` are finite and evenly spaced, and the order in which the function
-  is called.
-- That the search is quick: on a small grid each exchange takes in one of the worst errors, only near ties need
-  exact arithmetic, and the scripts in test/ limit the time of awkward fits and routines, among them
-  narrow bumps, grids of powers and steep falls.
+  the finite ends of an `even_grid` are finite and evenly spaced, and the order in which the
+  function is called.
+- That the search is quick: on a small grid each exchange takes in one of the worst errors, only
+  near ties need exact arithmetic, and the scripts in test/ limit the time of awkward fits and
+  routines, among them narrow bumps, grids of powers and steep falls.
 
 The C loop for an integer version is neither proved nor run by any test.

@@ -155,6 +155,8 @@ pub fn fit(
 
 // Returns integer arithmetic that meets the target at every input of the grid, each of which has to
 // be exactly an input word. The grid is cut in two wherever one polynomial's integers won't do.
+// Every word from the lowest input to the highest has an output, unless its distance from its
+// piece's middle doesn't fit in a word.
 //
 // The device's last step holds its output between two words, which are the ends of the word's range
 // if they're left out. They change no piece's arithmetic, and are refused if a held output would
