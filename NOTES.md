@@ -4,51 +4,34 @@
 None.
 
 ## Rules that must always hold
-1. The error that I'm told is the true maximum over my grid. No input does worse, and one does that
-   badly.
-2. The polynomial that I'm given meets my target at every input of my grid.
-3. No polynomial of a lower degree would have done. A degree is passed over only when alternating
-   errors, all larger than my target, show that it can't meet it.
+1. The error that I'm told, for a fit, an integer version, a routine or a piece, is the true maximum
+   over its inputs of my grid. No input does worse, and one does that badly. For all but a fit, it
+   comes from the very integers that my device will compute.
+2. A fit or a routine that I'm given meets my target at every input of my grid. A routine does so in
+   the very integers that my device computes.
+3. No polynomial of a lower degree would have done, for a fit or for any piece. A degree is passed
+   over only when alternating errors, all larger than my target, show that it can't meet it.
 4. The peaks alternate in sign and match in size, but for the rounding of the coefficients to F64.
-5. The integer version's error comes from the very integers that my device will compute.
-6. I never get an integer version that overflows on my grid.
-7. A routine that I'm given meets my target at every input of my grid, in the very integers that my
-   device computes, and never overflows there.
-8. The error that I'm told, for a routine and for each of its pieces, is the true maximum.
-9. No polynomial of a lower degree would have done for any piece.
-10. A routine never gives an output outside my limits, at any input word.
-11. With no limits, a routine's output is never held: it's just what its arithmetic gives.
-12. An even grid whose ends are opposites is exactly symmetric, and the middle of an odd count is 0.
-13. A routine gives an output at every word from its lowest input to its highest, unless the word's
-    distance from its piece's middle doesn't fit in a word.
-14. A shortcut for speed changes no degree, coefficient, cut, measured error or kind of refusal. It
-    may change the evidence, a refusal's lower bound or the choice among tied peaks.
+5. No integer version or routine that I'm given overflows on my grid. A routine also gives an output
+   at every word between my inputs, unless the word's distance from its piece's middle doesn't fit
+   in a word.
+6. A routine never gives an output outside my limits, at any input word. With no limits, its output
+   is never held: it's just what its arithmetic gives.
+7. An even grid whose ends are opposites is exactly symmetric, and the middle of an odd count is 0.
 
 ## Other rules
-- An integer version that misses the target, but doesn't overflow, is returned with its own error
-  and with `meets_target` false.
-- A fit tries only the F64s that are nearest to its best coefficients. If they miss the target, the
-  call is refused, even where other floats would have met it.
-- A fit whose peaks or `evaluate` are spoiled by rounding to F64 is returned, with the errors that
-  it really has, so long as it meets the target.
-- A relative target is refused where the function is 0, and the refusal names the input.
-- If several inputs share the largest error, `worst_input` is the lowest.
 - The function is called once for each item of the grid, in the order given, until one is refused.
+- If several inputs share the largest error, `worst_input` is the lowest.
 - A degree's error in `ruled_out` is the first level that was found above the target, so that
   degree's best error may be larger still.
 - A grid with only degree + 1 different inputs is passed through, and they're all listed as peaks.
-  Where the best error is 0, or as small as the coefficients' rounding, the peaks needn't alternate.
+- Where the best error is 0, or as small as the coefficients' rounding, the peaks needn't alternate.
+  A fit that meets the target is still returned, with the errors that it really has.
 - A `Format` with more than 126 fraction bits, or whose input has more than 2 * word_bits - 2, is the
   caller's mistake, and panics. So does an `even_grid` of fewer than two inputs.
 - Between opposite ends, an `even_grid`'s input is exactly in its place wherever a float can be.
-- A routine's piece is cut at its middle only if no degree up to `max_degree` meets the target, or
-  its integers miss the target or have no room at some word before the next piece. Its degree is
-  never raised to make up for rounding.
 - A piece that spans over a million words, not all of them inputs, may get a longer shift or a cut
   where a total stays within its roundings of a word's end, even if it never quite overflows.
-- My limits play no part in choosing a routine's pieces. A cut and a degree are judged before the
-  output is held, even where holding it would have saved a cut or let a lower degree do.
-- The `error` and `worst_input` of a routine, and of each piece, are those of the held outputs.
 - Moving the grid and the function by a whole number of input words changes only the positions in a
   routine. Even the errors in its evidence stay the same.
 - A piece's integers are rounded straight from its exact best polynomial, and never pass through
