@@ -77,6 +77,20 @@ test "the best line for a square is returned with its peaks, and the evidence ag
   }
 }
 
+test "a fit and a routine for a square have the same evidence" {
+  grid = [0.0, 1.0, 2.0, 3.0, 4.0]
+  evidence: List<RuledOut> = [
+    RuledOut { degree: 0, inputs: [0.0, 4.0], error: 8.0 },
+    RuledOut { degree: 1, inputs: [0.0, 2.0, 4.0], error: 2.0 },
+  ]
+
+  found = fit(x => x * x, grid, :absolute(0.0))
+  expect found.degree == 2 and found.ruled_out == evidence
+  expect routine(x => x * x, grid, :absolute(0.0), Format(16, 0)).pieces is [piece]
+    and piece.degree == 2
+    and piece.ruled_out == evidence
+}
+
 test "an error that equals the target meets it, and one float less doesn't" {
   grid = even_grid(0.0, 1.0, 9)
   expect fit(x => x * x, grid, :absolute(0.125)).degree == 1
@@ -115,6 +129,13 @@ test "a polynomial is recovered exactly, with a target of 0" {
 test "a small grid is passed through" {
   expect fit(x => x.exp(), [0.0], :relative(0.0)).coefficients == [1.0]
   expect fit(x => x.abs(), [1.0, -1.0, 0.0, 1.0], :absolute(0.0)).coefficients == [0.0, 0.0, 1.0]
+}
+
+test "an even grid with equal ends is one input, which a constant fits" {
+  grid = even_grid(5.0, 5.0, 4)
+  expect grid == [5.0, 5.0, 5.0, 5.0]
+  found = fit(x => x * x, grid, :absolute(0.0))
+  expect found.coefficients == [25.0] and found.error == 0.0 and found.ruled_out.is_empty()
 }
 
 test "the grid's order and repeats make no difference" {
@@ -186,6 +207,17 @@ test "a degree that's spoiled only by F64 coefficients is refused, and not passe
   expect fit(t => (10_001.0 + t).sin(), even_grid(-1.0, 1.0, 65), :absolute(1e-6)) succeeds
 }
 
+test "a fit's refusal prints as a sentence" {
+  expect fit(x => x * x, even_grid(0.0, 1.0, 9), :absolute(0.12), max_degree: 1) fails too_low
+    and "{too_low}" == "every degree up to the max_degree of 1 has an error of at least 0.125"
+  expect fit(x => x / 3.0, [0.0, 3.0, 6.0], :absolute(0.0)) fails lost
+    and "{lost}"
+      == "degree 1 meets the target, but its error is 1.1102230246251565e-16 with F64 coefficients"
+  expect fit(x => x, [], :absolute(0.0)) fails empty and "{empty}" == "the grid has no inputs"
+  expect fit(x => x.ln(), [2.0, 0.0], :absolute(0.0)) fails infinite
+    and "{infinite}" == "the function isn't finite at 0"
+}
+
 // The values run from 1e-291 to 1e304, so the errors differ by less than any float.
 test "errors that floats can't rank don't hold the search up" {
   found = fit(x => (700.0 - x * x).exp(), even_grid(-37.0, 37.0, 2001), :relative(1.0))
@@ -222,6 +254,13 @@ test "an integer version has its own error, and says whether that meets the targ
   coarse = approximate(x => x * x, grid, :absolute(0.125), Format(8, 2)).fixed
   expect coarse.coefficients == [0, 4] and not coarse.meets_target
   expect coarse.worst_input == 0.375 and coarse.error == 0.5 - 0.375 * 0.375
+}
+
+test "the README's integer version is as it's printed there" {
+  grid = even_grid(0.0, 1.0, 4097)
+  fixed = approximate(x => x.exp2(), grid, :relative(0.001), Format(16, 12)).fixed
+  expect fixed.coefficients == [4096, 2850, 926, 320] and fixed.error.to_fixed(6) == "0.000276"
+  expect [0, 2048, 4096].map(word => fixed.evaluate(word)) == [4096, 5793, 8192]
 }
 
 test "an integer version's error is the worst that evaluate does" {

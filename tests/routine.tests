@@ -57,6 +57,16 @@ test "a sine is one piece, unless its top is beyond the output words" {
   expect tight.pieces.size > 1 and tight.evaluate(32767) is some(top) and 32765 <= top <= 32767
 }
 
+test "a looser target can take more pieces" {
+  (grid, format) = (even_grid(0.0, 1.0, 16_385), Format(16, 14))
+  tight = routine(x => (pi * x / 2.0).sin(), grid, :absolute(0.0001), format)
+  expect tight.pieces.map(piece => piece.degree) == [5]
+
+  loose = routine(x => (pi * x / 2.0).sin(), grid, :absolute(0.00015), format)
+  expect loose.pieces.map(piece => (piece.first_word, piece.degree))
+    == [(0, 3), (8192, 3), (12288, 2)]
+}
+
 test "a corner is cut into two exact lines, if two pieces are allowed" {
   (grid, format) = (inputs(-100, 99), Format(16, 0))
   found = routine(x => x.abs(), grid, :absolute(0.0), format, max_degree: 1)
@@ -148,6 +158,26 @@ test "a piece is cut if its output would overflow before the next piece begins" 
   found = line_before_a_gap(each(100.0, 200.0))
   expect found.pieces.map(piece => piece.first_word) == [-100, -99, -98, 100]
   expect words_without_output(found, -100, 30) == [30]
+}
+
+// This is 2x at 0, 1 and 2, and 0 at the last input.
+fn doubling_before_a_gap(last: Int, word_bits: Int) -> Routine {
+  grid = [0.0, 1.0, 2.0, F64(last)]
+  routine(x => if x <= 2.0 { 2.0 * x } else { 0.0 }, grid, :absolute(0.0), Format(word_bits, 0), 1)
+}
+
+test "a line that just fits all through a long gap isn't cut" {
+  (word_bits, last, top) = each((16, 16_384, 32_766), (32, 1_073_741_824, 2_147_483_646))
+  found = doubling_before_a_gap(last, word_bits)
+  expect found.pieces.map(piece => (piece.first_word, piece.last_word, piece.degree))
+    == [(0, 2, 1), (last, last, 0)]
+  expect found.evaluate(last - 1) == top
+}
+
+test "a line that would overflow at the last word of a long gap is cut" {
+  (word_bits, last) = each((16, 16_385), (32, 1_073_741_825))
+  found = doubling_before_a_gap(last, word_bits)
+  expect found.pieces.map(piece => piece.degree) == [0, 0, 0, 0] and found.evaluate(last - 1) == 4
 }
 
 test "a slope that no F64 holds needs no cut" {
