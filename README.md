@@ -346,13 +346,11 @@ own.
   as leaves room, and that moving the grid changes only the positions.
 - That your limits change no cut, middle, degree, coefficient or shift, and the order of a routine's
   refusals.
-- That the C for a routine gives what `evaluate` does. test/device.stet compiles it for words of 8,
-  16, 32 and 64 bits.
+- That the C gives what `evaluate` does. test/device.stet compiles an integer version's for words
+  of 16 bits, and a routine's for 8, 16, 32 and 64.
 - That a call ends without a panic, a fit's `evaluate`, `decode_value`, that the inputs between
   the finite ends of an `even_grid` are finite and evenly spaced, and the order in which the
   function is called.
 - That the search is quick: on a small grid each exchange takes in one of the worst errors, only
   near ties need exact arithmetic, and the scripts in test/ limit the time of awkward fits and
   routines, among them narrow bumps, grids of powers and steep falls.
-
-The C loop for an integer version is neither proved nor run by any test.

@@ -1,9 +1,10 @@
-// Compiles the README's C for a routine, and compares it with `evaluate` at each size of word.
+// Compiles the README's C and compares it with `evaluate`: for an integer version in 16 bits, and
+// for a routine at each size of word.
 
 import exec
 import io
 import math { pi }
-import minimax { Format, Routine, Target, routine }
+import minimax { Format, Routine, Target, approximate, even_grid, routine }
 
 fn main() {
   if exec.which("cc") is none {
@@ -11,11 +12,9 @@ fn main() {
     return
   }
 
-  readme = io.read_text("README.md")
-  block = readme.split_text("```c\n").first_where(part => part.contains("bool evaluate("))
-    else panic("the README has a routine's code")
-  code = block.cut_text("```").0
+  compare_integer_version(readme_code("int16_t total"))
 
+  code = readme_code("bool evaluate(")
   for word_bits in [8, 16, 32, 64] {
     // The grid's words are spread over nearly the whole range, with gaps from 16 bits up.
     format = Format(word_bits, word_bits - 1)
@@ -24,18 +23,18 @@ fn main() {
     // This is one piece whose last shift goes left.
     arch = routine(x => 0.9 - 1.8 * x * x, grid, :absolute(0.05), format)
     if arch.pieces[0].shifts[0] >= 0 { panic("the arch's product is larger than any output") }
-    compare(code, arch)
+    compare_routine(code, arch)
 
     // This has pieces of several degrees, and a gap that the lower one has to reach across.
     apart = grid.filter(x => x < -0.6 or x > 0.3)
     wave = routine(x => (pi * x).sin() * x * 1.6, apart, :absolute(0.012), format, 3, 64)
     if wave.pieces.size < 2 or wave.evaluate(0) is none { panic("the gap has outputs") }
-    compare(code, wave)
+    compare_routine(code, wave)
 
     // The far end of this gap is too far from the lower piece's middle.
     ends = routine(x => x, [-0.875, 0.875], :absolute(0.0), format, 0)
     if ends.evaluate(1 << (word_bits - 2)) is not none { panic("the distance doesn't fit") }
-    compare(code, ends)
+    compare_routine(code, ends)
 
     // In the gaps of its grid, this cubic passes its limits of -2/32 and 3/32, and needs more room.
     unit = 1 << (word_bits - 6)
@@ -45,11 +44,42 @@ fn main() {
       panic("the cubic is held at both limits, and at its crest")
     }
 
-    compare(code, held)
+    compare_routine(code, held)
   }
 }
 
-fn compare(code: Str, found: Routine) {
+// Returns the block of C that has these words.
+fn readme_code(words: Str) -> Text {
+  readme = io.read_text("README.md")
+  block = readme.split_text("```c\n").first_where(part => part.cut_text("```").0.contains(words))
+    else panic("the README has the code")
+  block.cut_text("```").0
+}
+
+fn compare_integer_version(code: Str) {
+  grid = even_grid(0.0, 1.0, 4097)
+  fixed = approximate(x => x.exp2(), grid, :relative(0.001), Format(16, 12)).fixed
+  program = """
+    #include <stdint.h>
+    #include <stdio.h>
+    static const int16_t coefficients[] = \{{fixed.coefficients.map(literal).join(", ")}};
+    static const int degree = {fixed.coefficients.size - 1}, input_fraction_bits = 12;
+    int main(void) \{
+      for (int16_t x = 0; x <= 4096; x++) \{
+        {code}
+        printf("%d\\n", total);
+      }
+    }
+    """
+
+  expected = List.filled_by(grid.size, word => {
+    "{fixed.evaluate(word) else panic("nothing overflows on the grid")}\n"
+  })
+
+  if output_of(program) != expected.join("") { panic("the C for an integer version differs") }
+}
+
+fn compare_routine(code: Str, found: Routine) {
   bits = found.format.word_bits
   wide = if bits == 64 { "__int128" } else { "int{2 * bits}_t" }
   var program =
@@ -86,13 +116,17 @@ fn compare(code: Str, found: Routine) {
     }
     `)
 
+  expected = inputs.map(word => if found.evaluate(word) is some(n) { "{n}\n" } else { "none\n" })
+  if output_of(program) != expected.join("") { panic("the C differs in {bits} bits") }
+}
+
+fn output_of(program: Str) -> Text {
   io.make_folders("tmp")
   io.save("tmp/device.c", program, durable: false)
   _ = exec.output(
     "cc -fsanitize=undefined -fsanitize-undefined-trap-on-error -o tmp/device tmp/device.c"
   )
-  expected = inputs.map(word => if found.evaluate(word) is some(n) { "{n}\n" } else { "none\n" })
-  if exec.output("tmp/device") != expected.join("") { panic("the C differs in {bits} bits") }
+  exec.output("tmp/device")
 }
 
 // C has no literal for the least 64-bit number.
