@@ -329,8 +329,7 @@ itself. If it went wrong, the call might be refused, panic or never end, but the
 - No polynomial of a lower degree meets the target on a piece's inputs, and each entry of its
   `ruled_out` shows that at degree + 2 of them.
 
-**Only tested.** tests/exact.tests checks the first three to the last bit, with arithmetic of its
-own.
+**Only tested.** tests/exact/ checks the first three to the last bit, with arithmetic of its own.
 - That the exchange ends with the best polynomial of its degree, so that no error is above the
   peaks, and `lost_in_rounding` is given only when the best one misses. Small grids are compared
   with brute force, and exp and |x| with published errors.
