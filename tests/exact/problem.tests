@@ -60,6 +60,8 @@ fn distance_product(x: F64, inputs: [F64]) -> Exact {
 // Returns a degree's best polynomial and its error. That's level at whichever degree + 2 inputs
 // have the highest level, and is found from there by Lagrange's formula.
 pub fn Problem.best(self, degree: Int) -> (List<Exact>, Exact) {
+  require @rows.size <= 16  // Every subset is tried.
+
   grid = @grid()
   var inputs = grid, error = whole(0)
   for mask in 0..1 << grid.size {

@@ -1,10 +1,12 @@
 // Checks routines against the exact models.
 
 import big { Integer }
-import minimax { Format, Piece, Routine, even_grid, routine }
+import minimax { Format, Piece, Routine, Shift, even_grid, routine }
 import ./device { distance_for, in_word, input_word, piece_output, routine_output }
 import ./fraction { exact, two_to, whole }
 import ./problem { Problem, Rows, check_evidence }
+import ./room { Steps }
+import ./rounding { Rounding }
 
 fn Problem.middle(self, format: Format) -> Int {
   ends = i128(input_word(@rows[0].0, format)) + input_word(@rows[@rows.size - 1].0, format)
@@ -31,18 +33,56 @@ fn check_routine_error(problem: Problem, found: Routine, input: F64, error: F64)
   expect not largest.is_above(exact(problem.limit))
 }
 
-// Inputs are cut only if one piece wouldn't serve them alone, or would overflow in the gap before
-// the next piece. That overflow is looked for in a gap of up to 1,024 words.
-fn check_cut(problem: Problem, found: Routine, max_degree: Int) {
-  format = found.format
-  alone = problem.routine(format, max_degree, 1) catch :needs_more_pieces(_) { return }
-  piece = alone.pieces[0]
-  next = found.pieces.first_where(later => later.first_word > piece.last_word)
-    else panic("only a gap calls for a cut")
-  expect i128(next.first_word) - piece.last_word > 1024
-    or any word in piece.last_word..next.first_word {
-      distance_for(piece, word, format) is not none and piece_output(piece, word, format) is none
+// Returns the last word that these inputs' piece is used for.
+fn Problem.last_used(self, found: Routine) -> Int {
+  last = input_word(@rows[@rows.size - 1].0, found.format)
+  next = found.pieces.first_where(later => later.first_word > last) else return last
+  next.first_word - 1
+}
+
+// Returns what the rules allow for a piece that needs room up to this word.
+fn Problem.allowed_steps(self, degree: Int, last_used: Int, format: Format) -> List<Steps?> {
+  // The best polynomial is put in words, and then in the distance from the middle.
+  (best, middle) = (@best(degree).0, @middle(format))
+  var polynomial = List.filled_by(degree + 1, k => {
+    best[k].times(two_to(format.fraction_bits - k * format.input_fraction_bits))
+  })
+
+  for done in 0..degree {
+    for k in reverse done..degree {
+      polynomial[k] = polynomial[k].plus(polynomial[k + 1].times(whole(middle)))
     }
+  }
+
+  first = input_word(@rows[0].0, format) - middle
+  last = Int(min(i128(last_used) - middle, (i128(1) << (format.word_bits - 1)) - 1))
+  Rounding { polynomial, first, last, format }.allowed()
+}
+
+// Inputs may be cut only if one piece wouldn't serve them alone, or can't once it has made room in
+// the gap after them.
+fn Problem.may_be_cut(self, last_used: Int, format: Format, max_degree: Int) -> Bool {
+  alone = @routine(format, max_degree, 1) catch :needs_more_pieces(_) { return true }
+  piece = alone.pieces[0]
+  if piece.degree == 0 or piece.last_word == last_used { return false }
+
+  @allowed_steps(piece.degree, last_used, format).any(allowed => {
+    Steps { coefficients, shifts } = allowed else return true
+    roomy = Piece { ..piece, coefficients, shifts: shifts.map(shift => Shift(shift)) }
+    (_, largest) = @worst(x => {
+      output = piece_output(roomy, input_word(x, format), format) else panic("there's room")
+      whole(output).over(two_to(format.fraction_bits))
+    })
+
+    largest.is_above(exact(@limit))
+  })
+}
+
+test "the model allows no cut before a long gap, unless the line would overflow in it" {
+  (word_bits, last_that_fits) = each((16, 16_383), (32, 1_073_741_823), (64, (1 << 62) - 1))
+  line = Problem([(0.0, 0.0), (1.0, 2.0), (2.0, 4.0)], 0.0, false)
+  expect not line.may_be_cut(last_that_fits, Format(word_bits, 0), 1)
+  expect line.may_be_cut(last_that_fits + 1, Format(word_bits, 0), 1)
 }
 
 // Follows the cuts from the whole grid down, and returns the inputs of each piece.
@@ -52,7 +92,7 @@ fn checked_parts(problem: Problem, found: Routine, max_degree: Int) -> List<Prob
   piece = found.pieces.first_where(each_piece => each_piece.first_word == words[0])
     else panic("a piece begins at each cut")
   if piece.last_word != words[words.size - 1] {
-    check_cut(problem, found, max_degree)
+    expect problem.may_be_cut(problem.last_used(found), format, max_degree)
     (lower, upper) = problem.halves(format)
     return checked_parts(lower, found, max_degree) + checked_parts(upper, found, max_degree)
   }
@@ -109,6 +149,13 @@ fn check_coefficients(part: Problem, piece: Piece, format: Format) {
   }
 }
 
+// A piece has the integers that the model of rounding gives it.
+fn check_shifts(part: Problem, piece: Piece, found: Routine) {
+  if piece.degree == 0 { return }
+  steps = Steps { coefficients: piece.coefficients, shifts: piece.shifts.map(shift => Int(shift)) }
+  expect part.allowed_steps(piece.degree, part.last_used(found), found.format).has(steps)
+}
+
 type Narrow = Int where 2 <= it <= 7
 type Few = Int where 0 <= it <= 4
 
@@ -151,6 +198,7 @@ test "in narrow words, a table is served unless some input has no output word" (
   found = problem.routine(format, max_degree)
   for i, part in check_routine(problem, found, max_degree) {
     check_coefficients(part, found.pieces[i], format)
+    check_shifts(part, found.pieces[i], found)
   }
 
   count = found.pieces.size
@@ -262,6 +310,12 @@ test "any floats that are words get a routine that's right, or have no output wo
   _ = check_routine(problem, found, 40)
 }
 
+test "a line before a long gap is cut only if it has to be" {
+  (word_bits, last) = each((16, 16_384.0), (32, 1_073_741_824.0))
+  problem = Problem([(0.0, 0.0), (1.0, 2.0), (2.0, 4.0), (last + each(0.0, 1.0), 0.0)], 0.0, false)
+  _ = check_routine(problem, problem.routine(Format(word_bits, 0), 1), 1)
+}
+
 type Roomy = Int where 8 <= it <= 64
 
 // A polynomial through a few scattered values swings far beyond them.
@@ -274,7 +328,9 @@ test "in words of any width, a sparse table has an output all through each of it
   format = Format { word_bits, input_fraction_bits: word_bits - 5, fraction_bits: word_bits - 5 }
   problem = Problem(rows.map(((x, y)) => (F64(x), F64(y))), F64(step) / 128.0, false)
   found = problem.routine(format, max_degree)
-  _ = check_routine(problem, found, max_degree)
+  for i, part in check_routine(problem, found, max_degree) {
+    check_shifts(part, found.pieces[i], found)
+  }
 
   words = problem.grid().map(x => input_word(x, format))
   for i in 1..words.size {
