@@ -1,6 +1,7 @@
 // Runs the package on a grid of a million inputs, and up to its default highest degree.
 
-import minimax { Format, approximate, default_max_degree, even_grid, fit, routine }
+import minimax { Format, approximate, even_grid, fit, routine }
+import ./checks { expect_no_degree }
 
 fn main() {
   million = even_grid(0.0, 1.0, (1 << 20) + 1)
@@ -29,10 +30,6 @@ fn main() {
     panic("|x| needs degree 36, with an error near Bernstein's")
   }
 
-  _ = fit(x => (x * 1e9).sin(), grid, :absolute(0.99)) catch :needs_higher_degree(miss) {
-    if miss.degree != default_max_degree { panic("every degree is tried") }
-    return
-  }
-
-  panic("no polynomial follows noise")
+  // No polynomial follows noise.
+  expect_no_degree(x => (x * 1e9).sin(), grid, :absolute(0.99))
 }
