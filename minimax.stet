@@ -18,7 +18,7 @@ import ./src/piecewise { are_rising, is_covered }
 import ./src/polynomial { Rival, error_of, value_of }
 import ./src/refusal
 import ./src/samples {
-  ErrorKind, Limit, Sample, Samples, has_an_error, is_bad_grid, is_in, is_rising,
+  ErrorKind, Tolerance, Sample, Samples, has_an_error, is_bad_grid, is_in, is_rising,
 }
 import ./src/words { is_bad_input, is_word, names_output, number_of, word_of, yields_to }
 
@@ -83,10 +83,10 @@ pub fn approximate(
         and is_true_overflow(reason, words_for(format, alone.coefficients), format, grid)
   }
 
-  (kind, limit) = target.checked()
+  (kind, tolerance) = target.checked()
   samples = Samples.of(function, grid, kind)
-  found = fitting.lowest_degree(samples, limit, max_degree)
-  fixed = integer_version.rounded(found.coefficients, format, samples, limit)
+  found = fitting.lowest_degree(samples, tolerance, max_degree)
+  fixed = integer_version.rounded(found.coefficients, format, samples, tolerance)
   proof fixed_errors_are_the_grids(target, function, grid, samples, fixed)
   Approximation { fit: found, fixed }
 }
@@ -143,11 +143,11 @@ pub fn fit(
   // A refusal tells the truth. After `lost_in_rounding`, other floats might still have done.
   claim if fails reason { target.is_true_refusal(reason, max_degree, function, grid) }
 
-  (kind, limit) = target.checked()
+  (kind, tolerance) = target.checked()
   samples = Samples.of(function, grid, kind)
   proof bounds_are_the_grids(target, function, grid, samples)
   proof misses_are_the_grids(target, function, grid, samples)
-  found = fitting.lowest_degree(samples, limit, max_degree)
+  found = fitting.lowest_degree(samples, tolerance, max_degree)
   proof errors_are_the_grids(target, function, grid, samples, found)
   proof peaks_are_the_grids(target, function, grid, samples, found)
   found
@@ -217,13 +217,13 @@ pub fn routine(
     )
   }
 
-  (kind, limit) = target.checked()
+  (kind, tolerance) = target.checked()
   allowed = checked_limits(format, lowest_output, highest_output)
   samples = Samples.of(function, grid, kind)
   proof routine_refusals_are_the_grids(
     target, function, grid, samples, format, max_pieces, lowest_output, highest_output, allowed,
   )
-  found = piecewise.built(samples, format, limit, max_degree, max_pieces, allowed)
+  found = piecewise.built(samples, format, tolerance, max_degree, max_pieces, allowed)
   proof routine_errors_are_the_grids(target, function, grid, samples, found)
   prove every piece in found.pieces {
     piece.degree <= max_degree and target.has_lowest_degree(piece, format, function, grid)
@@ -274,16 +274,16 @@ fn share_of(whole: F64, part: F64, parts: F64) -> F64 {
   quotient + ((-quotient).mul_add(parts, product) + whole.mul_add(part, -product)) / parts
 }
 
-fn Target.checked(self) -> (ErrorKind, Limit) fails Refusal {
+fn Target.checked(self) -> (ErrorKind, Tolerance) fails Refusal {
   claim if succeeds { result.0 == @kind() and identical(result.1, @size()) }
   claim fails == not (@size().is_finite() and @size() >= 0.0)
 
-  (kind, limit) = match self {
+  (kind, tolerance) = match self {
     :absolute(size) => (ErrorKind.absolute, size)
     :relative(size) => (ErrorKind.relative, size)
   }
 
-  (kind, Limit.of(limit) else fail :bad_target)
+  (kind, Tolerance.of(tolerance) else fail :bad_target)
 }
 
 spec fn Target.size(self) -> F64 {

@@ -163,8 +163,12 @@ test "the function is called once for each item, in order, until one is refused"
 }
 
 test "a target that isn't a size is refused" {
-  limit = each(-1e-9, F64.nan(), F64.infinity())
-  expect fit(x => x, [1.0], each(Target.absolute(limit), Target.relative(limit))) fails :bad_target
+  tolerance = each(-1e-9, F64.nan(), F64.infinity())
+  expect fit(
+    x => x,
+    [1.0],
+    each(Target.absolute(tolerance), Target.relative(tolerance)),
+  ) fails :bad_target
 }
 
 test "a target beyond max_degree is refused" {

@@ -2,7 +2,7 @@
 //
 // Each new reference has errors that alternate in sign, are all at least the old level, and aren't
 // all equal to it. So its own level is higher, no reference comes twice, and the search ends
-// without a tolerance or a limit on its rounds.
+// without a threshold for stopping or a cap on its rounds.
 
 import math { pi }
 import ./polynomial { Polynomial }
@@ -23,18 +23,18 @@ data Candidate { position: Size, excess: Excess }
 // How many evenly spread samples a sketch has. That's dozens for each peak of an ordinary error.
 const sketch_size = 2048
 
-// Returns a reference whose level is above the limit, or else one whose leveled polynomial is the
-// best of this degree over all the samples. `lower` is where the search for the degree below
+// Returns a reference whose level is above the tolerance, or else one whose leveled polynomial is
+// the best of this degree over all the samples. `lower` is where the search for the degree below
 // stopped, if there was one. It changes only how soon this one ends, and at which such reference.
-pub fn search(samples: View, degree: Size, limit: Ratio, lower: [Size] = []) -> Stop {
+pub fn search(samples: View, degree: Size, tolerance: Ratio, lower: [Size] = []) -> Stop {
   require degree + 2 <= samples.all.size, lower.is_empty() or lower.size == degree + 1
 
   claim every position in result.positions { position < samples.all.size }
 
-  var stop = first_stop(samples, degree, limit, lower)
+  var stop = first_stop(samples, degree, tolerance, lower)
   loop {
     level = stop.level()
-    if level.exceeds(limit) { return stop }
+    if level.exceeds(tolerance) { return stop }
 
     positions = next_positions(samples, stop, lower)
     if positions == stop.positions { return stop }
@@ -46,9 +46,9 @@ pub fn search(samples: View, degree: Size, limit: Ratio, lower: [Size] = []) -> 
 
 // A fresh start suits a smooth function on an even grid. For others, the lower degree's reference
 // has already found what's hard about them, which could take dozens of exchanges to find again.
-fn first_stop(samples: View, degree: Size, limit: Ratio, lower: [Size]) -> Stop {
+fn first_stop(samples: View, degree: Size, tolerance: Ratio, lower: [Size]) -> Stop {
   fresh = stop_at(samples, starting_positions(samples.all.size, degree + 2))
-  if lower.is_empty() or fresh.level().exceeds(limit) { return fresh }
+  if lower.is_empty() or fresh.level().exceeds(tolerance) { return fresh }
 
   grown = stop_at(samples, with_one_more(lower, samples.all.size))
   if grown.level().exceeds(fresh.level()) { grown } else { fresh }

@@ -1,6 +1,6 @@
 import ./samples { ErrorKind, Samples }
 
-fn no_limit() -> Ratio { Ratio.from_float(F64.max_value()) }
+fn any_error() -> Ratio { Ratio.from_float(F64.max_value()) }
 
 fn samples_of(values: [F64], kind: ErrorKind) -> Samples {
   grid = List.filled_by(values.size, i => F64(i))
@@ -10,18 +10,18 @@ fn samples_of(values: [F64], kind: ErrorKind) -> Samples {
 test "the best quadratic for a cube peaks where a Chebyshev polynomial does" {
   grid = [-1.0, -0.9, -0.8, -0.7, -0.6, -0.5, 0.0, 0.5, 1.0]
   samples = Samples.of(x => x * x * x, grid, :absolute)
-  stop = search(View.of(samples), 2, no_limit())
+  stop = search(View.of(samples), 2, any_error())
   expect stop.positions.map(position => grid[position]) == [-1.0, -0.5, 0.5, 1.0]
   expect stop.reference.last_error().nearest() == -0.25
 }
 
 test "a spike is found from a reference whose level is 0" {
   samples = samples_of([0.0, 0.0, 0.0, 0.0, 0.0, 1.0, 0.0], :absolute)
-  stop = search(View.of(samples), 1, no_limit())
+  stop = search(View.of(samples), 1, any_error())
   expect stop.positions.has(5) and stop.reference.last_error().abs().nearest() == 0.5
 }
 
-test "the search stops as soon as the level is above the limit, and not when it's equal" {
+test "the search stops as soon as the level is above the tolerance, and not when it's equal" {
   samples = samples_of([0.0, 9.0, 2.0], :absolute)
   expect search(View.of(samples), 0, Ratio.from_float(0.5)).positions == [0, 2]
   expect search(View.of(samples), 0, Ratio.from_float(1.0)).positions == [0, 1]
@@ -39,7 +39,7 @@ type Values = List<i8> where 2 <= it.size <= 30
 test "no error is above the final level" (values: Values, pick: u8, kind: ErrorKind) {
   samples = samples_of(values.map(value => F64(value) + 0.5), kind)
   degree = Int(pick) % min(values.size - 1, 6)
-  reference = search(View.of(samples), degree, no_limit()).reference
+  reference = search(View.of(samples), degree, any_error()).reference
   expect reference.points.size == degree + 2
   expect not reference.leveled().largest_error(samples).size.exceeds(reference.last_error().abs())
 }
@@ -55,8 +55,8 @@ test "one more position is a new one, wherever the others are" (picks: List<u8>,
 
 test "a spike that the lower degree found rules the next out with no exchange" {
   samples = samples_of(List.filled_by(999, i => if i == 700 { 1.0 } else { 0.0 }), :absolute)
-  limit = Ratio.from_float(0.4)
-  expect first_stop(View.of(samples), 3, limit, [0, 699, 700, 701]).level().exceeds(limit)
+  tolerance = Ratio.from_float(0.4)
+  expect first_stop(View.of(samples), 3, tolerance, [0, 699, 700, 701]).level().exceeds(tolerance)
 }
 
 test "the best polynomial is the same wherever the lower degree stopped" (
@@ -68,8 +68,8 @@ test "the best polynomial is the same wherever the lower degree stopped" (
   chosen = List.filled_by(values.size, i => Size(i)).filter(i => ((mask >> i) & 1) == 1)
   lower = chosen.last_items(min(values.size - 1, 6))
   if lower.is_empty() { return }
-  fresh = search(View.of(samples), lower.size - 1, no_limit()).reference.leveled()
-  grown = search(View.of(samples), lower.size - 1, no_limit(), lower).reference.leveled()
+  fresh = search(View.of(samples), lower.size - 1, any_error()).reference.leveled()
+  grown = search(View.of(samples), lower.size - 1, any_error(), lower).reference.leveled()
   for sample in samples.all {
     expect grown.error_at(sample.point).minus(fresh.error_at(sample.point)).numerator.is_zero()
   }
@@ -96,7 +96,7 @@ test "a spike that no sketch has is still found" {
   (spike, degree) = each((1, 0), (3001, 2), (6002, 3), (8998, 5))
   values = List.filled_by(9000, i => (F64(i) / 3000.0).sin() + if i == spike { 3.0 } else { 1.5 })
   samples = samples_of(values, each(ErrorKind.all))
-  stop = search(View.of(samples), degree, no_limit())
+  stop = search(View.of(samples), degree, any_error())
   expect not sketch(9000, []).has(spike) and stop.positions.has(spike)
   expect not stop.reference.leveled().largest_error(samples).size.exceeds(stop.level())
 }
@@ -105,7 +105,7 @@ test "no error is above the final level at a high degree, where the terms cancel
   offset = each(0.0, 1000.0)
   grid = List.filled_by(120, i => offset + F64(i) / 119.0)
   samples = Samples.of(x => (x - offset).sqrt() + 0.01, grid, each(ErrorKind.all))
-  reference = search(View.of(samples), 24, no_limit()).reference
+  reference = search(View.of(samples), 24, any_error()).reference
   expect not reference.leveled().largest_error(samples).size.exceeds(reference.last_error().abs())
 }
 

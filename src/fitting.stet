@@ -11,7 +11,7 @@ import ./polynomial { Polynomial, Rival, error_of, has_the_same_error }
 import ./ratio { Ratio }
 import ./reference { Reference }
 import ./refusal { Miss, Refusal }
-import ./samples { Limit, Samples, is_in }
+import ./samples { Tolerance, Samples, is_in }
 import ./view { View }
 import ./worst { Worst }
 
@@ -57,34 +57,35 @@ data Best { polynomial: Polynomial, positions: List<Size>, least_error: Ratio }
 // A degree that's too low comes with the positions of its evidence.
 type Verdict = too_low(RuledOut, List<Size>) | enough(Best)
 
-pub fn lowest_degree(samples: Samples, limit: Limit, max_degree: Size) -> Fit fails Refusal {
+pub fn lowest_degree(samples: Samples, tolerance: Tolerance, max_degree: Size) -> Fit
+    fails Refusal {
   claim if succeeds {
     result.coefficients.size == result.degree + 1 and result.degree <= max_degree
   }
 
   claim if succeeds {
-    has_true_error(result, samples) and meets_target(result, samples, limit)
+    has_true_error(result, samples) and meets_target(result, samples, tolerance)
   }
 
   claim if succeeds { has_true_peaks(result, samples) }
   claim if succeeds { is_unbeatable(samples, result.degree, result.least_error) }
   claim if succeeds {
-    result.ruled_out.size == result.degree and are_ruled_out(result.ruled_out, samples, limit)
+    result.ruled_out.size == result.degree and are_ruled_out(result.ruled_out, samples, tolerance)
   }
 
   // Nobody is given more terms than they need, or sent away without a reason.
-  claim if succeeds and result.degree > 0 { is_out_of_reach(samples, result.degree - 1, limit) }
+  claim if succeeds and result.degree > 0 { is_out_of_reach(samples, result.degree - 1, tolerance) }
   claim if fails :lost_in_rounding(miss) {
     miss.degree <= max_degree
-      and miss.error > limit
-      and (miss.degree == 0 or is_out_of_reach(samples, miss.degree - 1, limit))
-      and is_lost_in_rounding(miss, samples, limit)
+      and miss.error > tolerance
+      and (miss.degree == 0 or is_out_of_reach(samples, miss.degree - 1, tolerance))
+      and is_lost_in_rounding(miss, samples, tolerance)
   }
 
   claim if fails :needs_higher_degree(miss) {
     miss.degree == max_degree
-      and miss.error >= limit
-      and is_out_of_reach(samples, max_degree, limit)
+      and miss.error >= tolerance
+      and is_out_of_reach(samples, max_degree, tolerance)
       and is_unbeatable(samples, max_degree, miss.error)
   }
 
@@ -93,33 +94,33 @@ pub fn lowest_degree(samples: Samples, limit: Limit, max_degree: Size) -> Fit fa
   var ruled_out = List<RuledOut>(), lower = List<Size>()
   for degree in 0..max_degree + 1 {
     // Ruling out a degree rules out all those below it too.
-    invariant degree == 0 or is_out_of_reach(samples, degree - 1, limit)
-    invariant ruled_out.size == degree and are_ruled_out(ruled_out, samples, limit)
+    invariant degree == 0 or is_out_of_reach(samples, degree - 1, tolerance)
+    invariant ruled_out.size == degree and are_ruled_out(ruled_out, samples, tolerance)
 
-    match try_degree(samples, degree, limit, lower) {
+    match try_degree(samples, degree, tolerance, lower) {
       :too_low(evidence, positions) => {
         ruled_out.push(evidence)
         lower = positions
       }
-      :enough(best) => return rounded(samples, best, limit, ruled_out)
+      :enough(best) => return rounded(samples, best, tolerance, ruled_out)
     }
   }
 
   fail :needs_higher_degree(Miss { degree: max_degree, error: ruled_out[max_degree].error })
 }
 
-fn try_degree(samples: Samples, degree: Size, limit: Limit, lower: [Size]) -> Verdict {
+fn try_degree(samples: Samples, degree: Size, tolerance: Tolerance, lower: [Size]) -> Verdict {
   claim if result is :too_low(evidence, _) {
     evidence.degree == degree
-      and is_evidence(evidence, samples, limit)
-      and is_out_of_reach(samples, degree, limit)
+      and is_evidence(evidence, samples, tolerance)
+      and is_out_of_reach(samples, degree, tolerance)
       and is_unbeatable(samples, degree, evidence.error)
   }
 
   claim if result is :enough(best) {
     is_reference(best.positions, samples, degree)
       and is_lower_bound(samples, best.positions, degree, best.least_error.value())
-      and not best.least_error.value().exceeds(exact(limit))
+      and not best.least_error.value().exceeds(exact(tolerance))
   }
 
   // This degree passes through every sample, so the search never goes beyond it.
@@ -133,31 +134,31 @@ fn try_degree(samples: Samples, degree: Size, limit: Limit, lower: [Size]) -> Ve
     return :enough(best)
   }
 
-  stop = exchange.search(View.of(samples), degree, Ratio.from_float(limit), lower)
+  stop = exchange.search(View.of(samples), degree, Ratio.from_float(tolerance), lower)
   least_error = checked_level(samples, stop, degree)
-  if least_error.exceeds_float(limit) {
-    evidence = evidence_from(samples, stop.positions, degree, least_error, limit)
+  if least_error.exceeds_float(tolerance) {
+    evidence = evidence_from(samples, stop.positions, degree, least_error, tolerance)
     return :too_low(evidence, stop.positions)
   }
 
   :enough(Best { polynomial: stop.reference.leveled(), positions: stop.positions, least_error })
 }
 
-// Returns the evidence that's given by a reference whose level is above the limit.
+// Returns the evidence that's given by a reference whose level is above the tolerance.
 pub fn evidence_from(
   samples: Samples,
   positions: [Size],
   degree: Size,
   level: Ratio,
-  limit: Limit,
+  tolerance: Tolerance,
 ) -> RuledOut {
   require positions.size == degree + 2
   proved require is_lower_bound(samples, positions, degree, level.value())
-  proved require level.value().exceeds(exact(limit))
+  proved require level.value().exceeds(exact(tolerance))
 
   claim result.degree == degree
-    and is_evidence(result, samples, limit)
-    and is_out_of_reach(samples, degree, limit)
+    and is_evidence(result, samples, tolerance)
+    and is_out_of_reach(samples, degree, tolerance)
     and is_unbeatable(samples, degree, result.error)
   claim every x in result.inputs {
     any position in positions {
@@ -167,16 +168,20 @@ pub fn evidence_from(
 
   inputs = inputs_at(samples, positions)
   evidence = RuledOut { degree, inputs, error: level.rounded_inward() }
-  proof a_high_level_is_evidence(samples, positions, level.value(), evidence, limit)
+  proof a_high_level_is_evidence(samples, positions, level.value(), evidence, tolerance)
   evidence
 }
 
 // Rounds the coefficients to floats, and measures what the caller will really get.
-fn rounded(samples: Samples, best: Best, limit: Limit, take ruled_out: List<RuledOut>) -> Fit
-    fails Refusal {
+fn rounded(
+  samples: Samples,
+  best: Best,
+  tolerance: Tolerance,
+  take ruled_out: List<RuledOut>,
+) -> Fit fails Refusal {
   require best.polynomial.numerators.size == ruled_out.size + 1
   require are_rising_positions(best.positions, samples)
-  proved require not best.least_error.value().exceeds(exact(limit))
+  proved require not best.least_error.value().exceeds(exact(tolerance))
   proved require is_reference(best.positions, samples, ruled_out.size)
   proved require is_lower_bound(samples, best.positions, ruled_out.size, best.least_error.value())
 
@@ -187,7 +192,7 @@ fn rounded(samples: Samples, best: Best, limit: Limit, take ruled_out: List<Rule
   }
 
   claim if succeeds {
-    has_true_error(result, samples) and meets_target(result, samples, limit)
+    has_true_error(result, samples) and meets_target(result, samples, tolerance)
   }
 
   claim if succeeds {
@@ -197,8 +202,8 @@ fn rounded(samples: Samples, best: Best, limit: Limit, take ruled_out: List<Rule
   claim if fails reason {
     reason is :lost_in_rounding(miss)
       and miss.degree == ruled_out.size
-      and miss.error > limit
-      and is_lost_in_rounding(miss, samples, limit)
+      and miss.error > tolerance
+      and is_lost_in_rounding(miss, samples, tolerance)
   }
 
   if not peaks.is_level(best.polynomial, samples, best.positions, best.least_error) {
@@ -211,19 +216,19 @@ fn rounded(samples: Samples, best: Best, limit: Limit, take ruled_out: List<Rule
   spec rival = Rival { coefficients: unrounded.map(ratio => ratio.value()) }
   if not coefficients.all(c => c.is_finite()) {
     miss = Miss { degree, error: F64.infinity() }
-    proof the_miss_is_true(miss, samples, limit, best, rival, coefficients, 0.0)
+    proof the_miss_is_true(miss, samples, tolerance, best, rival, coefficients, 0.0)
     fail :lost_in_rounding(miss)
   }
 
   polynomial = Polynomial.from_floats(coefficients, samples)
   worst = polynomial.largest_error(samples)
   error = worst.size.rounded_outward()
-  proof the_error_is_true(polynomial, coefficients, samples, worst, error, limit)
+  proof the_error_is_true(polynomial, coefficients, samples, worst, error, tolerance)
 
   // Moving on to a higher degree would pass over one that nothing has ruled out.
-  if worst.size.exceeds_float(limit) {
+  if worst.size.exceeds_float(tolerance) {
     miss = Miss { degree, error }
-    proof the_miss_is_true(miss, samples, limit, best, rival, coefficients, worst.input)
+    proof the_miss_is_true(miss, samples, tolerance, best, rival, coefficients, worst.input)
     fail :lost_in_rounding(miss)
   }
 
@@ -281,23 +286,24 @@ pub spec fn is_true_error(
   worst.is_true_error(samples, input, error, sample => error_of(coefficients, sample, samples.kind))
 }
 
-pub spec fn meets_target(fit: Fit, samples: Samples, limit: F64) -> Bool {
-  fit.error <= limit
+pub spec fn meets_target(fit: Fit, samples: Samples, tolerance: F64) -> Bool {
+  fit.error <= tolerance
     and all_within(exact_all(fit.coefficients), samples, exact(fit.error))
-    and all_within(exact_all(fit.coefficients), samples, exact(limit))
+    and all_within(exact_all(fit.coefficients), samples, exact(tolerance))
 }
 
 pub spec fn all_within(coefficients: [Fraction], samples: Samples, size: Fraction) -> Bool {
   worst.all_within(samples, size, sample => error_of(coefficients, sample, samples.kind))
 }
 
-// No polynomial of this degree or lower meets the limit, whatever fractions its coefficients are.
-pub spec fn is_out_of_reach(samples: Samples, degree: Int, limit: F64) -> Bool {
+// No polynomial of this degree or lower meets the tolerance, whatever fractions its coefficients
+// are.
+pub spec fn is_out_of_reach(samples: Samples, degree: Int, tolerance: F64) -> Bool {
   opaque
 
   every rival: Rival {
     if rival.coefficients.size <= degree + 1 {
-      not all_within(rival.coefficients, samples, exact(limit))
+      not all_within(rival.coefficients, samples, exact(tolerance))
     }
   }
 }
@@ -315,28 +321,28 @@ pub spec fn is_unbeatable(samples: Samples, degree: Int, size: F64) -> Bool {
   }
 }
 
-pub spec fn are_ruled_out(all: [RuledOut], samples: Samples, limit: F64) -> Bool {
+pub spec fn are_ruled_out(all: [RuledOut], samples: Samples, tolerance: F64) -> Bool {
   every degree, evidence in all {
-    evidence.degree == degree and is_evidence(evidence, samples, limit)
+    evidence.degree == degree and is_evidence(evidence, samples, tolerance)
   }
 }
 
-// At one of the inputs, every polynomial of the degree has an error that's both above the limit and
-// at least the evidence's.
-pub spec fn is_evidence(evidence: RuledOut, samples: Samples, limit: F64) -> Bool {
+// At one of the inputs, every polynomial of the degree has an error that's both above the tolerance
+// and at least the evidence's.
+pub spec fn is_evidence(evidence: RuledOut, samples: Samples, tolerance: F64) -> Bool {
   opaque
 
   evidence.inputs.size == evidence.degree + 2
     and samples.has_rising(evidence.inputs)
     and evidence.error.is_finite()
-    and evidence.error >= limit
+    and evidence.error >= tolerance
     and every rival: Rival {
       if rival.coefficients.size <= evidence.degree + 1 {
         any sample in samples.all {
           error = error_of(rival.coefficients, sample, samples.kind)
           is_in(evidence.inputs, sample.input)
             and error.reaches(exact(evidence.error))
-            and not error.is_within(exact(limit))
+            and not error.is_within(exact(tolerance))
         }
       }
     }
@@ -376,10 +382,10 @@ pub spec data Attempt {
   worst_input: F64,
 }
 
-// The level is within the limit, and the floats are the nearest to the coefficients. If one of them
-// is infinite, so is the miss.
-pub spec fn Attempt.is_for(self, miss: Miss, limit: F64) -> Bool {
-  not @level.exceeds(exact(limit))
+// The level is within the tolerance, and the floats are the nearest to the coefficients. If one of
+// them is infinite, so is the miss.
+pub spec fn Attempt.is_for(self, miss: Miss, tolerance: F64) -> Bool {
+  not @level.exceeds(exact(tolerance))
     and @unrounded.coefficients.size == @floats.size == miss.degree + 1
     and (every k, c in @floats { rounds_to(@unrounded.coefficients[k], c) })
     and (@is_finite() or miss.error == F64.infinity())
@@ -389,14 +395,14 @@ pub spec fn Attempt.is_finite(self) -> Bool {
   every c in @floats { c.is_finite() }
 }
 
-pub spec fn is_lost_in_rounding(miss: Miss, samples: Samples, limit: F64) -> Bool {
+pub spec fn is_lost_in_rounding(miss: Miss, samples: Samples, tolerance: F64) -> Bool {
   opaque
 
-  any attempt: Attempt { attempt.shows(miss, samples, limit) }
+  any attempt: Attempt { attempt.shows(miss, samples, tolerance) }
 }
 
-pub spec fn Attempt.shows(self, miss: Miss, samples: Samples, limit: F64) -> Bool {
-  @is_for(miss, limit)
+pub spec fn Attempt.shows(self, miss: Miss, samples: Samples, tolerance: F64) -> Bool {
+  @is_for(miss, tolerance)
     and samples.has_rising(@peaks.map(peak => peak.input))
     and are_enough(@peaks, samples, miss.degree)
     and peaks.are_level(@peaks, @unrounded.coefficients, samples, @level)

@@ -8,7 +8,7 @@ import ./float { exact }
 import ./fraction { Fraction }
 import ./ratio { Ratio, power_of_two }
 import ./refusal { Refusal }
-import ./samples { Limit, Sample, Samples, errors_agree }
+import ./samples { Tolerance, Sample, Samples, errors_agree }
 import ./worst { Worst, all_within, is_true_error, the_worst_is_the_callers }
 
 // A polynomial in fixed point that doesn't overflow at any input of its grid.
@@ -25,8 +25,12 @@ pub type IntegerVersion {
   pub readonly meets_target: Bool,
 }
 
-pub fn rounded(floats: [F64], format: Format, samples: Samples, limit: Limit) -> IntegerVersion
-    fails Refusal {
+pub fn rounded(
+  floats: [F64],
+  format: Format,
+  samples: Samples,
+  tolerance: Tolerance,
+) -> IntegerVersion fails Refusal {
   require floats.all(c => c.is_finite())
 
   spec words = words_for(format, floats)
@@ -39,7 +43,7 @@ pub fn rounded(floats: [F64], format: Format, samples: Samples, limit: Limit) ->
       and every sample in samples.all { runs_at(format, words, sample.input) }
   }
 
-  claim if succeeds { has_true_error(result, samples, limit) }
+  claim if succeeds { has_true_error(result, samples, tolerance) }
 
   // Nothing else is refused.
   claim if fails reason {
@@ -66,7 +70,7 @@ pub fn rounded(floats: [F64], format: Format, samples: Samples, limit: Limit) ->
     samples,
     worst,
     error,
-    limit,
+    tolerance,
     sample => measured(sample, coefficients, format, samples),
     sample => true_error(sample, coefficients, format, samples),
   )
@@ -75,7 +79,7 @@ pub fn rounded(floats: [F64], format: Format, samples: Samples, limit: Limit) ->
     coefficients,
     error,
     worst_input: worst.input,
-    meets_target: not worst.size.exceeds_float(limit),
+    meets_target: not worst.size.exceeds_float(tolerance),
   }
 }
 
@@ -146,7 +150,7 @@ pub spec fn is_overflow_at(x: F64, reason: Refusal, words: [Int], format: Format
   }
 }
 
-pub spec fn has_true_error(fixed: IntegerVersion, samples: Samples, limit: F64) -> Bool {
+pub spec fn has_true_error(fixed: IntegerVersion, samples: Samples, tolerance: F64) -> Bool {
   words = fixed.coefficients
   is_true_error(
     samples,
@@ -156,7 +160,7 @@ pub spec fn has_true_error(fixed: IntegerVersion, samples: Samples, limit: F64) 
   )
     and fixed.meets_target == all_within(
       samples,
-      exact(limit),
+      exact(tolerance),
       sample => true_error(sample, words, fixed.format, samples),
     )
 }

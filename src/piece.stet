@@ -11,11 +11,11 @@ import ./output_limits { OutputLimits, widest_limits }
 import ./polynomial { Polynomial }
 import ./ratio { Ratio }
 import ./reference { Reference }
-import ./samples { Limit, Samples }
+import ./samples { Tolerance, Samples }
 import ./scaling { Integers }
 import ./view { Centered, View }
 import ./words {
-  all_are_within_the_limit, are_words, is_worst_between, largest_error, the_largest_is_the_worst,
+  all_are_within_tolerance, are_words, is_worst_between, largest_error, the_largest_is_the_worst,
   true_error, word_of,
 }
 
@@ -40,18 +40,18 @@ pub data Piece {
   ruled_out: List<RuledOut>,
 } where coefficients.size == shifts.size == degree + 1
 
-// What every piece of a routine is made from. There's one word for each sample, and some output
-// that the output limits allow is within the limit at each.
+// What every piece of a routine is made from. There's one word for each sample, and at each some
+// output between the limits is within the tolerance.
 pub data Job {
   samples: read Samples,
   words: [Int],
   format: Format,
-  limit: Limit,
+  tolerance: Tolerance,
   max_degree: Size,
   output_limits: OutputLimits,
 }
 
-// The best polynomial of the lowest degree that meets the limit, in the distance from a middle.
+// The best polynomial of the lowest degree that meets the tolerance, in the distance from a middle.
 data Lowest { polynomial: Polynomial, ruled_out: List<RuledOut> }
 
 // Returns the word that's halfway between two, rounded up. So a distance from it fits in a word.
@@ -62,7 +62,7 @@ pub fn middle_of(first_word: Int, last_word: Int) -> Int {
 }
 
 // Returns the piece for the samples from `from` up to `to`, or none if they get no polynomial, or
-// its integers miss the limit or have no room at some word that the piece would be used for.
+// its integers miss the tolerance or have no room at some word that the piece would be used for.
 pub fn Job.piece(self, from: Size, to: Size) -> Piece? {
   require from < to <= @words.size
   proved require are_words(@words, @samples, @format)
@@ -71,8 +71,8 @@ pub fn Job.piece(self, from: Size, to: Size) -> Piece? {
     piece.first_word == @words[from] and piece.last_word == @words[to - 1]
   }
 
-  claim if result is some(piece) { serves(piece, @samples, @format, @limit, @output_limits) }
-  claim if result is some(piece) { is_lowest(piece, @samples, @format, @limit, @max_degree) }
+  claim if result is some(piece) { serves(piece, @samples, @format, @tolerance, @output_limits) }
+  claim if result is some(piece) { is_lowest(piece, @samples, @format, @tolerance, @max_degree) }
   claim if result is some(piece) { piece.runs_up_to(@format, @last_word_before(to)) }
 
   inputs = @words[from..to]
@@ -105,15 +105,15 @@ pub fn Job.piece(self, from: Size, to: Size) -> Piece? {
 
   // A piece is judged before its outputs are held, so that the output limits never move a cut.
   unheld = largest_error(outputs, from, @samples, @format)
-  if unheld.size.exceeds_float(@limit) { return none }
+  if unheld.size.exceeds_float(@tolerance) { return none }
 
   held = outputs.map(output => @output_limits.hold(output))
   worst = if held == outputs { unheld } else { largest_error(held, from, @samples, @format) }
 
-  // Rounding up never takes an error across a limit that's a float.
+  // Rounding up never takes an error across the tolerance, which is a float.
   error = worst.size.rounded_outward()
-  if error > @limit {
-    panic("a held output lies between two that are within the limit")
+  if error > @tolerance {
+    panic("a held output lies between two that are within the tolerance")
   }
 
   found = Piece {
@@ -138,14 +138,14 @@ pub fn Job.piece(self, from: Size, to: Size) -> Piece? {
     error,
     word => found.output_at(@output_limits, word),
   )
-  proof all_are_within_the_limit(
+  proof all_are_within_tolerance(
     @samples,
     @format,
     first_word,
     last_word,
     worst.input,
     error,
-    @limit,
+    @tolerance,
     word => found.output_at(@output_limits, word),
   )
 
@@ -170,14 +170,14 @@ fn Job.lowest_degree(self, centered: View, from: Size) -> Lowest? {
 
   claim if result is some(lowest) {
     lowest.ruled_out.size <= @max_degree
-      and are_ruled_out(lowest.ruled_out, @samples, @limit)
+      and are_ruled_out(lowest.ruled_out, @samples, @tolerance)
       and are_between(lowest.ruled_out, @format, first_word, last_word)
   }
 
   var ruled_out = List<RuledOut>(), lower = List<Size>()
   for degree in 0..@max_degree + 1 {
     // A degree is reached only with evidence against all those below it.
-    invariant ruled_out.size == degree and are_ruled_out(ruled_out, @samples, @limit)
+    invariant ruled_out.size == degree and are_ruled_out(ruled_out, @samples, @tolerance)
 
     if degree + 1 == centered.all.size {
       polynomial = Reference(centered.all.map(sample => sample.point)).interpolated()
@@ -187,14 +187,14 @@ fn Job.lowest_degree(self, centered: View, from: Size) -> Lowest? {
     // Weights that cancel the powers of a distance cancel those of the input too, so the evidence
     // is checked at the caller's own inputs.
     Stop { positions: offsets, reference } =
-      exchange.search(centered, degree, Ratio.from_float(@limit), lower)
+      exchange.search(centered, degree, Ratio.from_float(@tolerance), lower)
     positions = offsets.map(offset => Size(from + offset))
     level = checked_level(@samples, Stop { positions, reference }, degree)
-    if not level.exceeds_float(@limit) {
+    if not level.exceeds_float(@tolerance) {
       return Lowest { polynomial: reference.leveled(), ruled_out }
     }
 
-    ruled_out.push(evidence_from(@samples, positions, degree, level, @limit))
+    ruled_out.push(evidence_from(@samples, positions, degree, level, @tolerance))
     lower = offsets
   }
 
@@ -221,17 +221,17 @@ pub spec fn Piece.output_at(self, output_limits: OutputLimits, word: Int) -> Int
   output_limits.held(device.unbounded(@coefficients, @shifts, word - @middle, 0))
 }
 
-// The piece runs and meets the limit at each of its inputs, and its error is the true maximum.
+// The piece runs and meets the tolerance at each of its inputs, and its error is the true maximum.
 pub spec fn serves(
   piece: Piece,
   samples: Samples,
   format: Format,
-  limit: F64,
+  tolerance: F64,
   output_limits: OutputLimits,
 ) -> Bool {
   opaque
 
-  piece.error <= limit
+  piece.error <= tolerance
     and is_worst_between(
       samples,
       format,
@@ -246,7 +246,7 @@ pub spec fn serves(
       output = piece.output_at(output_limits, word)
       if piece.covers(word) {
         piece.runs_at(format, word)
-          and true_error(output, sample, samples, format).is_within(exact(limit))
+          and true_error(output, sample, samples, format).is_within(exact(tolerance))
       }
     }
 }
@@ -256,13 +256,13 @@ pub spec fn is_lowest(
   piece: Piece,
   samples: Samples,
   format: Format,
-  limit: F64,
+  tolerance: F64,
   max_degree: Int,
 ) -> Bool {
   opaque
 
   piece.ruled_out.size == piece.degree <= max_degree
-    and are_ruled_out(piece.ruled_out, samples, limit)
+    and are_ruled_out(piece.ruled_out, samples, tolerance)
     and are_between(piece.ruled_out, format, piece.first_word, piece.last_word)
 }
 

@@ -2,11 +2,11 @@ import ./output_limits { widest_limits }
 import ./words { input_words }
 
 // Tries one piece on all but the first of the whole numbers from 9 to 20.
-fn piece_for(function: fn(F64) -> F64, limit: Limit, max_degree: Size = 40) -> Piece? {
+fn piece_for(function: fn(F64) -> F64, tolerance: Tolerance, max_degree: Size = 40) -> Piece? {
   samples = Samples.of(function, List.filled_by(12, i => F64(9 + i)), :absolute)
   format = Format(8, 0)
   (words, output_limits) = (input_words(samples, format), widest_limits(format))
-  Job { samples, words, format, limit, max_degree, output_limits }.piece(1, 12)
+  Job { samples, words, format, tolerance, max_degree, output_limits }.piece(1, 12)
 }
 
 test "a middle is halfway, rounded up" {

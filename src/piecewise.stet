@@ -6,7 +6,7 @@ import ./float { exact }
 import ./output_limits { OutputLimits }
 import ./piece { Job, Piece, is_lowest, middle_of, serves }
 import ./refusal { Refusal }
-import ./samples { Limit, Sample, Samples }
+import ./samples { Tolerance, Sample, Samples }
 import ./words {
   are_words, check_held_outputs, check_outputs, has_an_allowed_output, has_an_output, input_words,
   is_bad_input, is_first_shut_out, is_first_unserved, is_word, is_worst_between, largest_error,
@@ -33,7 +33,7 @@ pub type Routine {
 pub fn built(
   samples: Samples,
   format: Format,
-  limit: Limit,
+  tolerance: Tolerance,
   max_degree: Size,
   max_pieces: Size,
   output_limits: OutputLimits,
@@ -41,28 +41,30 @@ pub fn built(
   proved require output_limits.fit(format)
 
   claim if succeeds {
-    every piece in result.pieces { is_lowest(piece, samples, format, limit, max_degree) }
+    every piece in result.pieces { is_lowest(piece, samples, format, tolerance, max_degree) }
   }
 
   claim if succeeds {
     result.format == format
       and result.output_limits == output_limits
       and 0 < result.pieces.size <= max_pieces
-      and (every piece in result.pieces { serves(piece, samples, format, limit, output_limits) })
+      and (every piece in result.pieces {
+        serves(piece, samples, format, tolerance, output_limits)
+      })
       and (every sample in samples.all {
-        serves_at(result.pieces, sample, samples, format, limit, output_limits)
+        serves_at(result.pieces, sample, samples, format, tolerance, output_limits)
       })
       and has_true_error(result, samples)
   }
 
   claim if fails reason {
-    is_true_refusal(reason, samples, format, limit, max_pieces, output_limits)
+    is_true_refusal(reason, samples, format, tolerance, max_pieces, output_limits)
   }
 
   words = input_words(samples, format)
-  check_outputs(samples, format, limit)
-  check_held_outputs(samples, format, limit, output_limits)
-  pieces = cut(Job { samples, words, format, limit, max_degree, output_limits }, max_pieces)
+  check_outputs(samples, format, tolerance)
+  check_held_outputs(samples, format, tolerance, output_limits)
+  pieces = cut(Job { samples, words, format, tolerance, max_degree, output_limits }, max_pieces)
 
   outputs =
     words.map(word => output(format, pieces, output_limits, word) else panic("each piece runs"))
@@ -79,9 +81,9 @@ pub fn built(
     word => output_at(pieces, output_limits, word),
   )
   prove every i, sample in samples.all {
-    serves_at(pieces, sample, samples, format, limit, output_limits)
+    serves_at(pieces, sample, samples, format, tolerance, output_limits)
   } by {
-    the_owner_serves(pieces, i, samples, format, limit, output_limits)
+    the_owner_serves(pieces, i, samples, format, tolerance, output_limits)
   }
 
   proof no_word_is_left_out(format, pieces)
@@ -124,7 +126,7 @@ fn cut(job: Job, max_pieces: Size) -> List<Piece> fails Refusal {
       and result[0].first_word == job.words[0]
       and result[result.size - 1].last_word == job.words[job.words.size - 1]
       and (every piece in result {
-        serves(piece, job.samples, job.format, job.limit, job.output_limits)
+        serves(piece, job.samples, job.format, job.tolerance, job.output_limits)
       })
       and every word in job.words {
         any piece in result { piece.covers(word) }
@@ -133,7 +135,7 @@ fn cut(job: Job, max_pieces: Size) -> List<Piece> fails Refusal {
 
   claim if succeeds {
     every piece in result {
-      is_lowest(piece, job.samples, job.format, job.limit, job.max_degree)
+      is_lowest(piece, job.samples, job.format, job.tolerance, job.max_degree)
     }
   }
 
@@ -231,7 +233,7 @@ pub spec fn serves_at(
   sample: Sample,
   samples: Samples,
   format: Format,
-  limit: F64,
+  tolerance: F64,
   output_limits: OutputLimits,
 ) -> Bool {
   word = word_of(format, sample.input)
@@ -239,7 +241,7 @@ pub spec fn serves_at(
   is_word(format, sample.input)
     and is_covered(pieces, word)
     and runs_at(format, pieces, word)
-    and true_error(output_word, sample, samples, format).is_within(exact(limit))
+    and true_error(output_word, sample, samples, format).is_within(exact(tolerance))
 }
 
 pub spec fn has_true_error(found: Routine, samples: Samples) -> Bool {
@@ -260,7 +262,7 @@ pub spec fn is_true_refusal(
   reason: Refusal,
   samples: Samples,
   format: Format,
-  limit: F64,
+  tolerance: F64,
   max_pieces: Int,
   output_limits: OutputLimits,
 ) -> Bool {
@@ -269,15 +271,15 @@ pub spec fn is_true_refusal(
       is_bad_input(sample.input, reason, format)
     }
     :output_too_coarse(_) | :output_overflow(_) => any sample in samples.all {
-      is_first_unserved(sample, reason, samples, format, limit)
+      is_first_unserved(sample, reason, samples, format, tolerance)
     }
     :limits_miss_target(_) => any sample in samples.all {
-      is_first_shut_out(sample, reason, samples, format, limit, output_limits)
+      is_first_shut_out(sample, reason, samples, format, tolerance, output_limits)
     }
     :needs_more_pieces(allowed) => allowed == max_pieces and every sample in samples.all {
       is_word(format, sample.input)
-        and has_an_output(sample, samples, format, limit)
-        and has_an_allowed_output(sample, samples, format, limit, output_limits)
+        and has_an_output(sample, samples, format, tolerance)
+        and has_an_allowed_output(sample, samples, format, tolerance, output_limits)
     }
     else => false
   }
@@ -288,7 +290,7 @@ proof fn the_owner_serves(
   at: Int,
   samples: Samples,
   format: Format,
-  limit: F64,
+  tolerance: F64,
   output_limits: OutputLimits,
 ) {
   require 0 <= at < samples.all.size
@@ -297,10 +299,10 @@ proof fn the_owner_serves(
   spec word = word_of(format, sample.input)
 
   require are_rising(pieces), is_word(format, sample.input)
-  require every piece in pieces { serves(piece, samples, format, limit, output_limits) }
+  require every piece in pieces { serves(piece, samples, format, tolerance, output_limits) }
   require any piece in pieces { piece.covers(word) }
 
-  claim serves_at(pieces, sample, samples, format, limit, output_limits)
+  claim serves_at(pieces, sample, samples, format, tolerance, output_limits)
 }
 
 proof fn no_word_is_left_out(format: Format, pieces: [Piece]) {

@@ -53,12 +53,12 @@ pub fn Ratio.exceeds(self, other: Ratio) -> Bool {
   @numerator.mul(other.denominator).compare(other.numerator.mul(@denominator)) > 0
 }
 
-pub fn Ratio.exceeds_float(self, limit: F64) -> Bool {
-  require limit.is_finite()
+pub fn Ratio.exceeds_float(self, bound: F64) -> Bool {
+  require bound.is_finite()
 
-  claim result == @value().exceeds(exact(limit))
+  claim result == @value().exceeds(exact(bound))
 
-  @exceeds(Ratio.from_float(limit))
+  @exceeds(Ratio.from_float(bound))
 }
 
 // Returns about how many times 1 has to be doubled to give this fraction, which has to be positive.

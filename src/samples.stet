@@ -14,8 +14,8 @@ import ./refusal { Refusal }
 
 pub type ErrorKind = absolute | relative
 
-// The largest error allowed.
-pub type Limit = F64 where it.is_finite() and it >= 0.0
+// The size of a target, which is the largest error allowed. A "limit" is always on an output.
+pub type Tolerance = F64 where it.is_finite() and it >= 0.0
 
 // A sample in whole numbers. A difference from y is divided by `scale` to give the error.
 pub data Point { x: Integer, y: Integer, scale: Integer } where is_positive(scale)

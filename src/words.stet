@@ -9,7 +9,7 @@ import ./fraction { Fraction, equals_have_one_size, order_is_transitive }
 import ./output_limits { OutputLimits, widest_limits }
 import ./ratio { Ratio, power_of_two }
 import ./refusal { Refusal }
-import ./samples { Limit, Sample, Samples, errors_agree }
+import ./samples { Tolerance, Sample, Samples, errors_agree }
 import ./scaling { is_nearest_word, nearest_output }
 import ./worst { Worst }
 
@@ -45,48 +45,50 @@ pub fn input_words(samples: Samples, format: Format) -> List<Int> fails Refusal 
   words
 }
 
-// Refuses the lowest input at which no output word is within the limit.
-pub fn check_outputs(samples: Samples, format: Format, limit: Limit) fails Refusal {
+// Refuses the lowest input at which no output word is within the tolerance.
+pub fn check_outputs(samples: Samples, format: Format, tolerance: Tolerance) fails Refusal {
   claim if succeeds {
-    every sample in samples.all { has_an_output(sample, samples, format, limit) }
+    every sample in samples.all { has_an_output(sample, samples, format, tolerance) }
   }
 
   claim if fails reason {
-    any sample in samples.all { is_first_unserved(sample, reason, samples, format, limit) }
+    any sample in samples.all {
+      is_first_unserved(sample, reason, samples, format, tolerance)
+    }
   }
 
   for at, sample in samples.all {
-    invariant every i in 0..at { has_an_output(samples.all[i], samples, format, limit) }
+    invariant every i in 0..at { has_an_output(samples.all[i], samples, format, tolerance) }
 
     nearest = best_output(sample, samples, format)
     error = output_error(nearest, sample, samples, format)
-    proof the_nearest_decides(nearest, sample, samples, format, limit, error.value())
-    if not error.abs().exceeds_float(limit) { continue }
+    proof the_nearest_decides(nearest, sample, samples, format, tolerance, error.value())
+    if not error.abs().exceeds_float(tolerance) { continue }
     if format.encode_value(sample.value) is none { fail :output_overflow(sample.input) }
     fail :output_too_coarse(sample.input)
   }
 }
 
-// Refuses the lowest input at which no word that the output limits allow is within the limit.
+// Refuses the lowest input at which no word that the output limits allow is within the tolerance.
 // Holding an output there would make it miss, whatever the pieces were.
 pub fn check_held_outputs(
   samples: Samples,
   format: Format,
-  limit: Limit,
+  tolerance: Tolerance,
   output_limits: OutputLimits,
 ) fails Refusal {
   proved require output_limits.fit(format)
-  proved require every sample in samples.all { has_an_output(sample, samples, format, limit) }
+  proved require every sample in samples.all { has_an_output(sample, samples, format, tolerance) }
 
   claim if succeeds {
     every sample in samples.all {
-      has_an_allowed_output(sample, samples, format, limit, output_limits)
+      has_an_allowed_output(sample, samples, format, tolerance, output_limits)
     }
   }
 
   claim if fails reason {
     any sample in samples.all {
-      is_first_shut_out(sample, reason, samples, format, limit, output_limits)
+      is_first_shut_out(sample, reason, samples, format, tolerance, output_limits)
     }
   }
 
@@ -95,7 +97,7 @@ pub fn check_held_outputs(
 
   for at, sample in samples.all {
     invariant every i in 0..at {
-      has_an_allowed_output(samples.all[i], samples, format, limit, output_limits)
+      has_an_allowed_output(samples.all[i], samples, format, tolerance, output_limits)
     }
 
     nearest = best_output(sample, samples, format)
@@ -105,11 +107,11 @@ pub fn check_held_outputs(
       sample,
       samples,
       format,
-      limit,
+      tolerance,
       output_limits,
       error.value(),
     )
-    if error.abs().exceeds_float(limit) { fail :limits_miss_target(sample.input) }
+    if error.abs().exceeds_float(tolerance) { fail :limits_miss_target(sample.input) }
   }
 }
 
@@ -273,28 +275,33 @@ pub spec fn yields_to(error: Fraction, is_earlier: Bool, largest: Fraction) -> B
   error.is_within(largest) and not (is_earlier and error.reaches(largest))
 }
 
-// Whether some output word is within the limit at this sample.
-pub spec fn has_an_output(sample: Sample, samples: Samples, format: Format, limit: F64) -> Bool {
+// Whether some output word is within the tolerance at this sample.
+pub spec fn has_an_output(
+  sample: Sample,
+  samples: Samples,
+  format: Format,
+  tolerance: F64,
+) -> Bool {
   opaque
 
   any output: Int {
-    format.holds(output) and true_error(output, sample, samples, format).is_within(exact(limit))
+    format.holds(output) and true_error(output, sample, samples, format).is_within(exact(tolerance))
   }
 }
 
-// Whether some word that the output limits allow is within the limit at this sample.
+// Whether some word that the output limits allow is within the tolerance at this sample.
 pub spec fn has_an_allowed_output(
   sample: Sample,
   samples: Samples,
   format: Format,
-  limit: F64,
+  tolerance: F64,
   output_limits: OutputLimits,
 ) -> Bool {
   opaque
 
   any output: Int {
     output_limits.allow(output)
-      and true_error(output, sample, samples, format).is_within(exact(limit))
+      and true_error(output, sample, samples, format).is_within(exact(tolerance))
   }
 }
 
@@ -304,15 +311,15 @@ pub spec fn is_first_shut_out(
   reason: Refusal,
   samples: Samples,
   format: Format,
-  limit: F64,
+  tolerance: F64,
   output_limits: OutputLimits,
 ) -> Bool {
   reason is :limits_miss_target(named)
     and identical(named, sample.input)
-    and not has_an_allowed_output(sample, samples, format, limit, output_limits)
+    and not has_an_allowed_output(sample, samples, format, tolerance, output_limits)
     and every lower in samples.all {
       lower.input >= sample.input
-        or has_an_allowed_output(lower, samples, format, limit, output_limits)
+        or has_an_allowed_output(lower, samples, format, tolerance, output_limits)
     }
 }
 
@@ -329,11 +336,11 @@ pub spec fn is_first_unserved(
   reason: Refusal,
   samples: Samples,
   format: Format,
-  limit: F64,
+  tolerance: F64,
 ) -> Bool {
   names_output(sample.input, sample.value, reason, format)
-    and not has_an_output(sample, samples, format, limit)
+    and not has_an_output(sample, samples, format, tolerance)
     and every lower in samples.all {
-      lower.input >= sample.input or has_an_output(lower, samples, format, limit)
+      lower.input >= sample.input or has_an_output(lower, samples, format, tolerance)
     }
 }

@@ -16,14 +16,17 @@ test "inputs are taken only if they're exactly words, and the lowest that isn't 
 fn refusal_of(
   values: [F64],
   kind: ErrorKind,
-  limit: Limit,
+  tolerance: Tolerance,
   lowest: Int = -128,
   highest: Int = 127,
 ) -> Refusal? {
   grid = List.filled_by(values.size, i => F64(i))
   samples = Samples.of(x => values[x.to_int() else panic("the inputs are whole")], grid, kind)
-  check_outputs(samples, Format(8, 1), limit) catch reason { return reason }
-  check_held_outputs(samples, Format(8, 1), limit, OutputLimits { lowest, highest }) catch reason {
+  check_outputs(samples, Format(8, 1), tolerance) catch reason { return reason }
+  check_held_outputs(samples, Format(8, 1), tolerance, OutputLimits {
+    lowest,
+    highest,
+  }) catch reason {
     return reason
   }
 

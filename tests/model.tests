@@ -43,29 +43,29 @@ test "the degree and errors agree with brute force" (rows: Rows, step: u8, is_re
   }
 
   // No best error of such a table is this close to a target, so floats can tell which is larger.
-  limit = (F64(step) + 0.3183098861837907) / 128.0
-  target: Target = if is_relative { :relative(limit) } else { :absolute(limit) }
+  tolerance = (F64(step) + 0.3183098861837907) / 128.0
+  target: Target = if is_relative { :relative(tolerance) } else { :absolute(tolerance) }
   found = fit(x => value_at(table, x), table.map(row => row.0), target)
 
   best = least_error(table, found.degree, is_relative)
-  expect best <= limit and found.error <= limit
+  expect best <= tolerance and found.error <= tolerance
   expect found.error.is_near(best, 1e-9) and found.least_error.is_near(best, 1e-9)
 
   expect found.ruled_out.size == found.degree
   for degree, evidence in found.ruled_out {
     shown = least_error(evidence.inputs.map(x => (x, value_at(table, x))), degree, is_relative)
     expect evidence.degree == degree and evidence.inputs.size == degree + 2
-    expect shown > limit and evidence.error.is_near(shown, 1e-9)
+    expect shown > tolerance and evidence.error.is_near(shown, 1e-9)
   }
 }
 
 test "any floats get an answer that meets the target, or a refusal" (
   rows: [(F64, F64); 4],
-  limit: F64,
+  tolerance: F64,
 ) {
-  target = each(Target.absolute(limit), Target.relative(limit))
+  target = each(Target.absolute(tolerance), Target.relative(tolerance))
   grid = rows.map(row => row.0)
   found = fit(x => value_at(rows, x), grid, target) catch _ { return }
-  expect found.least_error <= found.error <= limit and found.degree < grid.size
-  expect found.ruled_out.all(evidence => evidence.error >= limit)
+  expect found.least_error <= found.error <= tolerance and found.degree < grid.size
+  expect found.ruled_out.all(evidence => evidence.error >= tolerance)
 }

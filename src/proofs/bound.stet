@@ -66,14 +66,14 @@ proof fn errors_are_estimates_less_values(terms: [Term], rival: Scaled) {
   }
 }
 
-proof fn weighting_keeps_a_limit(weight: Int, error: Int, bottom: Int, limit: Int) {
-  require magnitude(error) * bottom <= limit
+proof fn weighting_keeps_a_bound(weight: Int, error: Int, bottom: Int, most: Int) {
+  require magnitude(error) * bottom <= most
 
-  claim magnitude(weight * error) * bottom <= magnitude(weight) * limit
+  claim magnitude(weight * error) * bottom <= magnitude(weight) * most
 }
 
-// Adds one weighted error to a total that's within its limit.
-proof fn one_more_keeps_a_limit(
+// Adds one weighted error to a total that's within its bound.
+proof fn one_more_keeps_a_bound(
   total: Int,
   scales: Int,
   weight: Int,
@@ -88,7 +88,7 @@ proof fn one_more_keeps_a_limit(
   claim magnitude(total + weight * error.top) * size.bottom
     <= size.top * denominator * (scales + magnitude(weight) * scale)
 
-  weighting_keeps_a_limit(weight, error.top, size.bottom, size.top * error.bottom)
+  weighting_keeps_a_bound(weight, error.top, size.bottom, size.top * error.bottom)
   mul_monotonic(
     magnitude(total + weight * error.top),
     magnitude(total) + magnitude(weight * error.top),
@@ -106,7 +106,7 @@ proof fn small_errors_add_up_to_little(terms: [Term], rival: Scaled, size: Fract
   if terms.last() is some(last) {
     spec before = terms[..terms.size - 1]
     small_errors_add_up_to_little(before, rival, size)
-    one_more_keeps_a_limit(
+    one_more_keeps_a_bound(
       weighted_errors(before, rival),
       weighted_scales(before),
       last.weight.value(),

@@ -8,7 +8,7 @@ proof fn the_error_is_true(
   samples: Samples,
   largest: Worst,
   error: F64,
-  limit: Limit,
+  tolerance: Tolerance,
 ) {
   spec coefficients = exact_all(floats)
   spec size = largest.size.value()
@@ -17,11 +17,11 @@ proof fn the_error_is_true(
   require largest.is_largest(samples, sample => polynomial.true_error(sample.point))
 
   claim is_true_error(coefficients, samples, largest.input, error)
-  claim (error > limit) == size.exceeds(exact(limit))
-  claim error > limit
-    or error <= limit
+  claim (error > tolerance) == size.exceeds(exact(tolerance))
+  claim error > tolerance
+    or error <= tolerance
       and all_within(coefficients, samples, exact(error))
-      and all_within(coefficients, samples, exact(limit))
+      and all_within(coefficients, samples, exact(tolerance))
 
   prove every sample in samples.all {
     polynomial.true_error(sample.point).equals(error_of(coefficients, sample, samples.kind))
@@ -33,7 +33,7 @@ proof fn the_error_is_true(
     samples,
     largest,
     error,
-    limit,
+    tolerance,
     sample => polynomial.true_error(sample.point),
     sample => error_of(coefficients, sample, samples.kind),
   )
@@ -59,24 +59,24 @@ proof fn a_high_level_is_evidence(
   positions: [Size],
   level: Fraction,
   evidence: RuledOut,
-  limit: Limit,
+  tolerance: Tolerance,
 ) {
   require is_lower_bound(samples, positions, evidence.degree, level)
-  require level.exceeds(exact(limit)), rounds_inward_to(level, evidence.error)
+  require level.exceeds(exact(tolerance)), rounds_inward_to(level, evidence.error)
   require samples.has_rising(evidence.inputs),
     evidence.inputs.size == positions.size == evidence.degree + 2
   require every i, position in positions {
     position < samples.all.size and identical(evidence.inputs[i], samples.all[position].input)
   }
 
-  claim is_evidence(evidence, samples, limit)
-  claim is_out_of_reach(samples, evidence.degree, limit)
+  claim is_evidence(evidence, samples, tolerance)
+  claim is_out_of_reach(samples, evidence.degree, tolerance)
   claim is_unbeatable(samples, evidence.degree, evidence.error)
 
-  float.inward_keeps_its_side(level, evidence.error, limit)
+  float.inward_keeps_its_side(level, evidence.error, tolerance)
   prove every other: Fraction {
     if other.reaches(level) {
-      other.reaches(exact(evidence.error)) and not other.is_within(exact(limit))
+      other.reaches(exact(evidence.error)) and not other.is_within(exact(tolerance))
     }
   }
 }
@@ -103,7 +103,7 @@ proof fn the_peaks_are_true(fit: Fit, samples: Samples, best: Best, unrounded: R
 proof fn the_miss_is_true(
   miss: Miss,
   samples: Samples,
-  limit: F64,
+  tolerance: F64,
   best: Best,
   unrounded: Rival,
   floats: [F64],
@@ -115,7 +115,7 @@ proof fn the_miss_is_true(
   require are_rising_positions(best.positions, samples)
   require best.polynomial.value().stands_for(unrounded.coefficients, samples)
   require fraction.alternate(peaks.errors_at(best.polynomial, samples, best.positions), level)
-  require not level.exceeds(exact(limit)),
+  require not level.exceeds(exact(tolerance)),
     unrounded.coefficients.size == floats.size == miss.degree + 1
   require every k, c in floats { rounds_to(unrounded.coefficients[k], c) }
   require if (every c in floats { c.is_finite() }) {
@@ -124,7 +124,7 @@ proof fn the_miss_is_true(
     miss.error == F64.infinity()
   }
 
-  claim is_lost_in_rounding(miss, samples, limit)
+  claim is_lost_in_rounding(miss, samples, tolerance)
 
   spec all = best.positions.map(position => Peak { input: samples.all[position].input, error: 0.0 })
   peaks.level_in_the_callers_units(
@@ -134,5 +134,7 @@ proof fn the_miss_is_true(
     prove every i, sample in samples.all { identical(all[i].input, sample.input) }
   }
 
-  prove Attempt { peaks: all, level, unrounded, floats, worst_input }.shows(miss, samples, limit)
+  prove Attempt { peaks: all, level, unrounded, floats, worst_input }.shows(
+    miss, samples, tolerance,
+  )
 }

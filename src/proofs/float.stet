@@ -56,29 +56,29 @@ pub proof fn equals_round_alike(a: Fraction, b: Fraction, x: F64) {
 }
 
 // Rounding an error outward never understates it, and never takes it across a target.
-pub proof fn outward_keeps_its_side(size: Fraction, x: F64, limit: F64) {
-  require size.top >= 0, rounds_outward_to(size, x), limit.is_finite(), limit >= 0.0
+pub proof fn outward_keeps_its_side(size: Fraction, x: F64, bound: F64) {
+  require size.top >= 0, rounds_outward_to(size, x), bound.is_finite(), bound >= 0.0
 
-  claim (x > limit) == size.exceeds(exact(limit))
+  claim (x > bound) == size.exceeds(exact(bound))
   claim if x.is_finite() { not size.exceeds(exact(x)) }
 
-  if x > limit {
-    steps_rise_with_rank(rank(limit), rank(x) - 1)
+  if x > bound {
+    steps_rise_with_rank(rank(bound), rank(x) - 1)
   } else {
-    steps_rise_with_rank(rank(x), rank(limit))
-    mul_monotonic(steps_at(rank(x)), steps_at(rank(limit)), size.bottom)
+    steps_rise_with_rank(rank(x), rank(bound))
+    mul_monotonic(steps_at(rank(x)), steps_at(rank(bound)), size.bottom)
   }
 }
 
 // Rounding a lower bound inward leaves it one, and never takes it from above a target to below it.
-pub proof fn inward_keeps_its_side(size: Fraction, x: F64, limit: F64) {
-  require size.top >= 0, rounds_inward_to(size, x), limit.is_finite(), limit >= 0.0
+pub proof fn inward_keeps_its_side(size: Fraction, x: F64, bound: F64) {
+  require size.top >= 0, rounds_inward_to(size, x), bound.is_finite(), bound >= 0.0
 
   claim x >= 0.0 and not exact(x).exceeds(size)
-  claim if size.exceeds(exact(limit)) { x >= limit }
+  claim if size.exceeds(exact(bound)) { x >= bound }
 
-  if not x >= limit {
-    steps_rise_with_rank(rank(x) + 1, rank(limit))
-    mul_monotonic(steps_at(rank(x) + 1), steps_at(rank(limit)), size.bottom)
+  if not x >= bound {
+    steps_rise_with_rank(rank(x) + 1, rank(bound))
+    mul_monotonic(steps_at(rank(x) + 1), steps_at(rank(bound)), size.bottom)
   }
 }

@@ -68,33 +68,34 @@ proof fn the_size_is_an_errors(errors: [Fraction], at: Int, size: Fraction, erro
   claim is_first_largest(errors, at, largest) and rounds_outward_to(largest, error)
 }
 
-// If the worst error is within a limit once it's rounded up, so is any other.
-proof fn within_the_limit(
+// If the worst error is within a tolerance once it's rounded up, so is any other.
+proof fn within_tolerance(
   other: Fraction,
   is_earlier: Bool,
   largest: Fraction,
   error: F64,
-  limit: Limit,
+  tolerance: Tolerance,
 ) {
   require yields_to(other, is_earlier, largest), largest.top >= 0
-  require rounds_outward_to(largest, error), error <= limit
+  require rounds_outward_to(largest, error), error <= tolerance
 
-  claim other.is_within(exact(limit))
+  claim other.is_within(exact(tolerance))
 
-  float.outward_keeps_its_side(largest, error, limit)
+  float.outward_keeps_its_side(largest, error, tolerance)
 }
 
-pub proof fn all_are_within_the_limit(
+pub proof fn all_are_within_tolerance(
   samples: Samples,
   format: Format,
   first: Int,
   last: Int,
   input: F64,
   error: F64,
-  limit: Limit,
+  tolerance: Tolerance,
   output_for: fn(Int) -> Int,
 ) {
-  require is_worst_between(samples, format, first, last, input, error, output_for), error <= limit
+  require is_worst_between(samples, format, first, last, input, error, output_for),
+    error <= tolerance
 
   spec largest =
     true_error(output_for(word_of(format, input)), samples.at(input), samples, format).abs()
@@ -102,11 +103,11 @@ pub proof fn all_are_within_the_limit(
   claim every sample in samples.all {
     if first <= word_of(format, sample.input) <= last {
       true_error(output_for(word_of(format, sample.input)), sample, samples, format)
-        .is_within(exact(limit))
+        .is_within(exact(tolerance))
     }
   } by {
     spec there = true_error(output_for(word_of(format, sample.input)), sample, samples, format)
-    within_the_limit(there, sample.input < input, largest, error, limit)
+    within_tolerance(there, sample.input < input, largest, error, tolerance)
   }
 }
 
@@ -202,13 +203,13 @@ proof fn no_further_word_does_better(
   )
 }
 
-// If any output word is within the limit, the nearest is.
+// If any output word is within the tolerance, the nearest is.
 proof fn the_nearest_decides(
   nearest: Int,
   sample: Sample,
   samples: Samples,
   format: Format,
-  limit: F64,
+  tolerance: F64,
   error: Fraction,
 ) {
   spec number = Fraction {
@@ -220,25 +221,26 @@ proof fn the_nearest_decides(
   require is_nearest_word(nearest, number, format),
     error.equals(true_error(nearest, sample, samples, format))
 
-  claim has_an_output(sample, samples, format, limit) == error.is_within(exact(limit))
+  claim has_an_output(sample, samples, format, tolerance) == error.is_within(exact(tolerance))
 
-  equals_have_one_size(error, true_error(nearest, sample, samples, format), exact(limit))
+  equals_have_one_size(error, true_error(nearest, sample, samples, format), exact(tolerance))
   prove every other: Int {
-    if format.holds(other) and true_error(other, sample, samples, format).is_within(exact(limit)) {
-      error.is_within(exact(limit))
+    if format.holds(other)
+        and true_error(other, sample, samples, format).is_within(exact(tolerance)) {
+      error.is_within(exact(tolerance))
     }
   } by {
-    no_further_word_does_better(nearest, other, sample, samples, format, exact(limit))
+    no_further_word_does_better(nearest, other, sample, samples, format, exact(tolerance))
   }
 }
 
-// If any word that the output limits allow is within the limit, the nearest is once it's held.
+// If any word that the output limits allow is within the tolerance, the nearest is once it's held.
 proof fn the_held_nearest_decides(
   nearest: Int,
   sample: Sample,
   samples: Samples,
   format: Format,
-  limit: F64,
+  tolerance: F64,
   output_limits: OutputLimits,
   error: Fraction,
 ) {
@@ -252,16 +254,16 @@ proof fn the_held_nearest_decides(
   require is_nearest_word(nearest, number, format), output_limits.fit(format)
   require error.equals(true_error(held, sample, samples, format))
 
-  claim has_an_allowed_output(sample, samples, format, limit, output_limits)
-    == error.is_within(exact(limit))
+  claim has_an_allowed_output(sample, samples, format, tolerance, output_limits)
+    == error.is_within(exact(tolerance))
 
-  equals_have_one_size(error, true_error(held, sample, samples, format), exact(limit))
+  equals_have_one_size(error, true_error(held, sample, samples, format), exact(tolerance))
   prove every other: Int {
     if output_limits.allow(other)
-        and true_error(other, sample, samples, format).is_within(exact(limit)) {
-      error.is_within(exact(limit))
+        and true_error(other, sample, samples, format).is_within(exact(tolerance)) {
+      error.is_within(exact(tolerance))
     }
   } by {
-    no_further_word_does_better(held, other, sample, samples, format, exact(limit))
+    no_further_word_does_better(held, other, sample, samples, format, exact(tolerance))
   }
 }

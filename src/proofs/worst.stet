@@ -21,7 +21,7 @@ pub proof fn the_worst_is_the_callers(
   samples: Samples,
   worst: Worst,
   error: F64,
-  limit: Limit,
+  tolerance: Tolerance,
   measured: fn(Sample) -> Fraction,
   error_at: fn(Sample) -> Fraction,
 ) {
@@ -31,21 +31,21 @@ pub proof fn the_worst_is_the_callers(
   require worst.is_largest(samples, measured), rounds_outward_to(size, error)
 
   claim is_true_error(samples, worst.input, error, error_at)
-  claim (error > limit) == size.exceeds(exact(limit)) and error >= 0.0
-  claim (error <= limit) == all_within(samples, exact(limit), error_at)
+  claim (error > tolerance) == size.exceeds(exact(tolerance)) and error >= 0.0
+  claim (error <= tolerance) == all_within(samples, exact(tolerance), error_at)
   claim if error.is_finite() { all_within(samples, exact(error), error_at) }
 
   prove every sample in samples.all { error_at(sample).is_within(size) } by {
     equals_have_one_size(measured(sample), error_at(sample), size)
   }
 
-  float.outward_keeps_its_side(size, error, limit)
+  float.outward_keeps_its_side(size, error, tolerance)
   if error.is_finite() {
     a_larger_size_holds_too(samples, size, exact(error), error_at)
   }
 
-  if not error > limit {
-    a_larger_size_holds_too(samples, size, exact(limit), error_at)
+  if not error > tolerance {
+    a_larger_size_holds_too(samples, size, exact(tolerance), error_at)
   }
 
   if samples.all.first_where(
@@ -56,7 +56,7 @@ pub proof fn the_worst_is_the_callers(
     prove error_at(sample).is_within(size) and error_at(sample).reaches(size)
     prove size.equals(there) and size.top >= 0
     float.equals_round_alike(size, there, error)
-    fraction.equals_compare_alike(size, there, exact(limit))
+    fraction.equals_compare_alike(size, there, exact(tolerance))
     a_larger_size_holds_too(samples, size, there, error_at)
   }
 }

@@ -15,7 +15,7 @@ fn check_fit(problem: Problem, found: Fit) {
   (input, error) = problem.worst(x => polynomial_at(found.coefficients, x))
   expect found.coefficients.size == found.degree + 1
   expect found.worst_input == input and error.rounds_up_to(found.error)
-  expect not error.is_above(exact(problem.limit))
+  expect not error.is_above(exact(problem.tolerance))
 
   if problem.grid().all(x => found.evaluate(x).is_finite()) {
     expect problem.worst(x => exact(found.evaluate(x))).1.rounds_up_to(found.float_error)
@@ -41,7 +41,7 @@ fn check_fit(problem: Problem, found: Fit) {
 // Checks a small problem's fit, or its refusal, against the best polynomial of each degree in turn.
 fn checked_by_brute_force(problem: Problem) -> Fit? {
   var degree = 0
-  while problem.best(degree).1.is_above(exact(problem.limit)) { degree += 1 }
+  while problem.best(degree).1.is_above(exact(problem.tolerance)) { degree += 1 }
   (unrounded, level) = problem.best(degree)
   floats = unrounded.map(c => c.top.divide_to_float(c.bottom) else F64.infinity())
 
@@ -53,7 +53,7 @@ fn checked_by_brute_force(problem: Problem) -> Fit? {
     expect miss.degree == degree
     if floats.all(c => c.is_finite()) {
       (_, error) = problem.worst(x => polynomial_at(floats, x))
-      expect error.is_above(exact(problem.limit)) and error.rounds_up_to(miss.error)
+      expect error.is_above(exact(problem.tolerance)) and error.rounds_up_to(miss.error)
     } else {
       expect miss.error == F64.infinity()
     }
@@ -91,7 +91,7 @@ fn check_approximation(problem: Problem, found: Fit, format: Format) {
   })
 
   expect fixed.worst_input == input and error.rounds_up_to(fixed.error)
-  expect fixed.meets_target == not error.is_above(exact(problem.limit))
+  expect fixed.meets_target == not error.is_above(exact(problem.tolerance))
 }
 
 test "a smooth function's numbers are right to the last bit" {
@@ -131,13 +131,13 @@ test "a small table's numbers are right to the last bit" (
 
 test "the numbers for any floats are right to the last bit" (
   rows: [(F64, F64); 4],
-  limit: F64,
+  tolerance: F64,
   is_relative: Bool,
   format: Format,
 ) {
   table = rows.filter(((x, y)) => x.is_finite() and y.is_finite() and (y != 0.0 or not is_relative))
-  if table.is_empty() or not limit.is_finite() { return }
-  problem = Problem(table, limit.abs(), is_relative)
+  if table.is_empty() or not tolerance.is_finite() { return }
+  problem = Problem(table, tolerance.abs(), is_relative)
   found = checked_by_brute_force(problem) else return
   check_fit(problem, found)
   check_approximation(problem, found, format)

@@ -8,18 +8,18 @@ pub type Digit = Int where -9 <= it <= 9
 pub type Rows = List<(Digit, Digit)> where 1 <= it.size <= 7
 
 // A function's values, in rising order of input, and what's asked of an approximation to them.
-pub data Problem { rows: List<(F64, F64)>, limit: F64, is_relative: Bool }
+pub data Problem { rows: List<(F64, F64)>, tolerance: F64, is_relative: Bool }
 
-pub fn Problem.new(rows: [(F64, F64)], limit: F64, is_relative: Bool) -> Problem {
+pub fn Problem.new(rows: [(F64, F64)], tolerance: F64, is_relative: Bool) -> Problem {
   var sorted = rows.sorted_by(row => row.0)
   sorted.dedup_by(row => row.0)
-  Problem { rows: sorted, limit, is_relative }
+  Problem { rows: sorted, tolerance, is_relative }
 }
 
 pub fn Problem.grid(self) -> List<F64> { @rows.map(row => row.0) }
 
 pub fn Problem.target(self) -> Target {
-  if @is_relative { :relative(@limit) } else { :absolute(@limit) }
+  if @is_relative { :relative(@tolerance) } else { :absolute(@tolerance) }
 }
 
 pub fn Problem.value(self, x: F64) -> F64 {
@@ -104,7 +104,7 @@ pub fn check_evidence(problem: Problem, ruled_out: [RuledOut]) {
     expect evidence.degree == degree and evidence.inputs.size == degree + 2
     expect is_rising(evidence.inputs)
     shown = problem.level(evidence.inputs)
-    expect shown.is_above(exact(problem.limit)) and shown.rounds_down_to(evidence.error)
+    expect shown.is_above(exact(problem.tolerance)) and shown.rounds_down_to(evidence.error)
   }
 }
 

@@ -30,7 +30,7 @@ fn check_routine_error(problem: Problem, found: Routine, input: F64, error: F64)
   })
 
   expect input == worst_input and largest.rounds_up_to(error)
-  expect not largest.is_above(exact(problem.limit))
+  expect not largest.is_above(exact(problem.tolerance))
 }
 
 // Returns the last word that these inputs' piece is used for.
@@ -74,7 +74,7 @@ fn Problem.may_be_cut(self, last_used: Int, format: Format, max_degree: Int) -> 
       whole(output).over(two_to(format.fraction_bits))
     })
 
-    largest.is_above(exact(@limit))
+    largest.is_above(exact(@tolerance))
   })
 }
 
@@ -138,7 +138,7 @@ test "a routine's numbers are right to the last bit" {
 fn check_coefficients(part: Problem, piece: Piece, format: Format) {
   rows = part.rows.map(((x, y)) => (F64(input_word(x, format) - piece.middle), y))
   (best, level) = Problem { ..part, rows }.best(piece.degree)
-  expect not level.is_above(exact(part.limit))
+  expect not level.is_above(exact(part.tolerance))
 
   bound = two_to(format.word_bits - 1)
   for k, coefficient in best {
@@ -174,7 +174,7 @@ fn Problem.first_unserved(self, format: Format, lowest: Int, highest: Int) -> F6
   @grid().first_where(x => {
     List
       .filled_by(highest - lowest + 1, i => whole(lowest + i).over(two_to(format.fraction_bits)))
-      .all(output => @error(x, output).size().is_above(exact(@limit)))
+      .all(output => @error(x, output).size().is_above(exact(@tolerance)))
   })
 }
 
@@ -267,7 +267,7 @@ test "a smooth function's held numbers are right to the last bit" {
 // Returns each piece's lowest input and degree, if rounding never matters.
 fn ideal_pieces(problem: Problem, format: Format, max_degree: Int) -> List<(Int, Size)> {
   for degree in 0..=max_degree {
-    if not problem.best(degree).1.is_above(exact(problem.limit)) {
+    if not problem.best(degree).1.is_above(exact(problem.tolerance)) {
       return [(input_word(problem.rows[0].0, format), degree)]
     }
   }
@@ -293,15 +293,15 @@ test "in roomy words, only a piece that has no polynomial is cut" (
 
 test "any floats that are words get a routine that's right, or have no output word" (
   rows: [(Int, F64); 4],
-  limit: F64,
+  tolerance: F64,
   is_relative: Bool,
   format: Format,
 ) {
   table = rows
     .map(((n, y)) => (F64(n >> (64 - format.word_bits)).ldexp(-format.input_fraction_bits), y))
     .filter(((x, y)) => format.encode_input(x) is not none and y.is_finite() and y != 0.0)
-  if table.is_empty() or not limit.is_finite() { return }
-  problem = Problem(table, limit.abs(), is_relative)
+  if table.is_empty() or not tolerance.is_finite() { return }
+  problem = Problem(table, tolerance.abs(), is_relative)
   found = problem.routine(format, 40) catch reason {
     expect reason is :output_too_coarse(_) | :output_overflow(_)
     return

@@ -55,9 +55,9 @@ test "a word between the grid's inputs is held too, and one outside its range gi
   expect outputs_of(free, [-1, 2, 5]) == [none, -1, none]
 }
 
-fn seven_between(lowest: Int?, highest: Int?, count: Size = 3, limit: F64 = 0.0) -> Routine {
+fn seven_between(lowest: Int?, highest: Int?, count: Size = 3, tolerance: F64 = 0.0) -> Routine {
   grid = inputs(0, count - 1)
-  routine(_ => 7.0, grid, :absolute(limit), Format(16, 0), 40, 16, lowest, highest)
+  routine(_ => 7.0, grid, :absolute(tolerance), Format(16, 0), 40, 16, lowest, highest)
 }
 
 test "equal limits allow one output" {
@@ -72,7 +72,7 @@ test "bad limits are refused after a bad target, and before a bad grid" {
   expect seven_between(-32769, none) fails :limit_overflow(-32769)
   expect seven_between(8, 6, count: 0) fails :limits_crossed
   expect seven_between(none, 32768, count: 0) fails :limit_overflow(32768)
-  expect seven_between(8, 6, limit: -1.0) fails :bad_target
+  expect seven_between(8, 6, tolerance: -1.0) fails :bad_target
 }
 
 test "the errors are those of the held outputs, whether holding helps or hurts" {
@@ -90,7 +90,7 @@ test "the errors are those of the held outputs, whether holding helps or hurts" 
 
 test "limits that would make an output miss the target are refused at the lowest such input" {
   expect seven_between(8, none) fails :limits_miss_target(x) and x == 0.0
-  expect seven_between(8, none, limit: 1.0).error == 1.0
+  expect seven_between(8, none, tolerance: 1.0).error == 1.0
 
   (grid, format) = ([9.0, 1.0, 6.0, 5.0], Format(8, 0))
   expect routine(x => x, grid, :absolute(0.0), format, highest_output: 5) fails reason
