@@ -1,34 +1,40 @@
 // Checks the reference that the search found, and turns it into a bound in the caller's units.
 
 import ./bound { Term, lower_bound }
-import ./exchange { Stop }
 import ./fraction { Fraction, equals_have_one_size }
 import ./polynomial {
   Rival, error_of, has_the_same_error, in_point_units, point_units_stand_for_it,
 }
 import ./ratio { Ratio }
+import ./reference { Reference }
 import ./samples { Samples }
 
-// Returns the level of the reference where a search stopped, checking all that it's told.
-pub fn checked_level(samples: Samples, stop: Stop, degree: Size) -> Ratio {
-  require stop.positions.size == degree + 2
+// Returns the level of a reference at these positions among the samples, checking all that it's
+// told.
+pub fn checked_level(
+  samples: Samples,
+  positions: [Size],
+  reference: Reference,
+  degree: Size,
+) -> Ratio {
+  require positions.size == degree + 2
 
-  claim is_lower_bound(samples, stop.positions, degree, result.value())
+  claim is_lower_bound(samples, positions, degree, result.value())
 
-  terms = List.filled_by(stop.positions.size, i => {
-    Term { point: samples.all[stop.positions[i]].point, weight: stop.reference.weights[i] }
+  terms = List.filled_by(positions.size, i => {
+    Term { point: samples.all[positions[i]].point, weight: reference.weights[i] }
   })
 
   level = lower_bound(terms, degree) else panic("a reference's weights cancel its degree")
   prove every rival: Rival {
     if rival.coefficients.size <= degree + 1 {
-      reaches_at(rival, samples, stop.positions, level.value())
+      reaches_at(rival, samples, positions, level.value())
     }
   } by {
     spec scaled = in_point_units(rival.coefficients, samples)
     point_units_stand_for_it(rival.coefficients, samples)
     if terms.find_where(term => scaled.true_error(term.point).reaches(level.value())) is some(i) {
-      spec sample = samples.all[stop.positions[i]]
+      spec sample = samples.all[positions[i]]
       has_the_same_error(scaled, rival.coefficients, samples, sample)
       equals_have_one_size(
         scaled.true_error(sample.point),

@@ -9,12 +9,21 @@ import ./polynomial { Polynomial }
 import ./ratio { Ratio }
 import ./reference { Reference }
 import ./rough_error { Excess, RoughError }
+import ./samples { Sample }
 import ./view { View }
 
-// Where the search stopped. The positions are those of the reference's points among the samples.
-pub data Stop { positions: List<Size>, reference: Reference }
+// A reference that the search has come to.
+pub data Stop {
+  // Where the reference's points are among the samples.
+  positions: List<Size>,
+  reference: Reference,
+  level: Ratio,
+  // Whether the leveled polynomial is below the function at the last point.
+  ends_low: Bool,
+}
 
-fn Stop.level(self) -> Ratio { @reference.last_error().abs() }
+// The errors of a stop's leveled polynomial, ready to be compared with its level.
+type Errors { samples: View, stop: read Stop, polynomial: Polynomial, rough: RoughError }
 
 // A sample that may join the next reference. The points of the current one are right on the level,
 // so their excess has a logarithm of minus infinity, and no other's does.
@@ -26,32 +35,34 @@ const sketch_size = 2048
 // Returns a reference whose level is above the tolerance, or else one whose leveled polynomial is
 // the best of this degree over all the samples. `lower` is where the search for the degree below
 // stopped, if there was one. It changes only how soon this one ends, and at which such reference.
-pub fn search(samples: View, degree: Size, tolerance: Ratio, lower: [Size] = []) -> Stop {
-  require degree + 2 <= samples.all.size, lower.is_empty() or lower.size == degree + 1
+pub fn search(samples: View, degree: Size, tolerance: Ratio, lower: Stop? = none) -> Stop {
+  require degree + 2 <= samples.all.size
+  require if lower is some(stop) { stop.positions.size == degree + 1 }
 
   claim every position in result.positions { position < samples.all.size }
 
   var stop = first_stop(samples, degree, tolerance, lower)
-  loop {
-    level = stop.level()
-    if level.exceeds(tolerance) { return stop }
-
+  while not stop.level.exceeds(tolerance) {
     positions = next_positions(samples, stop, lower)
-    if positions == stop.positions { return stop }
+    if positions == stop.positions { break }
 
-    stop = stop_at(samples, positions)
-    if not stop.level().exceeds(level) { panic("an exchange raises the level") }
+    next = Stop(samples, positions)
+    if not next.level.exceeds(stop.level) { panic("an exchange raises the level") }
+    stop = next
   }
+
+  stop
 }
 
 // A fresh start suits a smooth function on an even grid. For others, the lower degree's reference
 // has already found what's hard about them, which could take dozens of exchanges to find again.
-fn first_stop(samples: View, degree: Size, tolerance: Ratio, lower: [Size]) -> Stop {
-  fresh = stop_at(samples, starting_positions(samples.all.size, degree + 2))
-  if lower.is_empty() or fresh.level().exceeds(tolerance) { return fresh }
+fn first_stop(samples: View, degree: Size, tolerance: Ratio, lower: Stop?) -> Stop {
+  fresh = Stop(samples, starting_positions(samples.all.size, degree + 2))
+  below = lower else return fresh
+  if fresh.level.exceeds(tolerance) { return fresh }
 
-  grown = stop_at(samples, with_one_more(lower, samples.all.size))
-  if grown.level().exceeds(fresh.level()) { grown } else { fresh }
+  grown = Stop(samples, with_one_more(below.positions, samples.all.size))
+  if grown.level.exceeds(fresh.level) { grown } else { fresh }
 }
 
 // Adds the position that's in the middle of the longest run of unused ones.
@@ -68,9 +79,10 @@ fn with_one_more(positions: [Size], sample_count: Size) -> List<Size> {
   more
 }
 
-fn stop_at(samples: View, take positions: List<Size>) -> Stop {
+pub fn Stop.new(samples: View, take positions: List<Size>) -> Stop {
   reference = Reference(positions.map(position => samples.all[position].point))
-  Stop { positions, reference }
+  last_error = reference.last_error()
+  Stop { positions, reference, level: last_error.abs(), ends_low: last_error.is_negative() }
 }
 
 // Spreads positions like the peaks of a Chebyshev polynomial, which on an even grid is close to
@@ -90,16 +102,16 @@ fn starting_positions(sample_count: Size, count: Size) -> List<Size> {
 //
 // Any error that's above the level will do for an exchange. So all of a large grid is looked at
 // only when a sketch of it has none, which is seldom until the best polynomial has been found.
-fn next_positions(samples: View, stop: Stop, lower: [Size]) -> List<Size> {
-  polynomial = stop.reference.leveled()
-  rough = RoughError(polynomial, stop.level(), samples)
+fn next_positions(samples: View, stop: Stop, lower: Stop?) -> List<Size> {
+  errors = Errors(samples, stop)
   if samples.all.size > 4 * sketch_size {
-    few = sketch(samples.all.size, stop.positions + lower)
-    positions = worst_positions(samples, few, stop, polynomial, rough)
+    var known_peaks = copy stop.positions
+    if lower is some(below) { known_peaks.extend(below.positions) }
+    positions = errors.worst_positions(sketch(samples.all.size, known_peaks))
     if positions != stop.positions { return positions }
   }
 
-  worst_positions(samples, List.filled_by(samples.all.size, i => Size(i)), stop, polynomial, rough)
+  errors.worst_positions(List.filled_by(samples.all.size, i => Size(i)))
 }
 
 // Returns rising positions that are spread over all the samples, and that crowd ever closer around
@@ -122,36 +134,27 @@ fn sketch(sample_count: Size, around: [Size]) -> List<Size> {
   all
 }
 
-// Chooses from the rising positions in `among`, which include the current reference's.
-fn worst_positions(
-  samples: View,
-  among: [Size],
-  stop: Stop,
-  polynomial: Polynomial,
-  rough: RoughError,
-) -> List<Size> {
-  count = stop.positions.size
-  last_error = stop.reference.last_error()
-  level = last_error.abs()
+fn Errors.new(samples: View, stop: Stop) -> Errors {
+  polynomial = stop.reference.leveled()
+  rough = RoughError(polynomial, stop.level, samples)
+  Errors { samples, stop, polynomial, rough }
+}
 
+// Chooses the next reference from these rising positions, which include the current one's.
+fn Errors.worst_positions(self, among: [Size]) -> List<Size> {
+  count = @stop.positions.size
   var peaks = List<Candidate>(), passed = 0
   for position in among {
-    if stop.positions.get(passed) == position {
+    if @stop.positions.get(passed) == position {
       // The sign comes from the point's place, so that the signs alternate even at a level of 0.
       passed += 1
-      is_high = ((count - passed) % 2 == 0) != last_error.numerator.negative
+      is_high = ((count - passed) % 2 == 0) != @stop.ends_low
       excess = Excess { is_high, log: -F64.infinity() }
       offer(edit peaks, Candidate { position, excess }, count)
       continue
     }
 
-    sample = samples.all[position]
-    excess = match rough.standing(sample) {
-      :below => continue
-      :above(roughly) => roughly
-      :too_close_to_tell => exact_excess(polynomial.error_at(sample.point), level) else continue
-    }
-
+    excess = @excess_at(@samples.all[position]) else continue
     offer(edit peaks, Candidate { position, excess }, count)
   }
 
@@ -163,6 +166,14 @@ fn worst_positions(
 }
 
 // Returns none if the size of the error isn't above the level.
+fn Errors.excess_at(self, sample: Sample) -> Excess? {
+  match @rough.standing(sample) {
+    :below => none
+    :above(roughly) => roughly
+    :too_close_to_tell => exact_excess(@polynomial.error_at(sample.point), @stop.level)
+  }
+}
+
 fn exact_excess(error: Ratio, level: Ratio) -> Excess? {
   if not error.abs().exceeds(level) { return none }
   Excess { is_high: not error.is_negative(), log: error.abs().minus(level).log2() }

@@ -56,7 +56,8 @@ test "one more position is a new one, wherever the others are" (picks: List<u8>,
 test "a spike that the lower degree found rules the next out with no exchange" {
   samples = samples_of(List.filled_by(999, i => if i == 700 { 1.0 } else { 0.0 }), :absolute)
   tolerance = Ratio.from_float(0.4)
-  expect first_stop(View.of(samples), 3, tolerance, [0, 699, 700, 701]).level().exceeds(tolerance)
+  lower = Stop(View.of(samples), [0, 699, 700, 701])
+  expect first_stop(View.of(samples), 3, tolerance, lower).level.exceeds(tolerance)
 }
 
 test "the best polynomial is the same wherever the lower degree stopped" (
@@ -66,10 +67,11 @@ test "the best polynomial is the same wherever the lower degree stopped" (
 ) {
   samples = samples_of(values.map(value => F64(value) + 0.5), kind)
   chosen = List.filled_by(values.size, i => Size(i)).filter(i => ((mask >> i) & 1) == 1)
-  lower = chosen.last_items(min(values.size - 1, 6))
-  if lower.is_empty() { return }
-  fresh = search(View.of(samples), lower.size - 1, any_error()).reference.leveled()
-  grown = search(View.of(samples), lower.size - 1, any_error(), lower).reference.leveled()
+  positions = chosen.last_items(min(values.size - 1, 6))
+  if positions.is_empty() { return }
+  (degree, lower) = (positions.size - 1, Stop(View.of(samples), positions))
+  fresh = search(View.of(samples), degree, any_error()).reference.leveled()
+  grown = search(View.of(samples), degree, any_error(), lower).reference.leveled()
   for sample in samples.all {
     expect grown.error_at(sample.point).minus(fresh.error_at(sample.point)).numerator.is_zero()
   }
@@ -98,7 +100,7 @@ test "a spike that no sketch has is still found" {
   samples = samples_of(values, each(ErrorKind.all))
   stop = search(View.of(samples), degree, any_error())
   expect not sketch(9000, []).has(spike) and stop.positions.has(spike)
-  expect not stop.reference.leveled().largest_error(samples).size.exceeds(stop.level())
+  expect not stop.reference.leveled().largest_error(samples).size.exceeds(stop.level)
 }
 
 test "no error is above the final level at a high degree, where the terms cancel" {
@@ -112,20 +114,20 @@ test "no error is above the final level at a high degree, where the terms cancel
 // Checks that every exchange takes in an error that's about as far above the level as any. Any one
 // above it would give the right answer in the end, but after a round for each input.
 fn check_exchanges(samples: Samples, degree: Size) {
-  var stop = stop_at(View.of(samples), starting_positions(samples.all.size, degree + 2))
+  var stop = Stop(View.of(samples), starting_positions(samples.all.size, degree + 2))
   loop {
     polynomial = stop.reference.leveled()
     level = stop.reference.last_error().abs()
     worst = polynomial.largest_error(samples).size.minus(level)
     quarter = Ratio { numerator: worst.numerator, denominator: worst.denominator.shl(2) }
 
-    positions = next_positions(View.of(samples), stop, [])
+    positions = next_positions(View.of(samples), stop, none)
     expect positions.any(position => {
       not quarter.exceeds(polynomial.error_at(samples.all[position].point).abs().minus(level))
     })
 
     if positions == stop.positions { return }
-    stop = stop_at(View.of(samples), positions)
+    stop = Stop(View.of(samples), positions)
   }
 }
 

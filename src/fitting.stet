@@ -3,7 +3,7 @@
 part proofs/fitting
 
 import ./evidence { checked_level, inputs_at, is_lower_bound }
-import ./exchange
+import ./exchange { Stop }
 import ./float { exact, exact_all, rounds_inward_to, rounds_outward_to, rounds_to }
 import ./fraction { Fraction }
 import ./peaks { Peak }
@@ -54,8 +54,8 @@ fn horner(coefficients: [F64], x: F64) -> F64 {
 // The best polynomial of a degree, before its coefficients are rounded.
 data Best { polynomial: Polynomial, positions: List<Size>, least_error: Ratio }
 
-// A degree that's too low comes with the positions of its evidence.
-type Verdict = too_low(RuledOut, List<Size>) | enough(Best)
+// A degree that's too low comes with where its search stopped.
+type Verdict = too_low(RuledOut, Stop) | enough(Best)
 
 pub fn lowest_degree(samples: Samples, tolerance: Tolerance, max_degree: Size) -> Fit
     fails Refusal {
@@ -91,16 +91,16 @@ pub fn lowest_degree(samples: Samples, tolerance: Tolerance, max_degree: Size) -
 
   claim if fails reason { reason is :lost_in_rounding(_) | :needs_higher_degree(_) }
 
-  var ruled_out = List<RuledOut>(), lower = List<Size>()
+  var ruled_out = List<RuledOut>(), lower: Stop? = none
   for degree in 0..max_degree + 1 {
     // Ruling out a degree rules out all those below it too.
     invariant degree == 0 or is_out_of_reach(samples, degree - 1, tolerance)
     invariant ruled_out.size == degree and are_ruled_out(ruled_out, samples, tolerance)
 
     match try_degree(samples, degree, tolerance, lower) {
-      :too_low(evidence, positions) => {
+      :too_low(evidence, stop) => {
         ruled_out.push(evidence)
-        lower = positions
+        lower = stop
       }
       :enough(best) => return rounded(samples, best, tolerance, ruled_out)
     }
@@ -109,7 +109,7 @@ pub fn lowest_degree(samples: Samples, tolerance: Tolerance, max_degree: Size) -
   fail :needs_higher_degree(Miss { degree: max_degree, error: ruled_out[max_degree].error })
 }
 
-fn try_degree(samples: Samples, degree: Size, tolerance: Tolerance, lower: [Size]) -> Verdict {
+fn try_degree(samples: Samples, degree: Size, tolerance: Tolerance, lower: Stop?) -> Verdict {
   claim if result is :too_low(evidence, _) {
     evidence.degree == degree
       and is_evidence(evidence, samples, tolerance)
@@ -135,10 +135,10 @@ fn try_degree(samples: Samples, degree: Size, tolerance: Tolerance, lower: [Size
   }
 
   stop = exchange.search(View.of(samples), degree, Ratio.from_float(tolerance), lower)
-  least_error = checked_level(samples, stop, degree)
+  least_error = checked_level(samples, stop.positions, stop.reference, degree)
   if least_error.exceeds_float(tolerance) {
     evidence = evidence_from(samples, stop.positions, degree, least_error, tolerance)
-    return :too_low(evidence, stop.positions)
+    return :too_low(evidence, stop)
   }
 
   :enough(Best { polynomial: stop.reference.leveled(), positions: stop.positions, least_error })

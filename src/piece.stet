@@ -174,7 +174,7 @@ fn Job.lowest_degree(self, centered: View, from: Size) -> Lowest? {
       and are_between(lowest.ruled_out, @format, first_word, last_word)
   }
 
-  var ruled_out = List<RuledOut>(), lower = List<Size>()
+  var ruled_out = List<RuledOut>(), lower: Stop? = none
   for degree in 0..@max_degree + 1 {
     // A degree is reached only with evidence against all those below it.
     invariant ruled_out.size == degree and are_ruled_out(ruled_out, @samples, @tolerance)
@@ -186,16 +186,15 @@ fn Job.lowest_degree(self, centered: View, from: Size) -> Lowest? {
 
     // Weights that cancel the powers of a distance cancel those of the input too, so the evidence
     // is checked at the caller's own inputs.
-    Stop { positions: offsets, reference } =
-      exchange.search(centered, degree, Ratio.from_float(@tolerance), lower)
-    positions = offsets.map(offset => Size(from + offset))
-    level = checked_level(@samples, Stop { positions, reference }, degree)
+    stop = exchange.search(centered, degree, Ratio.from_float(@tolerance), lower)
+    positions = stop.positions.map(offset => Size(from + offset))
+    level = checked_level(@samples, positions, stop.reference, degree)
     if not level.exceeds_float(@tolerance) {
-      return Lowest { polynomial: reference.leveled(), ruled_out }
+      return Lowest { polynomial: stop.reference.leveled(), ruled_out }
     }
 
     ruled_out.push(evidence_from(@samples, positions, degree, level, @tolerance))
-    lower = offsets
+    lower = stop
   }
 
   none
