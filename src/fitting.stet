@@ -3,7 +3,8 @@
 part proofs/fitting
 
 import ./evidence { checked_level, inputs_at, is_lower_bound }
-import ./exchange { Stop }
+import ./search/exchange
+import ./search/stop { Stop }
 import ./float { exact, exact_all, rounds_inward_to, rounds_outward_to, rounds_to }
 import ./fraction { Fraction }
 import ./peaks { Peak }

@@ -2,7 +2,8 @@
 
 import ./device { Shift }
 import ./evidence { checked_level }
-import ./exchange { Stop }
+import ./search/exchange
+import ./search/stop { Stop }
 import ./fitting { RuledOut, are_ruled_out, evidence_from }
 import ./fixed_point { Format }
 import ./float { exact }

@@ -1,4 +1,4 @@
-import ./exchange
+import ./search/exchange
 import ./ratio { Ratio }
 
 test "centered samples have distances for inputs, and keep their values" {

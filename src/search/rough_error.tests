@@ -1,5 +1,5 @@
-import ./reference { Reference }
-import ./samples { Samples }
+import ../reference { Reference }
+import ../samples { Samples }
 
 // Levels a polynomial on the first samples, and checks each standing against the exact error, for
 // levels that are on it and ever closer to it. Only a near tie may be left to exact arithmetic,

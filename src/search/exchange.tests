@@ -1,4 +1,5 @@
-import ./samples { ErrorKind, Samples }
+import ../samples { ErrorKind, Samples }
+import ./starts { starting_positions }
 
 fn any_error() -> Ratio { Ratio.from_float(F64.max_value()) }
 
@@ -27,13 +28,6 @@ test "the search stops as soon as the level is above the tolerance, and not when
   expect search(View.of(samples), 0, Ratio.from_float(1.0)).positions == [0, 1]
 }
 
-test "the starting positions rise from the first sample to the last" (pairs: u8, spare: u16) {
-  count = Int(pairs) + 2
-  positions = starting_positions(count + spare, count)
-  expect positions[0] == 0 and positions[count - 1] == count + spare - 1
-  expect positions.is_sorted() and Set.of(positions).size == count
-}
-
 type Values = List<i8> where 2 <= it.size <= 30
 
 test "no error is above the final level" (values: Values, pick: u8, kind: ErrorKind) {
@@ -42,22 +36,6 @@ test "no error is above the final level" (values: Values, pick: u8, kind: ErrorK
   reference = search(View.of(samples), degree, any_error()).reference
   expect reference.points.size == degree + 2
   expect not reference.leveled().largest_error(samples).size.exceeds(reference.last_error().abs())
-}
-
-test "one more position is a new one, wherever the others are" (picks: List<u8>, spare: u8) {
-  positions = Set.of(picks).keys().sorted().map(pick => Size(pick))
-  count = max(Int(spare), positions.last() else 0) + 1
-  if positions.size == count { return }
-  more = with_one_more(positions, count)
-  expect more.is_sorted() and more.all(position => position < count)
-  expect Set.of(more).size == positions.size + 1 and Set.of(more).has_all(Set.of(positions))
-}
-
-test "a spike that the lower degree found rules the next out with no exchange" {
-  samples = samples_of(List.filled_by(999, i => if i == 700 { 1.0 } else { 0.0 }), :absolute)
-  tolerance = Ratio.from_float(0.4)
-  lower = Stop(View.of(samples), [0, 699, 700, 701])
-  expect first_stop(View.of(samples), 3, tolerance, lower).level.exceeds(tolerance)
 }
 
 test "the best polynomial is the same wherever the lower degree stopped" (
@@ -74,23 +52,6 @@ test "the best polynomial is the same wherever the lower degree stopped" (
   grown = search(View.of(samples), degree, any_error(), lower).reference.leveled()
   for sample in samples.all {
     expect grown.error_at(sample.point).minus(fresh.error_at(sample.point)).numerator.is_zero()
-  }
-}
-
-type Large = Int where 8193 <= it <= 1 << 40
-
-test "a sketch is short, and has the ends and each given position's neighbors" (
-  count: Large,
-  picks: [Size; 3],
-) {
-  around = picks[..].map(pick => Size(pick % count))
-  few = sketch(count, around)
-  expect few.size < 2 * sketch_size and every i in 1..few.size { few[i - 1] < few[i] }
-  expect few[0] == 0 and few[few.size - 1] == count - 1
-  for position in around {
-    expect few.has(max(position - 1, 0))
-      and few.has(position)
-      and few.has(min(position + 1, count - 1))
   }
 }
 

@@ -8,10 +8,10 @@
 // Longer ones follow for a near tie.
 
 import big { Integer }
-import ./polynomial { Polynomial }
-import ./ratio { Ratio, floor_of }
-import ./samples { ErrorKind, Point, Sample }
-import ./view { View }
+import ../polynomial { Polynomial }
+import ../ratio { Ratio, floor_of }
+import ../samples { ErrorKind, Point, Sample }
+import ../view { View }
 
 // A number that's the sum of two floats, which gives it twice their digits.
 data Pair { high: F64, low: F64 }
