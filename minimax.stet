@@ -6,6 +6,7 @@ pub module
 part src/proofs/minimax, src/proofs/routine
 
 import ./src/device
+import ./src/evidence { all_within, is_evidence, is_out_of_reach, is_unbeatable }
 import ./src/fitting { Attempt }
 import ./src/fixed_point { output_at, runs_at, words_for }
 import ./src/float { exact, exact_all, rounds_outward_to }
@@ -24,7 +25,7 @@ import ./src/words { is_bad_input, is_word, names_output, number_of, word_of, yi
 
 pub type Fit = fitting.Fit
 pub type Peak = peaks.Peak
-pub type RuledOut = fitting.RuledOut
+pub type RuledOut = evidence.RuledOut
 pub type Format = fixed_point.Format
 pub type WordBits = fixed_point.WordBits
 pub type FractionBits = fixed_point.FractionBits
@@ -85,7 +86,7 @@ pub fn approximate(
 
   (kind, tolerance) = target.checked()
   samples = Samples.of(function, grid, kind)
-  found = fitting.lowest_degree(samples, tolerance, max_degree)
+  found = fitting.lowest_fit(samples, tolerance, max_degree)
   fixed = integer_version.rounded(found.coefficients, format, samples, tolerance)
   proof fixed_errors_are_the_grids(target, function, grid, samples, fixed)
   Approximation { fit: found, fixed }
@@ -147,7 +148,7 @@ pub fn fit(
   samples = Samples.of(function, grid, kind)
   proof bounds_are_the_grids(target, function, grid, samples)
   proof misses_are_the_grids(target, function, grid, samples)
-  found = fitting.lowest_degree(samples, tolerance, max_degree)
+  found = fitting.lowest_fit(samples, tolerance, max_degree)
   proof errors_are_the_grids(target, function, grid, samples, found)
   proof peaks_are_the_grids(target, function, grid, samples, found)
   found

@@ -1,10 +1,12 @@
-// Tries each degree in turn, and measures the first polynomial that can meet the target.
+// Rounds the lowest-degree polynomial that can meet the target to floats, and measures it.
 
 part proofs/fitting
 
-import ./evidence { checked_level, inputs_at, is_lower_bound }
-import ./search/exchange
-import ./search/stop { Stop }
+import ./climb { Best, is_reference }
+import ./evidence {
+  RuledOut, a_rounded_level_is_unbeatable, all_within, are_ruled_out, is_lower_bound,
+  is_out_of_reach, is_unbeatable,
+}
 import ./float { exact, exact_all, rounds_inward_to, rounds_outward_to, rounds_to }
 import ./fraction { Fraction }
 import ./peaks { Peak }
@@ -39,10 +41,6 @@ pub data Fit {
   ruled_out: List<RuledOut>,
 }
 
-// At these degree + 2 inputs, a polynomial of this degree has errors of one size that alternate in
-// sign, so none does better at all of them. `error` is that size, rounded down.
-pub data RuledOut { degree: Size, inputs: List<F64>, error: F64 }
-
 // Returns the polynomial's value by Horner's rule in F64, with no fused multiply-add.
 pub fn Fit.evaluate(self, x: F64) -> F64 { horner(@coefficients, x) }
 
@@ -52,14 +50,7 @@ fn horner(coefficients: [F64], x: F64) -> F64 {
   total
 }
 
-// The best polynomial of a degree, before its coefficients are rounded.
-data Best { polynomial: Polynomial, positions: List<Size>, least_error: Ratio }
-
-// A degree that's too low comes with where its search stopped.
-type Verdict = too_low(RuledOut, Stop) | enough(Best)
-
-pub fn lowest_degree(samples: Samples, tolerance: Tolerance, max_degree: Size) -> Fit
-    fails Refusal {
+pub fn lowest_fit(samples: Samples, tolerance: Tolerance, max_degree: Size) -> Fit fails Refusal {
   claim if succeeds {
     result.coefficients.size == result.degree + 1 and result.degree <= max_degree
   }
@@ -92,103 +83,29 @@ pub fn lowest_degree(samples: Samples, tolerance: Tolerance, max_degree: Size) -
 
   claim if fails reason { reason is :lost_in_rounding(_) | :needs_higher_degree(_) }
 
-  var ruled_out = List<RuledOut>(), lower: Stop? = none
-  for degree in 0..max_degree + 1 {
-    // Ruling out a degree rules out all those below it too.
-    invariant degree == 0 or is_out_of_reach(samples, degree - 1, tolerance)
-    invariant ruled_out.size == degree and are_ruled_out(ruled_out, samples, tolerance)
-
-    match try_degree(samples, degree, tolerance, lower) {
-      :too_low(evidence, stop) => {
-        ruled_out.push(evidence)
-        lower = stop
-      }
-      :enough(best) => return rounded(samples, best, tolerance, ruled_out)
-    }
+  best = climb.lowest_degree(samples, View.of(samples), 0, tolerance, max_degree) catch miss {
+    fail :needs_higher_degree(miss)
   }
 
-  fail :needs_higher_degree(Miss { degree: max_degree, error: ruled_out[max_degree].error })
-}
-
-fn try_degree(samples: Samples, degree: Size, tolerance: Tolerance, lower: Stop?) -> Verdict {
-  claim if result is :too_low(evidence, _) {
-    evidence.degree == degree
-      and is_evidence(evidence, samples, tolerance)
-      and is_out_of_reach(samples, degree, tolerance)
-      and is_unbeatable(samples, degree, evidence.error)
-  }
-
-  claim if result is :enough(best) {
-    is_reference(best.positions, samples, degree)
-      and is_lower_bound(samples, best.positions, degree, best.least_error.value())
-      and not best.least_error.value().exceeds(exact(tolerance))
-  }
-
-  // This degree passes through every sample, so the search never goes beyond it.
-  if degree + 1 == samples.all.size {
-    best = Best {
-      polynomial: Reference(samples.all.map(sample => sample.point)).interpolated(),
-      positions: List.filled_by(samples.all.size, position => Size(position)),
-      least_error: Ratio.zero(),
-    }
-
-    return :enough(best)
-  }
-
-  stop = exchange.search(View.of(samples), degree, Ratio.from_float(tolerance), lower)
-  least_error = checked_level(samples, stop.positions, stop.reference, degree)
-  if least_error.exceeds_float(tolerance) {
-    evidence = evidence_from(samples, stop.positions, degree, least_error, tolerance)
-    return :too_low(evidence, stop)
-  }
-
-  :enough(Best { polynomial: stop.reference.leveled(), positions: stop.positions, least_error })
-}
-
-// Returns the evidence that's given by a reference whose level is above the tolerance.
-pub fn evidence_from(
-  samples: Samples,
-  positions: [Size],
-  degree: Size,
-  level: Ratio,
-  tolerance: Tolerance,
-) -> RuledOut {
-  require positions.size == degree + 2
-  proved require is_lower_bound(samples, positions, degree, level.value())
-  proved require level.value().exceeds(exact(tolerance))
-
-  claim result.degree == degree
-    and is_evidence(result, samples, tolerance)
-    and is_out_of_reach(samples, degree, tolerance)
-    and is_unbeatable(samples, degree, result.error)
-  claim every x in result.inputs {
-    any position in positions {
-      position < samples.all.size and identical(x, samples.all[position].input)
-    }
-  }
-
-  inputs = inputs_at(samples, positions)
-  evidence = RuledOut { degree, inputs, error: level.rounded_inward() }
-  proof a_high_level_is_evidence(samples, positions, level.value(), evidence, tolerance)
-  evidence
+  rounded(samples, best, tolerance)
 }
 
 // Rounds the coefficients to floats, and measures what the caller will really get.
-fn rounded(
-  samples: Samples,
-  best: Best,
-  tolerance: Tolerance,
-  take ruled_out: List<RuledOut>,
-) -> Fit fails Refusal {
-  require best.polynomial.numerators.size == ruled_out.size + 1
+fn rounded(samples: Samples, best: Best, tolerance: Tolerance) -> Fit fails Refusal {
+  require best.polynomial.numerators.size == best.ruled_out.size + 1
   require are_rising_positions(best.positions, samples)
   proved require not best.least_error.value().exceeds(exact(tolerance))
-  proved require is_reference(best.positions, samples, ruled_out.size)
-  proved require is_lower_bound(samples, best.positions, ruled_out.size, best.least_error.value())
+  proved require is_reference(best.positions, best.ruled_out.size, 0, samples.all.size)
+  proved require is_lower_bound(
+    samples,
+    best.positions,
+    best.ruled_out.size,
+    best.least_error.value(),
+  )
 
   claim if succeeds { has_true_peaks(result, samples) }
   claim if succeeds {
-    identical(result.ruled_out, old ruled_out)
+    identical(result.ruled_out, best.ruled_out)
       and is_unbeatable(samples, result.degree, result.least_error)
   }
 
@@ -197,12 +114,12 @@ fn rounded(
   }
 
   claim if succeeds {
-    result.degree == ruled_out.size and result.coefficients.size == ruled_out.size + 1
+    result.degree == best.ruled_out.size and result.coefficients.size == best.ruled_out.size + 1
   }
 
   claim if fails reason {
     reason is :lost_in_rounding(miss)
-      and miss.degree == ruled_out.size
+      and miss.degree == best.ruled_out.size
       and miss.error > tolerance
       and is_lost_in_rounding(miss, samples, tolerance)
   }
@@ -211,7 +128,7 @@ fn rounded(
     panic("a reference's errors alternate and match")
   }
 
-  degree = ruled_out.size
+  degree = best.ruled_out.size
   unrounded = best.polynomial.coefficients(samples)
   coefficients = unrounded.map(ratio => ratio.nearest())
   spec rival = Rival { coefficients: unrounded.map(ratio => ratio.value()) }
@@ -249,7 +166,7 @@ fn rounded(
     float_error: float_error(coefficients, samples),
     least_error,
     peaks: peaks.measured(coefficients, samples, best.positions),
-    ruled_out,
+    ruled_out: best.ruled_out,
   }
 
   proof the_peaks_are_true(found, samples, best, rival)
@@ -291,68 +208,6 @@ pub spec fn meets_target(fit: Fit, samples: Samples, tolerance: F64) -> Bool {
   fit.error <= tolerance
     and all_within(exact_all(fit.coefficients), samples, exact(fit.error))
     and all_within(exact_all(fit.coefficients), samples, exact(tolerance))
-}
-
-pub spec fn all_within(coefficients: [Fraction], samples: Samples, size: Fraction) -> Bool {
-  worst.all_within(samples, size, sample => error_of(coefficients, sample, samples.kind))
-}
-
-// No polynomial of this degree or lower meets the tolerance, whatever fractions its coefficients
-// are.
-pub spec fn is_out_of_reach(samples: Samples, degree: Int, tolerance: F64) -> Bool {
-  opaque
-
-  every rival: Rival {
-    if rival.coefficients.size <= degree + 1 {
-      not all_within(rival.coefficients, samples, exact(tolerance))
-    }
-  }
-}
-
-// Every polynomial of this degree or lower has an error of at least this size somewhere.
-pub spec fn is_unbeatable(samples: Samples, degree: Int, size: F64) -> Bool {
-  opaque
-
-  size.is_finite() and every rival: Rival {
-    if rival.coefficients.size <= degree + 1 {
-      any sample in samples.all {
-        error_of(rival.coefficients, sample, samples.kind).reaches(exact(size))
-      }
-    }
-  }
-}
-
-pub spec fn are_ruled_out(all: [RuledOut], samples: Samples, tolerance: F64) -> Bool {
-  every degree, evidence in all {
-    evidence.degree == degree and is_evidence(evidence, samples, tolerance)
-  }
-}
-
-// At one of the inputs, every polynomial of the degree has an error that's both above the tolerance
-// and at least the evidence's.
-pub spec fn is_evidence(evidence: RuledOut, samples: Samples, tolerance: F64) -> Bool {
-  opaque
-
-  evidence.inputs.size == evidence.degree + 2
-    and samples.has_rising(evidence.inputs)
-    and evidence.error.is_finite()
-    and evidence.error >= tolerance
-    and every rival: Rival {
-      if rival.coefficients.size <= evidence.degree + 1 {
-        any sample in samples.all {
-          error = error_of(rival.coefficients, sample, samples.kind)
-          is_in(evidence.inputs, sample.input)
-            and error.reaches(exact(evidence.error))
-            and not error.is_within(exact(tolerance))
-        }
-      }
-    }
-}
-
-spec fn is_reference(positions: [Size], samples: Samples, degree: Int) -> Bool {
-  positions.size == degree + 2
-    or positions.size == degree + 1 == samples.all.size
-      and every i, position in positions { position == i }
 }
 
 pub spec fn has_true_peaks(fit: Fit, samples: Samples) -> Bool {

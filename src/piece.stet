@@ -1,10 +1,8 @@
 // Tries to serve a run of the samples with one polynomial, in a device's integers.
 
+import ./climb { Best }
 import ./device { Shift }
-import ./evidence { checked_level }
-import ./search/exchange
-import ./search/stop { Stop }
-import ./fitting { RuledOut, are_ruled_out, evidence_from }
+import ./evidence { RuledOut, are_ruled_out }
 import ./fixed_point { Format }
 import ./float { exact }
 import ./headroom { Reach, has_room }
@@ -52,9 +50,6 @@ pub data Job {
   output_limits: OutputLimits,
 }
 
-// The best polynomial of the lowest degree that meets the tolerance, in the distance from a middle.
-data Lowest { polynomial: Polynomial, ruled_out: List<RuledOut> }
-
 // Returns the word that's halfway between two, rounded up. So a distance from it fits in a word.
 pub fn middle_of(first_word: Int, last_word: Int) -> Int {
   claim 0 <= 2 * result - (first_word + last_word) <= 1
@@ -81,7 +76,15 @@ pub fn Job.piece(self, from: Size, to: Size) -> Piece? {
   middle = middle_of(first_word, last_word)
   distances = inputs.map(word => word - middle)
   centered = Centered(@samples, from, distances)
-  Lowest { polynomial, ruled_out } = try @lowest_degree(centered.view(), from)
+  Best { polynomial, ruled_out, .. } = climb.lowest_degree(
+    @samples,
+    centered.view(),
+    from,
+    @tolerance,
+    @max_degree,
+  ) catch _ {
+    return none
+  }
 
   in_words = polynomial.in_units(0, @samples.value_places).map(coefficient => {
     Ratio { ..coefficient, numerator: coefficient.numerator.shl(@format.fraction_bits) }
@@ -159,46 +162,6 @@ pub fn Job.last_word_before(self, to: Size) -> Int {
   require 0 < to <= @words.size
 
   if to == @words.size { @words[to - 1] } else { @words[to] - 1 }
-}
-
-// The view is of the samples from `from` on. Returns none if every degree is ruled out.
-fn Job.lowest_degree(self, centered: View, from: Size) -> Lowest? {
-  proved require are_words(@words, @samples, @format)
-  require centered.all.size > 0, from + centered.all.size <= @words.size
-
-  spec first_word = @words[from]
-  spec last_word = @words[from + centered.all.size - 1]
-
-  claim if result is some(lowest) {
-    lowest.ruled_out.size <= @max_degree
-      and are_ruled_out(lowest.ruled_out, @samples, @tolerance)
-      and are_between(lowest.ruled_out, @format, first_word, last_word)
-  }
-
-  var ruled_out = List<RuledOut>(), lower: Stop? = none
-  for degree in 0..@max_degree + 1 {
-    // A degree is reached only with evidence against all those below it.
-    invariant ruled_out.size == degree and are_ruled_out(ruled_out, @samples, @tolerance)
-
-    if degree + 1 == centered.all.size {
-      polynomial = Reference(centered.all.map(sample => sample.point)).interpolated()
-      return Lowest { polynomial, ruled_out }
-    }
-
-    // Weights that cancel the powers of a distance cancel those of the input too, so the evidence
-    // is checked at the caller's own inputs.
-    stop = exchange.search(centered, degree, Ratio.from_float(@tolerance), lower)
-    positions = stop.positions.map(offset => Size(from + offset))
-    level = checked_level(@samples, positions, stop.reference, degree)
-    if not level.exceeds_float(@tolerance) {
-      return Lowest { polynomial: stop.reference.leveled(), ruled_out }
-    }
-
-    ruled_out.push(evidence_from(@samples, positions, degree, level, @tolerance))
-    lower = stop
-  }
-
-  none
 }
 
 // Whether a word is from this piece's lowest input to its highest.

@@ -39,52 +39,11 @@ proof fn the_error_is_true(
   )
 }
 
-proof fn a_rounded_level_is_unbeatable(
-  samples: Samples,
-  positions: [Size],
-  degree: Int,
-  level: Fraction,
-  error: F64,
-) {
-  require is_lower_bound(samples, positions, degree, level), rounds_inward_to(level, error)
-
-  claim is_unbeatable(samples, degree, error)
-
-  // The float is no larger than the level, so an error that reaches the level reaches it too.
-  float.inward_keeps_its_side(level, error, 0.0)
-}
-
-proof fn a_high_level_is_evidence(
-  samples: Samples,
-  positions: [Size],
-  level: Fraction,
-  evidence: RuledOut,
-  tolerance: Tolerance,
-) {
-  require is_lower_bound(samples, positions, evidence.degree, level)
-  require level.exceeds(exact(tolerance)), rounds_inward_to(level, evidence.error)
-  require samples.has_rising(evidence.inputs),
-    evidence.inputs.size == positions.size == evidence.degree + 2
-  require every i, position in positions {
-    position < samples.all.size and identical(evidence.inputs[i], samples.all[position].input)
-  }
-
-  claim is_evidence(evidence, samples, tolerance)
-  claim is_out_of_reach(samples, evidence.degree, tolerance)
-  claim is_unbeatable(samples, evidence.degree, evidence.error)
-
-  float.inward_keeps_its_side(level, evidence.error, tolerance)
-  prove every other: Fraction {
-    if other.reaches(level) {
-      other.reaches(exact(evidence.error)) and not other.is_within(exact(tolerance))
-    }
-  }
-}
-
 proof fn the_peaks_are_true(fit: Fit, samples: Samples, best: Best, unrounded: Rival) {
   spec level = best.least_error.value()
 
-  require is_reference(best.positions, samples, fit.degree), is_rounded_from(fit, unrounded, level)
+  require is_reference(best.positions, fit.degree, 0, samples.all.size),
+    is_rounded_from(fit, unrounded, level)
   require best.polynomial.value().stands_for(unrounded.coefficients, samples)
   require fraction.alternate(peaks.errors_at(best.polynomial, samples, best.positions), level)
   require peaks.are_at(fit.peaks, samples, best.positions)
@@ -111,7 +70,7 @@ proof fn the_miss_is_true(
 ) {
   spec level = best.least_error.value()
 
-  require is_reference(best.positions, samples, miss.degree)
+  require is_reference(best.positions, miss.degree, 0, samples.all.size)
   require are_rising_positions(best.positions, samples)
   require best.polynomial.value().stands_for(unrounded.coefficients, samples)
   require fraction.alternate(peaks.errors_at(best.polynomial, samples, best.positions), level)

@@ -11,7 +11,7 @@ proof fn within_on_the_grid(
   size: Fraction,
 ) {
   require samples.kind == target.kind(), samples.are_from(function, grid)
-  require fitting.all_within(coefficients, samples, size)
+  require all_within(coefficients, samples, size)
 
   claim target.stays_within(coefficients, size, function, grid)
 
@@ -42,8 +42,7 @@ proof fn errors_are_the_grids(
 
   spec largest = target.error_of(coefficients, function, found.worst_input).abs()
   prove is_in(grid, found.worst_input)
-  prove rounds_outward_to(largest, found.error)
-    and fitting.all_within(coefficients, samples, largest)
+  prove rounds_outward_to(largest, found.error) and all_within(coefficients, samples, largest)
   within_on_the_grid(target, function, grid, samples, coefficients, largest)
 }
 
@@ -72,7 +71,7 @@ proof fn evidence_on_the_grid(
   evidence: RuledOut,
 ) {
   require samples.kind == target.kind(), samples.are_from(function, grid)
-  require fitting.is_evidence(evidence, samples, target.size())
+  require is_evidence(evidence, samples, target.size())
 
   claim target.is_ruled_out_by(evidence, function, grid)
 
@@ -95,19 +94,17 @@ proof fn bounds_are_the_grids(
   require samples.kind == target.kind(), samples.are_from(function, grid)
 
   claim every degree: Int {
-    if fitting.is_out_of_reach(samples, degree, target.size()) {
+    if is_out_of_reach(samples, degree, target.size()) {
       target.is_out_of_reach(degree, function, grid)
     }
   }
 
   claim every degree: Int, size: F64 {
-    if fitting.is_unbeatable(samples, degree, size) {
-      target.is_unbeatable(degree, size, function, grid)
-    }
+    if is_unbeatable(samples, degree, size) { target.is_unbeatable(degree, size, function, grid) }
   }
 
   claim every evidence: RuledOut {
-    if fitting.is_evidence(evidence, samples, target.size()) {
+    if is_evidence(evidence, samples, target.size()) {
       target.is_ruled_out_by(evidence, function, grid)
     }
   } by {
@@ -185,8 +182,7 @@ proof fn attempt_on_the_grid(
     spec coefficients = exact_all(attempt.floats)
     spec largest = target.error_of(coefficients, function, attempt.worst_input).abs()
     prove is_in(grid, attempt.worst_input)
-    prove rounds_outward_to(largest, miss.error)
-      and fitting.all_within(coefficients, samples, largest)
+    prove rounds_outward_to(largest, miss.error) and all_within(coefficients, samples, largest)
     within_on_the_grid(target, function, grid, samples, coefficients, largest)
   }
 }
