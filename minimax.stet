@@ -11,7 +11,10 @@ import ./src/fitting { Attempt }
 import ./src/fixed_point { output_at, runs_at, words_for }
 import ./src/float { exact, exact_all, rounds_outward_to }
 import ./src/fraction { Fraction, alternate }
+import ./src/input_words { is_bad_input, is_word, word_of }
 import ./src/integer_version { is_overflow_at }
+import ./src/output_check { names_output }
+import ./src/output_error { number_of, yields_to }
 import ./src/output_limits { are_bad_limits, checked_limits }
 import ./src/peaks
 import ./src/piece { is_lowest, serves }
@@ -21,7 +24,6 @@ import ./src/refusal
 import ./src/samples {
   ErrorKind, Tolerance, Sample, Samples, has_an_error, is_bad_grid, is_in, is_rising,
 }
-import ./src/words { is_bad_input, is_word, names_output, number_of, word_of, yields_to }
 
 pub type Fit = fitting.Fit
 pub type Peak = peaks.Peak

@@ -6,6 +6,10 @@ import ./evidence { RuledOut, are_ruled_out }
 import ./fixed_point { Format }
 import ./float { exact }
 import ./headroom { Reach, has_room }
+import ./input_words { are_words, word_of }
+import ./output_error {
+  all_are_within_tolerance, is_worst_between, largest_error, the_largest_is_the_worst, true_error,
+}
 import ./output_limits { OutputLimits, widest_limits }
 import ./polynomial { Polynomial }
 import ./ratio { Ratio }
@@ -13,10 +17,6 @@ import ./reference { Reference }
 import ./samples { Tolerance, Samples }
 import ./scaling { Integers }
 import ./view { Centered, View }
-import ./words {
-  all_are_within_tolerance, are_words, is_worst_between, largest_error, the_largest_is_the_worst,
-  true_error, word_of,
-}
 
 // A part of a routine. Its errors are of the target's kind, and are at its own inputs of the grid.
 pub data Piece {

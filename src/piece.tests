@@ -1,5 +1,5 @@
+import ./input_words { input_words }
 import ./output_limits { widest_limits }
-import ./words { input_words }
 
 // Tries one piece on all but the first of the whole numbers from 9 to 20.
 fn piece_for(function: fn(F64) -> F64, tolerance: Tolerance, max_degree: Size = 40) -> Piece? {

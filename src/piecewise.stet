@@ -3,15 +3,16 @@
 import ./device
 import ./fixed_point { Format }
 import ./float { exact }
+import ./input_words { are_words, input_words, is_bad_input, is_word, word_of }
+import ./output_check {
+  check_held_outputs, check_outputs, has_an_allowed_output, has_an_output, is_first_shut_out,
+  is_first_unserved,
+}
+import ./output_error { is_worst_between, largest_error, the_largest_is_the_worst, true_error }
 import ./output_limits { OutputLimits }
 import ./piece { Job, Piece, is_lowest, middle_of, serves }
 import ./refusal { Refusal }
 import ./samples { Tolerance, Sample, Samples }
-import ./words {
-  are_words, check_held_outputs, check_outputs, has_an_allowed_output, has_an_output, input_words,
-  is_bad_input, is_first_shut_out, is_first_unserved, is_word, is_worst_between, largest_error,
-  the_largest_is_the_worst, true_error, word_of,
-}
 
 // Integer arithmetic that meets a target at every input of its grid, and has an output between
 // them.

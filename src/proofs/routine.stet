@@ -40,7 +40,7 @@ proof fn worst_on_the_grid(
   output_for: fn(Int) -> Int,
 ) {
   require samples.kind == target.kind(), samples.are_from(function, grid)
-  require words.is_worst_between(samples, format, first, last, input, error, output_for)
+  require output_error.is_worst_between(samples, format, first, last, input, error, output_for)
 
   claim is_worst(
     input,
@@ -53,7 +53,7 @@ proof fn worst_on_the_grid(
   inputs_have_samples(function, grid, samples, format)
   spec worst = samples.at(input)
   prove is_in(grid, input) and identical(worst.value, function(input))
-  prove words.true_error(output_for(word_of(format, input)), worst, samples, format)
+  prove output_error.true_error(output_for(word_of(format, input)), worst, samples, format)
     == target.word_error(format, output_for(word_of(format, input)), function, input)
 }
 
@@ -166,7 +166,7 @@ proof fn same_outputs(
 ) {
   require samples.kind == target.kind(), exact(sample.value) == exact(function(x))
 
-  claim words.has_an_output(sample, samples, format, target.size())
+  claim output_check.has_an_output(sample, samples, format, target.size())
     == target.has_an_output(format, function, x)
 }
 
@@ -183,7 +183,7 @@ proof fn outputs_are_the_grids(
     any sample in samples.all {
       sample.input == x
         and is_word(format, sample.input) == is_word(format, x)
-        and words.has_an_output(sample, samples, format, target.size())
+        and output_check.has_an_output(sample, samples, format, target.size())
           == target.has_an_output(format, function, x)
     }
   } by {
@@ -207,7 +207,7 @@ proof fn unserved_on_the_grid(
 ) {
   require samples.kind == target.kind(), samples.are_from(function, grid)
   require is_in(grid, sample.input), identical(sample.value, function(sample.input))
-  require words.is_first_unserved(sample, reason, samples, format, target.size())
+  require output_check.is_first_unserved(sample, reason, samples, format, target.size())
 
   claim target.is_first_unserved(sample.input, reason, format, function, grid)
 
@@ -229,7 +229,7 @@ proof fn same_allowed_outputs(
   require samples.kind == target.kind(), exact(sample.value) == exact(function(x))
   require allowed.are_as_asked(format, lowest, highest)
 
-  claim words.has_an_allowed_output(sample, samples, format, target.size(), allowed)
+  claim output_check.has_an_allowed_output(sample, samples, format, target.size(), allowed)
     == target.has_an_output_between(lowest, highest, format, function, x)
 }
 
@@ -249,7 +249,7 @@ proof fn allowed_outputs_are_the_grids(
   claim every x in grid {
     any sample in samples.all {
       sample.input == x
-        and words.has_an_allowed_output(sample, samples, format, target.size(), allowed)
+        and output_check.has_an_allowed_output(sample, samples, format, target.size(), allowed)
           == target.has_an_output_between(lowest, highest, format, function, x)
     }
   } by {
@@ -277,7 +277,7 @@ proof fn shut_out_on_the_grid(
   require samples.kind == target.kind(), samples.are_from(function, grid)
   require allowed.are_as_asked(format, lowest, highest)
   require is_in(grid, x), identical(sample.value, function(x))
-  require words.is_first_shut_out(sample, reason, samples, format, target.size(), allowed)
+  require output_check.is_first_shut_out(sample, reason, samples, format, target.size(), allowed)
 
   claim target.is_first_shut_out(x, lowest, highest, format, function, grid)
 
@@ -305,7 +305,7 @@ proof fn refusal_on_the_grid(
   match reason {
     :output_too_coarse(x) | :output_overflow(x) => {
       prove every sample in samples.all {
-        if words.is_first_unserved(sample, reason, samples, format, target.size()) {
+        if output_check.is_first_unserved(sample, reason, samples, format, target.size()) {
           target.is_first_unserved(x, reason, format, function, grid)
         }
       } by {
@@ -314,7 +314,7 @@ proof fn refusal_on_the_grid(
     }
     :limits_miss_target(x) => {
       prove every sample in samples.all {
-        if words.is_first_shut_out(sample, reason, samples, format, target.size(), allowed) {
+        if output_check.is_first_shut_out(sample, reason, samples, format, target.size(), allowed) {
           target.is_first_shut_out(x, lowest, highest, format, function, grid)
         }
       } by {
