@@ -15,7 +15,7 @@ import ./src/input_words { is_bad_input, is_word, word_of }
 import ./src/integer_version { is_overflow_at }
 import ./src/output_check { names_output }
 import ./src/output_error { number_of, yields_to }
-import ./src/output_limits { are_bad_limits, checked_limits }
+import ./src/output_limits { are_bad_limits, checked_limits, every_word }
 import ./src/peaks
 import ./src/piece { is_lowest, serves }
 import ./src/piecewise { are_rising, is_covered }
@@ -600,17 +600,8 @@ spec fn Target.has_lowest_degree(
     }
 }
 
-// Whether some output word meets the target at x.
-spec fn Target.has_an_output(self, format: Format, function: fn(F64) -> F64, x: F64) -> Bool {
-  opaque
-
-  any output: Int {
-    format.holds(output) and @word_error(format, output, function, x).is_within(exact(@size()))
-  }
-}
-
 // Whether some output word meets the target at x, and isn't beyond a limit that was given.
-spec fn Target.has_an_output_between(
+spec fn Target.has_an_output(
   self,
   lowest: Int?,
   highest: Int?,
@@ -641,37 +632,20 @@ spec fn Target.is_true_routine_refusal(
     :bad_target => not (@size().is_finite() and @size() >= 0.0)
     :limit_overflow(_) | :limits_crossed => are_bad_limits(reason, format, lowest, highest)
     :input_overflow(x) | :input_not_a_word(x) => is_in(grid, x) and is_bad_input(x, reason, format)
-    :output_too_coarse(x) | :output_overflow(x) =>
-      @is_first_unserved(x, reason, format, function, grid)
-    :limits_miss_target(x) => @is_first_shut_out(x, lowest, highest, format, function, grid)
+    :output_too_coarse(x) | :output_overflow(x) => names_output(x, function(x), reason, format)
+      and @is_first_unserved(x, none, none, format, function, grid)
+    :limits_miss_target(x) => @is_first_unserved(x, lowest, highest, format, function, grid)
     :needs_more_pieces(allowed) => allowed == max_pieces and every x in grid {
       is_word(format, x)
-        and @has_an_output(format, function, x)
-        and @has_an_output_between(lowest, highest, format, function, x)
+        and @has_an_output(none, none, format, function, x)
+        and @has_an_output(lowest, highest, format, function, x)
     }
     else => is_bad_grid(reason, function, grid, @kind())
   }
 }
 
-// The refusal names x, which is the lowest input that no output word serves.
+// x is the lowest input that no output word serves, between any limits that are given.
 spec fn Target.is_first_unserved(
-  self,
-  x: F64,
-  reason: Refusal,
-  format: Format,
-  function: fn(F64) -> F64,
-  grid: [F64],
-) -> Bool {
-  opaque
-
-  is_in(grid, x)
-    and names_output(x, function(x), reason, format)
-    and not @has_an_output(format, function, x)
-    and every lower in grid { lower >= x or @has_an_output(format, function, lower) }
-}
-
-// x is the lowest input that no output word between the limits serves.
-spec fn Target.is_first_shut_out(
   self,
   x: F64,
   lowest: Int?,
@@ -683,8 +657,8 @@ spec fn Target.is_first_shut_out(
   opaque
 
   is_in(grid, x)
-    and not @has_an_output_between(lowest, highest, format, function, x)
+    and not @has_an_output(lowest, highest, format, function, x)
     and every lower in grid {
-      lower >= x or @has_an_output_between(lowest, highest, format, function, lower)
+      lower >= x or @has_an_output(lowest, highest, format, function, lower)
     }
 }

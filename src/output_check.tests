@@ -9,11 +9,7 @@ fn refusal_of(
 ) -> Refusal? {
   grid = List.filled_by(values.size, i => F64(i))
   samples = Samples.of(x => values[x.to_int() else panic("the inputs are whole")], grid, kind)
-  check_outputs(samples, Format(8, 1), tolerance) catch reason { return reason }
-  check_held_outputs(samples, Format(8, 1), tolerance, OutputLimits {
-    lowest,
-    highest,
-  }) catch reason {
+  check_outputs(samples, Format(8, 1), tolerance, OutputLimits { lowest, highest }) catch reason {
     return reason
   }
 

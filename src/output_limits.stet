@@ -21,7 +21,7 @@ pub fn checked_limits(format: Format, lowest: Int?, highest: Int?) -> OutputLimi
 
 // Returns the limits that allow every word.
 pub fn widest_limits(format: Format) -> OutputLimits {
-  claim every word: Int { result.allow(word) == format.holds(word) }
+  claim result == every_word(format)
 
   highest = Int((i128(1) << (format.word_bits - 1)) - 1)
   OutputLimits { lowest: -highest - 1, highest }
@@ -32,6 +32,16 @@ pub fn OutputLimits.hold(self, output: Int) -> Int {
   claim result == @held(output)
 
   output.clamp(@lowest, @highest)
+}
+
+// The limits that allow every word, and nothing else.
+pub spec fn every_word(format: Format) -> OutputLimits {
+  claim every word: Int { result.allow(word) == format.holds(word) }
+
+  OutputLimits {
+    lowest: -(1 << (format.word_bits - 1)),
+    highest: (1 << (format.word_bits - 1)) - 1,
+  }
 }
 
 pub spec fn OutputLimits.held(self, output: Int) -> Int {

@@ -4,12 +4,9 @@ import ./device
 import ./fixed_point { Format }
 import ./float { exact }
 import ./input_words { are_words, input_words, is_bad_input, is_word, word_of }
-import ./output_check {
-  check_held_outputs, check_outputs, has_an_allowed_output, has_an_output, is_first_shut_out,
-  is_first_unserved,
-}
+import ./output_check { check_outputs, has_an_output, is_refused_at }
 import ./output_error { is_worst_between, largest_error, the_largest_is_the_worst, true_error }
-import ./output_limits { OutputLimits }
+import ./output_limits { OutputLimits, every_word }
 import ./piece { Job, Piece, is_lowest, middle_of, serves }
 import ./refusal { Refusal }
 import ./samples { Tolerance, Sample, Samples }
@@ -63,8 +60,7 @@ pub fn built(
   }
 
   words = input_words(samples, format)
-  check_outputs(samples, format, tolerance)
-  check_held_outputs(samples, format, tolerance, output_limits)
+  check_outputs(samples, format, tolerance, output_limits)
   pieces = cut(Job { samples, words, format, tolerance, max_degree, output_limits }, max_pieces)
 
   outputs =
@@ -271,16 +267,15 @@ pub spec fn is_true_refusal(
     :input_overflow(_) | :input_not_a_word(_) => any sample in samples.all {
       is_bad_input(sample.input, reason, format)
     }
-    :output_too_coarse(_) | :output_overflow(_) => any sample in samples.all {
-      is_first_unserved(sample, reason, samples, format, tolerance)
-    }
-    :limits_miss_target(_) => any sample in samples.all {
-      is_first_shut_out(sample, reason, samples, format, tolerance, output_limits)
-    }
+    :output_too_coarse(_)
+      | :output_overflow(_)
+      | :limits_miss_target(_) => any sample in samples.all {
+        is_refused_at(sample, reason, samples, format, tolerance, output_limits)
+      }
     :needs_more_pieces(allowed) => allowed == max_pieces and every sample in samples.all {
       is_word(format, sample.input)
-        and has_an_output(sample, samples, format, tolerance)
-        and has_an_allowed_output(sample, samples, format, tolerance, output_limits)
+        and has_an_output(sample, samples, format, tolerance, every_word(format))
+        and has_an_output(sample, samples, format, tolerance, output_limits)
     }
     else => false
   }

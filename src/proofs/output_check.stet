@@ -47,63 +47,32 @@ proof fn no_further_word_does_better(
   )
 }
 
-// If any output word is within the tolerance, the nearest is.
+// If any allowed word is within the tolerance, the nearest is once it's held.
 proof fn the_nearest_decides(
   nearest: Int,
   sample: Sample,
   samples: Samples,
   format: Format,
   tolerance: F64,
+  allowed: OutputLimits,
   error: Fraction,
 ) {
+  spec held = allowed.held(nearest)
   spec number = Fraction {
     top: sample.point.y.value() * power(2, format.fraction_bits),
     bottom: power(2, samples.value_places),
   }
 
   require sample.is_exact(samples.kind, samples.input_places, samples.value_places)
-  require is_nearest_word(nearest, number, format),
-    error.equals(true_error(nearest, sample, samples, format))
-
-  claim has_an_output(sample, samples, format, tolerance) == error.is_within(exact(tolerance))
-
-  equals_have_one_size(error, true_error(nearest, sample, samples, format), exact(tolerance))
-  prove every other: Int {
-    if format.holds(other)
-        and true_error(other, sample, samples, format).is_within(exact(tolerance)) {
-      error.is_within(exact(tolerance))
-    }
-  } by {
-    no_further_word_does_better(nearest, other, sample, samples, format, exact(tolerance))
-  }
-}
-
-// If any word that the output limits allow is within the tolerance, the nearest is once it's held.
-proof fn the_held_nearest_decides(
-  nearest: Int,
-  sample: Sample,
-  samples: Samples,
-  format: Format,
-  tolerance: F64,
-  output_limits: OutputLimits,
-  error: Fraction,
-) {
-  spec held = output_limits.held(nearest)
-  spec number = Fraction {
-    top: sample.point.y.value() * power(2, format.fraction_bits),
-    bottom: power(2, samples.value_places),
-  }
-
-  require sample.is_exact(samples.kind, samples.input_places, samples.value_places)
-  require is_nearest_word(nearest, number, format), output_limits.fit(format)
+  require is_nearest_word(nearest, number, format), allowed.fit(format)
   require error.equals(true_error(held, sample, samples, format))
 
-  claim has_an_allowed_output(sample, samples, format, tolerance, output_limits)
+  claim has_an_output(sample, samples, format, tolerance, allowed)
     == error.is_within(exact(tolerance))
 
   equals_have_one_size(error, true_error(held, sample, samples, format), exact(tolerance))
   prove every other: Int {
-    if output_limits.allow(other)
+    if allowed.allow(other)
         and true_error(other, sample, samples, format).is_within(exact(tolerance)) {
       error.is_within(exact(tolerance))
     }

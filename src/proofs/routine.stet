@@ -161,13 +161,17 @@ proof fn same_outputs(
   function: fn(F64) -> F64,
   samples: Samples,
   format: Format,
+  lowest: Int?,
+  highest: Int?,
+  allowed: OutputLimits,
   sample: Sample,
   x: F64,
 ) {
   require samples.kind == target.kind(), exact(sample.value) == exact(function(x))
+  require allowed.are_as_asked(format, lowest, highest)
 
-  claim output_check.has_an_output(sample, samples, format, target.size())
-    == target.has_an_output(format, function, x)
+  claim output_check.has_an_output(sample, samples, format, target.size(), allowed)
+    == target.has_an_output(lowest, highest, format, function, x)
 }
 
 proof fn outputs_are_the_grids(
@@ -176,22 +180,23 @@ proof fn outputs_are_the_grids(
   grid: [F64],
   samples: Samples,
   format: Format,
+  lowest: Int?,
+  highest: Int?,
+  allowed: OutputLimits,
 ) {
   require samples.kind == target.kind(), samples.are_from(function, grid)
+  require allowed.are_as_asked(format, lowest, highest)
 
   claim every x in grid {
     any sample in samples.all {
       sample.input == x
-        and is_word(format, sample.input) == is_word(format, x)
-        and output_check.has_an_output(sample, samples, format, target.size())
-          == target.has_an_output(format, function, x)
+        and output_check.has_an_output(sample, samples, format, target.size(), allowed)
+          == target.has_an_output(lowest, highest, format, function, x)
     }
   } by {
     if samples.all.first_where(sample => sample.input == x and sample.value == function(x))
         is some(sample) {
-      prove float.steps(sample.input) == float.steps(x)
-        and exact(sample.value) == exact(function(x))
-      same_outputs(target, function, samples, format, sample, x)
+      same_outputs(target, function, samples, format, lowest, highest, allowed, sample, x)
     }
   }
 }
@@ -202,74 +207,9 @@ proof fn unserved_on_the_grid(
   grid: [F64],
   samples: Samples,
   format: Format,
-  reason: Refusal,
-  sample: Sample,
-) {
-  require samples.kind == target.kind(), samples.are_from(function, grid)
-  require is_in(grid, sample.input), identical(sample.value, function(sample.input))
-  require output_check.is_first_unserved(sample, reason, samples, format, target.size())
-
-  claim target.is_first_unserved(sample.input, reason, format, function, grid)
-
-  outputs_are_the_grids(target, function, grid, samples, format)
-  same_outputs(target, function, samples, format, sample, sample.input)
-}
-
-proof fn same_allowed_outputs(
-  target: Target,
-  function: fn(F64) -> F64,
-  samples: Samples,
-  format: Format,
   lowest: Int?,
   highest: Int?,
   allowed: OutputLimits,
-  sample: Sample,
-  x: F64,
-) {
-  require samples.kind == target.kind(), exact(sample.value) == exact(function(x))
-  require allowed.are_as_asked(format, lowest, highest)
-
-  claim output_check.has_an_allowed_output(sample, samples, format, target.size(), allowed)
-    == target.has_an_output_between(lowest, highest, format, function, x)
-}
-
-proof fn allowed_outputs_are_the_grids(
-  target: Target,
-  function: fn(F64) -> F64,
-  grid: [F64],
-  samples: Samples,
-  format: Format,
-  lowest: Int?,
-  highest: Int?,
-  allowed: OutputLimits,
-) {
-  require samples.kind == target.kind(), samples.are_from(function, grid)
-  require allowed.are_as_asked(format, lowest, highest)
-
-  claim every x in grid {
-    any sample in samples.all {
-      sample.input == x
-        and output_check.has_an_allowed_output(sample, samples, format, target.size(), allowed)
-          == target.has_an_output_between(lowest, highest, format, function, x)
-    }
-  } by {
-    if samples.all.first_where(sample => sample.input == x and sample.value == function(x))
-        is some(sample) {
-      same_allowed_outputs(target, function, samples, format, lowest, highest, allowed, sample, x)
-    }
-  }
-}
-
-proof fn shut_out_on_the_grid(
-  target: Target,
-  function: fn(F64) -> F64,
-  grid: [F64],
-  samples: Samples,
-  format: Format,
-  lowest: Int?,
-  highest: Int?,
-  allowed: OutputLimits,
-  reason: Refusal,
   sample: Sample,
 ) {
   spec x = sample.input
@@ -277,11 +217,11 @@ proof fn shut_out_on_the_grid(
   require samples.kind == target.kind(), samples.are_from(function, grid)
   require allowed.are_as_asked(format, lowest, highest)
   require is_in(grid, x), identical(sample.value, function(x))
-  require output_check.is_first_shut_out(sample, reason, samples, format, target.size(), allowed)
+  require output_check.is_first_unserved(sample, samples, format, target.size(), allowed)
 
-  claim target.is_first_shut_out(x, lowest, highest, format, function, grid)
+  claim target.is_first_unserved(x, lowest, highest, format, function, grid)
 
-  allowed_outputs_are_the_grids(target, function, grid, samples, format, lowest, highest, allowed)
+  outputs_are_the_grids(target, function, grid, samples, format, lowest, highest, allowed)
 }
 
 proof fn refusal_on_the_grid(
@@ -303,31 +243,37 @@ proof fn refusal_on_the_grid(
   claim target.is_true_routine_refusal(reason, format, max_pieces, lowest, highest, function, grid)
 
   match reason {
-    :output_too_coarse(x) | :output_overflow(x) => {
+    :output_too_coarse(_) | :output_overflow(_) | :limits_miss_target(_) => {
       prove every sample in samples.all {
-        if output_check.is_first_unserved(sample, reason, samples, format, target.size()) {
-          target.is_first_unserved(x, reason, format, function, grid)
+        if output_check.is_refused_at(sample, reason, samples, format, target.size(), allowed) {
+          target.is_true_routine_refusal(
+            reason, format, max_pieces, lowest, highest, function, grid,
+          )
         }
       } by {
-        unserved_on_the_grid(target, function, grid, samples, format, reason, sample)
-      }
-    }
-    :limits_miss_target(x) => {
-      prove every sample in samples.all {
-        if output_check.is_first_shut_out(sample, reason, samples, format, target.size(), allowed) {
-          target.is_first_shut_out(x, lowest, highest, format, function, grid)
+        if reason is :limits_miss_target(_) {
+          unserved_on_the_grid(
+            target, function, grid, samples, format, lowest, highest, allowed, sample,
+          )
+        } else {
+          unserved_on_the_grid(
+            target,
+            function,
+            grid,
+            samples,
+            format,
+            none,
+            none,
+            every_word(format),
+            sample,
+          )
         }
-      } by {
-        shut_out_on_the_grid(
-          target, function, grid, samples, format, lowest, highest, allowed, reason, sample,
-        )
       }
     }
     :needs_more_pieces(_) => {
-      outputs_are_the_grids(target, function, grid, samples, format)
-      allowed_outputs_are_the_grids(
-        target, function, grid, samples, format, lowest, highest, allowed,
-      )
+      inputs_have_samples(function, grid, samples, format)
+      outputs_are_the_grids(target, function, grid, samples, format, none, none, every_word(format))
+      outputs_are_the_grids(target, function, grid, samples, format, lowest, highest, allowed)
     }
     else => {}
   }
