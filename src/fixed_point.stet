@@ -86,11 +86,25 @@ fn nearest_whole(digits: Int, exponent: Int) -> i128? {
   if twice_rest < unit or twice_rest == unit and below % 2 == 0 { below } else { below + 1 }
 }
 
+// The lowest word is one below this one's opposite.
+internal fn Format.largest_word(self) -> Int {
+  claim @holds(result) and not @holds(result + 1)
+
+  Int((i128(1) << (@word_bits - 1)) - 1)
+}
+
 internal fn Format.to_word(self, n: i128) -> Int? {
   claim if result is some(word) { word == n and @holds(n) } else { not @holds(n) }
 
-  bound = i128(1) << (@word_bits - 1)
-  if -bound <= n < bound { Int(n) } else { none }
+  largest = @largest_word()
+  if -largest - 1 <= n <= largest { Int(n) } else { none }
+}
+
+// Returns the word that's halfway between two, rounded up. So a distance from it fits in a word.
+pub fn middle_of(first_word: Int, last_word: Int) -> Int {
+  claim 0 <= 2 * result - (first_word + last_word) <= 1
+
+  Int((i128(first_word) + last_word + 1) >> 1)
 }
 
 // Evaluates a polynomial by Horner's rule. The constant term comes first. Each product is two words

@@ -55,3 +55,14 @@ test "a word is what rounding in floats gives" (x: F64, digits: i32, format: For
     expect format.encode_value(y) == if -bound <= whole < bound { whole.to_int() } else { none }
   }
 }
+
+test "the largest word is one short of half the words" {
+  expect [Format(2, 0), Format(16, 0), Format(64, 0)].map(format => format.largest_word())
+    == [1, 32767, Int.max_value()]
+}
+
+test "a middle is halfway, rounded up" {
+  expect middle_of(0, 99) == 50 and middle_of(-100, -1) == -50 and middle_of(-3, -3) == -3
+  expect middle_of(Int.min_value(), Int.max_value()) == 0
+  expect middle_of(Int.max_value() - 1, Int.max_value()) == Int.max_value()
+}

@@ -8,7 +8,7 @@ part proofs/headroom
 
 import big { Integer }
 import ./device { Shift, moved, never_overflows, run, shifted, unbounded }
-import ./fixed_point { Format }
+import ./fixed_point { Format, middle_of }
 import ./polynomial { value_at }
 import ./ratio { floor_of, is_positive }
 
@@ -60,7 +60,7 @@ fn has_room_between(
   }
 
   // The radius may leave out the first distance, which has been tried.
-  middle = Int((i128(first) + last + 1) >> 1)
+  middle = middle_of(first, last)
   if bounds_fit(format, coefficients, shifts, middle, last - middle) {
     prove every distance in first + 1..last {
       never_overflows(format, coefficients, shifts, distance)

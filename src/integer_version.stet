@@ -1,12 +1,12 @@
 // Rounds a polynomial to fixed point, and measures it by running it on every input of the grid.
 
-import big { Integer }
 import ./fixed_point {
   Format, horner, never_overflows, output_at, runs_at, unbounded, word_for, words_for,
 }
 import ./float { exact }
 import ./fraction { Fraction }
-import ./ratio { Ratio, power_of_two }
+import ./output_error { output_error }
+import ./ratio { Ratio }
 import ./refusal { Refusal }
 import ./samples { Tolerance, Sample, Samples, errors_agree }
 import ./worst { Worst, all_within, is_true_error, the_worst_is_the_callers }
@@ -120,7 +120,7 @@ fn largest_error(coefficients: [Int], format: Format, samples: Samples) -> Worst
 
 fn error_at(sample: Sample, coefficients: [Int], format: Format, samples: Samples) -> Ratio
     fails Refusal {
-  proved require sample.input.is_finite()
+  proved require sample.is_exact(samples.kind, samples.input_places, samples.value_places)
 
   claim succeeds == runs_at(format, coefficients, sample.input)
   claim if succeeds {
@@ -131,12 +131,7 @@ fn error_at(sample: Sample, coefficients: [Int], format: Format, samples: Sample
 
   input = format.encode_input(sample.input) else fail :input_overflow(sample.input)
   output = horner(format, coefficients, input) else fail :arithmetic_overflow(sample.input)
-  estimate = Ratio {
-    numerator: Integer.from_int(output),
-    denominator: power_of_two(format.fraction_bits),
-  }
-
-  sample.point.error_of(samples.to_point_units(estimate))
+  output_error(output, sample, samples, format)
 }
 
 // Whether this refusal names x, and says truly what overflows there.

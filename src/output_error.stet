@@ -11,6 +11,7 @@ import ./ratio { Ratio, power_of_two }
 import ./samples { Sample, Samples, Tolerance, errors_agree }
 import ./worst { Worst }
 
+// Returns the exact error of an output word, for an integer version or a routine.
 pub fn output_error(output: Int, sample: Sample, samples: Samples, format: Format) -> Ratio {
   proved require sample.is_exact(samples.kind, samples.input_places, samples.value_places)
 

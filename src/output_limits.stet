@@ -23,7 +23,7 @@ pub fn checked_limits(format: Format, lowest: Int?, highest: Int?) -> OutputLimi
 pub fn widest_limits(format: Format) -> OutputLimits {
   claim result == every_word(format)
 
-  highest = Int((i128(1) << (format.word_bits - 1)) - 1)
+  highest = format.largest_word()
   OutputLimits { lowest: -highest - 1, highest }
 }
 

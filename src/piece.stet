@@ -3,14 +3,14 @@
 import ./climb { Best }
 import ./device { Shift }
 import ./evidence { RuledOut, are_ruled_out }
-import ./fixed_point { Format }
+import ./fixed_point { Format, middle_of }
 import ./float { exact }
 import ./headroom { Reach, has_room }
 import ./input_words { are_words, word_of }
 import ./output_error {
   all_are_within_tolerance, is_worst_between, largest_error, the_largest_is_the_worst, true_error,
 }
-import ./output_limits { OutputLimits, widest_limits }
+import ./output_limits { OutputLimits }
 import ./polynomial { Polynomial }
 import ./ratio { Ratio }
 import ./reference { Reference }
@@ -50,13 +50,6 @@ pub data Job {
   output_limits: OutputLimits,
 }
 
-// Returns the word that's halfway between two, rounded up. So a distance from it fits in a word.
-pub fn middle_of(first_word: Int, last_word: Int) -> Int {
-  claim 0 <= 2 * result - (first_word + last_word) <= 1
-
-  Int((i128(first_word) + last_word + 1) >> 1)
-}
-
 // Returns the piece for the samples from `from` up to `to`, or none if they get no polynomial, or
 // its integers miss the tolerance or have no room at some word that the piece would be used for.
 pub fn Job.piece(self, from: Size, to: Size) -> Piece? {
@@ -91,7 +84,7 @@ pub fn Job.piece(self, from: Size, to: Size) -> Piece? {
   })
 
   // No integers could help at a distance that doesn't fit in a word.
-  farthest = min(i128(@last_word_before(to)) - middle, widest_limits(@format).highest)
+  farthest = min(i128(@last_word_before(to)) - middle, @format.largest_word())
   reach = Reach { first: first_word - middle, last: Int(farthest), input_count: inputs.size }
   Integers { coefficients, shifts } = try scaling.rounded(in_words, reach, @format)
 

@@ -9,12 +9,6 @@ fn piece_for(function: fn(F64) -> F64, tolerance: Tolerance, max_degree: Size = 
   Job { samples, words, format, tolerance, max_degree, output_limits }.piece(1, 12)
 }
 
-test "a middle is halfway, rounded up" {
-  expect middle_of(0, 99) == 50 and middle_of(-100, -1) == -50 and middle_of(-3, -3) == -3
-  expect middle_of(Int.min_value(), Int.max_value()) == 0
-  expect middle_of(Int.max_value() - 1, Int.max_value()) == Int.max_value()
-}
-
 test "a piece is in the distance from its middle, and its evidence is at the caller's inputs" {
   expect piece_for(x => 3.0 * x - 20.0, 0.0) == Piece {
     first_word: 10,

@@ -1,13 +1,13 @@
 // Cuts a grid into pieces until each is served by one polynomial in integers.
 
 import ./device
-import ./fixed_point { Format }
+import ./fixed_point { Format, middle_of }
 import ./float { exact }
 import ./input_words { are_words, input_words, is_bad_input, is_word, word_of }
 import ./output_check { check_outputs, has_an_output, is_refused_at }
 import ./output_error { is_worst_between, largest_error, the_largest_is_the_worst, true_error }
 import ./output_limits { OutputLimits, every_word }
-import ./piece { Job, Piece, is_lowest, middle_of, serves }
+import ./piece { Job, Piece, is_lowest, serves }
 import ./refusal { Refusal }
 import ./samples { Tolerance, Sample, Samples }
 

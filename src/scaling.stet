@@ -46,7 +46,7 @@ pub fn rounded(polynomial: [Ratio], reach: Reach, format: Format) -> Integers? {
 pub fn nearest_output(number: Ratio, format: Format) -> Int {
   claim is_nearest_word(result, number.value(), format)
 
-  largest = Int((i128(1) << (format.word_bits - 1)) - 1)
+  largest = format.largest_word()
   whole = nearest_whole(number.numerator, number.denominator)
   if whole.compare(Integer.from_int(largest)) > 0 { return largest }
 
