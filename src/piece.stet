@@ -1,22 +1,26 @@
 // Tries to serve a run of the samples with one polynomial, in a device's integers.
 
+part proofs/piece
+
 import ./climb { Best }
 import ./device { Shift }
 import ./evidence { RuledOut, are_ruled_out }
 import ./fixed_point { Format, middle_of }
-import ./float { exact }
-import ./headroom { Reach, has_room }
+import ./float { exact, rounds_outward_to }
+import ./headroom { Reach, has_room, runs_between }
 import ./input_words { are_words, word_of }
 import ./output_error {
-  all_are_within_tolerance, is_worst_between, largest_error, the_largest_is_the_worst, true_error,
+  all_are_within_tolerance, errors_of, is_largest, is_worst_between, largest_error,
+  the_largest_is_the_worst, the_largest_stays_within, true_error,
 }
 import ./output_limits { OutputLimits }
 import ./polynomial { Polynomial }
 import ./ratio { Ratio }
-import ./reference { Reference }
+import ./refusal { Miss }
 import ./samples { Tolerance, Samples }
 import ./scaling { Integers }
-import ./view { Centered, View }
+import ./view { Centered }
+import ./worst { Worst }
 
 // A part of a routine. Its errors are of the target's kind, and are at its own inputs of the grid.
 pub data Piece {
@@ -64,88 +68,25 @@ pub fn Job.piece(self, from: Size, to: Size) -> Piece? {
   claim if result is some(piece) { is_lowest(piece, @samples, @format, @tolerance, @max_degree) }
   claim if result is some(piece) { piece.runs_up_to(@format, @last_word_before(to)) }
 
-  inputs = @words[from..to]
   (first_word, last_word) = (@words[from], @words[to - 1])
   middle = middle_of(first_word, last_word)
-  distances = inputs.map(word => word - middle)
-  centered = Centered(@samples, from, distances)
-  Best { polynomial, ruled_out, .. } = climb.lowest_degree(
-    @samples,
-    centered.view(),
-    from,
-    @tolerance,
-    @max_degree,
-  ) catch _ {
-    return none
-  }
-
-  in_words = polynomial.in_units(0, @samples.value_places).map(coefficient => {
-    Ratio { ..coefficient, numerator: coefficient.numerator.shl(@format.fraction_bits) }
-  })
-
-  // No integers could help at a distance that doesn't fit in a word.
-  farthest = min(i128(@last_word_before(to)) - middle, @format.largest_word())
-  reach = Reach { first: first_word - middle, last: Int(farthest), input_count: inputs.size }
-  Integers { coefficients, shifts } = try scaling.rounded(in_words, reach, @format)
-
-  // Nothing that chose the integers is trusted from here on.
-  if not has_room(@format, coefficients, shifts, reach) { return none }
-
-  var outputs = List<Int>()
-  for at, word in inputs {
-    invariant outputs.size == at and every i, output in outputs {
-      output == device.unbounded(coefficients, shifts, @words[from + i] - middle, 0)
-    }
-
-    outputs.push(device.run(@format, middle, coefficients, shifts, word) else panic("there's room"))
-  }
-
-  // A piece is judged before its outputs are held, so that the output limits never move a cut.
-  unheld = largest_error(outputs, from, @samples, @format)
-  if unheld.size.exceeds_float(@tolerance) { return none }
-
-  held = outputs.map(output => @output_limits.hold(output))
-  worst = if held == outputs { unheld } else { largest_error(held, from, @samples, @format) }
-
-  // Rounding up never takes an error across the tolerance, which is a float.
-  error = worst.size.rounded_outward()
-  if error > @tolerance {
-    panic("a held output lies between two that are within the tolerance")
-  }
-
+  Best { polynomial, ruled_out, .. } = try @centered_best(from, to, middle)
+  integers = try @rounded(polynomial, @reach(from, to, middle))
+  outputs = @outputs(integers, middle, @words[from..to])
+  worst = try @held_error(outputs, from)
   found = Piece {
     first_word,
     last_word,
     middle,
     degree: ruled_out.size,
-    coefficients,
-    shifts,
-    error,
+    coefficients: integers.coefficients,
+    shifts: integers.shifts,
+    error: worst.size.rounded_outward(),
     worst_input: worst.input,
     ruled_out,
   }
 
-  proof the_largest_is_the_worst(
-    @samples,
-    @format,
-    @words,
-    from,
-    held,
-    worst,
-    error,
-    word => found.output_at(@output_limits, word),
-  )
-  proof all_are_within_tolerance(
-    @samples,
-    @format,
-    first_word,
-    last_word,
-    worst.input,
-    error,
-    @tolerance,
-    word => found.output_at(@output_limits, word),
-  )
-
+  proof the_piece_serves(found, self, from, outputs, worst)
   found
 }
 
@@ -155,6 +96,87 @@ pub fn Job.last_word_before(self, to: Size) -> Int {
   require 0 < to <= @words.size
 
   if to == @words.size { @words[to - 1] } else { @words[to] - 1 }
+}
+
+// The polynomial is in the distance from the middle. Returns none if every degree is ruled out.
+fn Job.centered_best(self, from: Size, to: Size, middle: Int) -> Best? {
+  require from < to <= @words.size
+  proved require are_words(@words, @samples, @format)
+
+  claim if result is some(best) {
+    best.ruled_out.size <= @max_degree
+      and are_ruled_out(best.ruled_out, @samples, @tolerance)
+      and are_between(best.ruled_out, @format, @words[from], @words[to - 1])
+  }
+
+  centered = Centered(@samples, from, @words[from..to].map(word => word - middle))
+  climb.lowest_degree(@samples, centered.view(), from, @tolerance, @max_degree) catch Miss(_) {
+    return none
+  }
+}
+
+// Returns the distances at which a piece needs room. No integers could help at one that doesn't fit
+// in a word.
+fn Job.reach(self, from: Size, to: Size, middle: Int) -> Reach {
+  require from < to <= @words.size
+
+  farthest = min(i128(@last_word_before(to)) - middle, @format.largest_word())
+  Reach { first: @words[from] - middle, last: Int(farthest), input_count: to - from }
+}
+
+// Returns none if the polynomial's integers have no room at one of the distances.
+fn Job.rounded(self, polynomial: Polynomial, reach: Reach) -> Integers? {
+  claim if result is some(integers) {
+    runs_between(@format, integers.coefficients, integers.shifts, reach.first, reach.last)
+  }
+
+  in_words = polynomial.in_units(0, @samples.value_places).map(coefficient => {
+    Ratio { ..coefficient, numerator: coefficient.numerator.shl(@format.fraction_bits) }
+  })
+
+  // Nothing that chose the integers is trusted.
+  integers = try scaling.rounded(in_words, reach, @format)
+  if has_room(@format, integers.coefficients, integers.shifts, reach) { integers } else { none }
+}
+
+// Runs a device on input words at which the integers have room, and doesn't hold its outputs.
+fn Job.outputs(self, integers: Integers, middle: Int, inputs: [Int]) -> List<Int> {
+  claim result.size == inputs.size and every i, output in result {
+    output == device.unbounded(integers.coefficients, integers.shifts, inputs[i] - middle, 0)
+  }
+
+  Integers { coefficients, shifts } = integers
+  inputs.map(
+    word => device.run(@format, middle, coefficients, shifts, word) else panic("there's room")
+  )
+}
+
+// Returns the largest error of the outputs once they're held, or none if they miss the tolerance.
+// They're judged before they're held, so that the output limits never move a cut.
+fn Job.held_error(self, outputs: [Int], from: Size) -> Worst? {
+  require outputs.size > 0, from + outputs.size <= @samples.all.size
+
+  claim if result is some(worst) { @is_held_error(worst, outputs, from) }
+
+  unheld = largest_error(outputs, from, @samples, @format)
+  if unheld.size.exceeds_float(@tolerance) { return none }
+
+  held = outputs.map(output => @output_limits.hold(output))
+  if held == outputs { return unheld }
+
+  worst = largest_error(held, from, @samples, @format)
+  if worst.size.exceeds_float(@tolerance) {
+    panic("a held output lies between two that are within the tolerance")
+  }
+
+  worst
+}
+
+// The worst is the largest error of the held outputs, and is within the tolerance.
+spec fn Job.is_held_error(self, worst: Worst, outputs: [Int], from: Int) -> Bool {
+  held = outputs.map(output => @output_limits.held(output))
+  is_largest(worst, errors_of(held, from, @samples, @format), from, @samples)
+    and not worst.size.value().exceeds(exact(@tolerance))
 }
 
 // Whether a word is from this piece's lowest input to its highest.

@@ -52,6 +52,29 @@ proof fn the_size_is_an_errors(errors: [Fraction], at: Int, size: Fraction, erro
   claim is_first_largest(errors, at, largest) and rounds_outward_to(largest, error)
 }
 
+// Rounding up never takes an error across the tolerance, which is a float.
+pub proof fn the_largest_stays_within(
+  worst: Worst,
+  errors: [Fraction],
+  from: Int,
+  samples: Samples,
+  error: F64,
+  tolerance: Tolerance,
+) {
+  spec size = worst.size.value()
+
+  require is_largest(worst, errors, from, samples), not size.exceeds(exact(tolerance))
+  require rounds_outward_to(size, error)
+
+  claim error <= tolerance
+
+  prove every at in 0..errors.size {
+    if errors[at].abs().equals(size) { size.top >= 0 }
+  }
+
+  float.outward_keeps_its_side(size, error, tolerance)
+}
+
 // If the worst error is within a tolerance once it's rounded up, so is any other.
 proof fn within_tolerance(
   other: Fraction,
