@@ -3,6 +3,8 @@
 
 pub module
 
+// The terms that the claims below use are in src/specs, and their lemmas are in src/proofs.
+part src/specs/fit, src/specs/integer_version, src/specs/routine
 part src/proofs/minimax, src/proofs/routine
 
 import ./src/device
@@ -287,378 +289,4 @@ fn Target.checked(self) -> (ErrorKind, Tolerance) fails Refusal {
   }
 
   (kind, Tolerance.of(tolerance) else fail :bad_target)
-}
-
-spec fn Target.size(self) -> F64 {
-  match self {
-    :absolute(size) | :relative(size) => size
-  }
-}
-
-spec fn Target.kind(self) -> ErrorKind {
-  if self is :relative(_) { :relative } else { :absolute }
-}
-
-// The exact error at x of the polynomial that has these coefficients.
-spec fn Target.error_of(
-  self,
-  coefficients: [Fraction],
-  function: fn(F64) -> F64,
-  x: F64,
-) -> Fraction {
-  @kind().error(value_of(coefficients, exact(x)), exact(function(x)))
-}
-
-spec fn Target.has_true_error(self, found: Fit, function: fn(F64) -> F64, grid: [F64]) -> Bool {
-  opaque
-
-  @is_true_error(found.coefficients, found.worst_input, found.error, function, grid)
-}
-
-spec fn Target.is_true_error(
-  self,
-  floats: [F64],
-  worst_input: F64,
-  error: F64,
-  function: fn(F64) -> F64,
-  grid: [F64],
-) -> Bool {
-  coefficients = exact_all(floats)
-  if not is_in(grid, worst_input) { return false }
-  largest = @error_of(coefficients, function, worst_input).abs()
-  rounds_outward_to(largest, error) and @stays_within(coefficients, largest, function, grid)
-}
-
-spec fn Target.stays_within(
-  self,
-  coefficients: [Fraction],
-  size: Fraction,
-  function: fn(F64) -> F64,
-  grid: [F64],
-) -> Bool {
-  every x in grid { @error_of(coefficients, function, x).is_within(size) }
-}
-
-// Each peak has the error of the coefficients that are returned. Those are rounded from a
-// polynomial whose errors at the peaks alternate and match exactly.
-spec fn Target.has_true_peaks(self, found: Fit, function: fn(F64) -> F64, grid: [F64]) -> Bool {
-  opaque
-
-  is_reference(found.peaks, found.degree, grid)
-    and (every peak in found.peaks {
-      rounds_outward_to(@error_of(exact_all(found.coefficients), function, peak.input), peak.error)
-    })
-    and any best: Rival, level: Fraction {
-      fitting.is_rounded_from(found, best, level)
-        and @alternates_at(found.peaks, best, level, function)
-    }
-}
-
-// The peaks are at degree + 2 rising inputs of the grid, or at all of a grid that has one fewer.
-spec fn is_reference(all: [Peak], degree: Int, grid: [F64]) -> Bool {
-  inputs = all.map(peak => peak.input)
-  is_rising(inputs)
-    and (every peak in all { is_in(grid, peak.input) })
-    and (inputs.size == degree + 2
-      or inputs.size == degree + 1 and every x in grid {
-        any input in inputs { input == x }
-      })
-}
-
-spec fn Target.alternates_at(
-  self,
-  all: [Peak],
-  best: Rival,
-  level: Fraction,
-  function: fn(F64) -> F64,
-) -> Bool {
-  alternate(all.map(peak => @error_of(best.coefficients, function, peak.input)), level)
-}
-
-// Every polynomial of this degree or lower misses the target somewhere on the grid.
-spec fn Target.is_out_of_reach(self, degree: Int, function: fn(F64) -> F64, grid: [F64]) -> Bool {
-  opaque
-
-  every rival: Rival {
-    if rival.coefficients.size <= degree + 1 {
-      any x in grid {
-        not @error_of(rival.coefficients, function, x).is_within(exact(@size()))
-      }
-    }
-  }
-}
-
-// Every polynomial of this degree or lower has an error of at least this size somewhere on the
-// grid.
-spec fn Target.is_unbeatable(
-  self,
-  degree: Int,
-  size: F64,
-  function: fn(F64) -> F64,
-  grid: [F64],
-) -> Bool {
-  opaque
-
-  size.is_finite() and every rival: Rival {
-    if rival.coefficients.size <= degree + 1 {
-      any x in grid {
-        @error_of(rival.coefficients, function, x).reaches(exact(size))
-      }
-    }
-  }
-}
-
-// The evidence names degree + 2 inputs of the grid, and those alone are too much for the degree.
-spec fn Target.is_ruled_out_by(
-  self,
-  evidence: RuledOut,
-  function: fn(F64) -> F64,
-  grid: [F64],
-) -> Bool {
-  opaque
-
-  evidence.inputs.size == evidence.degree + 2
-    and is_rising(evidence.inputs)
-    and (every x in evidence.inputs { is_in(grid, x) })
-    and evidence.error >= @size()
-    and @is_out_of_reach(evidence.degree, function, evidence.inputs)
-    and @is_unbeatable(evidence.degree, evidence.error, function, evidence.inputs)
-}
-
-spec fn Target.is_true_refusal(
-  self,
-  reason: Refusal,
-  max_degree: Int,
-  function: fn(F64) -> F64,
-  grid: [F64],
-) -> Bool {
-  match reason {
-    :bad_target => not (@size().is_finite() and @size() >= 0.0)
-    :needs_higher_degree(miss) => miss.degree == max_degree
-      and miss.error >= @size()
-      and @is_out_of_reach(max_degree, function, grid)
-      and @is_unbeatable(max_degree, miss.error, function, grid)
-    :lost_in_rounding(miss) => miss.degree <= max_degree
-      and miss.error > @size()
-      and (miss.degree == 0 or @is_out_of_reach(miss.degree - 1, function, grid))
-      and @is_lost_in_rounding(miss, function, grid)
-    else => is_bad_grid(reason, function, grid, @kind())
-  }
-}
-
-// Some polynomial of the degree has errors that alternate and match within the target, and the miss
-// is the true error of the floats that are nearest to its coefficients.
-spec fn Target.is_lost_in_rounding(
-  self,
-  miss: Miss,
-  function: fn(F64) -> F64,
-  grid: [F64],
-) -> Bool {
-  opaque
-
-  any attempt: Attempt { @is_missed_by(attempt, miss, function, grid) }
-}
-
-spec fn Target.is_missed_by(
-  self,
-  attempt: Attempt,
-  miss: Miss,
-  function: fn(F64) -> F64,
-  grid: [F64],
-) -> Bool {
-  attempt.is_for(miss, @size())
-    and is_reference(attempt.peaks, miss.degree, grid)
-    and @alternates_at(attempt.peaks, attempt.unrounded, attempt.level, function)
-    and if attempt.is_finite() {
-      @is_true_error(attempt.floats, attempt.worst_input, miss.error, function, grid)
-    }
-}
-
-// No input does worse than `worst_input`, `error` is the size of its error, rounded up, and
-// `meets_target` is true exactly if every input's error is within the target.
-spec fn Target.has_true_fixed_error(
-  self,
-  fixed: IntegerVersion,
-  function: fn(F64) -> F64,
-  grid: [F64],
-) -> Bool {
-  opaque
-
-  if not is_in(grid, fixed.worst_input) { return false }
-  largest = @fixed_error(fixed, function, fixed.worst_input).abs()
-  rounds_outward_to(largest, fixed.error)
-    and (every x in grid { @fixed_error(fixed, function, x).is_within(largest) })
-    and fixed.meets_target
-      == every x in grid { @fixed_error(fixed, function, x).is_within(exact(@size())) }
-}
-
-// The exact error of what a device outputs for x.
-spec fn Target.fixed_error(
-  self,
-  fixed: IntegerVersion,
-  function: fn(F64) -> F64,
-  x: F64,
-) -> Fraction {
-  @kind().error(output_at(fixed.format, fixed.coefficients, x), exact(function(x)))
-}
-
-spec fn is_true_overflow(reason: Refusal, words: [Int], format: Format, grid: [F64]) -> Bool {
-  reason is :coefficient_overflow(k) and k < words.size and not format.holds(words[k])
-    or any x in grid { is_overflow_at(x, reason, words, format) }
-}
-
-// The exact error of an output word at x.
-spec fn Target.word_error(
-  self,
-  format: Format,
-  output: Int,
-  function: fn(F64) -> F64,
-  x: F64,
-) -> Fraction {
-  @kind().error(number_of(format, output), exact(function(x)))
-}
-
-// The exact error of what a device outputs for x.
-spec fn Target.routine_error(self, found: Routine, function: fn(F64) -> F64, x: F64) -> Fraction {
-  @word_error(
-    found.format,
-    piecewise.output_at(found.pieces, found.output_limits, word_of(found.format, x)),
-    function,
-    x,
-  )
-}
-
-spec fn Target.is_met_at(self, x: F64, found: Routine, function: fn(F64) -> F64) -> Bool {
-  is_word(found.format, x)
-    and piecewise.runs_at(found.format, found.pieces, word_of(found.format, x))
-    and @routine_error(found, function, x).is_within(exact(@size()))
-}
-
-spec fn Target.has_true_routine_error(
-  self,
-  found: Routine,
-  function: fn(F64) -> F64,
-  grid: [F64],
-) -> Bool {
-  opaque
-
-  is_worst(found.worst_input, found.error, grid, _ => true, x => @routine_error(found, function, x))
-}
-
-spec fn Target.has_true_piece_error(
-  self,
-  piece: Piece,
-  format: Format,
-  allowed: OutputLimits,
-  function: fn(F64) -> F64,
-  grid: [F64],
-) -> Bool {
-  opaque
-
-  is_worst(
-    piece.worst_input,
-    piece.error,
-    grid,
-    x => piece.covers(word_of(format, x)),
-    x => {
-      @word_error(format, piece.output_at(allowed, word_of(format, x)), function, x)
-    },
-  )
-}
-
-// Of the grid's inputs that count, none does worse than this one, and no lower one does as badly.
-// `error` is the size of its error, rounded up.
-spec fn is_worst(
-  input: F64,
-  error: F64,
-  grid: [F64],
-  counts: fn(F64) -> Bool,
-  error_at: fn(F64) -> Fraction,
-) -> Bool {
-  largest = error_at(input).abs()
-  is_in(grid, input) and counts(input) and rounds_outward_to(largest, error) and every x in grid {
-    if counts(x) { yields_to(error_at(x), x < input, largest) }
-  }
-}
-
-// The degree below is out of reach on the piece's own inputs, and each lower degree has evidence
-// there that's enough by itself.
-spec fn Target.has_lowest_degree(
-  self,
-  piece: Piece,
-  format: Format,
-  function: fn(F64) -> F64,
-  grid: [F64],
-) -> Bool {
-  opaque
-
-  own = grid.filter(x => piece.covers(word_of(format, x)))
-  (piece.degree == 0 or @is_out_of_reach(piece.degree - 1, function, own))
-    and piece.ruled_out.size == piece.degree
-    and every degree, evidence in piece.ruled_out {
-      evidence.degree == degree and @is_ruled_out_by(evidence, function, own)
-    }
-}
-
-// Whether some output word meets the target at x, and isn't beyond a limit that was given.
-spec fn Target.has_an_output(
-  self,
-  lowest: Int?,
-  highest: Int?,
-  format: Format,
-  function: fn(F64) -> F64,
-  x: F64,
-) -> Bool {
-  opaque
-
-  any output: Int {
-    format.holds(output)
-      and (lowest else output) <= output <= (highest else output)
-      and @word_error(format, output, function, x).is_within(exact(@size()))
-  }
-}
-
-spec fn Target.is_true_routine_refusal(
-  self,
-  reason: Refusal,
-  format: Format,
-  max_pieces: Int,
-  lowest: Int?,
-  highest: Int?,
-  function: fn(F64) -> F64,
-  grid: [F64],
-) -> Bool {
-  match reason {
-    :bad_target => not (@size().is_finite() and @size() >= 0.0)
-    :limit_overflow(_) | :limits_crossed => are_bad_limits(reason, format, lowest, highest)
-    :input_overflow(x) | :input_not_a_word(x) => is_in(grid, x) and is_bad_input(x, reason, format)
-    :output_too_coarse(x) | :output_overflow(x) => names_output(x, function(x), reason, format)
-      and @is_first_unserved(x, none, none, format, function, grid)
-    :limits_miss_target(x) => @is_first_unserved(x, lowest, highest, format, function, grid)
-    :needs_more_pieces(allowed) => allowed == max_pieces and every x in grid {
-      is_word(format, x)
-        and @has_an_output(none, none, format, function, x)
-        and @has_an_output(lowest, highest, format, function, x)
-    }
-    else => is_bad_grid(reason, function, grid, @kind())
-  }
-}
-
-// x is the lowest input that no output word serves, between any limits that are given.
-spec fn Target.is_first_unserved(
-  self,
-  x: F64,
-  lowest: Int?,
-  highest: Int?,
-  format: Format,
-  function: fn(F64) -> F64,
-  grid: [F64],
-) -> Bool {
-  opaque
-
-  is_in(grid, x)
-    and not @has_an_output(lowest, highest, format, function, x)
-    and every lower in grid {
-      lower >= x or @has_an_output(lowest, highest, format, function, lower)
-    }
 }
