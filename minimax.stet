@@ -26,6 +26,7 @@ import ./src/refusal
 import ./src/samples {
   ErrorKind, Tolerance, Sample, Samples, has_an_error, is_bad_grid, is_in, is_rising,
 }
+import ./src/spacing
 
 pub type Fit = fitting.Fit
 pub type Peak = peaks.Peak
@@ -253,30 +254,15 @@ pub fn even_grid(first: F64, last: F64, count: Size) -> List<F64> {
       and (count % 2 == 0 or identical(result[count / 2], 0.0))
   }
 
-  // Ends that are very far apart are divided by a power of two, so that no step overflows.
-  scale = if ((last - first) * F64(count)).is_finite() { 1.0 } else { F64(1).ldexp(64) }
-  span = last / scale - first / scale
-  List.filled_by(count, i => {
-    if i == 0 { return first }
-    if i == count - 1 { return last }
-    if first != -last {
-      return (first / scale + span * F64(i) / F64(count - 1)) * scale
-    }
+  var grid = if first == -last {
+    spacing.mirrored(last, count)
+  } else {
+    spacing.stepped(first, last, count)
+  }
 
-    // An input and its mirror come from one number. Adding it to 0 keeps either from being -0.
-    half_steps = 2 * i - (count - 1)
-    if half_steps == 0 { return 0.0 }
-    nearer_last = share_of(last / scale, F64(half_steps.abs()), F64(count - 1)) * scale
-    if half_steps > 0 { 0.0 + nearer_last } else { 0.0 - nearer_last }
-  })
-}
-
-// Returns whole * part / parts. What the product and the quotient lose to rounding is added back,
-// so the result is exact if any float is.
-fn share_of(whole: F64, part: F64, parts: F64) -> F64 {
-  product = whole * part
-  quotient = product / parts
-  quotient + ((-quotient).mul_add(parts, product) + whole.mul_add(part, -product)) / parts
+  grid[0] = first
+  grid[count - 1] = last
+  grid
 }
 
 fn Target.checked(self) -> (ErrorKind, Tolerance) fails Refusal {
