@@ -24,7 +24,7 @@ import ./src/piecewise { are_rising, is_covered }
 import ./src/polynomial { Rival, error_of, value_of }
 import ./src/refusal
 import ./src/samples {
-  ErrorKind, Tolerance, Sample, Samples, has_an_error, is_bad_grid, is_in, is_rising,
+  ErrorKind, Sample, Samples, Tolerance, has_an_error, is_bad_grid, is_in, is_rising,
 }
 import ./src/spacing
 

@@ -12,9 +12,8 @@ import ./fraction { Fraction }
 import ./peaks { Peak }
 import ./polynomial { Polynomial, Rival, error_of, has_the_same_error }
 import ./ratio { Ratio }
-import ./reference { Reference }
 import ./refusal { Miss, Refusal }
-import ./samples { Tolerance, Samples, is_in }
+import ./samples { Samples, Tolerance }
 import ./view { View }
 import ./worst { Worst }
 

@@ -8,7 +8,7 @@ import ./fraction { Fraction }
 import ./output_error { output_error }
 import ./ratio { Ratio }
 import ./refusal { Refusal }
-import ./samples { Tolerance, Sample, Samples, errors_agree }
+import ./samples { Sample, Samples, Tolerance, errors_agree }
 import ./worst { Worst, all_within, is_true_error, the_worst_is_the_callers }
 
 // A polynomial in fixed point that doesn't overflow at any input of its grid.

@@ -17,7 +17,7 @@ import ./output_limits { OutputLimits }
 import ./polynomial { Polynomial }
 import ./ratio { Ratio }
 import ./refusal { Miss }
-import ./samples { Tolerance, Samples }
+import ./samples { Samples, Tolerance }
 import ./scaling { Integers }
 import ./view { Centered }
 import ./worst { Worst }

@@ -9,7 +9,7 @@ import ./output_error { is_worst_between, largest_error, the_largest_is_the_wors
 import ./output_limits { OutputLimits, every_word }
 import ./piece { Job, Piece, is_lowest, serves }
 import ./refusal { Refusal }
-import ./samples { Tolerance, Sample, Samples }
+import ./samples { Sample, Samples, Tolerance }
 
 // Integer arithmetic that meets a target at every input of its grid, and has an output between
 // them.

@@ -5,7 +5,7 @@ part proofs/worst
 import ./float { exact, rounds_outward_to }
 import ./fraction { Fraction, equals_have_one_size, order_is_transitive }
 import ./ratio { Ratio }
-import ./samples { Tolerance, Sample, Samples }
+import ./samples { Sample, Samples, Tolerance }
 
 // The size of the largest error, and the first input that had it.
 pub data Worst { input: F64, size: Ratio }
