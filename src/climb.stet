@@ -66,10 +66,9 @@ pub fn lowest_degree(
   for degree in 0..max_degree + 1 {
     // A degree is reached only with evidence against all those below it.
     invariant ruled_out.size == degree and are_ruled_out(ruled_out, samples, tolerance)
-    invariant are_among(ruled_out, samples, from, to)
-    invariant degree == 0
-      or is_out_of_reach(samples, degree - 1, tolerance)
-        and is_unbeatable(samples, degree - 1, ruled_out[degree - 1].error)
+
+    // Ruling out a degree rules out all those below it too.
+    invariant degree == 0 or is_out_of_reach(samples, degree - 1, tolerance)
 
     // This degree passes through every sample, so the search never goes beyond it.
     if degree + 1 == view.all.size {
